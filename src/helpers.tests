@@ -1,0 +1,51 @@
+// What several modules' tests share. The geometry here is the textbook's spherical trigonometry,
+// and calls nothing of the program's.
+import random
+import time
+
+pub data Coordinates { ra: F64, dec: F64 }
+
+// Places where coordinates misbehave, and an ordinary one.
+pub table Field | ra: F64 | dec: F64 {
+  ordinary      | 150.0   | 20.0
+  wraparound    | 0.0     | -5.0
+  opposite      | 180.0   | 0.0
+  north_pole    | 0.0     | 90.0
+  south_pole    | 359.9   | -89.999
+}
+
+pub fn Field.center(self) -> Coordinates { Coordinates { ra: @ra, dec: @dec } }
+
+// The haversine formula, in arcseconds.
+pub fn distance(a: Coordinates, b: Coordinates) -> F64 {
+  across = ((a.ra - b.ra).to_radians() / 2.0).sin().powi(2)
+  along = ((a.dec - b.dec).to_radians() / 2.0).sin().powi(2)
+  haversine = along + a.dec.to_radians().cos() * b.dec.to_radians().cos() * across
+  2.0 * haversine.sqrt().asin().to_degrees() * 3600.0
+}
+
+// Follows a great circle for `east` and `north` arcseconds.
+pub fn shifted(from: Coordinates, east: F64, north: F64) -> Coordinates {
+  arc = (east.hypot(north) / 3600.0).to_radians()
+  bearing = east.atan2(north)
+  dec = from.dec.to_radians()
+  up = dec.sin() * arc.cos() + dec.cos() * arc.sin() * bearing.cos()
+  outward = dec.cos() * arc.cos() - dec.sin() * arc.sin() * bearing.cos()
+  sideways = arc.sin() * bearing.sin()
+  Coordinates {
+    ra: (from.ra + sideways.atan2(outward).to_degrees()).floor_mod(360.0),
+    dec: up.atan2(outward.hypot(sideways)).to_degrees(),
+  }
+}
+
+pub fn between(edit rng: random.Rng, low: F64, high: F64) -> F64 {
+  low + (high - low) * rng.float()
+}
+
+// Returns a point of the square that reaches `spread` arcseconds each way from `center`.
+pub fn scattered(edit rng: random.Rng, center: Coordinates, spread: F64) -> Coordinates {
+  east = between(edit rng, -spread, spread)
+  shifted(center, east, between(edit rng, -spread, spread))
+}
+
+pub fn moment(text: Str) -> Moment { time.parse(text) else panic("that's a time") }

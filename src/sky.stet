@@ -1,0 +1,57 @@
+// Geometry on the celestial sphere. A place is a unit vector and not a pair of coordinates, so
+// nothing special happens where right ascension wraps around, or at a pole.
+import vectors { Vec3 }
+
+pub type Arcseconds = F64
+
+pub const arcseconds_per_degree = 3600.0
+
+// What a circle is widened by, so that rounding can't leave out something that's on its edge. It's
+// thousands of times the error of the arithmetic, and of the coordinates in a request.
+pub const margin: Arcseconds = 0.01
+
+fn radians(angle: Arcseconds) -> F64 { (angle / arcseconds_per_degree).to_radians() }
+
+fn arcseconds(angle: F64) -> Arcseconds { angle.to_degrees() * arcseconds_per_degree }
+
+pub type Place { vector: Vec3<F64> }
+
+// Takes right ascension and declination in degrees.
+pub fn Place.at(ra: F64, dec: F64) -> Place {
+  (around, up) = (ra.to_radians(), dec.to_radians())
+  Place { vector: Vec3 { x: up.cos() * around.cos(), y: up.cos() * around.sin(), z: up.sin() } }
+}
+
+// In degrees, from 0 to 360.
+pub fn Place.ra(self) -> F64 { @vector.y.atan2(@vector.x).to_degrees().floor_mod(360.0) }
+
+// In degrees, from -90 to 90.
+pub fn Place.dec(self) -> F64 { @vector.z.atan2(@vector.x.hypot(@vector.y)).to_degrees() }
+
+// The arc cosine of the dot product would lose most of its digits at the small angles that matter.
+pub fn Place.separation(self, other: Place) -> Arcseconds {
+  arcseconds(@vector.cross(other.vector).length().atan2(@vector.dot(other.vector)))
+}
+
+// The flat plane that touches the sphere at one place. Two points in it are never farther apart on
+// the sky than they are in the plane.
+pub type Plane { origin: Vec3<F64>, east: Vec3<F64>, north: Vec3<F64> }
+
+// At a pole, `ra` still says which way east and north are.
+pub fn Plane.at(ra: F64, dec: F64) -> Plane {
+  origin = Place.at(ra, dec).vector
+  east = Vec3 { x: -ra.to_radians().sin(), y: ra.to_radians().cos(), z: 0.0 }
+  Plane { origin, east, north: origin.cross(east) }
+}
+
+pub fn Plane.center(self) -> Place { Place { vector: @origin } }
+
+// Returns the place on the sky that lies behind a point of the plane.
+pub fn Plane.place(self, east: Arcseconds, north: Arcseconds) -> Place {
+  point = @origin + @east * radians(east) + @north * radians(north)
+  Place { vector: point / point.length() }
+}
+
+pub data Circle { center: Place, radius: Arcseconds }
+
+pub fn Circle.has(self, place: Place) -> Bool { @center.separation(place) <= @radius }

@@ -1,0 +1,37 @@
+import random
+import ./helpers { Coordinates, Field, distance, scattered, shifted }
+
+fn place_of(point: Coordinates) -> Place { Place.at(point.ra, point.dec) }
+
+test "separations that are known" {
+  (ra, dec, other_ra, other_dec, expected) = each(
+    (359.9999, 0.0, 0.0001, 0.0, 0.72),
+    (0.0, 10.0, 360.0, 10.0, 0.0),
+    (10.0, 60.0, 10.001, 60.0, 1.8),
+    (0.0, 89.9999, 180.0, 89.9999, 0.72),
+    (12.0, -90.0, 250.0, -90.0, 0.0),
+    (0.0, 0.0, 180.0, 0.0, 648_000.0),
+  )
+  expect (Place.at(ra, dec).separation(Place.at(other_ra, other_dec)) - expected).abs() < 1e-6
+}
+
+test "separations agree with the haversine formula" (field: Field, seed: u32) {
+  var rng = random.new(seed)
+  spread = each(0.01, 5.0, 100_000.0)
+  a = scattered(edit rng, field.center(), spread)
+  b = scattered(edit rng, field.center(), spread)
+  expect (place_of(a).separation(place_of(b)) - distance(a, b)).abs() < 1e-6
+}
+
+test "a place gives its coordinates back" (field: Field, seed: u32) {
+  var rng = random.new(seed)
+  point = scattered(edit rng, field.center(), 100.0)
+  place = place_of(point)
+  expect 0.0 <= place.ra() <= 360.0
+  expect distance(point, Coordinates { ra: place.ra(), dec: place.dec() }) < 1e-6
+}
+
+test "a short step in the plane follows a great circle" (field: Field, east: i8, north: i8) {
+  place = Plane.at(field.ra, field.dec).place(F64(east), F64(north))
+  expect place.separation(place_of(shifted(field.center(), F64(east), F64(north)))) < 1e-4
+}
