@@ -1,5 +1,6 @@
 // A night's alerts, and the CSV file that they come in.
 import csv
+import ./sky { Place }
 
 pub type Name = Text where not it.is_blank(), "can't be blank"
 pub type RightAscension = F64 where 0.0 <= it <= 360.0, "must be 0 to 360 degrees"
@@ -22,6 +23,8 @@ pub data Alert {
 }
 
 Alert is csv.Csv
+
+pub fn Alert.place(self) -> Place { Place.at(@ra, @dec) }
 
 pub type BadAlerts = no_header | missing_column(Text) | repeated_id(id: Text, line: Int)
 

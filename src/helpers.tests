@@ -2,6 +2,9 @@
 // and calls nothing of the program's.
 import random
 import time
+import ./alerts { Alert }
+import ./matching { KnownObject }
+import ./sky { Plane }
 
 pub data Coordinates { ra: F64, dec: F64 }
 
@@ -49,3 +52,30 @@ pub fn scattered(edit rng: random.Rng, center: Coordinates, spread: F64) -> Coor
 }
 
 pub fn moment(text: Str) -> Moment { time.parse(text) else panic("that's a time") }
+
+pub fn midnight() -> Moment { moment("2027-01-09T00:00:00Z") }
+
+pub fn alert_at(id: Str, point: Coordinates) -> Alert {
+  Alert {
+    id,
+    exposure: "e1",
+    time: midnight(),
+    ra: point.ra,
+    dec: point.dec,
+    error: 0.3,
+    magnitude: 18.0,
+  }
+}
+
+// With an alert from `alert_at`, one standard deviation is half an arcsecond.
+pub fn object_at(id: Str, point: Coordinates) -> KnownObject {
+  KnownObject {
+    id,
+    epoch: midnight(),
+    plane: Plane.at(point.ra, point.dec),
+    error: 0.4,
+    east_rate: 0.0,
+    north_rate: 0.0,
+    rate_error: 0.0,
+  }
+}

@@ -1,0 +1,63 @@
+// Whether a known object fits an alert, and how far from the alert such an object can be listed.
+import ./alerts { Alert }
+import ./sky { Arcseconds, Circle, Place, Plane }
+
+// How many standard deviations an alert may be from an object that explains it.
+pub type Tolerance = F64 where it > 0.0 and it.is_finite(), "must be a number above 0"
+
+pub type ArcsecondsPerSecond = F64
+
+// A star or an asteroid, which moves in a straight line from where it was at `epoch`.
+pub data KnownObject {
+  id: Text,
+  epoch: Moment,
+  plane: Plane,  // touches the sky where the object was
+  error: Arcseconds,
+  east_rate: ArcsecondsPerSecond,
+  north_rate: ArcsecondsPerSecond,
+  rate_error: ArcsecondsPerSecond,
+}
+
+fn KnownObject.place_at(self, time: Moment) -> Place {
+  elapsed = (time - @epoch).float_seconds()
+  @plane.place(@east_rate * elapsed, @north_rate * elapsed)
+}
+
+// Independent errors add in quadrature, and an error in a rate grows with the time it's used for.
+fn combined_error(
+  alert: Alert,
+  epoch: Moment,
+  error: Arcseconds,
+  rate_error: ArcsecondsPerSecond,
+) -> Arcseconds {
+  drift = rate_error * (alert.time - epoch).float_seconds()
+  alert.error.hypot(error.hypot(drift))
+}
+
+// An object that fits an alert, with how far apart they were at the alert's instant.
+pub data Candidate { object: KnownObject, separation: Arcseconds, sigmas: F64 }
+
+// Returns a candidate for each of the objects that fits the alert.
+pub fn candidates(alert: Alert, objects: [KnownObject], tolerance: Tolerance) -> List<Candidate> {
+  seen_at = alert.place()
+  objects.filter_map(object => {
+    separation = seen_at.separation(object.place_at(alert.time))
+    sigmas = separation / combined_error(alert, object.epoch, object.error, object.rate_error)
+    if sigmas <= tolerance { Candidate { object, separation, sigmas } } else { none }
+  })
+}
+
+// The most that a service says any of its objects moves, or is uncertain by.
+pub data Extremes { error: Arcseconds, rate: ArcsecondsPerSecond, rate_error: ArcsecondsPerSecond }
+
+// Returns the circle that, at `epoch`, held every object that could fit the alert.
+pub fn surroundings(
+  alert: Alert,
+  epoch: Moment,
+  extremes: Extremes,
+  tolerance: Tolerance,
+) -> Circle {
+  travel = extremes.rate * (alert.time - epoch).float_seconds().abs()
+  doubt = tolerance * combined_error(alert, epoch, extremes.error, extremes.rate_error)
+  Circle { center: alert.place(), radius: travel + doubt + sky.margin }
+}
