@@ -61,3 +61,9 @@ pub fn surroundings(
   doubt = tolerance * combined_error(alert, epoch, extremes.error, extremes.rate_error)
   Circle { center: alert.place(), radius: travel + doubt + sky.margin }
 }
+
+// Whether a service's answers took in all of an alert's surroundings, and if not, why.
+pub type Coverage = full | gap(Text)
+
+// What one service knows about one alert. No object is among the candidates twice.
+pub data Finding { coverage: Coverage, candidates: List<Candidate> }
