@@ -55,3 +55,43 @@ pub fn Plane.place(self, east: Arcseconds, north: Arcseconds) -> Place {
 pub data Circle { center: Place, radius: Arcseconds }
 
 pub fn Circle.has(self, place: Place) -> Bool { @center.separation(place) <= @radius }
+
+// The corners of the box, in space, that holds the circles' centers.
+fn corners(circles: [Circle]) -> (Vec3<F64>, Vec3<F64>) {
+  require not circles.is_empty()
+
+  var low = circles[0].center.vector, high = circles[0].center.vector
+  for circle in circles {
+    low = low.min(circle.center.vector)
+    high = high.max(circle.center.vector)
+  }
+
+  (low, high)
+}
+
+// Returns a small circle that holds all of these, though not always the smallest.
+pub fn enclosing(circles: [Circle]) -> Circle {
+  require not circles.is_empty()
+
+  // Circles on opposite sides of the sky may have no middle. Any center is right, only wider.
+  (low, high) = corners(circles)
+  center = Place { vector: (low + high).normalize() else circles[0].center.vector }
+
+  var radius = 0.0
+  for circle in circles {
+    radius = max(radius, center.separation(circle.center) + circle.radius)
+  }
+
+  Circle { center, radius }
+}
+
+// Cuts across the longest side of the box that holds the circles' centers, and returns whether each
+// is on the near side. If the centers coincide, all are on one side.
+pub fn bisect(circles: [Circle]) -> List<Bool> {
+  require not circles.is_empty()
+
+  (low, high) = corners(circles)
+  axis = (high - low).dominant_axis()
+  middle = (low + high).component(axis) / 2.0
+  circles.map(circle => circle.center.vector.component(axis) < middle)
+}

@@ -35,3 +35,24 @@ test "a short step in the plane follows a great circle" (field: Field, east: i8,
   place = Plane.at(field.ra, field.dec).place(F64(east), F64(north))
   expect place.separation(place_of(shifted(field.center(), F64(east), F64(north)))) < 1e-4
 }
+
+test "an enclosing circle holds the edge of every circle" (field: Field, seed: u32) {
+  var rng = random.new(seed)
+  points = List.filled_by(1 + rng.below(5), _ => scattered(edit rng, field.center(), 3000.0))
+  whole = enclosing(points.map(point => Circle { center: place_of(point), radius: 50.0 }))
+  expect whole.radius < 7000.0
+  for point in points {
+    for bearing in 0..63 {
+      edge =
+        shifted(point, 49.999 * (F64(bearing) / 10.0).sin(), 49.999 * (F64(bearing) / 10.0).cos())
+      expect whole.has(place_of(edge))
+    }
+  }
+}
+
+test "circles on opposite sides of the sky can be enclosed" {
+  here = Place.at(0.0, 0.0)
+  there = Place { vector: -here.vector }
+  whole = enclosing([Circle { center: here, radius: 1.0 }, Circle { center: there, radius: 1.0 }])
+  expect whole.has(here) and whole.has(there)
+}

@@ -1,0 +1,52 @@
+// Which alerts share a search.
+import ./sky { Arcseconds, Circle }
+
+// An alert to search for, by its position in the night's list.
+pub data Target { index: Size, surroundings: Circle }
+
+// Some targets, and one circle that holds all of their surroundings.
+pub type Group { pub readonly targets: List<Target>, pub readonly circle: Circle }
+
+// Halving a group whose circle is within this factor of its widest target's would only ask for much
+// the same piece of sky twice.
+const tight_ratio = 1.5
+
+pub fn Group.new(take targets: List<Target>) -> Group {
+  require not targets.is_empty()
+
+  circle = sky.enclosing(targets.map(target => target.surroundings))
+  Group { targets, circle }
+}
+
+// Returns two groups that have these targets between them, or none if they're too close together
+// for that to help.
+pub fn Group.halves(self) -> (Group, Group)? {
+  if @targets.any(target => @circle.radius <= tight_ratio * target.surroundings.radius) {
+    return none
+  }
+
+  var near = List<Target>(), far = List<Target>()
+  for i, is_near in sky.bisect(@targets.map(target => target.surroundings)) {
+    if is_near { near.push(@targets[i]) } else { far.push(@targets[i]) }
+  }
+
+  if near.is_empty() or far.is_empty() { return none }
+  (Group(near), Group(far))
+}
+
+// Puts each target in one group. A group is wider than `radius` only if it can't be halved.
+pub fn gather(take targets: List<Target>, radius: Arcseconds) -> List<Group> {
+  if targets.is_empty() { return [] }
+
+  var groups = List<Group>(), pending: List<Group> = [Group(targets)]
+  while pending.pop() is some(group) {
+    if group.circle.radius > radius and group.halves() is some((near, far)) {
+      pending.push(far)
+      pending.push(near)
+    } else {
+      groups.push(group)
+    }
+  }
+
+  groups
+}
