@@ -1,0 +1,66 @@
+// A made-up sky, and a slow and obvious way to match alerts against all of it, with no searches.
+import random
+import ./alerts { Alert }
+import ./helpers { Coordinates, alert_at, between, distance, midnight, scattered, shifted }
+
+// Its rates are in arcseconds a second.
+pub data Body {
+  id: Text,
+  epoch: Moment,
+  point: Coordinates,
+  error: F64 = 0.4,
+  east_rate: F64 = 0.0,
+  north_rate: F64 = 0.0,
+  rate_error: F64 = 0.0,
+}
+
+pub fn Body.point_at(self, time: Moment) -> Coordinates {
+  seconds = (time - @epoch).float_seconds()
+  shifted(@point, @east_rate * seconds, @north_rate * seconds)
+}
+
+pub fn Body.fits(self, alert: Alert) -> Bool {
+  drift = @rate_error * (alert.time - @epoch).float_seconds()
+  sigma = (alert.error * alert.error + @error * @error + drift * drift).sqrt()
+  distance(@point_at(alert.time), Coordinates { ra: alert.ra, dec: alert.dec }) <= 5.0 * sigma
+}
+
+pub fn fitting_ids(alert: Alert, bodies: [Body]) -> List<Text> {
+  bodies.filter(body => body.fits(alert)).map(body => body.id).sorted()
+}
+
+// Each has an error of under 0.5, and a rate of under `max_rate` that's known to 1% of that.
+pub fn random_bodies(
+  edit rng: random.Rng,
+  prefix: Str,
+  count: Size,
+  center: Coordinates,
+  epoch: Moment,
+  max_rate: F64,
+) -> List<Body> {
+  List.filled_by(count, i => Body {
+    id: "{prefix}{i}",
+    epoch,
+    point: scattered(edit rng, center, 150.0),
+    error: between(edit rng, 0.0, 0.5),
+    east_rate: between(edit rng, -0.7, 0.7) * max_rate,
+    north_rate: between(edit rng, -0.7, 0.7) * max_rate,
+    rate_error: between(edit rng, 0.0, 0.01) * max_rate,
+  })
+}
+
+// Each is close to one of the bodies, so that some just fit and some just miss. They're in three
+// exposures, all within five minutes of midnight.
+pub fn random_alerts(edit rng: random.Rng, count: Size, bodies: [Body]) -> List<Alert> {
+  List.filled_by(count, i => {
+    exposure = rng.below(3)
+    time = midnight() + 290s * (exposure - 1)
+    point = scattered(edit rng, bodies[rng.below(bodies.size)].point_at(time), 3.0)
+    Alert {
+      ..alert_at("a{i}", point),
+      exposure: "e{exposure}",
+      time,
+      error: between(edit rng, 0.05, 0.6),
+    }
+  })
+}

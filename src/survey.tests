@@ -1,0 +1,91 @@
+import random
+import ./helpers { Coordinates, Field, alert_at, distance, midnight, moment, shifted }
+import ./model { Body, fitting_ids, random_alerts, random_bodies }
+import ./sky { Plane }
+
+const extremes = Extremes { error: 0.5, rate: 0.1, rate_error: 0.001 }
+const terms = Terms { epochs: :on_request, extremes, max_radius: 3600.0 }
+const usual = Settings { tolerance: 5.0, search_radius: 1800.0, parallel: 4 }
+
+shared port Calls = CallLog { add, circles }
+
+type CallLog { asked: List<Circle> = [] }
+
+fn CallLog.add(edit self, circle: Circle) { @asked.push(circle) }
+
+fn CallLog.circles(self) -> List<Circle> { @asked }
+
+with Calls = CallLog {}
+
+// Answers as a service that returns at most `limit` objects would.
+fn look_up(bodies: [Body], limit: Int, circle: Circle) -> Answer {
+  Calls.add(circle)
+  center = Coordinates { ra: circle.center.ra(), dec: circle.center.dec() }
+  inside = bodies.filter(body => distance(body.point, center) <= circle.radius)
+  if inside.size > limit { return :overflow }
+  :complete(inside.map(body => KnownObject {
+    id: body.id,
+    epoch: body.epoch,
+    plane: Plane.at(body.point.ra, body.point.dec),
+    error: body.error,
+    east_rate: body.east_rate,
+    north_rate: body.north_rate,
+    rate_error: body.rate_error,
+  }))
+}
+
+fn ids(finding: Finding) -> List<Text> { finding.candidates.map(each => each.object.id).sorted() }
+
+test "however searches are grouped or subdivided, the matches are the model's" (
+  field: Field,
+  seed: u32,
+) {
+  var rng = random.new(seed)
+  bodies = random_bodies(edit rng, "x", 60, field.center(), midnight(), 0.1)
+  alerts = random_alerts(edit rng, 20, bodies)
+  (search_radius, limit) = each((1800.0, 60), (100.0, 60), (0.0, 60), (1800.0, 30))
+  settings = Settings { ..usual, search_radius }
+  findings = run(alerts, terms, settings, (circle, _) => look_up(bodies, limit, circle))
+  expect findings.all(finding => finding.coverage is :full)
+  expect findings.map(finding => ids(finding)) == alerts.map(alert => fitting_ids(alert, bodies))
+}
+
+test "a field takes one search for each epoch" {
+  center = each(Field.all).center()
+  alerts = List.filled_by(20, i => {
+    Alert {
+      ..alert_at("a{i}", shifted(center, 50.0 * F64(i - 10), 0.0)),
+      time: midnight() + 30s * i,
+    }
+  })
+
+  _ = run(alerts, terms, usual, (circle, _) => look_up([], 10, circle))
+  expect Calls.circles().size == 2
+}
+
+test "an epoch is the nearest ten minutes" {
+  (time, expected) = each(
+    ("2027-01-09T00:04:59.999999Z", "2027-01-09T00:00:00Z"),
+    ("2027-01-09T00:05:00Z", "2027-01-09T00:10:00Z"),
+    ("2027-01-09T23:56:00Z", "2027-01-10T00:00:00Z"),
+    ("1950-04-12T03:14:00Z", "1950-04-12T03:10:00Z"),
+  )
+  expect Epochs.on_request.nearest(moment(time)) == moment(expected)
+}
+
+test "a search that fails leaves a gap for its own alerts only" {
+  alerts = [alert_at("a", Field.ordinary.center()), alert_at("b", Field.north_pole.center())]
+  findings = run(alerts, terms, usual, (circle, _) => {
+    if circle.center.dec() > 80.0 { :failed("it's down") } else { :complete([]) }
+  })
+
+  expect findings.map(finding => finding.coverage) == [:full, :gap("it's down")]
+}
+
+test "a service that always overflows covers nothing" {
+  alerts =
+    List.filled_by(4, i => alert_at("a{i}", shifted(Field.ordinary.center(), 50.0 * F64(i), 0.0)))
+  findings = run(alerts, terms, usual, (circle, _) => look_up([], -1, circle))
+  expect findings.all(finding => finding.coverage is :gap(_))
+  expect Calls.circles().size <= 20
+}
