@@ -65,5 +65,15 @@ pub fn surroundings(
 // Whether a service's answers took in all of an alert's surroundings, and if not, why.
 pub type Coverage = full | gap(Text)
 
-// What one service knows about one alert. No object is among the candidates twice.
+// What one service knows about one alert. The candidates are best first, and each is there once.
 pub data Finding { coverage: Coverage, candidates: List<Candidate> }
+
+// Searches overlap, so some of these may be here already.
+pub fn Finding.add(edit self, take found: List<Candidate>) {
+  if found.is_empty() { return }
+
+  @candidates.append(found)
+  @candidates.sort_by(candidate => (candidate.sigmas, candidate.object.id[..]))
+  var ids = Set<Text>()
+  @candidates.retain(candidate => ids.add(candidate.object.id))
+}

@@ -95,3 +95,34 @@ pub fn bisect(circles: [Circle]) -> List<Bool> {
   middle = (low + high).component(axis) / 2.0
   circles.map(circle => circle.center.vector.component(axis) < middle)
 }
+
+pub fn Circle.overlaps(self, other: Circle) -> Bool {
+  @center.separation(other.center) <= @radius + other.radius
+}
+
+// A square of a plane, for covering a circle with smaller ones.
+pub type Tile { plane: Plane, east: Arcseconds, north: Arcseconds, half_side: Arcseconds }
+
+// Returns the square that the circle just fits in. A plane shows less than half of the sky.
+pub fn Tile.around(circle: Circle) -> Tile {
+  require circle.radius < 90.0 * arcseconds_per_degree
+
+  Tile {
+    plane: Plane.at(circle.center.ra(), circle.center.dec()),
+    east: 0.0,
+    north: 0.0,
+    half_side: arcseconds(radians(circle.radius).tan()),
+  }
+}
+
+pub fn Tile.quarters(self) -> List<Tile> {
+  half_side = @half_side / 2.0
+  [(-1.0, -1.0), (-1.0, 1.0), (1.0, -1.0), (1.0, 1.0)].map(((east, north)) => {
+    Tile { ..self, east: @east + east * half_side, north: @north + north * half_side, half_side }
+  })
+}
+
+// Returns a circle that holds the whole tile.
+pub fn Tile.circle(self) -> Circle {
+  Circle { center: @plane.place(@east, @north), radius: @half_side.hypot(@half_side) + margin }
+}

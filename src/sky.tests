@@ -56,3 +56,12 @@ test "circles on opposite sides of the sky can be enclosed" {
   whole = enclosing([Circle { center: here, radius: 1.0 }, Circle { center: there, radius: 1.0 }])
   expect whole.has(here) and whole.has(there)
 }
+
+test "a circle's tiles cover it, out to its edge" (field: Field, bearing: u16, depth: u8) {
+  radius = each(2.0, 100.0, 54_000.0)
+  out = radius * each(0.0, 0.5, 1.0)
+  place = place_of(shifted(field.center(), out * F64(bearing).sin(), out * F64(bearing).cos()))
+  var tiles: List<Tile> = [Tile.around(Circle { center: place_of(field.center()), radius })]
+  for _ in 0..depth % 4 { tiles = tiles.flat_map(tile => tile.quarters()) }
+  expect tiles.any(tile => tile.circle().has(place))
+}

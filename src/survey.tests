@@ -8,6 +8,7 @@ const terms = Terms { epochs: :on_request, extremes, max_radius: 3600.0 }
 const usual = Settings { tolerance: 5.0, search_radius: 1800.0, parallel: 4 }
 
 shared port Calls = CallLog { add, circles }
+shared port Answered = CallLog { add, circles }
 
 type CallLog { asked: List<Circle> = [] }
 
@@ -15,12 +16,16 @@ fn CallLog.add(edit self, circle: Circle) { @asked.push(circle) }
 
 fn CallLog.circles(self) -> List<Circle> { @asked }
 
-with Calls = CallLog {}
+with Calls = CallLog {}, Answered = CallLog {}
+
+fn center_of(circle: Circle) -> Coordinates {
+  Coordinates { ra: circle.center.ra(), dec: circle.center.dec() }
+}
 
 // Answers as a service that returns at most `limit` objects would.
 fn look_up(bodies: [Body], limit: Int, circle: Circle) -> Answer {
   Calls.add(circle)
-  center = Coordinates { ra: circle.center.ra(), dec: circle.center.dec() }
+  center = center_of(circle)
   inside = bodies.filter(body => distance(body.point, center) <= circle.radius)
   if inside.size > limit { return :overflow }
   :complete(inside.map(body => KnownObject {
@@ -43,7 +48,7 @@ test "however searches are grouped or subdivided, the matches are the model's" (
   var rng = random.new(seed)
   bodies = random_bodies(edit rng, "x", 60, field.center(), midnight(), 0.1)
   alerts = random_alerts(edit rng, 20, bodies)
-  (search_radius, limit) = each((1800.0, 60), (100.0, 60), (0.0, 60), (1800.0, 30))
+  (search_radius, limit) = each((1800.0, 60), (100.0, 60), (0.0, 60), (1800.0, 30), (1800.0, 3))
   settings = Settings { ..usual, search_radius }
   findings = run(alerts, terms, settings, (circle, _) => look_up(bodies, limit, circle))
   expect findings.all(finding => finding.coverage is :full)
@@ -87,5 +92,73 @@ test "a service that always overflows covers nothing" {
     List.filled_by(4, i => alert_at("a{i}", shifted(Field.ordinary.center(), 50.0 * F64(i), 0.0)))
   findings = run(alerts, terms, usual, (circle, _) => look_up([], -1, circle))
   expect findings.all(finding => finding.coverage is :gap(_))
-  expect Calls.circles().size <= 20
+  expect Calls.circles().size <= 40
+}
+
+test "an alert is covered only if complete answers took in every point around it" (
+  field: Field,
+  seed: u32,
+) {
+  var rng = random.new(seed)
+  bodies = random_bodies(edit rng, "x", 60, field.center(), midnight(), 0.1)
+  alerts = random_alerts(edit rng, 8, bodies)
+  is_lost = List.filled_by(97, _ => rng.below(25) == 0)
+  findings = run(alerts, terms, usual, (circle, _) => {
+    answer = look_up(bodies, 3, circle)
+    if is_lost[Calls.circles().size % 97] { return :failed("it's down") }
+    if answer is :complete(_) { Answered.add(circle) }
+    answer
+  })
+
+  answered = Answered.circles()
+  for i, alert in alerts {
+    if findings[i].coverage is not :full { continue }
+    expect ids(findings[i]) == fitting_ids(alert, bodies)
+
+    seconds = (alert.time - midnight()).float_seconds().abs()
+    reach = 0.1 * seconds + 5.0 * (alert.error.powi(2) + 0.25 + (0.001 * seconds).powi(2)).sqrt()
+    for step in 0..40 {
+      (bearing, out) = (F64(step), reach * F64(1 + step % 4) / 4.0)
+      point = shifted(
+        Coordinates { ra: alert.ra, dec: alert.dec },
+        out * bearing.sin(),
+        out * bearing.cos(),
+      )
+      expect answered.any(circle => distance(point, center_of(circle)) <= circle.radius)
+    }
+  }
+}
+
+test "no search is wider than the service allows, even if one alert's surroundings are" {
+  center = each(Field.all).center()
+  asteroid = Body { id: "x", epoch: midnight(), point: center, east_rate: 0.1 }
+  time = midnight() + 290s
+  alert = Alert { ..alert_at("a", asteroid.point_at(time)), time }
+  narrow = Terms { ..terms, max_radius: 10.0 }
+  [finding] = run([alert], narrow, usual, (circle, _) => look_up([asteroid], 10, circle))
+    else panic("one alert")
+  expect finding.coverage is :full and ids(finding) == ["x"]
+  expect Calls.circles().all(circle => circle.radius <= 10.0)
+}
+
+test "a clump that no search can hold leaves a gap only for the alert beside it" {
+  center = Field.wraparound.center()
+  clump = List.filled_by(3, i => Body { id: "x{i}", epoch: midnight(), point: center })
+  alerts = [alert_at("a", shifted(center, 2.0, 0.0)), alert_at("b", shifted(center, 4.9, 0.0))]
+  findings = run(alerts, terms, usual, (circle, _) => look_up(clump, 2, circle))
+  expect findings.map(finding => finding.coverage)
+    == [:gap("even the smallest search overflowed"), :full]
+}
+
+test "an alert with a wild date isn't searched for, and doesn't spoil its neighbor" {
+  alert = alert_at("a", Field.ordinary.center())
+  alerts = [Alert { ..alert, time: moment("9999-01-01T00:00:00Z") }, alert]
+  findings = run(
+    alerts,
+    Terms { ..terms, epochs: :fixed(midnight()) },
+    usual,
+    (circle, _) => look_up([], 10, circle),
+  )
+  expect findings[0].coverage is :gap(_) and findings[1].coverage is :full
+  expect Calls.circles().size == 1
 }
