@@ -1,0 +1,144 @@
+// The star catalog and the asteroid service, over HTTP. README.md gives the protocol.
+import json { Json }
+import web
+import ./alerts { Declination, Name, RightAscension }
+import ./matching { Extremes, KnownObject }
+import ./sky { Arcseconds, Circle, Plane }
+import ./survey { Answer, Epochs, Terms }
+
+// A service gives its rates in arcseconds for each `rate_seconds`, which is a Julian year or an
+// hour.
+pub table Kind | title: Str             | rate_seconds: F64 {
+  stars        | "the star catalog"     | 31_557_600.0
+  asteroids    | "the asteroid service" | 3600.0
+}
+
+pub type Service { kind: Kind, api: web.Client }
+
+pub fn star_catalog(url: Url) -> Service { Service { kind: :stars, api: client_for(url) } }
+
+// A near asteroid is seen in different places from different observatories.
+pub fn asteroid_service(url: Url, observatory: Str) -> Service {
+  Service { kind: :asteroids, api: client_for(url.add_query_param("observatory", observatory)) }
+}
+
+// Every call only reads, so one that fails can simply be made again.
+fn client_for(url: Url) -> web.Client {
+  retry = web.Retry { max_attempts: 3, first_delay: 1s, statuses: [429, 500, 502, 503, 504] }
+  web.Client { site: web.site(url), timeout: 30s, retry }
+}
+
+type Amount = F64 where it >= 0.0 and it.is_finite(), "must be a number that's at least 0"
+type Radius = F64 where 0.0 < it <= 180.0, "must be above 0 and at most 180 degrees"
+
+data Info is Json {
+  epoch: Moment?,
+  max_radius: Radius,
+  max_error: Amount,
+  max_rate: Amount,
+  max_rate_error: Amount,
+}
+
+data Row is Json {
+  id: Name,
+  ra: RightAscension,
+  dec: Declination,
+  error: Amount,
+  east_rate: F64,
+  north_rate: F64,
+  rate_error: Amount,
+}
+
+// `truncated` has no default, because an answer that doesn't say it's whole can't be trusted to be.
+data Page is Json { epoch: Moment, truncated: Bool, objects: List<Row> }
+
+// Why a call gave nothing that can be used.
+pub type Trouble { pub readonly reason: Text }
+
+// Returns the body of a 200, or none if it's too large to take.
+fn Service.fetch(self, path: Url) -> List<u8>? {
+  match take @api.send(path, web.Request { decompress: true }) {
+    :response(response) if response.status == 200 => take response.body
+    :response(response) => fail Trouble { reason: "it answered with status {response.status}" }
+    :too_large(200, :body | :decompressed) => none
+    other => fail Trouble { reason: other.describe() }
+  }
+}
+
+fn decode<T: Json + Owned>(body: [u8]) -> T {
+  json.decode<T>(body) catch e { fail Trouble { reason: "its answer can't be read: {e}" } }
+}
+
+pub fn Service.terms(self) -> Terms {
+  body = @fetch("/info") else fail Trouble { reason: "its answer to /info is too large" }
+  info = decode<Info>(body)
+  epochs: Epochs = match @kind {
+    :stars => :fixed(info.epoch else fail Trouble { reason: "its answer to /info has no epoch" })
+    :asteroids => :on_request
+  }
+
+  extremes = Extremes {
+    error: info.max_error,
+    rate: info.max_rate / @kind.rate_seconds,
+    rate_error: info.max_rate_error / @kind.rate_seconds,
+  }
+
+  Terms { epochs, extremes, max_radius: info.max_radius * sky.arcseconds_per_degree }
+}
+
+// Nine places of a degree are far finer than `sky.margin`. Services often refuse a right ascension
+// of 360, so it's rounded first and then wrapped.
+fn search_path(circle: Circle, epoch: Moment) -> Url {
+  ra = circle.center.ra().round_to(9).floor_mod(360.0).to_fixed(9)
+  dec = circle.center.dec().to_fixed(9)
+  radius = (circle.radius / sky.arcseconds_per_degree).to_fixed(9)
+  "/search?ra={ra}&dec={dec}&radius={radius}&epoch={epoch}"
+}
+
+pub fn Service.search(self, terms: Terms, circle: Circle, epoch: Moment) -> Answer {
+  @try_search(terms, circle, epoch) catch e { :failed(e.reason) }
+}
+
+fn Service.try_search(self, terms: Terms, circle: Circle, epoch: Moment) -> Answer {
+  body = @fetch(search_path(circle, epoch)) else return :overflow
+  page = decode<Page>(body)
+  if page.truncated { return :overflow }
+  if page.epoch != epoch {
+    fail Trouble { reason: "it gave positions for {page.epoch}, and not for {epoch}" }
+  }
+
+  :complete(page.objects.map(row => {
+    object = row.object(@kind, epoch)
+    check_promises(object, terms.extremes, circle)
+    object
+  }))
+}
+
+fn Row.object(self, kind: Kind, epoch: Moment) -> KnownObject {
+  KnownObject {
+    id: @id,
+    epoch,
+    plane: Plane.at(@ra, @dec),
+    error: @error,
+    east_rate: @east_rate / kind.rate_seconds,
+    north_rate: @north_rate / kind.rate_seconds,
+    rate_error: @rate_error / kind.rate_seconds,
+  }
+}
+
+const position_slack: Arcseconds = 1.0  // A service may round its positions.
+const rate_slack = 1.000_000_001        // Changing a rate's unit rounds it.
+
+// Surroundings are sized from the extremes, so one object beyond them means that others could have
+// been missed. An object outside the circle means that the service searched somewhere else.
+fn check_promises(object: KnownObject, extremes: Extremes, circle: Circle) {
+  if object.error > extremes.error
+      or object.rate_error > extremes.rate_error
+      or object.east_rate.hypot(object.north_rate) > extremes.rate * rate_slack {
+    fail Trouble { reason: "{object.id} is faster or less certain than its /info allows" }
+  }
+
+  if circle.center.separation(object.plane.center()) > circle.radius + position_slack {
+    fail Trouble { reason: "{object.id} is outside the circle that was asked for" }
+  }
+}

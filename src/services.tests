@@ -1,0 +1,79 @@
+import ./helpers { midnight }
+import ./sky { Place }
+
+const limits = `"max_radius":1,"max_error":2,"max_rate":360,"max_rate_error":36`
+
+const row =
+  `{"id":"x","ra":10,"dec":-20,"error":2,"east_rate":216,"north_rate":-288,"rate_error":36}`
+
+const terms = Terms {
+  epochs: :on_request,
+  extremes: Extremes { error: 2.0, rate: 0.1, rate_error: 0.01 },
+  max_radius: 3600.0,
+}
+
+fn asteroids() -> Service { asteroid_service("https://asteroids.example/v1", "I41") }
+
+fn page(rows: Str) -> Text {
+  `{"epoch":"2027-01-09T00:00:00Z","truncated":false,"objects":[` + rows + "]}"
+}
+
+fn answer_to(take replies: List<web.SendResult>) -> Answer {
+  with Http = web.FakeHttp { replies } {
+    asteroids().search(terms, Circle { center: Place.at(10.0, -20.0), radius: 36.0 }, midnight())
+  }
+}
+
+test "a service's terms are read in its own units" {
+  with_epoch = web.reply(200, `{"epoch":"2027-01-09T00:00:00Z",` + limits + "}")
+  without = web.reply(200, "\{{limits}}")
+  with Http = web.FakeHttp { replies: [without, with_epoch, without] } {
+    expect asteroids().terms() == terms
+
+    stars = star_catalog("https://stars.example")
+    found = stars.terms()
+    expect found.epochs == :fixed(midnight()) and found.extremes.rate == 360.0 / (365.25 * 86_400.0)
+    expect stars.terms() fails Trouble { reason: "its answer to /info has no epoch" }
+  }
+}
+
+test "a search names the observatory, and never a right ascension of 360" {
+  var http = web.FakeHttp { replies: [web.reply(200, page(""))] }
+  with Http = edit http {
+    circle = Circle { center: Place.at(359.999_999_999_9, -20.0), radius: 36.0 }
+    expect asteroids().search(terms, circle, midnight()) == :complete([])
+  }
+
+  expect http.sent[0].url
+    == "https://asteroids.example/v1/search?observatory=I41&ra=0.000000000&dec=-20.000000000&radius=0.010000000&epoch=2027-01-09T00%3A00%3A00.000Z"
+}
+
+test "a whole answer gives its objects, after a retry if need be" {
+  :complete([object]) =
+    answer_to([web.reply(503), web.reply(200, page(row))]) else panic("one object")
+  expect object.id == "x" and object.east_rate == 0.06 and object.north_rate == -0.08
+}
+
+test "an answer that's truncated or too large is an overflow" {
+  expect answer_to([web.reply(200, page(row).replace("false", "true"))]) == :overflow
+  expect answer_to([:too_large(200, :body)]) == :overflow
+}
+
+test "an answer that can't be trusted is a failure, and not an empty sky" {
+  whole = page(row)
+  (status, body, reason) = each(
+    (404, whole, "status 404"),
+    (206, whole, "status 206"),
+    (200, "<html>", "can't be read"),
+    (200, whole.replace("]}", ""), "can't be read"),
+    (200, whole.replace(`"truncated":false,`, ""), "truncated"),
+    (200, whole.replace("objects", "rows"), "objects"),
+    (200, whole.replace("T00:00", "T00:10"), "positions for"),
+    (200, whole.replace(`"dec":-20`, `"dec":-91`), "dec"),
+    (200, whole.replace(`"dec":-20`, `"dec":20`), "outside the circle"),
+    (200, whole.replace(`"error":2`, `"error":2.1`), "less certain"),
+    (200, whole.replace(`"rate_error":36`, `"rate_error":37`), "less certain"),
+    (200, whole.replace("216", "217"), "faster"),
+  )
+  expect answer_to([web.reply(u16(status), body)]) is :failed(why) and why.contains(reason)
+}
