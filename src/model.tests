@@ -64,3 +64,14 @@ pub fn random_alerts(edit rng: random.Rng, count: Size, bodies: [Body]) -> List<
     }
   })
 }
+
+pub fn sightings(alert: Alert, new_alerts: [Alert]) -> Int {
+  as_body = Body {
+    id: alert.id,
+    epoch: alert.time,
+    point: Coordinates { ra: alert.ra, dec: alert.dec },
+    error: alert.error,
+  }
+
+  Set.of(new_alerts.filter(other => as_body.fits(other)).map(other => other.exposure)).size
+}
