@@ -1,0 +1,118 @@
+// The night's report, which has each alert in one of four lists.
+import json { Json }
+import ./alerts { Alert }
+import ./matching { Candidate, Tolerance }
+import ./ranking
+import ./verdicts { Evidence }
+
+pub type ObjectKind = star | asteroid
+pub type Doubt = several_objects | shared_asteroid
+
+// `separation` is in arcseconds.
+pub data Match { kind: ObjectKind, id: Text, separation: F64, sigmas: F64 }
+
+pub data FollowUp is Json {
+  rank: Int,
+  alert: Text,
+  ra: F64,
+  dec: F64,
+  magnitude: F64,
+  sightings: Int,
+}
+
+pub data Ambiguous is Json { alert: Text, reason: Doubt, candidates: List<Match> }
+pub data Known is Json { alert: Text, object: Match }
+
+// `stars` and `asteroids` say why that service left a gap, if it did.
+pub data Unchecked is Json { alert: Text, stars: Text?, asteroids: Text?, candidates: List<Match> }
+
+pub data Report is Json {
+  follow_up: List<FollowUp> = [],
+  ambiguous: List<Ambiguous> = [],
+  known: List<Known> = [],
+  unchecked: List<Unchecked> = [],
+}
+
+pub fn build(night: [Evidence], tolerance: Tolerance) -> Report {
+  var report = Report {}, new_alerts = List<Alert>()
+  for i, verdict in verdicts.judge(night) {
+    evidence = night[i]
+    alert = evidence.alert.id
+    match verdict {
+      :new => new_alerts.push(evidence.alert)
+      :star =>
+        report.known.push(Known { alert, object: describe(:star, evidence.stars.candidates[0]) })
+      :asteroid => report.known.push(Known {
+        alert,
+        object: describe(:asteroid, evidence.asteroids.candidates[0]),
+      })
+      :several_objects => report.ambiguous.push(ambiguous(evidence, :several_objects))
+      :shared_asteroid => report.ambiguous.push(ambiguous(evidence, :shared_asteroid))
+      :unchecked => report.unchecked.push(unchecked(evidence))
+    }
+  }
+
+  for i, lead in ranking.rank(new_alerts, tolerance) {
+    report.follow_up.push(follow_up(i + 1, lead))
+  }
+
+  report
+}
+
+fn follow_up(rank: Int, lead: ranking.Lead) -> FollowUp {
+  alert = lead.alert
+  FollowUp {
+    rank,
+    alert: alert.id,
+    ra: alert.ra,
+    dec: alert.dec,
+    magnitude: alert.magnitude,
+    sightings: lead.sightings,
+  }
+}
+
+fn ambiguous(evidence: Evidence, reason: Doubt) -> Ambiguous {
+  Ambiguous { alert: evidence.alert.id, reason, candidates: all_matches(evidence) }
+}
+
+fn unchecked(evidence: Evidence) -> Unchecked {
+  Unchecked {
+    alert: evidence.alert.id,
+    stars: if evidence.stars.coverage is :gap(reason) { reason } else { none },
+    asteroids: if evidence.asteroids.coverage is :gap(reason) { reason } else { none },
+    candidates: all_matches(evidence),
+  }
+}
+
+fn all_matches(evidence: Evidence) -> List<Match> {
+  stars = evidence.stars.candidates.map(candidate => describe(:star, candidate))
+  asteroids = evidence.asteroids.candidates.map(candidate => describe(:asteroid, candidate))
+  (stars + asteroids).sorted_by(each => each.sigmas)
+}
+
+fn describe(kind: ObjectKind, candidate: Candidate) -> Match {
+  Match {
+    kind,
+    id: candidate.object.id,
+    separation: candidate.separation.round_to(3),
+    sigmas: candidate.sigmas.round_to(2),
+  }
+}
+
+// One JSON object with a line for each alert, so that people and grep can read it too.
+pub fn Report.text(self) -> Text {
+  sections = [
+    section("follow_up", @follow_up),
+    section("ambiguous", @ambiguous),
+    section("known", @known),
+    section("unchecked", @unchecked),
+  ]
+  "\{\n{sections.join(",\n")}\n\}\n"
+}
+
+fn section<T: Json>(name: Str, entries: [T]) -> Text {
+  if entries.is_empty() { return "  {json.quote(name)}: []" }
+
+  lines = entries.map(entry => "    {json.encode(entry)}")
+  "  {json.quote(name)}: [\n{lines.join(",\n")}\n  ]"
+}
