@@ -1,20 +1,48 @@
-// is-that-light-new ALERTS
+// is-that-light-new ALERTS --observatory CODE
 //
-// Reads a night's alerts.
+// Checks a night's alerts against the star catalog at STARS_URL and the asteroid service at
+// ASTEROIDS_URL, and prints a report.
 import cli
+import client
+import error
 import io
+import settings
 import system
-import ./alerts { Alert }
+import ./alerts { Alert, Name }
+import ./evidence
+import ./matching { Tolerance }
+import ./report { Report }
+import ./services { Service }
+import ./sky
+import ./survey
 
-// Checks a night's sky alerts against a star catalog and an asteroid service.
+// Checks a night's sky alerts against the star catalog at STARS_URL and the asteroid service at
+// ASTEROIDS_URL, and ranks the ones that nothing known explains.
 data Options {
-  alerts: cli.FileOrDash,  // a CSV file of alerts, or - for standard input
+  alerts: cli.FileOrDash,        // a CSV file of alerts, or - for standard input
+  observatory: Name,             // the code that the asteroid service knows the observatory by
+  sigmas: Tolerance = 5.0,       // how many standard deviations away a match may be
+  search_radius: Degrees = 0.5,  // how wide a search that alerts share may be
+  parallel: Parallel = 4,        // how many searches each service is sent at once
 }
 
-Options is cli.Cli { alerts as "ALERTS" }
+Options is cli.Cli {
+  alerts as "ALERTS",
+  observatory as "--observatory CODE",
+  search_radius as "--search-radius DEGREES"
+}
 
-// The ways that a run can fail. Each one holds the message for the user.
-type Failure = bad_input(Text)
+type Degrees = F64 where 0.0 <= it <= 180.0, "must be 0 to 180"
+type Parallel = Int where it >= 1
+
+// The ways that a run can end with no report. Each one holds the message for the user.
+type Failure = bad_input(Text) | output_lost(Text)
+
+fn connect(observatory: Str) -> (Service, Service) {
+  stars = settings.url("STARS_URL") else fail error.other("STARS_URL isn't set")
+  asteroids = settings.url("ASTEROIDS_URL") else fail error.other("ASTEROIDS_URL isn't set")
+  (services.star_catalog(stars), services.asteroid_service(asteroids, observatory))
+}
 
 fn read_alerts(file: cli.FileOrDash) -> List<Alert> {
   bytes = io.reader_or_stdin(file.path()).read_all() catch e { fail Failure.bad_input("{e}") }
@@ -22,10 +50,31 @@ fn read_alerts(file: cli.FileOrDash) -> List<Alert> {
   alerts.parse(text) catch e { fail Failure.bad_input("{file.text()}: {e}") }
 }
 
-fn run(options: Options) -> u8 {
+fn check(options: Options) -> Report {
+  (stars, asteroids) = connect(options.observatory) catch e { fail Failure.bad_input("{e}") }
   night = read_alerts(options.alerts)
-  Log.line("{night.size} alerts")
-  0
+  survey_settings = survey.Settings {
+    tolerance: options.sigmas,
+    search_radius: options.search_radius * sky.arcseconds_per_degree,
+    parallel: options.parallel,
+  }
+
+  // The report says why each failed search failed, so the client needn't log it too.
+  with Http = client.new_pool(quiet: true) {
+    report.build(evidence.gather(night, stars, asteroids, survey_settings), options.sigmas)
+  }
+}
+
+fn run(options: Options) -> u8 {
+  found = check(options)
+  io.write_stdout(found.text()) catch e {
+    fail Failure.output_lost("the report is incomplete: {e}")
+  }
+
+  Log.line(
+    "{found.follow_up.size} new, {found.ambiguous.size} ambiguous, {found.known.size} known, {found.unchecked.size} unchecked"
+  )
+  if found.unchecked.is_empty() { 0 } else { 1 }
 }
 
 fn report_error(exit_code: u8, message: Str) -> u8 {
@@ -37,6 +86,7 @@ fn main() -> u8 {
   run(options) catch failure {
     match failure {
       :bad_input(message) => report_error(2, message)
+      :output_lost(message) => report_error(3, message)
     }
   }
 }

@@ -1,23 +1,237 @@
-// These tests run the real main on a simulated machine.
-import server/scenarios { CommandResult, run_command }
+// These tests run the real main against two fake services, on a simulated network and clock.
+import json
+import random
+import server/scenarios {
+  CommandResult, FakeResponse, PeerRequest, Peers, peer_address, run_command, set_peer,
+  start_command,
+}
+import ./helpers { Coordinates, Field, alert_at, distance, midnight, moment, shifted }
+import ./model { Body }
 
 with scenarios
 
+// ## The fake services
+
+const year = 365.25 * 86_400.0
+
+fn catalog_epoch() -> Moment { moment("2016-01-01T00:00:00Z") }
+
+shared type Services {
+  stars: List<Body> = [],
+  asteroids: List<Body> = [],
+  limit: Int = 100,
+  searches: Int = 0,
+}
+
+Services is Peers {
+  fn respond(edit self, request: PeerRequest) -> FakeResponse {
+    is_stars = request.peer == "stars"
+    expect request.query.get("observatory") == if is_stars { none } else { "I41" }
+    match request.route {
+      ["GET", "info"] if is_stars => FakeResponse {
+        body: `{"epoch":"2016-01-01T00:00:00Z","max_radius":1,"max_error":0.5,"max_rate":3,"max_rate_error":0.03}`,
+      }
+      ["GET", "info"] => FakeResponse {
+        body: `{"max_radius":1,"max_error":0.5,"max_rate":360,"max_rate_error":3.6}`,
+      }
+      ["GET", "search"] => {
+        @searches += 1
+        if is_stars {
+          page(request, @stars, year, @limit)
+        } else {
+          page(request, @asteroids, 3600.0, @limit)
+        }
+      }
+      else => FakeResponse { status: 404 }
+    }
+  }
+}
+
+fn Services.fill(edit self, stars: [Body], asteroids: [Body], limit: Int) {
+  @stars = stars
+  @asteroids = asteroids
+  @limit = limit
+}
+
+with Peers = Services {}
+
+fn number(request: PeerRequest, name: Str) -> F64 {
+  request.query[name].to_float() else panic("that's a number")
+}
+
+fn page(request: PeerRequest, bodies: [Body], rate_seconds: F64, limit: Int) -> FakeResponse {
+  center = Coordinates { ra: number(request, "ra"), dec: number(request, "dec") }
+  radius = number(request, "radius")
+  epoch = moment(request.query["epoch"])
+  expect 0.0 <= center.ra < 360.0 and center.dec.abs() <= 90.0 and 0.0 < radius <= 1.0
+
+  inside = bodies.filter(body => distance(body.point_at(epoch), center) <= radius * 3600.0)
+  rows = inside.first_items(limit).map(body => {
+    point = body.point_at(epoch)
+    """
+      \{"id":"{body.id}","ra":{point.ra},"dec":{point.dec},"error":{body.error},
+      "east_rate":{body.east_rate * rate_seconds},"north_rate":{body.north_rate * rate_seconds},
+      "rate_error":{body.rate_error * rate_seconds}\}
+      """
+  })
+
+  FakeResponse {
+    body: "\{\"epoch\":\"{epoch}\",\"truncated\":{inside.size > limit},\"objects\":[{rows.join(",")}]\}",
+  }
+}
+
+// ## Running the tool
+
 const header = "id,exposure,time,ra,dec,error,magnitude\n"
 
-test "alerts that can't be read are refused" {
-  scenarios.run(main, autostart: false, () => {
-    expect run_command("x.csv") == CommandResult {
-      exit_code: 2,
-      stderr: "is-that-light-new: \"x.csv\": no such file or folder\n",
-    }
+fn with_services(scene: fn()) {
+  variables: [Str] = [
+    "STARS_URL={peer_address("stars")}",
+    "ASTEROIDS_URL={peer_address("asteroids")}",
+  ]
+  scenarios.run(main, autostart: false, settings: variables, scene)
+}
 
-    expect run_command("-", input: [255])
-      == CommandResult { exit_code: 2, stderr: "is-that-light-new: -: it isn't UTF-8\n" }
-    expect run_command("-", input: "{header}a,e1,2027-01-09T03:00:00Z,1,91,0.2,18\n")
-      == CommandResult {
-        exit_code: 2,
-        stderr: "is-that-light-new: -: dec: must be -90 to 90 degrees, on line 2\n",
-      }
+fn as_csv(night: [Alert]) -> Text {
+  header
+    + night
+      .map(a => "{a.id},{a.exposure},{a.time},{a.ra},{a.dec},{a.error},{a.magnitude}\n")
+      .join("")
+}
+
+// Runs the tool, and returns a short line for each entry of its report, in the report's order.
+fn verdicts_for(night: [Alert], options: Str = "") -> List<Text> {
+  ended = run_command("- --observatory I41 {options}", input: as_csv(night))
+  found = json.decode_strict<Report>(ended.stdout) catch e { panic("{ended.stderr}: {e}") }
+  expect ended.exit_code == if found.unchecked.is_empty() { 0 } else { 1 }
+
+  found.follow_up.map(entry => "{entry.alert} new")
+    + found.ambiguous.map(entry => {
+      "{entry.alert} {entry.reason} {entry.candidates.map(each => each.id).sorted().join(" ")}"
+    })
+    + found.known.map(entry => "{entry.alert} {entry.object.kind} {entry.object.id}")
+    + found.unchecked.map(entry => "{entry.alert} unchecked")
+}
+
+// Fills the services with a small field across right ascension 0, and returns its alerts.
+fn small_night() -> List<Alert> {
+  center = Field.wraparound.center()
+  runaway = Body {
+    id: "runaway",
+    epoch: catalog_epoch(),
+    point: shifted(center, -10.0, 0.0),
+    east_rate: 2.9 / year,
+  }
+
+  ceres = Body {
+    id: "ceres",
+    epoch: midnight(),
+    point: shifted(center, 0.0, 200.0),
+    north_rate: 0.05,
+  }
+
+  Peers.fill([runaway], [ceres], 100)
+
+  later = midnight() + 27m
+  [
+    alert_at("moved-star", runaway.point_at(midnight())),
+    alert_at("where-it-was", runaway.point),
+    alert_at("rock", ceres.point),
+    Alert { ..alert_at("rock-later", ceres.point_at(later)), exposure: "e2", time: later },
+  ]
+}
+
+const small_verdicts: List<Text> = [
+  "where-it-was new",
+  "moved-star star runaway",
+  "rock asteroid ceres",
+  "rock-later asteroid ceres",
+]
+
+// ## Tests
+
+test "moving objects are recognized, in one search for the stars and one for each epoch" {
+  with_services(() => {
+    expect verdicts_for(small_night()) == small_verdicts
+    expect Peers.searches == 3
+  })
+}
+
+test "--sigmas sets how far away a match may be" {
+  with_services(() => {
+    center = Field.ordinary.center()
+    Peers.fill([Body { id: "s", epoch: catalog_epoch(), point: center }], [], 100)
+    night = [alert_at("a", shifted(center, 2.0, 0.0))]
+    expect verdicts_for(night) == ["a star s"]
+    expect verdicts_for(night, "--sigmas 3.9") == ["a new"]
+  })
+}
+
+test "the whole report is the model's, however the searches are grouped" (field: Field, seed: u32) {
+  var rng = random.new(seed)
+  stars = model.random_bodies(edit rng, "s", 12, field.center(), catalog_epoch(), 3.0 / year)
+  var asteroids = model.random_bodies(edit rng, "x", 6, field.center(), midnight(), 0.1)
+  asteroids.push(Body { id: "on-a-star", epoch: midnight(), point: stars[0].point_at(midnight()) })
+  night = model.random_alerts(edit rng, 15, stars.first_items(3) + asteroids)
+  expected = model.verdicts(night, stars, asteroids)
+
+  with_services(() => {
+    for (options, limit) in [("", 100), ("--search-radius 0 --parallel 1", 100), ("", 2)] {
+      Peers.fill(stars, asteroids, limit)
+      found = verdicts_for(night, options)
+      expect found.sorted() == expected.sorted()
+    }
+  })
+}
+
+test "with either service out, nothing is called new" {
+  with_services(() => {
+    set_peer(each("stars", "asteroids"), each(:down, :stall, :drop, :status(404), :status(503)))
+    night = small_night()
+    expect verdicts_for(night) == night.map(alert => "{alert.id} unchecked")
+  })
+}
+
+test "a quiet night needs no service" {
+  with_services(() => {
+    set_peer("stars", :down, optional: true)
+    ended = run_command("- --observatory I41", input: header)
+    expect ended.exit_code == 0 and ended.stderr == "0 new, 0 ambiguous, 0 known, 0 unchecked\n"
+  })
+}
+
+fn refusal(message: Str) -> CommandResult {
+  CommandResult { exit_code: 2, stderr: "is-that-light-new: {message}\n" }
+}
+
+test "alerts that can't be read are refused" {
+  with_services(() => {
+    expect run_command("x.csv --observatory I41") == refusal("\"x.csv\": no such file or folder")
+    expect run_command("- --observatory I41", input: [255]) == refusal("-: it isn't UTF-8")
+    expect run_command(
+      "- --observatory I41",
+      input: "{header}a,e1,2027-01-09T03:00:00Z,1,91,0.2,18\n",
+    ) == refusal("-: dec: must be -90 to 90 degrees, on line 2")
+  })
+}
+
+test "a bad option or a missing address is refused" {
+  scenarios.run(main, autostart: false, () => {
+    expect run_command("- --observatory I41") == refusal("STARS_URL isn't set")
+    expect run_command("STARS_URL=http://stars.example - --observatory I41")
+      == refusal("ASTEROIDS_URL isn't set")
+    for option in ["--sigmas 0", "--search-radius -1", "--parallel 0"] {
+      ended = run_command("- --observatory I41 {option}")
+      expect ended.exit_code == 2 and ended.stderr.contains(option.cut(' ').0)
+    }
+  })
+}
+
+test "a report that nobody reads ends with 3" {
+  with_services(() => {
+    scenarios.write_file("night.csv", header)
+    process = start_command("night.csv --observatory I41")
+    process.close_output()
+    expect process.wait_for_exit(1m) == 3
   })
 }

@@ -75,3 +75,24 @@ pub fn sightings(alert: Alert, new_alerts: [Alert]) -> Int {
 
   Set.of(new_alerts.filter(other => as_body.fits(other)).map(other => other.exposure)).size
 }
+
+// Returns a line for each alert, which has its id, its verdict and the objects that fit it.
+pub fn verdicts(night: [Alert], stars: [Body], asteroids: [Body]) -> List<Text> {
+  night.map(alert => {
+    ids = fitting_ids(alert, stars + asteroids)
+    rivals = night.filter(other => other.id != alert.id and other.exposure == alert.exposure)
+    if ids.is_empty() { return "{alert.id} new" }
+
+    verdict = if asteroids.any(body => body.fits(alert) and rivals.any(other => body.fits(other))) {
+      "shared_asteroid"
+    } else if ids.size > 1 {
+      "several_objects"
+    } else if stars.any(body => body.fits(alert)) {
+      "star"
+    } else {
+      "asteroid"
+    }
+
+    "{alert.id} {verdict} {ids.join(" ")}"
+  })
+}

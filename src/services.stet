@@ -8,9 +8,9 @@ import ./survey { Answer, Epochs, Terms }
 
 // A service gives its rates in arcseconds for each `rate_seconds`, which is a Julian year or an
 // hour.
-pub table Kind | title: Str             | rate_seconds: F64 {
-  stars        | "the star catalog"     | 31_557_600.0
-  asteroids    | "the asteroid service" | 3600.0
+table Kind  | rate_seconds: F64 {
+  stars     | 31_557_600.0
+  asteroids | 3600.0
 }
 
 pub type Service { kind: Kind, api: web.Client }
