@@ -21,6 +21,7 @@ shared type Services {
   asteroids: List<Body> = [],
   limit: Int = 100,
   searches: Int = 0,
+  last_asteroid_ra: F64 = 360.0,
 }
 
 Services is Peers {
@@ -36,6 +37,10 @@ Services is Peers {
       }
       ["GET", "search"] => {
         @searches += 1
+        if not is_stars and number(request, "ra") > @last_asteroid_ra {
+          return FakeResponse { status: 500 }
+        }
+
         if is_stars {
           page(request, @stars, year, @limit)
         } else {
@@ -52,6 +57,8 @@ fn Services.fill(edit self, stars: [Body], asteroids: [Body], limit: Int) {
   @asteroids = asteroids
   @limit = limit
 }
+
+fn Services.refuse_asteroids_past(edit self, ra: F64) { @last_asteroid_ra = ra }
 
 with Peers = Services {}
 
@@ -99,9 +106,16 @@ fn as_csv(night: [Alert]) -> Text {
       .join("")
 }
 
-// Runs the tool, and returns a short line for each entry of its report, in the report's order.
+fn run_tool(night: [Alert], options: Str) -> CommandResult {
+  run_command("- --observatory I41 {options}", input: as_csv(night))
+}
+
 fn verdicts_for(night: [Alert], options: Str = "") -> List<Text> {
-  ended = run_command("- --observatory I41 {options}", input: as_csv(night))
+  verdicts_in(run_tool(night, options))
+}
+
+// Returns a short line for each entry of the report, in the report's order.
+fn verdicts_in(ended: CommandResult) -> List<Text> {
   found = json.decode_strict<Report>(ended.stdout) catch e { panic("{ended.stderr}: {e}") }
   expect ended.exit_code == if found.unchecked.is_empty() { 0 } else { 1 }
 
@@ -189,6 +203,50 @@ test "with either service out, nothing is called new" {
     set_peer(each("stars", "asteroids"), each(:down, :stall, :drop, :status(404), :status(503)))
     night = small_night()
     expect verdicts_for(night) == night.map(alert => "{alert.id} unchecked")
+  })
+}
+
+// Adds an asteroid, and returns two alerts of one exposure that it fits, one on each side of right
+// ascension 0. With a search radius of 0, each has a search of its own.
+fn rival_alerts() -> List<Alert> {
+  center = Coordinates { ra: 0.0, dec: 30.0 }
+  Peers.fill(
+    Peers.stars,
+    Peers.asteroids + [Body { id: "x", epoch: midnight(), point: center }],
+    100,
+  )
+  [alert_at("west", shifted(center, -2.2, 0.0)), alert_at("east", shifted(center, 2.2, 0.0))]
+}
+
+test "an asteroid is still contested when the search for the rival fails" {
+  with_services(() => {
+    night = rival_alerts()
+    expect verdicts_for(night, "--search-radius 0")
+      == ["west shared_asteroid x", "east shared_asteroid x"]
+
+    Peers.refuse_asteroids_past(180.0)
+    expect verdicts_for(night, "--search-radius 0") == ["east shared_asteroid x", "west unchecked"]
+  })
+}
+
+test "whatever fails, each alert has its true verdict or is unchecked" {
+  with_services(() => {
+    night = small_night() + rival_alerts()
+    expected = verdicts_for(night, "--search-radius 0")
+    expect not expected.any(line => line.ends_with("unchecked"))
+
+    for name in ["stars", "asteroids"] { set_peer(name, :flaky(each(0, 50))) }
+
+    ended = simulate(() => run_tool(night, "--search-radius 0"))
+
+    // There's no report to judge if a signal ended the tool, or one of its own streams failed.
+    if ended.exit_code is 137 | 143 { return }
+    if ended.exit_code == 2 and ended.stderr.contains("standard input") { return }
+    if ended.exit_code == 3 and ended.stderr.contains("standard output") { return }
+
+    found = verdicts_in(ended)
+    expect found.size == night.size
+    expect found.all(line => expected.has(line) or line.ends_with("unchecked"))
   })
 }
 
