@@ -2,8 +2,8 @@
 import json
 import random
 import server/scenarios {
-  CommandResult, FakeResponse, PeerRequest, Peers, peer_address, run_command, set_peer,
-  start_command,
+  Behavior, CommandResult, FakeResponse, PeerRequest, Peers, peer_address, run_command, set_peer,
+  set_peer_behavior, start_command,
 }
 import ./helpers { Coordinates, Field, alert_at, distance, midnight, moment, shifted }
 import ./model { Body }
@@ -247,6 +247,29 @@ test "whatever fails, each alert has its true verdict or is unchecked" {
     found = verdicts_in(ended)
     expect found.size == night.size
     expect found.all(line => expected.has(line) or line.ends_with("unchecked"))
+  })
+}
+
+// Forty alerts that each need a search of their own.
+fn scattered_night() -> List<Alert> {
+  List.filled_by(40, i => alert_at("a{i}", Coordinates { ra: 9.0 * F64(i) + 1.0, dec: 0.0 }))
+}
+
+test "a service that stops answering isn't waited for all night" {
+  with_services(() => {
+    set_peer_behavior("stars", Behavior { path: "/search", response: :stall })
+    start = Clock.now()
+    ended = run_tool(scattered_night(), "")
+    expect verdicts_in(ended).count(line => line.ends_with("unchecked")) == 40
+    expect ended.stdout.contains("it wasn't asked") and Clock.now() - start < 7m
+    expect Peers.searches == 40  // The other service is still asked.
+  })
+}
+
+test "errors for one part of the sky don't stop the searches of the rest" {
+  with_services(() => {
+    Peers.refuse_asteroids_past(45.0)
+    expect verdicts_for(scattered_night()).count(line => line.ends_with("new")) == 5
   })
 }
 

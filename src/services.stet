@@ -55,9 +55,40 @@ data Page is Json { epoch: Moment, truncated: Bool, objects: List<Row> }
 // Why a call gave nothing that can be used.
 pub type Trouble { pub readonly reason: Text }
 
+// Waiting out each of a night's searches on a service that has gone away would take hours, so it's
+// asked nothing more after this many calls in a row have found it unavailable.
+const max_misses = 10
+
+shared port Availability = Misses { in_a_row, record }
+
+default Availability = Misses {}
+
+type Misses { by_service: Map<Kind, Int> = Map() }
+
+fn Misses.in_a_row(self, service: Kind) -> Int { @by_service.get(service) else 0 }
+
+fn Misses.record(edit self, service: Kind, is_miss: Bool) {
+  @by_service[service] = if is_miss { @in_a_row(service) + 1 } else { 0 }
+}
+
+// Any other status may be about this one search, and says nothing of the next.
+fn is_unavailable(sent: web.SendResult) -> Bool {
+  match sent {
+    :response(response) => response.status is 429 | 502 | 503 | 504
+    :too_large(_, _) => false
+    else => true
+  }
+}
+
 // Returns the body of a 200, or none if it's too large to take.
 fn Service.fetch(self, path: Url) -> List<u8>? {
-  match take @api.send(path, web.Request { decompress: true }) {
+  if Availability.in_a_row(@kind) >= max_misses {
+    fail Trouble { reason: "it wasn't asked, after it was unavailable {max_misses} times in a row" }
+  }
+
+  sent = @api.send(path, web.Request { decompress: true })
+  Availability.record(@kind, is_unavailable(sent))
+  match take sent {
     :response(response) if response.status == 200 => take response.body
     :response(response) => fail Trouble { reason: "it answered with status {response.status}" }
     :too_large(200, :body | :decompressed) => none
