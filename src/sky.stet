@@ -54,7 +54,12 @@ pub fn Plane.place(self, east: Arcseconds, north: Arcseconds) -> Place {
 
 pub data Circle { center: Place, radius: Arcseconds }
 
-pub fn Circle.has(self, place: Place) -> Bool { @center.separation(place) <= @radius }
+// A chord is shorter than its arc, so most places are ruled out with no trigonometry.
+pub fn Circle.has(self, place: Place) -> Bool {
+  reach = radians(@radius)
+  (@center.vector - place.vector).length_squared() <= reach * reach
+    and @center.separation(place) <= @radius
+}
 
 // The corners of the box, in space, that holds the circles' centers.
 fn corners(circles: [Circle]) -> (Vec3<F64>, Vec3<F64>) {

@@ -139,5 +139,6 @@ fn Search.cover_tile(self, tile: Tile, edit outcomes: List<Outcome>, ask: fn(Cir
 }
 
 fn Search.candidates(self, target: Target, objects: [KnownObject]) -> List<Candidate> {
-  matching.candidates(@alerts[target.index], objects, @tolerance)
+  nearby = objects.filter(object => target.surroundings.has(object.plane.center()))
+  matching.candidates(@alerts[target.index], nearby, @tolerance)
 }
