@@ -1,7 +1,7 @@
 // The order in which new alerts deserve a telescope's time.
 import ./alerts { Alert }
 import ./matching { Tolerance }
-import ./sky { Place }
+import ./sky { Arcseconds, Circle, Place }
 
 // `sightings` is how many exposures have a new alert at this spot, counting this one's own.
 pub data Lead { alert: Alert, sightings: Int }
@@ -9,30 +9,49 @@ pub data Lead { alert: Alert, sightings: Int }
 // A light that's seen again is unlikely to be a cosmic ray, and a bright one is easy to follow up.
 // The id settles ties, so that the order of the input doesn't matter.
 pub fn rank(alerts: [Alert], tolerance: Tolerance) -> List<Lead> {
-  var leads = count_sightings(alerts, tolerance)
+  tiers = tiers_of(alerts)
+  var leads =
+    alerts.map(alert => Lead { alert, sightings: count_sightings(alert, tiers, tolerance) })
   leads.sort_by(lead => (-lead.sightings, lead.alert.magnitude, lead.alert.id[..]))
   leads
 }
 
 data Spot { dec: F64, place: Place, alert: read Alert }
 
-fn count_sightings(alerts: [Alert], tolerance: Tolerance) -> List<Lead> {
-  largest_error = alerts.max_by(alert => alert.error)?.error else return []
-  var spots = alerts.map(alert => Spot { dec: alert.dec, place: alert.place(), alert })
-  spots.sort_by(spot => spot.dec)
+// Alerts whose errors are within a factor of two, in order of declination. With one list for all, a
+// single vague alert would widen the search around every other.
+data Tier { largest_error: Arcseconds, spots: List<Spot> }
 
-  alerts.map(alert => {
-    // Two places are at least as far apart as their declinations, so only a thin band can match.
-    band = (tolerance * alert.error.hypot(largest_error) + sky.margin) / sky.arcseconds_per_degree
-    place = alert.place()
-    var exposures = Set<Str>()
-    for spot in spots[spots.partition_point(spot => spot.dec < alert.dec - band)..] {
-      if spot.dec > alert.dec + band { break }
-      if place.separation(spot.place) <= tolerance * alert.error.hypot(spot.alert.error) {
-        exposures.add(spot.alert.exposure)
-      }
+fn tiers_of(alerts: [Alert]) -> List<Tier> {
+  var tiers = Map<Int, Tier>()
+  for alert in alerts {
+    (_, exponent) = alert.error.frexp()
+    edit tier = tiers.get_or_insert(exponent, Tier { largest_error: 0.0, spots: [] })
+    tier.largest_error = max(tier.largest_error, alert.error)
+    tier.spots.push(Spot { dec: alert.dec, place: alert.place(), alert })
+  }
+
+  for _, edit tier in tiers { tier.spots.sort_by(spot => spot.dec) }
+  tiers.values()
+}
+
+// Two places are at least as far apart as their declinations, so only a thin band can be near.
+fn Tier.band_around(self, alert: Alert, tolerance: Tolerance) -> [Spot] {
+  reach = (tolerance * alert.error.hypot(@largest_error) + sky.margin) / sky.arcseconds_per_degree
+  first = @spots.partition_point(spot => spot.dec < alert.dec - reach)
+  end = @spots.partition_point(spot => spot.dec <= alert.dec + reach)
+  @spots[first..end]
+}
+
+fn count_sightings(alert: Alert, tiers: [Tier], tolerance: Tolerance) -> Int {
+  center = alert.place()
+  var exposures = Set<Str>()
+  for tier in tiers {
+    for spot in tier.band_around(alert, tolerance) {
+      circle = Circle { center, radius: tolerance * alert.error.hypot(spot.alert.error) }
+      if circle.has(spot.place) { exposures.add(spot.alert.exposure) }
     }
+  }
 
-    Lead { alert, sightings: exposures.size }
-  })
+  exposures.size
 }

@@ -1,5 +1,5 @@
 import random
-import ./helpers { Field, alert_at, midnight, shifted }
+import ./helpers { Field, alert_at, midnight, scattered, shifted }
 import ./model
 
 fn seen(id: Str, exposure: Str, east: F64, magnitude: F64) -> Alert {
@@ -29,4 +29,14 @@ test "sightings are counted as the model counts them" (field: Field, seed: u32) 
   leads = rank(alerts, 5.0)
   expect leads.size == 20
   for lead in leads { expect lead.sightings == model.sightings(lead.alert, alerts) }
+}
+
+test "one vague alert doesn't make a large night slow" {
+  var rng = random.new(1)
+  var alerts = List.filled_by(
+    30_000,
+    i => alert_at("a{i}", scattered(edit rng, Field.ordinary.center(), 7200.0)),
+  )
+  alerts.push(Alert { ..alert_at("vague", Field.opposite.center()), error: 7000.0 })
+  expect rank(alerts, 5.0).size == 30_001
 }
