@@ -9,6 +9,16 @@ pub data Lead { alert: Alert, sightings: Int }
 // A light that's seen again is unlikely to be a cosmic ray, and a bright one is easy to follow up.
 // The id settles ties, so that the order of the input doesn't matter.
 pub fn rank(alerts: [Alert], tolerance: Tolerance) -> List<Lead> {
+  // Ranking neither adds an alert nor drops one.
+  claim result.size == alerts.size
+  claim every lead in result {
+    any alert in alerts { alert.id == lead.alert.id }
+  }
+
+  claim every alert in alerts {
+    any lead in result { alert.id == lead.alert.id }
+  }
+
   tiers = tiers_of(alerts)
   var leads =
     alerts.map(alert => Lead { alert, sightings: count_sightings(alert, tiers, tolerance) })

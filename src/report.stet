@@ -33,9 +33,47 @@ pub data Report is Json {
   unchecked: List<Unchecked> = [],
 }
 
+spec fn is_unexplained(evidence: Evidence) -> Bool {
+  evidence.stars.coverage is :full
+    and evidence.stars.candidates.is_empty()
+    and evidence.asteroids.coverage is :full
+    and evidence.asteroids.candidates.is_empty()
+}
+
 pub fn build(night: [Evidence], tolerance: Tolerance) -> Report {
+  // No telescope is sent to an alert that something fits, or that wasn't fully searched around.
+  claim every entry in result.follow_up {
+    any evidence in night {
+      evidence.alert.id == entry.alert and is_unexplained(evidence)
+    }
+  }
+
+  // No discovery is left off the list.
+  claim every evidence in night {
+    if is_unexplained(evidence) {
+      any entry in result.follow_up { entry.alert == evidence.alert.id }
+    }
+  }
+
+  // There are as many entries as alerts.
+  claim result.follow_up.size + result.ambiguous.size + result.known.size + result.unchecked.size
+    == night.size
+
   var report = Report {}, new_alerts = List<Alert>()
   for i, verdict in verdicts.judge(night) {
+    invariant report.follow_up.is_empty()
+    invariant new_alerts.size + report.ambiguous.size + report.known.size + report.unchecked.size
+      == i
+    invariant every alert in new_alerts {
+      any evidence in night { evidence.alert.id == alert.id and is_unexplained(evidence) }
+    }
+
+    invariant every j in 0..i {
+      if is_unexplained(night[j]) {
+        any alert in new_alerts { alert.id == night[j].alert.id }
+      }
+    }
+
     evidence = night[i]
     alert = evidence.alert.id
     match verdict {
@@ -52,10 +90,8 @@ pub fn build(night: [Evidence], tolerance: Tolerance) -> Report {
     }
   }
 
-  for i, lead in ranking.rank(new_alerts, tolerance) {
-    report.follow_up.push(follow_up(i + 1, lead))
-  }
-
+  leads = ranking.rank(new_alerts, tolerance)
+  report.follow_up = List.filled_by(leads.size, i => follow_up(i + 1, leads[i]))
   report
 }
 
