@@ -1,7 +1,7 @@
 // The night's report, which has each alert in one of four lists.
 import json { Json }
 import ./alerts { Alert }
-import ./matching { Candidate, Tolerance }
+import ./matching { Candidate, Finding, Tolerance }
 import ./ranking
 import ./verdicts { Evidence }
 
@@ -21,7 +21,7 @@ pub data FollowUp is Json {
 }
 
 pub data Ambiguous is Json { alert: Text, reason: Doubt, candidates: List<Match> }
-pub data Known is Json { alert: Text, object: Match }
+pub data Known is Json { alert: Text, exposure: Text, object: Match }
 
 // `stars` and `asteroids` say why that service left a gap, if it did.
 pub data Unchecked is Json { alert: Text, stars: Text?, asteroids: Text?, candidates: List<Match> }
@@ -40,6 +40,13 @@ spec fn is_unexplained(evidence: Evidence) -> Bool {
     and evidence.asteroids.candidates.is_empty()
 }
 
+spec fn is_double_booked(a: Known, b: Known) -> Bool {
+  a.object.kind is :asteroid
+    and b.object.kind is :asteroid
+    and a.object.id == b.object.id
+    and a.exposure == b.exposure
+}
+
 pub fn build(night: [Evidence], tolerance: Tolerance) -> Report {
   // No telescope is sent to an alert that something fits, or that wasn't fully searched around.
   claim every entry in result.follow_up {
@@ -55,12 +62,18 @@ pub fn build(night: [Evidence], tolerance: Tolerance) -> Report {
     }
   }
 
+  // No asteroid is named for two alerts of one exposure.
+  claim every i, entry in result.known {
+    every j in 0..i { not is_double_booked(result.known[j], entry) }
+  }
+
   // There are as many entries as alerts.
   claim result.follow_up.size + result.ambiguous.size + result.known.size + result.unchecked.size
     == night.size
 
   var report = Report {}, new_alerts = List<Alert>()
-  for i, verdict in verdicts.judge(night) {
+  judged = verdicts.judge(night)
+  for i, verdict in judged {
     invariant report.follow_up.is_empty()
     invariant new_alerts.size + report.ambiguous.size + report.known.size + report.unchecked.size
       == i
@@ -74,16 +87,23 @@ pub fn build(night: [Evidence], tolerance: Tolerance) -> Report {
       }
     }
 
+    invariant every k, entry in report.known {
+      every j in 0..k { not is_double_booked(report.known[j], entry) }
+    }
+
+    invariant every entry in report.known {
+      entry.object.kind is :star or any j in 0..i {
+        judged[j] is :asteroid
+          and night[j].alert.exposure == entry.exposure
+          and night[j].asteroids.candidates[0].object.id == entry.object.id
+      }
+    }
+
     evidence = night[i]
-    alert = evidence.alert.id
     match verdict {
       :new => new_alerts.push(evidence.alert)
-      :star =>
-        report.known.push(Known { alert, object: describe(:star, evidence.stars.candidates[0]) })
-      :asteroid => report.known.push(Known {
-        alert,
-        object: describe(:asteroid, evidence.asteroids.candidates[0]),
-      })
+      :star => report.known.push(known(evidence.alert, :star, evidence.stars))
+      :asteroid => report.known.push(known(evidence.alert, :asteroid, evidence.asteroids))
       :several_objects => report.ambiguous.push(ambiguous(evidence, :several_objects))
       :shared_asteroid => report.ambiguous.push(ambiguous(evidence, :shared_asteroid))
       :unchecked => report.unchecked.push(unchecked(evidence))
@@ -105,6 +125,10 @@ fn follow_up(rank: Int, lead: ranking.Lead) -> FollowUp {
     magnitude: alert.magnitude,
     sightings: lead.sightings,
   }
+}
+
+fn known(alert: Alert, kind: ObjectKind, finding: Finding) -> Known {
+  Known { alert: alert.id, exposure: alert.exposure, object: describe(kind, finding.candidates[0]) }
 }
 
 fn ambiguous(evidence: Evidence, reason: Doubt) -> Ambiguous {

@@ -1,5 +1,5 @@
 import ./helpers { Field, alert_at, object_at }
-import ./matching { Coverage, Finding }
+import ./matching { Coverage }
 
 fn finding(fits: [(Str, F64)], take coverage: Coverage = :full) -> Finding {
   candidates = fits.map(((id, sigmas)) => {
@@ -36,8 +36,8 @@ test "each kind of alert goes in its own list" {
     `    {"alert":"e","reason":"shared_asteroid","candidates":[{"kind":"asteroid","id":"z","separation":0.5,"sigmas":1}]}`,
     `  ],`,
     `  "known": [`,
-    `    {"alert":"a","object":{"kind":"star","id":"s","separation":0.617,"sigmas":1.23}},`,
-    `    {"alert":"b","object":{"kind":"asteroid","id":"x","separation":0.5,"sigmas":1}}`,
+    `    {"alert":"a","exposure":"e1","object":{"kind":"star","id":"s","separation":0.617,"sigmas":1.23}},`,
+    `    {"alert":"b","exposure":"e1","object":{"kind":"asteroid","id":"x","separation":0.5,"sigmas":1}}`,
     `  ],`,
     `  "unchecked": [`,
     `    {"alert":"f","stars":"it's down","candidates":[{"kind":"asteroid","id":"z","separation":2,"sigmas":4}]}`,
