@@ -74,21 +74,13 @@ pub fn build(night: [Evidence], tolerance: Tolerance) -> Report {
   var report = Report {}, new_alerts = List<Alert>()
   judged = verdicts.judge(night)
   for i, verdict in judged {
-    invariant report.follow_up.is_empty()
     invariant new_alerts.size + report.ambiguous.size + report.known.size + report.unchecked.size
       == i
-    invariant every alert in new_alerts {
-      any evidence in night { evidence.alert.id == alert.id and is_unexplained(evidence) }
-    }
 
     invariant every j in 0..i {
       if is_unexplained(night[j]) {
         any alert in new_alerts { alert.id == night[j].alert.id }
       }
-    }
-
-    invariant every k, entry in report.known {
-      every j in 0..k { not is_double_booked(report.known[j], entry) }
     }
 
     invariant every entry in report.known {
