@@ -12,3 +12,13 @@
 4. A known object is judged where it was at the alert's instant, with its uncertainty and the alert's both counted.
 5. No alert is lost: each is in the report exactly once.
 6. A service that fails can leave an alert unchecked, but never gives it a different verdict.
+
+## Other rules
+- One bad row refuses the whole file, before any service is asked. A file with only a header is a quiet night, and an empty file is a mistake.
+- An alert that either service didn't cover is unchecked even if the other has a match, since a second match may have been missed. What was found is listed with it.
+- Asteroids are asked for at the ten-minute mark nearest to each alert, and moved in a straight line from there. Stars move in a straight line too, so a catalog has to count parallax in its errors.
+- A star may explain several alerts of one exposure. Exposures are told apart by name, and not by time.
+- An alert is unchecked if a match could be listed over 10 degrees away, or if a search of about an arcsecond beside it still overflows.
+- An answer of over 16 MB counts as an overflow.
+- A call has 30 seconds, and is tried up to three times. A service that's unavailable for ten calls in a row is asked nothing more in that run.
+- Each sighting of a new light has its own place in the follow-up list. Ties in rank go by id, and the other lists keep the input's order.

@@ -1,2 +1,54 @@
 # Is That Light New
-Checks a night's sky alerts against a star catalog and an asteroid service, and ranks the ones that nothing known explains.
+Checks a night's sky alerts against a star catalog and an asteroid service, and ranks the ones that nothing known explains. Nearby alerts share a circular search, and a search that overflows is subdivided. Each object that comes back is moved to the alert's instant. It fits if it's then within 5 standard deviations, counting the alert's error, the object's, and the error of its motion.
+
+## Running it
+Build it with `stet build`, and try it on a made-up sky, which the script serves while the command runs:
+
+    python3 demo/with_services.py tmp/main demo/alerts.csv --observatory I41
+
+For a real night, set `STARS_URL` and `ASTEROIDS_URL` to [your services](#the-services), and run it without the script. `--help` lists the options.
+
+The alerts are a CSV file, or `-` for standard input, with these columns in any order. Others are ignored.
+
+| Column | Holds |
+|-|-|
+| `id` | A name that no other alert has |
+| `exposure` | The name of the image that it was found in |
+| `time` | When it was seen, in RFC 3339, as in `2027-01-09T03:03:00Z` |
+| `ra`, `dec` | Its position, in degrees |
+| `error` | One standard deviation of that position, in arcseconds |
+| `magnitude` | Its brightness |
+
+The report is JSON on standard output, with a line for each alert, in one of four lists. Separations are in arcseconds.
+
+| List | Has the alerts for which |
+|-|-|
+| `follow_up` | Nothing fits. Those seen as new in the most exposures (`sightings`) rank first, and then the brightest |
+| `ambiguous` | More than one object fits (`several_objects`), or an asteroid also fits another alert of the same exposure (`shared_asteroid`). In that case one of the alerts may be new, so give them a look |
+| `known` | Just one object fits |
+| `unchecked` | A service didn't cover the surroundings. `stars` or `asteroids` says why |
+
+It exits with 0 if every alert was checked, 1 if the report has unchecked alerts, 2 for a mistake in the input, the options or the addresses, and 3 if the report couldn't be written.
+
+## The services
+Both answer two GETs with JSON, and the asteroid service also gets `observatory=CODE` in each query. Positions and radii are in degrees, in the same frame as the alerts, and errors are one standard deviation in arcseconds. Rates are arcseconds on the sky (so `east_rate` includes cos dec), a Julian year for stars and an hour for asteroids. demo/services.py is a small example.
+
+`/info` gives the largest radius that may be searched, and limits that none of the service's objects exceeds. Those decide how far around an alert has to be searched, so **"new" is only as true as they are.** Only the star catalog gives an `epoch`, which is the instant that its positions are for.
+
+    {"epoch": "2016-01-01T00:00:00Z", "max_radius": 1, "max_error": 0.1, "max_rate": 10.5, "max_rate_error": 0.01}
+
+`/search?ra=…&dec=…&radius=…&epoch=…` gives every object that's in the circle at that epoch, or else says that it's `truncated`. For a part of the sky that it doesn't cover, a service has to answer with an error status, and not with an empty list.
+
+    {"epoch": "2016-01-01T00:00:00Z", "truncated": false, "objects": [
+      {"id": "runaway", "ra": 359.99, "dec": 5, "error": 0.02, "east_rate": 8, "north_rate": 0, "rate_error": 0}]}
+
+## What's proved, and what's only tested
+The proofs start from what was found for each alert: which objects fit it, and whether each service covered it. From there, these are proved:
+- An alert is listed for follow-up exactly when both services covered it and nothing fits.
+- The known list never names one asteroid for two alerts of the same exposure. An asteroid isn't accepted if it was found to fit a second alert there, and a lone asteroid isn't turned down for any other reason than that or a gap in coverage.
+- An alert is judged known only when both services covered it and just one object fits.
+- The report has as many entries as there are alerts.
+
+The rest is only tested: the geometry and the motion, that the searches really cover an alert's surroundings, that grouping and subdividing never change a match, the order of the ranking, and reading and writing the formats. The tests compare the program with a model that matches every alert against every object, across right ascension 0 and at both poles. They also run it against failing services, where each alert has to keep its verdict or become unchecked. It has only met stand-in services, against which 300,000 alerts took about 10 seconds and 230 MB.
+
+Checked on every call: an answer is for the epoch and the circle that were asked for, and its objects are within the limits in `/info`. If not, its alerts are unchecked.

@@ -22,7 +22,7 @@ data Options {
   alerts: cli.FileOrDash,        // a CSV file of alerts, or - for standard input
   observatory: Name,             // the code that the asteroid service knows the observatory by
   sigmas: Tolerance = 5.0,       // how many standard deviations away a match may be
-  search_radius: Degrees = 0.5,  // how wide a search that alerts share may be
+  search_radius: Degrees = 0.5,  // the largest radius of a search that alerts share
   parallel: Parallel = 4,        // how many searches each service is sent at once
 }
 

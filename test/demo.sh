@@ -1,0 +1,8 @@
+#!/bin/sh
+# Runs README.md's example with the built program, $PROGRAM.
+set -e
+
+demo=$(dirname "$0")/../demo
+python3 -B "$demo/with_services.py" "$PROGRAM" "$demo/alerts.csv" --observatory I41 > report 2> summary
+echo '3 new, 3 ambiguous, 2 known, 0 unchecked' | diff - summary
+grep -qF '"rank":1,"alert":"a7"' report
