@@ -6,7 +6,7 @@ import server/scenarios {
   set_peer_behavior, start_command,
 }
 import ./helpers { Coordinates, Field, alert_at, distance, midnight, moment, shifted }
-import ./model { Body }
+import ./model { Body, Strictness }
 
 with scenarios
 
@@ -114,11 +114,15 @@ fn verdicts_for(night: [Alert], options: Str = "") -> List<Text> {
   verdicts_in(run_tool(night, options))
 }
 
-// Returns a short line for each entry of the report, in the report's order.
-fn verdicts_in(ended: CommandResult) -> List<Text> {
+fn report_in(ended: CommandResult) -> Report {
   found = json.decode_strict<Report>(ended.stdout) catch e { panic("{ended.stderr}: {e}") }
   expect ended.exit_code == if found.unchecked.is_empty() { 0 } else { 1 }
+  found
+}
 
+// Returns a short line for each entry of the report, in the report's order.
+fn verdicts_in(ended: CommandResult) -> List<Text> {
+  found = report_in(ended)
   found.follow_up.map(entry => "{entry.alert} new")
     + found.ambiguous.map(entry => {
       "{entry.alert} {entry.reason} {entry.candidates.map(each => each.id).sorted().join(" ")}"
@@ -181,18 +185,47 @@ test "--sigmas sets how far away a match may be" {
   })
 }
 
-test "the whole report is the model's, however the searches are grouped" (field: Field, seed: u32) {
+test "--sigmas widens the searches too, so a known object isn't called new" {
+  with_services(() => {
+    // At its service's own epoch nothing has moved, so the tolerance alone sizes the search.
+    (kind, time) = each(("star", catalog_epoch()), ("asteroid", midnight()))
+    body = Body { id: "x", epoch: time, point: Field.ordinary.center() }
+    if kind == "star" { Peers.fill([body], [], 100) } else { Peers.fill([], [body], 100) }
+
+    night = [Alert { ..alert_at("a", shifted(body.point, 3.9, 0.0)), time }]
+    expect verdicts_for(night, "--sigmas 8") == ["a {kind} x"]
+    expect verdicts_for(night, "--sigmas 7.7") == ["a new"]
+  })
+}
+
+test "--sigmas sets how far apart two sightings of one light may be" {
+  with_services(() => {
+    center = Field.ordinary.center()
+    (apart, options, sightings) =
+      each((3.0, "", 1), (3.0, "--sigmas 8", 2), (2.0, "", 2), (2.0, "--sigmas 4", 1))
+    again = Alert { ..alert_at("b", shifted(center, apart, 0.0)), exposure: "e2" }
+    found = report_in(run_tool([alert_at("a", center), again], options))
+    expect found.follow_up.map(entry => entry.sightings) == [sightings, sightings]
+  })
+}
+
+test "the whole report is the model's, however the searches are grouped" (
+  field: Field,
+  strictness: Strictness,
+  seed: u32,
+) {
+  sigmas = strictness.sigmas
   var rng = random.new(seed)
   stars = model.random_bodies(edit rng, "s", 12, field.center(), catalog_epoch(), 3.0 / year)
   var asteroids = model.random_bodies(edit rng, "x", 6, field.center(), midnight(), 0.1)
   asteroids.push(Body { id: "on-a-star", epoch: midnight(), point: stars[0].point_at(midnight()) })
-  night = model.random_alerts(edit rng, 15, stars.first_items(3) + asteroids)
-  expected = model.verdicts(night, stars, asteroids)
+  night = model.random_alerts(edit rng, 15, stars.first_items(3) + asteroids, sigmas)
+  expected = model.verdicts(night, stars, asteroids, sigmas)
 
   with_services(() => {
     for (options, limit) in [("", 100), ("--search-radius 0 --parallel 1", 100), ("", 2)] {
       Peers.fill(stars, asteroids, limit)
-      found = verdicts_for(night, options)
+      found = verdicts_for(night, "--sigmas {sigmas} {options}")
       expect found.sorted() == expected.sorted()
     }
   })
@@ -208,24 +241,38 @@ test "with either service out, nothing is called new" {
 
 // Adds an asteroid, and returns two alerts of one exposure that it fits, one on each side of right
 // ascension 0. With a search radius of 0, each has a search of its own.
-fn rival_alerts() -> List<Alert> {
+fn rival_alerts(offset: F64 = 2.2) -> List<Alert> {
   center = Coordinates { ra: 0.0, dec: 30.0 }
   Peers.fill(
     Peers.stars,
     Peers.asteroids + [Body { id: "x", epoch: midnight(), point: center }],
     100,
   )
-  [alert_at("west", shifted(center, -2.2, 0.0)), alert_at("east", shifted(center, 2.2, 0.0))]
+  [alert_at("west", shifted(center, -offset, 0.0)), alert_at("east", shifted(center, offset, 0.0))]
 }
 
 test "an asteroid is still contested when the search for the rival fails" {
   with_services(() => {
-    night = rival_alerts()
-    expect verdicts_for(night, "--search-radius 0")
-      == ["west shared_asteroid x", "east shared_asteroid x"]
+    (offset, options) = each((2.2, "--search-radius 0"), (3.9, "--search-radius 0 --sigmas 8"))
+    night = rival_alerts(offset)
+    expect verdicts_for(night, options) == ["west shared_asteroid x", "east shared_asteroid x"]
 
     Peers.refuse_asteroids_past(180.0)
-    expect verdicts_for(night, "--search-radius 0") == ["east shared_asteroid x", "west unchecked"]
+    expect verdicts_for(night, options) == ["east shared_asteroid x", "west unchecked"]
+  })
+}
+
+test "an alert whose search failed doesn't contest an asteroid that it just misses" {
+  with_services(() => {
+    center = Coordinates { ra: 0.0, dec: 30.0 }
+    Peers.fill([], [Body { id: "x", epoch: midnight(), point: center }], 100)
+    Peers.refuse_asteroids_past(180.0)
+    night = [
+      alert_at("west", shifted(center, -2.2, 0.0)),
+      alert_at("east", shifted(center, 1.9, 0.0)),
+    ]
+    expect verdicts_for(night, "--search-radius 0 --sigmas 4")
+      == ["east asteroid x", "west unchecked"]
   })
 }
 

@@ -19,14 +19,14 @@ pub fn Body.point_at(self, time: Moment) -> Coordinates {
   shifted(@point, @east_rate * seconds, @north_rate * seconds)
 }
 
-pub fn Body.fits(self, alert: Alert) -> Bool {
+pub fn Body.fits(self, alert: Alert, sigmas: F64) -> Bool {
   drift = @rate_error * (alert.time - @epoch).float_seconds()
   sigma = (alert.error * alert.error + @error * @error + drift * drift).sqrt()
-  distance(@point_at(alert.time), Coordinates { ra: alert.ra, dec: alert.dec }) <= 5.0 * sigma
+  distance(@point_at(alert.time), Coordinates { ra: alert.ra, dec: alert.dec }) <= sigmas * sigma
 }
 
-pub fn fitting_ids(alert: Alert, bodies: [Body]) -> List<Text> {
-  bodies.filter(body => body.fits(alert)).map(body => body.id).sorted()
+pub fn fitting_ids(alert: Alert, bodies: [Body], sigmas: F64) -> List<Text> {
+  bodies.filter(body => body.fits(alert, sigmas)).map(body => body.id).sorted()
 }
 
 // Each has an error of under 0.5, and a rate of under `max_rate` that's known to 1% of that.
@@ -49,13 +49,25 @@ pub fn random_bodies(
   })
 }
 
+// A tolerance that's well below the usual 5, the usual one, or one that's well above it.
+pub table Strictness | sigmas: F64 {
+  usual              | 5.0
+  loose              | 12.0
+  strict             | 2.0
+}
+
 // Each is close to one of the bodies, so that some just fit and some just miss. They're in three
 // exposures, all within five minutes of midnight.
-pub fn random_alerts(edit rng: random.Rng, count: Size, bodies: [Body]) -> List<Alert> {
+pub fn random_alerts(
+  edit rng: random.Rng,
+  count: Size,
+  bodies: [Body],
+  sigmas: F64,
+) -> List<Alert> {
   List.filled_by(count, i => {
     exposure = rng.below(3)
     time = midnight() + 290s * (exposure - 1)
-    point = scattered(edit rng, bodies[rng.below(bodies.size)].point_at(time), 3.0)
+    point = scattered(edit rng, bodies[rng.below(bodies.size)].point_at(time), 0.6 * sigmas)
     Alert {
       ..alert_at("a{i}", point),
       exposure: "e{exposure}",
@@ -65,7 +77,7 @@ pub fn random_alerts(edit rng: random.Rng, count: Size, bodies: [Body]) -> List<
   })
 }
 
-pub fn sightings(alert: Alert, new_alerts: [Alert]) -> Int {
+pub fn sightings(alert: Alert, new_alerts: [Alert], sigmas: F64) -> Int {
   as_body = Body {
     id: alert.id,
     epoch: alert.time,
@@ -73,21 +85,25 @@ pub fn sightings(alert: Alert, new_alerts: [Alert]) -> Int {
     error: alert.error,
   }
 
-  Set.of(new_alerts.filter(other => as_body.fits(other)).map(other => other.exposure)).size
+  Set.of(new_alerts.filter(other => as_body.fits(other, sigmas)).map(other => other.exposure)).size
 }
 
 // Returns a line for each alert, which has its id, its verdict and the objects that fit it.
-pub fn verdicts(night: [Alert], stars: [Body], asteroids: [Body]) -> List<Text> {
+pub fn verdicts(night: [Alert], stars: [Body], asteroids: [Body], sigmas: F64) -> List<Text> {
   night.map(alert => {
-    ids = fitting_ids(alert, stars + asteroids)
+    ids = fitting_ids(alert, stars + asteroids, sigmas)
     rivals = night.filter(other => other.id != alert.id and other.exposure == alert.exposure)
     if ids.is_empty() { return "{alert.id} new" }
 
-    verdict = if asteroids.any(body => body.fits(alert) and rivals.any(other => body.fits(other))) {
+    is_shared = asteroids.any(body => {
+      body.fits(alert, sigmas) and rivals.any(other => body.fits(other, sigmas))
+    })
+
+    verdict = if is_shared {
       "shared_asteroid"
     } else if ids.size > 1 {
       "several_objects"
-    } else if stars.any(body => body.fits(alert)) {
+    } else if stars.any(body => body.fits(alert, sigmas)) {
       "star"
     } else {
       "asteroid"

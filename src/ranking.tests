@@ -1,6 +1,6 @@
 import random
 import ./helpers { Field, alert_at, midnight, scattered, shifted }
-import ./model
+import ./model { Strictness }
 
 fn seen(id: Str, exposure: Str, east: F64, magnitude: F64) -> Alert {
   Alert { ..alert_at(id, shifted(Field.wraparound.center(), east, 0.0)), exposure, magnitude }
@@ -23,12 +23,15 @@ test "repeated sightings come first, then the brightest, and then the id decides
 }
 
 test "sightings are counted as the model counts them" (field: Field, seed: u32) {
+  sigmas = each(Strictness.all).sigmas
   var rng = random.new(seed)
   lights = model.random_bodies(edit rng, "x", 4, field.center(), midnight(), 0.0)
-  alerts = model.random_alerts(edit rng, 20, lights)
-  leads = rank(alerts, 5.0)
+  alerts = model.random_alerts(edit rng, 20, lights, sigmas)
+  leads = rank(alerts, sigmas)
   expect leads.size == 20
-  for lead in leads { expect lead.sightings == model.sightings(lead.alert, alerts) }
+  for lead in leads {
+    expect lead.sightings == model.sightings(lead.alert, alerts, sigmas)
+  }
 }
 
 test "one vague alert doesn't make a large night slow" {

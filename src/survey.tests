@@ -1,6 +1,6 @@
 import random
 import ./helpers { Coordinates, Field, alert_at, distance, midnight, moment, shifted }
-import ./model { Body, fitting_ids, random_alerts, random_bodies }
+import ./model { Body, Strictness, fitting_ids, random_alerts, random_bodies }
 import ./sky { Plane }
 
 const extremes = Extremes { error: 0.5, rate: 0.1, rate_error: 0.001 }
@@ -43,16 +43,19 @@ fn ids(finding: Finding) -> List<Text> { finding.candidates.map(each => each.obj
 
 test "however searches are grouped or subdivided, the matches are the model's" (
   field: Field,
+  strictness: Strictness,
   seed: u32,
 ) {
+  sigmas = strictness.sigmas
   var rng = random.new(seed)
   bodies = random_bodies(edit rng, "x", 60, field.center(), midnight(), 0.1)
-  alerts = random_alerts(edit rng, 20, bodies)
+  alerts = random_alerts(edit rng, 20, bodies, sigmas)
   (search_radius, limit) = each((1800.0, 60), (100.0, 60), (0.0, 60), (1800.0, 30), (1800.0, 3))
-  settings = Settings { ..usual, search_radius }
+  settings = Settings { ..usual, tolerance: sigmas, search_radius }
   findings = run(alerts, terms, settings, (circle, _) => look_up(bodies, limit, circle))
   expect findings.all(finding => finding.coverage is :full)
-  expect findings.map(finding => ids(finding)) == alerts.map(alert => fitting_ids(alert, bodies))
+  expect findings.map(finding => ids(finding))
+    == alerts.map(alert => fitting_ids(alert, bodies, sigmas))
 }
 
 test "a field takes one search for each epoch" {
@@ -97,13 +100,15 @@ test "a service that always overflows covers nothing" {
 
 test "an alert is covered only if complete answers took in every point around it" (
   field: Field,
+  strictness: Strictness,
   seed: u32,
 ) {
+  sigmas = strictness.sigmas
   var rng = random.new(seed)
   bodies = random_bodies(edit rng, "x", 60, field.center(), midnight(), 0.1)
-  alerts = random_alerts(edit rng, 8, bodies)
+  alerts = random_alerts(edit rng, 8, bodies, sigmas)
   is_lost = List.filled_by(97, _ => rng.below(25) == 0)
-  findings = run(alerts, terms, usual, (circle, _) => {
+  findings = run(alerts, terms, Settings { ..usual, tolerance: sigmas }, (circle, _) => {
     answer = look_up(bodies, 3, circle)
     if is_lost[Calls.circles().size % 97] { return :failed("it's down") }
     if answer is :complete(_) { Answered.add(circle) }
@@ -113,10 +118,10 @@ test "an alert is covered only if complete answers took in every point around it
   answered = Answered.circles()
   for i, alert in alerts {
     if findings[i].coverage is not :full { continue }
-    expect ids(findings[i]) == fitting_ids(alert, bodies)
+    expect ids(findings[i]) == fitting_ids(alert, bodies, sigmas)
 
     seconds = (alert.time - midnight()).float_seconds().abs()
-    reach = 0.1 * seconds + 5.0 * (alert.error.powi(2) + 0.25 + (0.001 * seconds).powi(2)).sqrt()
+    reach = 0.1 * seconds + sigmas * (alert.error.powi(2) + 0.25 + (0.001 * seconds).powi(2)).sqrt()
     for step in 0..40 {
       (bearing, out) = (F64(step), reach * F64(1 + step % 4) / 4.0)
       point = shifted(
