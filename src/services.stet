@@ -29,6 +29,7 @@ fn client_for(url: Url) -> web.Client {
 }
 
 type Amount = F64 where it >= 0.0 and it.is_finite(), "must be a number that's at least 0"
+type Rate = F64 where it.is_finite(), "must be a finite number"  // JSON's "NaN" would fit nothing.
 type Radius = F64 where 0.0 < it <= 180.0, "must be above 0 and at most 180 degrees"
 
 data Info is Json {
@@ -44,8 +45,8 @@ data Row is Json {
   ra: RightAscension,
   dec: Declination,
   error: Amount,
-  east_rate: F64,
-  north_rate: F64,
+  east_rate: Rate,
+  north_rate: Rate,
   rate_error: Amount,
 }
 

@@ -1,4 +1,4 @@
-import ./helpers { midnight }
+import ./helpers { Coordinates, midnight, shifted }
 import ./sky { Place }
 
 const limits = `"max_radius":1,"max_error":2,"max_rate":360,"max_rate_error":36`
@@ -74,6 +74,50 @@ test "an answer that can't be trusted is a failure, and not an empty sky" {
     (200, whole.replace(`"error":2`, `"error":2.1`), "less certain"),
     (200, whole.replace(`"rate_error":36`, `"rate_error":37`), "less certain"),
     (200, whole.replace("216", "217"), "faster"),
+    (200, whole.replace("216", `"NaN"`), "can't be read"),
+    (200, whole.replace("-288", `"NaN"`), "can't be read"),
+    (200, whole.replace("216", "1e999"), "can't be read"),
   )
   expect answer_to([web.reply(u16(status), body)]) is :failed(why) and why.contains(reason)
+}
+
+test "an object may be an arcsecond outside the circle, and no more" {
+  (east, north) = each((1.0, 0.0), (-1.0, 0.0), (0.0, 1.0), (0.0, -1.0))
+  (out, is_trusted) = each((35.0, true), (36.99, true), (37.01, false))
+  point = shifted(Coordinates { ra: 10.0, dec: -20.0 }, east * out, north * out)
+  moved = row.replace(`"ra":10,"dec":-20`, "\"ra\":{point.ra},\"dec\":{point.dec}")
+
+  // The stray object isn't the first, so every row has to be looked at.
+  answer = answer_to([web.reply(200, page("{row},{moved}"))])
+  if is_trusted {
+    expect answer is :complete([_, _])
+  } else {
+    expect answer == :failed("x is outside the circle that was asked for")
+  }
+}
+
+// A call is tried three times before it counts as a miss.
+fn miss(status: u16) -> List<web.SendResult> { List.filled(3, web.reply(status)) }
+
+const not_asked: Answer = :failed("it wasn't asked, after it was unavailable 10 times in a row")
+
+test "a service is given up on at its tenth miss in a row" {
+  status = each(u16(429), 502, 503, 504)
+  for _ in 0..10 {
+    expect answer_to(miss(status)) == :failed("it answered with status {status}")
+  }
+
+  expect answer_to([web.reply(200, page(""))]) == not_asked
+}
+
+test "any answer from a service starts its count of misses again" {
+  sign_of_life =
+    each(web.reply(200, page("")), web.reply(404), web.reply(500), :too_large(200, :body))
+  for _ in 0..3 {
+    for _ in 0..9 {
+      expect answer_to(miss(503)) == :failed("it answered with status 503")
+    }
+
+    expect answer_to(List.filled(3, sign_of_life)) != not_asked
+  }
 }
