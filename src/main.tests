@@ -22,6 +22,8 @@ shared type Services {
   limit: Int = 100,
   searches: Int = 0,
   last_asteroid_ra: F64 = 360.0,
+  refusal: Int = 500,
+  delay_ms: Int = 0,
 }
 
 Services is Peers {
@@ -38,14 +40,11 @@ Services is Peers {
       ["GET", "search"] => {
         @searches += 1
         if not is_stars and number(request, "ra") > @last_asteroid_ra {
-          return FakeResponse { status: 500 }
+          return FakeResponse { status: @refusal }
         }
 
-        if is_stars {
-          page(request, @stars, year, @limit)
-        } else {
-          page(request, @asteroids, 3600.0, @limit)
-        }
+        if is_stars { return page(request, @stars, year, @limit) }
+        FakeResponse { ..page(request, @asteroids, 3600.0, @limit), delay_ms: @delay_ms }
       }
       else => FakeResponse { status: 404 }
     }
@@ -58,7 +57,12 @@ fn Services.fill(edit self, stars: [Body], asteroids: [Body], limit: Int) {
   @limit = limit
 }
 
-fn Services.refuse_asteroids_past(edit self, ra: F64) { @last_asteroid_ra = ra }
+fn Services.refuse_asteroids_past(edit self, ra: F64, status: Int = 500) {
+  @last_asteroid_ra = ra
+  @refusal = status
+}
+
+fn Services.delay_asteroids(edit self, delay: Duration) { @delay_ms = delay.ms() }
 
 with Peers = Services {}
 
@@ -310,6 +314,25 @@ test "a service that stops answering isn't waited for all night" {
     expect verdicts_in(ended).count(line => line.ends_with("unchecked")) == 40
     expect ended.stdout.contains("it wasn't asked") and Clock.now() - start < 7m
     expect Peers.searches == 40  // The other service is still asked.
+  })
+}
+
+test "a slow answer doesn't revive a service that the other searches gave up on meanwhile" {
+  with_services(() => {
+    // The first search overflows after 25 s, by when all of the others have been refused.
+    crowded = Coordinates { ra: 180.0, dec: 0.0 }
+    pair = [-2.0, 2.0].map(east => {
+      Body { id: "x{east}", epoch: midnight(), point: shifted(crowded, east, 0.0) }
+    })
+
+    Peers.fill([], pair, 1)
+    Peers.refuse_asteroids_past(181.0, 503)
+    Peers.delay_asteroids(25s)
+    others = scattered_night().filter(alert => alert.ra > 181.0)
+    found = report_in(run_tool([alert_at("crowded", crowded)] + others, "--parallel 21"))
+    expect found.unchecked.size == 20
+    expect found.unchecked[0].asteroids
+      == "it wasn't asked, after it was unavailable 10 times in a row"
   })
 }
 

@@ -68,7 +68,9 @@ type Misses { by_service: Map<Kind, Int> = Map() }
 
 fn Misses.in_a_row(self, service: Kind) -> Int { @by_service.get(service) else 0 }
 
+// Calls that were under way when the limit was reached end later, and don't undo it.
 fn Misses.record(edit self, service: Kind, is_miss: Bool) {
+  if @in_a_row(service) >= max_misses { return }
   @by_service[service] = if is_miss { @in_a_row(service) + 1 } else { 0 }
 }
 
