@@ -24,6 +24,7 @@ shared type Services {
   last_asteroid_ra: F64 = 360.0,
   refusal: Int = 500,
   delay_ms: Int = 0,
+  places: Int = 12,  // of a degree, that positions are rounded to
 }
 
 Services is Peers {
@@ -43,8 +44,8 @@ Services is Peers {
           return FakeResponse { status: @refusal }
         }
 
-        if is_stars { return page(request, @stars, year, @limit) }
-        FakeResponse { ..page(request, @asteroids, 3600.0, @limit), delay_ms: @delay_ms }
+        if is_stars { return @page(request, @stars, year) }
+        FakeResponse { ..@page(request, @asteroids, 3600.0), delay_ms: @delay_ms }
       }
       else => FakeResponse { status: 404 }
     }
@@ -64,30 +65,33 @@ fn Services.refuse_asteroids_past(edit self, ra: F64, status: Int = 500) {
 
 fn Services.delay_asteroids(edit self, delay: Duration) { @delay_ms = delay.ms() }
 
+fn Services.round_positions(edit self, places: Int) { @places = places }
+
 with Peers = Services {}
 
 fn number(request: PeerRequest, name: Str) -> F64 {
   request.query[name].to_float() else panic("that's a number")
 }
 
-fn page(request: PeerRequest, bodies: [Body], rate_seconds: F64, limit: Int) -> FakeResponse {
+fn Services.page(self, request: PeerRequest, bodies: [Body], rate_seconds: F64) -> FakeResponse {
   center = Coordinates { ra: number(request, "ra"), dec: number(request, "dec") }
   radius = number(request, "radius")
   epoch = moment(request.query["epoch"])
   expect 0.0 <= center.ra < 360.0 and center.dec.abs() <= 90.0 and 0.0 < radius <= 1.0
 
   inside = bodies.filter(body => distance(body.point_at(epoch), center) <= radius * 3600.0)
-  rows = inside.first_items(limit).map(body => {
+  rows = inside.first_items(@limit).map(body => {
     point = body.point_at(epoch)
+    (ra, dec) = (point.ra.to_fixed(@places), point.dec.to_fixed(@places))
     """
-      \{"id":"{body.id}","ra":{point.ra},"dec":{point.dec},"error":{body.error},
+      \{"id":"{body.id}","ra":{ra},"dec":{dec},"error":{body.error},
       "east_rate":{body.east_rate * rate_seconds},"north_rate":{body.north_rate * rate_seconds},
       "rate_error":{body.rate_error * rate_seconds}\}
       """
   })
 
   FakeResponse {
-    body: "\{\"epoch\":\"{epoch}\",\"truncated\":{inside.size > limit},\"objects\":[{rows.join(",")}]\}",
+    body: "\{\"epoch\":\"{epoch}\",\"truncated\":{inside.size > @limit},\"objects\":[{rows.join(",")}]\}",
   }
 }
 
@@ -232,6 +236,21 @@ test "the whole report is the model's, however the searches are grouped" (
       found = verdicts_for(night, "--sigmas {sigmas} {options}")
       expect found.sorted() == expected.sorted()
     }
+  })
+}
+
+test "grouping doesn't change a match that rests on a position that the service rounded" {
+  with_services(() => {
+    // The star is listed 2.9 arcseconds from the alert, and just fits. It's really at 3.07.
+    listed = Field.ordinary.center()
+    point = shifted(listed, 0.0, -0.17)
+    Peers.fill([Body { id: "s", epoch: catalog_epoch(), point, error: 0.5 }], [], 100)
+    Peers.round_positions(4)
+    night = [("a", 2.9), ("b", -60.0)].map(((id, north)) => {
+      Alert { ..alert_at(id, shifted(listed, 0.0, north)), time: catalog_epoch() }
+    })
+
+    expect verdicts_for(night, each("", "--search-radius 0")) == ["b new", "a star s"]
   })
 }
 

@@ -48,7 +48,12 @@ pub fn candidates(alert: Alert, objects: [KnownObject], tolerance: Tolerance) ->
 }
 
 // The most that a service says any of its objects moves, or is uncertain by.
-pub data Extremes { error: Arcseconds, rate: ArcsecondsPerSecond, rate_error: ArcsecondsPerSecond }
+pub data Extremes {
+  error: Arcseconds,
+  rate: ArcsecondsPerSecond,
+  rate_error: ArcsecondsPerSecond,
+  rounding: Arcseconds = 0.0,  // how far an object may be listed from where it's searched for
+}
 
 // Returns the circle that, at `epoch`, held every object that could fit the alert.
 pub fn surroundings(
@@ -59,7 +64,7 @@ pub fn surroundings(
 ) -> Circle {
   travel = extremes.rate * (alert.time - epoch).float_seconds().abs()
   doubt = tolerance * combined_error(alert, epoch, extremes.error, extremes.rate_error)
-  Circle { center: alert.place(), radius: travel + doubt + sky.margin }
+  Circle { center: alert.place(), radius: travel + doubt + extremes.rounding + sky.margin }
 }
 
 // Whether a service's answers took in all of an alert's surroundings, and if not, why.

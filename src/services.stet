@@ -115,6 +115,7 @@ pub fn Service.terms(self) -> Terms {
     error: info.max_error,
     rate: info.max_rate / @kind.rate_seconds,
     rate_error: info.max_rate_error / @kind.rate_seconds,
+    rounding: position_slack,
   }
 
   Terms { epochs, extremes, max_radius: info.max_radius * sky.arcseconds_per_degree }
@@ -172,7 +173,7 @@ fn check_promises(object: KnownObject, extremes: Extremes, circle: Circle) {
     fail Trouble { reason: "{object.id} is faster or less certain than its /info allows" }
   }
 
-  if circle.center.separation(object.plane.center()) > circle.radius + position_slack {
+  if circle.center.separation(object.plane.center()) > circle.radius + extremes.rounding {
     fail Trouble { reason: "{object.id} is outside the circle that was asked for" }
   }
 }

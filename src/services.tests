@@ -8,7 +8,7 @@ const row =
 
 const terms = Terms {
   epochs: :on_request,
-  extremes: Extremes { error: 2.0, rate: 0.1, rate_error: 0.01 },
+  extremes: Extremes { error: 2.0, rate: 0.1, rate_error: 0.01, rounding: 1.0 },
   max_radius: 3600.0,
 }
 
