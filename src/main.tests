@@ -6,7 +6,7 @@ import server/scenarios {
   set_peer_behavior, start_command,
 }
 import ./helpers { Coordinates, Field, alert_at, distance, midnight, moment, shifted }
-import ./model { Body, Strictness }
+import ./model { Body, Pace, Strictness }
 
 with scenarios
 
@@ -217,17 +217,30 @@ test "--sigmas sets how far apart two sightings of one light may be" {
   })
 }
 
+// Returns a crowded field's stars and asteroids, and alerts that are close to some of them.
+fn random_night(
+  field: Field,
+  sigmas: F64,
+  pace: Pace,
+  edit rng: random.Rng,
+) -> (List<Body>, List<Body>, List<Alert>) {
+  stars = model.random_bodies(edit rng, "s", 12, field.center(), catalog_epoch(), 3.0 / year)
+  var asteroids = model.random_asteroids(edit rng, 6, field.center())
+  point = stars[0].point_at(midnight())
+  asteroids.push(Body { id: "on-a-star", epoch: midnight(), point, is_asteroid: true })
+  night = model.random_alerts(edit rng, 15, stars.first_items(3) + asteroids, sigmas, pace)
+  (stars, asteroids, night)
+}
+
 test "the whole report is the model's, however the searches are grouped" (
   field: Field,
   strictness: Strictness,
+  pace: Pace,
   seed: u32,
 ) {
   sigmas = strictness.sigmas
   var rng = random.new(seed)
-  stars = model.random_bodies(edit rng, "s", 12, field.center(), catalog_epoch(), 3.0 / year)
-  var asteroids = model.random_bodies(edit rng, "x", 6, field.center(), midnight(), 0.1)
-  asteroids.push(Body { id: "on-a-star", epoch: midnight(), point: stars[0].point_at(midnight()) })
-  night = model.random_alerts(edit rng, 15, stars.first_items(3) + asteroids, sigmas)
+  (stars, asteroids, night) = random_night(field, sigmas, pace, edit rng)
   expected = model.verdicts(night, stars, asteroids, sigmas)
 
   with_services(() => {

@@ -12,6 +12,7 @@ pub data Body {
   east_rate: F64 = 0.0,
   north_rate: F64 = 0.0,
   rate_error: F64 = 0.0,
+  is_asteroid: Bool = false,
 }
 
 pub fn Body.point_at(self, time: Moment) -> Coordinates {
@@ -19,10 +20,22 @@ pub fn Body.point_at(self, time: Moment) -> Coordinates {
   shifted(@point, @east_rate * seconds, @north_rate * seconds)
 }
 
+// The body as a service lists it for an epoch. Its rate's error counts from then.
+pub fn Body.listed_at(self, epoch: Moment) -> Body {
+  Body { ..self, epoch, point: @point_at(epoch) }
+}
+
+pub fn nearest_mark(time: Moment) -> Moment {
+  marks = ((time - midnight()).float_seconds() / 600.0 + 0.5).floor()
+  midnight() + 10m * (marks.to_int() else panic("that's a whole number"))
+}
+
 pub fn Body.fits(self, alert: Alert, sigmas: F64) -> Bool {
-  drift = @rate_error * (alert.time - @epoch).float_seconds()
+  listed = @listed_at(if @is_asteroid { nearest_mark(alert.time) } else { @epoch })
+  drift = @rate_error * (alert.time - listed.epoch).float_seconds()
   sigma = (alert.error * alert.error + @error * @error + drift * drift).sqrt()
-  distance(@point_at(alert.time), Coordinates { ra: alert.ra, dec: alert.dec }) <= sigmas * sigma
+  distance(listed.point_at(alert.time), Coordinates { ra: alert.ra, dec: alert.dec })
+    <= sigmas * sigma
 }
 
 pub fn fitting_ids(alert: Alert, bodies: [Body], sigmas: F64) -> List<Text> {
@@ -49,6 +62,19 @@ pub fn random_bodies(
   })
 }
 
+// They move at up to 0.1 arcseconds a second.
+pub fn random_asteroids(edit rng: random.Rng, count: Size, center: Coordinates) -> List<Body> {
+  random_bodies(edit rng, "x", count, center, midnight(), 0.1)
+    .map(body => Body { ..body, is_asteroid: true })
+}
+
+// How far apart a night's exposures start, and how long each one's alerts are spread over.
+pub table Pace  | apart: Duration | length: Duration {
+  one_mark      | 290s            | 0s
+  several_marks | 26m             | 0s
+  long_scans    | 5m              | 25m
+}
+
 // A tolerance that's well below the usual 5, the usual one, or one that's well above it.
 pub table Strictness | sigmas: F64 {
   usual              | 5.0
@@ -57,16 +83,17 @@ pub table Strictness | sigmas: F64 {
 }
 
 // Each is close to one of the bodies, so that some just fit and some just miss. They're in three
-// exposures, all within five minutes of midnight.
+// exposures, around midnight.
 pub fn random_alerts(
   edit rng: random.Rng,
   count: Size,
   bodies: [Body],
   sigmas: F64,
+  pace: Pace = :one_mark,
 ) -> List<Alert> {
   List.filled_by(count, i => {
     exposure = rng.below(3)
-    time = midnight() + 290s * (exposure - 1)
+    time = midnight() + pace.apart * (exposure - 1) + pace.length * rng.below(1000) / 1000
     point = scattered(edit rng, bodies[rng.below(bodies.size)].point_at(time), 0.6 * sigmas)
     Alert {
       ..alert_at("a{i}", point),

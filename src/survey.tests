@@ -1,6 +1,8 @@
 import random
 import ./helpers { Coordinates, Field, alert_at, distance, midnight, moment, shifted }
-import ./model { Body, Strictness, fitting_ids, random_alerts, random_bodies }
+import ./model {
+  Body, Pace, Strictness, fitting_ids, nearest_mark, random_alerts, random_asteroids,
+}
 import ./sky { Plane }
 
 const extremes = Extremes { error: 0.5, rate: 0.1, rate_error: 0.001 }
@@ -8,13 +10,17 @@ const terms = Terms { epochs: :on_request, extremes, max_radius: 3600.0 }
 const usual = Settings { tolerance: 5.0, search_radius: 1800.0, parallel: 4 }
 
 shared port Calls = CallLog { add, circles }
-shared port Answered = CallLog { add, circles }
+shared port Answered = CallLog { add, circles_at }
 
-type CallLog { asked: List<Circle> = [] }
+type CallLog { asked: List<(Circle, Moment)> = [] }
 
-fn CallLog.add(edit self, circle: Circle) { @asked.push(circle) }
+fn CallLog.add(edit self, circle: Circle, epoch: Moment) { @asked.push((circle, epoch)) }
 
-fn CallLog.circles(self) -> List<Circle> { @asked }
+fn CallLog.circles(self) -> List<Circle> { @asked.map(((circle, _)) => circle) }
+
+fn CallLog.circles_at(self, epoch: Moment) -> List<Circle> {
+  @asked.filter_map(((circle, at)) => if at == epoch { circle } else { none })
+}
 
 with Calls = CallLog {}, Answered = CallLog {}
 
@@ -23,10 +29,12 @@ fn center_of(circle: Circle) -> Coordinates {
 }
 
 // Answers as a service that returns at most `limit` objects would.
-fn look_up(bodies: [Body], limit: Int, circle: Circle) -> Answer {
-  Calls.add(circle)
+fn look_up(bodies: [Body], limit: Int, circle: Circle, epoch: Moment) -> Answer {
+  Calls.add(circle, epoch)
   center = center_of(circle)
-  inside = bodies.filter(body => distance(body.point, center) <= circle.radius)
+  inside = bodies
+    .map(body => body.listed_at(epoch))
+    .filter(body => distance(body.point, center) <= circle.radius)
   if inside.size > limit { return :overflow }
   :complete(inside.map(body => KnownObject {
     id: body.id,
@@ -44,15 +52,16 @@ fn ids(finding: Finding) -> List<Text> { finding.candidates.map(each => each.obj
 test "however searches are grouped or subdivided, the matches are the model's" (
   field: Field,
   strictness: Strictness,
+  pace: Pace,
   seed: u32,
 ) {
   sigmas = strictness.sigmas
   var rng = random.new(seed)
-  bodies = random_bodies(edit rng, "x", 60, field.center(), midnight(), 0.1)
-  alerts = random_alerts(edit rng, 20, bodies, sigmas)
+  bodies = random_asteroids(edit rng, 60, field.center())
+  alerts = random_alerts(edit rng, 20, bodies, sigmas, pace)
   (search_radius, limit) = each((1800.0, 60), (100.0, 60), (0.0, 60), (1800.0, 30), (1800.0, 3))
   settings = Settings { ..usual, tolerance: sigmas, search_radius }
-  findings = run(alerts, terms, settings, (circle, _) => look_up(bodies, limit, circle))
+  findings = run(alerts, terms, settings, (circle, epoch) => look_up(bodies, limit, circle, epoch))
   expect findings.all(finding => finding.coverage is :full)
   expect findings.map(finding => ids(finding))
     == alerts.map(alert => fitting_ids(alert, bodies, sigmas))
@@ -67,7 +76,7 @@ test "a field takes one search for each epoch" {
     }
   })
 
-  _ = run(alerts, terms, usual, (circle, _) => look_up([], 10, circle))
+  _ = run(alerts, terms, usual, (circle, epoch) => look_up([], 10, circle, epoch))
   expect Calls.circles().size == 2
 }
 
@@ -93,7 +102,7 @@ test "a search that fails leaves a gap for its own alerts only" {
 test "a service that always overflows covers nothing" {
   alerts =
     List.filled_by(4, i => alert_at("a{i}", shifted(Field.ordinary.center(), 50.0 * F64(i), 0.0)))
-  findings = run(alerts, terms, usual, (circle, _) => look_up([], -1, circle))
+  findings = run(alerts, terms, usual, (circle, epoch) => look_up([], -1, circle, epoch))
   expect findings.all(finding => finding.coverage is :gap(_))
   expect Calls.circles().size <= 40
 }
@@ -101,26 +110,27 @@ test "a service that always overflows covers nothing" {
 test "an alert is covered only if complete answers took in every point around it" (
   field: Field,
   strictness: Strictness,
+  pace: Pace,
   seed: u32,
 ) {
   sigmas = strictness.sigmas
   var rng = random.new(seed)
-  bodies = random_bodies(edit rng, "x", 60, field.center(), midnight(), 0.1)
-  alerts = random_alerts(edit rng, 8, bodies, sigmas)
+  bodies = random_asteroids(edit rng, 60, field.center())
+  alerts = random_alerts(edit rng, 8, bodies, sigmas, pace)
   is_lost = List.filled_by(97, _ => rng.below(25) == 0)
-  findings = run(alerts, terms, Settings { ..usual, tolerance: sigmas }, (circle, _) => {
-    answer = look_up(bodies, 3, circle)
+  findings = run(alerts, terms, Settings { ..usual, tolerance: sigmas }, (circle, epoch) => {
+    answer = look_up(bodies, 3, circle, epoch)
     if is_lost[Calls.circles().size % 97] { return :failed("it's down") }
-    if answer is :complete(_) { Answered.add(circle) }
+    if answer is :complete(_) { Answered.add(circle, epoch) }
     answer
   })
 
-  answered = Answered.circles()
   for i, alert in alerts {
     if findings[i].coverage is not :full { continue }
     expect ids(findings[i]) == fitting_ids(alert, bodies, sigmas)
 
-    seconds = (alert.time - midnight()).float_seconds().abs()
+    answered = Answered.circles_at(nearest_mark(alert.time))
+    seconds = (alert.time - nearest_mark(alert.time)).float_seconds().abs()
     reach = 0.1 * seconds + sigmas * (alert.error.powi(2) + 0.25 + (0.001 * seconds).powi(2)).sqrt()
     for step in 0..40 {
       (bearing, out) = (F64(step), reach * F64(1 + step % 4) / 4.0)
@@ -140,7 +150,7 @@ test "no search is wider than the service allows, even if one alert's surroundin
   time = midnight() + 290s
   alert = Alert { ..alert_at("a", asteroid.point_at(time)), time }
   narrow = Terms { ..terms, max_radius: 10.0 }
-  [finding] = run([alert], narrow, usual, (circle, _) => look_up([asteroid], 10, circle))
+  [finding] = run([alert], narrow, usual, (circle, epoch) => look_up([asteroid], 10, circle, epoch))
     else panic("one alert")
   expect finding.coverage is :full and ids(finding) == ["x"]
   expect Calls.circles().all(circle => circle.radius <= 10.0)
@@ -150,7 +160,7 @@ test "a clump that no search can hold leaves a gap only for the alert beside it"
   center = Field.wraparound.center()
   clump = List.filled_by(3, i => Body { id: "x{i}", epoch: midnight(), point: center })
   alerts = [alert_at("a", shifted(center, 2.0, 0.0)), alert_at("b", shifted(center, 4.9, 0.0))]
-  findings = run(alerts, terms, usual, (circle, _) => look_up(clump, 2, circle))
+  findings = run(alerts, terms, usual, (circle, epoch) => look_up(clump, 2, circle, epoch))
   expect findings.map(finding => finding.coverage)
     == [:gap("even the smallest search overflowed"), :full]
 }
@@ -162,7 +172,7 @@ test "an alert with a wild date isn't searched for, and doesn't spoil its neighb
     alerts,
     Terms { ..terms, epochs: :fixed(midnight()) },
     usual,
-    (circle, _) => look_up([], 10, circle),
+    (circle, epoch) => look_up([], 10, circle, epoch),
   )
   expect findings[0].coverage is :gap(_) and findings[1].coverage is :full
   expect Calls.circles().size == 1
