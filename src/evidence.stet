@@ -1,7 +1,8 @@
 // Gathers what both services know about each alert.
 import tasks
 import ./alerts { Alert }
-import ./matching { Finding, KnownObject, Tolerance }
+import ./matching { Finding }
+import ./rivals
 import ./services { Service }
 import ./survey { Settings }
 import ./verdicts { Evidence }
@@ -17,12 +18,9 @@ pub fn gather(
 
   (from_stars, from_asteroids) =
     tasks.all(() => consult(stars, alerts, settings), () => consult(asteroids, alerts, settings))
-  var night = List.filled_by(alerts.size, i => {
+  List.filled_by(alerts.size, i => {
     Evidence { alert: alerts[i], stars: from_stars[i], asteroids: from_asteroids[i] }
   })
-
-  find_unsearched_rivals(edit night, settings.tolerance)
-  night
 }
 
 fn consult(service: Service, alerts: [Alert], settings: Settings) -> List<Finding> {
@@ -30,22 +28,11 @@ fn consult(service: Service, alerts: [Alert], settings: Settings) -> List<Findin
     return List.filled(alerts.size, Finding { coverage: :gap(e.reason), candidates: [] })
   }
 
-  survey.run(alerts, terms, settings, (circle, epoch) => service.search(terms, circle, epoch))
-}
-
-// An alert whose asteroid search failed may still fit an asteroid that was found for its neighbor.
-// If that went unnoticed, the failure would turn the neighbor from ambiguous into known.
-fn find_unsearched_rivals(edit night: List<Evidence>, tolerance: Tolerance) {
-  var by_exposure = Map<Text, List<KnownObject>>()
-  for evidence in night {
-    for candidate in evidence.asteroids.candidates {
-      by_exposure.get_or_insert(evidence.alert.exposure, []).push(candidate.object)
-    }
+  var findings =
+    survey.run(alerts, terms, settings, (circle, epoch) => service.search(terms, circle, epoch))
+  if service.kind is :asteroids {
+    rivals.allow_for_gaps(edit findings, alerts, terms, settings.tolerance)
   }
 
-  for edit evidence in night {
-    if evidence.asteroids.coverage is :full { continue }
-    found = by_exposure.get(evidence.alert.exposure) else continue
-    evidence.asteroids.add(matching.candidates(evidence.alert, found, tolerance))
-  }
+  findings
 }

@@ -23,6 +23,7 @@ shared type Services {
   searches: Int = 0,
   last_asteroid_ra: F64 = 360.0,
   refusal: Int = 500,
+  refused_searches: List<Int> = [],  // by their numbers, from 1
   delay_ms: Int = 0,
   places: Int = 12,  // of a degree, that positions are rounded to
 }
@@ -40,6 +41,7 @@ Services is Peers {
       }
       ["GET", "search"] => {
         @searches += 1
+        if @refused_searches.has(@searches) { return FakeResponse { status: 404 } }
         if not is_stars and number(request, "ra") > @last_asteroid_ra {
           return FakeResponse { status: @refusal }
         }
@@ -62,6 +64,8 @@ fn Services.refuse_asteroids_past(edit self, ra: F64, status: Int = 500) {
   @last_asteroid_ra = ra
   @refusal = status
 }
+
+fn Services.refuse_searches(edit self, numbers: [Int]) { @refused_searches = numbers }
 
 fn Services.delay_asteroids(edit self, delay: Duration) { @delay_ms = delay.ms() }
 
@@ -309,6 +313,69 @@ test "an alert whose search failed doesn't contest an asteroid that it just miss
     ]
     expect verdicts_for(night, "--search-radius 0 --sigmas 4")
       == ["east asteroid x", "west unchecked"]
+  })
+}
+
+// Adds an asteroid, and returns two alerts of one exposure that are beside it ten minutes apart.
+// The later one is `north` of it, and only its own search is past right ascension 180.
+fn alerts_at_two_marks(north: F64) -> List<Alert> {
+  point = shifted(Coordinates { ra: 180.0, dec: 0.0 }, -20.0, 0.0)
+  asteroid = Body { id: "x", epoch: midnight(), point, east_rate: 0.09, rate_error: 0.001 }
+  Peers.fill([], [asteroid], 100)
+
+  time = midnight() + 10m
+  later = Alert { ..alert_at("later", shifted(asteroid.point_at(time), 0.0, north)), time }
+  [alert_at("early", point), later]
+}
+
+test "an asteroid isn't settled either way when its rival at another mark can't be searched for" {
+  with_services(() => {
+    // At 3 arcseconds it misses, but would fit with ten minutes of the rate's error.
+    (north, expected) = each(
+      (3.0, "later new, early asteroid x"),
+      (2.0, "early shared_asteroid x, later shared_asteroid x"),
+    )
+    night = alerts_at_two_marks(north)
+    expect verdicts_for(night).join(", ") == expected
+
+    Peers.refuse_asteroids_past(180.0)
+    expect verdicts_for(night) == ["early unchecked", "later unchecked"]
+  })
+}
+
+test "a failed search at another mark doesn't unsettle an asteroid that's out of its reach" {
+  with_services(() => {
+    // In ten minutes it could go 60 arcseconds, and a match could be 4.9 further with rounding.
+    (out, exposure, expected) =
+      each((64.8, "e1", "unchecked"), (65.0, "e1", "asteroid x"), (30.0, "e2", "asteroid x"))
+    [early, later] = alerts_at_two_marks(0.0) else panic("two alerts")
+    point = shifted(Coordinates { ra: early.ra, dec: early.dec }, out, 0.0)
+    Peers.refuse_asteroids_past(180.0)
+    expect verdicts_for([early, Alert { ..later, exposure, ra: point.ra, dec: point.dec }])
+      == ["early {expected}", "later unchecked"]
+  })
+}
+
+test "whichever searches are refused, each alert has the model's verdict or is unchecked" (
+  field: Field,
+  strictness: Strictness,
+  pace: Pace,
+  seed: u32,
+) {
+  sigmas = strictness.sigmas
+  var rng = random.new(seed)
+  (stars, asteroids, night) = random_night(field, sigmas, pace, edit rng)
+  expected = model.verdicts(night, stars, asteroids, sigmas)
+  refused = List.filled_by(6, _ => 1 + rng.below(25))
+
+  with_services(() => {
+    Peers.fill(stars, asteroids, 3)
+    Peers.refuse_searches(refused)
+    found = verdicts_for(night, "--sigmas {sigmas} --search-radius 0")
+    expect found.size == night.size
+    for i, alert in night {
+      expect found.has(expected[i]) or found.has("{alert.id} unchecked")
+    }
   })
 }
 

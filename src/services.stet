@@ -8,12 +8,12 @@ import ./survey { Answer, Epochs, Terms }
 
 // A service gives its rates in arcseconds for each `rate_seconds`, which is a Julian year or an
 // hour.
-table Kind  | rate_seconds: F64 {
-  stars     | 31_557_600.0
-  asteroids | 3600.0
+pub table Kind | rate_seconds: F64 {
+  stars        | 31_557_600.0
+  asteroids    | 3600.0
 }
 
-pub type Service { kind: Kind, api: web.Client }
+pub type Service { pub readonly kind: Kind, api: web.Client }
 
 pub fn star_catalog(url: Url) -> Service { Service { kind: :stars, api: client_for(url) } }
 

@@ -29,7 +29,7 @@ const widest_surroundings: Arcseconds = 10.0 * sky.arcseconds_per_degree
 
 // The epoch depends on the alert alone. One that depended on its group would let the grouping
 // change where an asteroid is predicted to be.
-fn Epochs.nearest(self, time: Moment) -> Moment {
+pub fn Epochs.nearest(self, time: Moment) -> Moment {
   match self {
     :fixed(epoch) => epoch
     :on_request => {
