@@ -41,6 +41,13 @@ pub BadAlerts is Shown {
 // Reads every alert, or fails at the first mistake. A night with no alerts still has a header row,
 // so that an export that broke isn't taken for a quiet night.
 pub fn parse(text: Str) -> List<Alert> {
+  // An id names one alert.
+  claim if succeeds {
+    every i, alert in result {
+      every j in 0..i { result[j].id != alert.id }
+    }
+  }
+
   if text.is_blank() { fail BadAlerts.no_header }
 
   var reader = csv.named_reader(text, ',')
@@ -50,6 +57,9 @@ pub fn parse(text: Str) -> List<Alert> {
 
   var alerts = List<Alert>(), ids = Set<Text>()
   while reader.next() {
+    // The set has every id so far, so one that it lacks is new.
+    invariant every alert in alerts { ids.has(alert.id) }
+
     alert = reader.decode<Alert>(csv.RecordOptions { trim_cells: true })
     if not ids.add(alert.id) { fail BadAlerts.repeated_id(alert.id, reader.line) }
     alerts.push(alert)

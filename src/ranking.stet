@@ -11,6 +11,10 @@ pub data Lead { alert: Alert, sightings: Int }
 pub fn rank(alerts: [Alert], tolerance: Tolerance) -> List<Lead> {
   // Ranking neither adds an alert nor drops one.
   claim result.size == alerts.size
+  claim every id: Text {
+    result.count(lead => lead.alert.id == id) == alerts.count(alert => alert.id == id)
+  }
+
   claim every lead in result {
     any alert in alerts { alert.id == lead.alert.id }
   }

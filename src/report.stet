@@ -47,6 +47,13 @@ spec fn is_double_booked(a: Known, b: Known) -> Bool {
     and a.exposure == b.exposure
 }
 
+spec fn Report.times_listed(self, id: Str) -> Int {
+  @follow_up.count(entry => entry.alert == id)
+    + @ambiguous.count(entry => entry.alert == id)
+    + @known.count(entry => entry.alert == id)
+    + @unchecked.count(entry => entry.alert == id)
+}
+
 pub fn build(night: [Evidence], tolerance: Tolerance) -> Report {
   // No telescope is sent to an alert that something fits, or that wasn't fully searched around.
   claim every entry in result.follow_up {
@@ -71,11 +78,22 @@ pub fn build(night: [Evidence], tolerance: Tolerance) -> Report {
   claim result.follow_up.size + result.ambiguous.size + result.known.size + result.unchecked.size
     == night.size
 
+  // No alert is lost or listed twice, and none is made up.
+  claim every id: Text {
+    result.times_listed(id) == night.count(evidence => evidence.alert.id == id)
+  }
+
   var report = Report {}, new_alerts = List<Alert>()
   judged = verdicts.judge(night)
   for i, verdict in judged {
     invariant new_alerts.size + report.ambiguous.size + report.known.size + report.unchecked.size
       == i
+
+    invariant report.follow_up.is_empty()
+    invariant every id: Text {
+      new_alerts.count(alert => alert.id == id) + report.times_listed(id)
+        == night[..i].count(evidence => evidence.alert.id == id)
+    }
 
     invariant every j in 0..i {
       if is_unexplained(night[j]) {
