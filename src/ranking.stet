@@ -16,7 +16,7 @@ pub fn rank(alerts: [Alert], tolerance: Tolerance) -> List<Lead> {
   }
 
   claim every lead in result {
-    any alert in alerts { alert.id == lead.alert.id }
+    any alert in alerts { identical(alert, lead.alert) }
   }
 
   claim every alert in alerts {

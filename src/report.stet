@@ -1,9 +1,9 @@
 // The night's report, which has each alert in one of four lists.
 import json { Json }
 import ./alerts { Alert }
-import ./matching { Candidate, Finding, Tolerance }
+import ./matching { Candidate, Coverage, Finding, Tolerance }
 import ./ranking
-import ./verdicts { Evidence }
+import ./verdicts { Evidence, has_counts, is_contested, is_covered }
 
 pub type ObjectKind = star | asteroid
 pub type Doubt = several_objects | shared_asteroid
@@ -54,12 +54,76 @@ spec fn Report.times_listed(self, id: Str) -> Int {
     + @unchecked.count(entry => entry.alert == id)
 }
 
+spec fn FollowUp.points_at(self, alert: Alert) -> Bool {
+  @alert == alert.id and identical((@ra, @dec, @magnitude), (alert.ra, alert.dec, alert.magnitude))
+}
+
+spec fn Match.names(self, kind: ObjectKind, candidate: Candidate) -> Bool {
+  @kind == kind and @id == candidate.object.id
+}
+
+// The list has each object that fits the alert, and nothing else.
+spec fn lists_all(matches: [Match], evidence: Evidence) -> Bool {
+  (stars, asteroids) = (evidence.stars.candidates, evidence.asteroids.candidates)
+  matches.size == stars.size + asteroids.size
+    and every star in stars {
+      any each in matches { each.names(:star, star) }
+    }
+    and every asteroid in asteroids {
+      any each in matches { each.names(:asteroid, asteroid) }
+    }
+}
+
+spec fn Known.is_right_for(self, night: [Evidence], i: Int) -> Bool {
+  require 0 <= i < night.size
+
+  evidence = night[i]
+  is_only_fit = match @object.kind {
+    :star => has_counts(evidence, 1, 0) and @object.id == evidence.stars.candidates[0].object.id
+    :asteroid =>
+      has_counts(evidence, 0, 1) and @object.id == evidence.asteroids.candidates[0].object.id
+  }
+
+  @alert == evidence.alert.id
+    and @exposure == evidence.alert.exposure
+    and is_covered(evidence)
+    and is_only_fit
+    and not is_contested(night, i)
+}
+
+spec fn Ambiguous.is_right_for(self, night: [Evidence], i: Int) -> Bool {
+  require 0 <= i < night.size
+
+  is_true_reason = match @reason {
+    :shared_asteroid => is_contested(night, i)
+    :several_objects => @candidates.size > 1 and not is_contested(night, i)
+  }
+
+  @alert == night[i].alert.id
+    and is_covered(night[i])
+    and lists_all(@candidates, night[i])
+    and is_true_reason
+}
+
+spec fn tells(reason: Text?, coverage: Coverage) -> Bool {
+  match coverage {
+    :full => reason is none
+    :gap(why) => reason == why
+  }
+}
+
+spec fn Unchecked.is_right_for(self, evidence: Evidence) -> Bool {
+  @alert == evidence.alert.id
+    and not is_covered(evidence)
+    and tells(@stars, evidence.stars.coverage)
+    and tells(@asteroids, evidence.asteroids.coverage)
+    and lists_all(@candidates, evidence)
+}
+
 pub fn build(night: [Evidence], tolerance: Tolerance) -> Report {
   // No telescope is sent to an alert that something fits, or that wasn't fully searched around.
   claim every entry in result.follow_up {
-    any evidence in night {
-      evidence.alert.id == entry.alert and is_unexplained(evidence)
-    }
+    any evidence in night { entry.points_at(evidence.alert) and is_unexplained(evidence) }
   }
 
   // No discovery is left off the list.
@@ -67,6 +131,19 @@ pub fn build(night: [Evidence], tolerance: Tolerance) -> Report {
     if is_unexplained(evidence) {
       any entry in result.follow_up { entry.alert == evidence.alert.id }
     }
+  }
+
+  // Every other entry says what was found for its own alert.
+  claim every entry in result.known {
+    any i in 0..night.size { entry.is_right_for(night, i) }
+  }
+
+  claim every entry in result.ambiguous {
+    any i in 0..night.size { entry.is_right_for(night, i) }
+  }
+
+  claim every entry in result.unchecked {
+    any evidence in night { entry.is_right_for(evidence) }
   }
 
   // No asteroid is named for two alerts of one exposure.
@@ -88,6 +165,12 @@ pub fn build(night: [Evidence], tolerance: Tolerance) -> Report {
   for i, verdict in judged {
     invariant new_alerts.size + report.ambiguous.size + report.known.size + report.unchecked.size
       == i
+
+    invariant every alert in new_alerts {
+      any j in 0..i {
+        identical(night[j].alert, alert) and is_unexplained(night[j])
+      }
+    }
 
     invariant report.follow_up.is_empty()
     invariant every id: Text {
@@ -155,6 +238,8 @@ fn unchecked(evidence: Evidence) -> Unchecked {
 }
 
 fn all_matches(evidence: Evidence) -> List<Match> {
+  claim lists_all(result, evidence)
+
   stars = evidence.stars.candidates.map(candidate => describe(:star, candidate))
   asteroids = evidence.asteroids.candidates.map(candidate => describe(:asteroid, candidate))
   (stars + asteroids).sorted_by(each => each.sigmas)

@@ -12,17 +12,26 @@ pub type Verdict =
   | new              // nothing fits
   | unchecked        // a service didn't cover the surroundings, so something may have been missed
 
-spec fn is_covered(evidence: Evidence) -> Bool {
+pub spec fn is_covered(evidence: Evidence) -> Bool {
   evidence.stars.coverage is :full and evidence.asteroids.coverage is :full
 }
 
-spec fn has_counts(evidence: Evidence, stars: Int, asteroids: Int) -> Bool {
+pub spec fn has_counts(evidence: Evidence, stars: Int, asteroids: Int) -> Bool {
   evidence.stars.candidates.size == stars and evidence.asteroids.candidates.size == asteroids
 }
 
 spec fn fits(evidence: Evidence, exposure: Str, asteroid: Str) -> Bool {
   evidence.alert.exposure == exposure
     and any candidate in evidence.asteroids.candidates { candidate.object.id == asteroid }
+}
+
+// One of this alert's asteroids also fits another alert of the same exposure.
+pub spec fn is_contested(night: [Evidence], i: Int) -> Bool {
+  0 <= i < night.size and any candidate in night[i].asteroids.candidates {
+    any j, other in night {
+      j != i and fits(other, night[i].alert.exposure, candidate.object.id)
+    }
+  }
 }
 
 // Returns a verdict for each alert, in the same order.
@@ -61,6 +70,17 @@ pub fn judge(night: [Evidence]) -> List<Verdict> {
       any j, other in night {
         j != i and fits(other, evidence.alert.exposure, evidence.asteroids.candidates[0].object.id)
       }
+    }
+  }
+
+  // Each kind of doubt is given for its own reason.
+  claim every i, evidence in night {
+    (result[i] is :shared_asteroid) == (is_covered(evidence) and is_contested(night, i))
+  }
+
+  claim every i, evidence in night {
+    if result[i] is :several_objects {
+      evidence.stars.candidates.size + evidence.asteroids.candidates.size > 1
     }
   }
 
