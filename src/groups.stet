@@ -6,6 +6,7 @@ pub data Target { index: Size, surroundings: Circle }
 
 // Some targets, and one circle that holds all of their surroundings.
 pub type Group { pub readonly targets: List<Target>, pub readonly circle: Circle }
+  claim every target in @targets { @circle.holds(target.surroundings) }
 
 // Halving a group whose circle is within this factor of its widest target's would only ask for much
 // the same piece of sky twice.
@@ -14,6 +15,8 @@ const tight_ratio = 1.5
 pub fn Group.new(take targets: List<Target>) -> Group {
   require not targets.is_empty()
 
+  claim identical(result.targets, old targets)
+
   circle = sky.enclosing(targets.map(target => target.surroundings))
   Group { targets, circle }
 }
@@ -21,12 +24,18 @@ pub fn Group.new(take targets: List<Target>) -> Group {
 // Returns two groups that have these targets between them, or none if they're too close together
 // for that to help.
 pub fn Group.halves(self) -> (Group, Group)? {
+  claim if result is some((near, far)) { is_permutation(near.targets + far.targets, @targets) }
+
   if @targets.any(target => @circle.radius <= tight_ratio * target.surroundings.radius) {
     return none
   }
 
   var near = List<Target>(), far = List<Target>()
   for i, is_near in sky.bisect(@targets.map(target => target.surroundings)) {
+    invariant every target: Target {
+      near.count_of(target) + far.count_of(target) == @targets[..i].count_of(target)
+    }
+
     if is_near { near.push(@targets[i]) } else { far.push(@targets[i]) }
   }
 
@@ -34,12 +43,23 @@ pub fn Group.halves(self) -> (Group, Group)? {
   (Group(near), Group(far))
 }
 
+pub spec fn times_in(groups: [Group], target: Target) -> Int {
+  groups.sum(group => group.targets.count_of(target))
+}
+
 // Puts each target in one group. A group is wider than `radius` only if it can't be halved.
 pub fn gather(take targets: List<Target>, radius: Arcseconds) -> List<Group> {
+  // No target is lost or put in two groups, and none is made up.
+  claim every target: Target { times_in(result, target) == (old targets).count_of(target) }
+
   if targets.is_empty() { return [] }
 
   var groups = List<Group>(), pending: List<Group> = [Group(targets)]
   while pending.pop() is some(group) {
+    invariant every target: Target {
+      times_in(groups, target) + times_in(pending, target) == (old targets).count_of(target)
+    }
+
     if group.circle.radius > radius and group.halves() is some((near, far)) {
       pending.push(far)
       pending.push(near)

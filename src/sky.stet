@@ -61,6 +61,11 @@ pub fn Circle.has(self, place: Place) -> Bool {
     and @center.separation(place) <= @radius
 }
 
+// No part of the other circle reaches past this one's edge.
+pub spec fn Circle.holds(self, other: Circle) -> Bool {
+  not (@center.separation(other.center) + other.radius > @radius)
+}
+
 // The corners of the box, in space, that holds the circles' centers.
 fn corners(circles: [Circle]) -> (Vec3<F64>, Vec3<F64>) {
   require not circles.is_empty()
@@ -77,6 +82,8 @@ fn corners(circles: [Circle]) -> (Vec3<F64>, Vec3<F64>) {
 // Returns a small circle that holds all of these, though not always the smallest.
 pub fn enclosing(circles: [Circle]) -> Circle {
   require not circles.is_empty()
+
+  claim every circle in circles { result.holds(circle) }
 
   // Circles on opposite sides of the sky may have no middle. Any center is right, only wider.
   (low, high) = corners(circles)
