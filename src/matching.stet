@@ -34,11 +34,31 @@ fn combined_error(
   alert.error.hypot(error.hypot(drift))
 }
 
+// Where the object was at the alert's instant, it's within the tolerance of both uncertainties.
+pub spec fn fits(alert: Alert, object: KnownObject, tolerance: Tolerance) -> Bool {
+  drift = object.rate_error * (alert.time - object.epoch).float_seconds()
+  sigma = alert.error.hypot(object.error.hypot(drift))
+  alert.place().separation(object.place_at(alert.time)) / sigma <= tolerance
+}
+
 // An object that fits an alert, with how far apart they were at the alert's instant.
 pub data Candidate { object: KnownObject, separation: Arcseconds, sigmas: F64 }
 
+pub spec fn names(found: [Candidate], id: Str) -> Bool {
+  any candidate in found { candidate.object.id == id }
+}
+
 // Returns a candidate for each of the objects that fits the alert.
 pub fn candidates(alert: Alert, objects: [KnownObject], tolerance: Tolerance) -> List<Candidate> {
+  claim every object in objects {
+    if fits(alert, object, tolerance) { names(result, object.id) }
+  }
+
+  claim every candidate in result {
+    fits(alert, candidate.object, tolerance)
+      and any object in objects { identical(object, candidate.object) }
+  }
+
   seen_at = alert.place()
   objects.filter_map(object => {
     separation = seen_at.separation(object.place_at(alert.time))
@@ -73,12 +93,52 @@ pub type Coverage = full | gap(Text)
 // What one service knows about one alert. The candidates are best first, and each is there once.
 pub data Finding { coverage: Coverage, candidates: List<Candidate> }
 
+pub spec fn has_no_repeats(found: [Candidate]) -> Bool {
+  every i, candidate in found {
+    every j in 0..i { found[j].object.id != candidate.object.id }
+  }
+}
+
 // Searches overlap, so some of these may be here already.
 pub fn Finding.add(edit self, take found: List<Candidate>) {
+  claim @coverage == old @coverage
+
+  // No object is lost or made up, and one that two searches returned doesn't count as two.
+  claim every candidate in old @candidates { names(@candidates, candidate.object.id) }
+  claim every candidate in old found { names(@candidates, candidate.object.id) }
+  claim every candidate in @candidates {
+    any given in old @candidates + old found { identical(given, candidate) }
+  }
+
+  claim if has_no_repeats(old @candidates) { has_no_repeats(@candidates) }
+
   if found.is_empty() { return }
 
   @candidates.append(found)
   @candidates.sort_by(candidate => (candidate.sigmas, candidate.object.id[..]))
-  var ids = Set<Text>()
-  @candidates.retain(candidate => ids.add(candidate.object.id))
+  @candidates = without_repeats(@candidates)
+}
+
+// Keeps the first candidate for each object.
+fn without_repeats(found: [Candidate]) -> List<Candidate> {
+  claim has_no_repeats(result)
+  claim every candidate in found { names(result, candidate.object.id) }
+  claim every candidate in result {
+    any given in found { identical(given, candidate) }
+  }
+
+  var kept = List<Candidate>(), ids = Set<Str>()
+  kept.reserve(found.size)
+  for i, candidate in found {
+    invariant every id: Text { ids.has(id) == names(kept, id) }
+    invariant has_no_repeats(kept)
+    invariant every j in 0..i { ids.has(found[j].object.id) }
+    invariant every each in kept {
+      any given in found { identical(given, each) }
+    }
+
+    if ids.add(candidate.object.id) { kept.push(candidate) }
+  }
+
+  kept
 }

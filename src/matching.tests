@@ -1,14 +1,14 @@
 import random
 import ./helpers { Field, alert_at, between, midnight, object_at, shifted }
 
-fn fits(alert: Alert, object: KnownObject) -> Bool { candidates(alert, [object], 5.0).size == 1 }
+fn is_fit(alert: Alert, object: KnownObject) -> Bool { candidates(alert, [object], 5.0).size == 1 }
 
 test "both uncertainties count" {
   center = each(Field.all).center()
   star = object_at("s", center)
   [found] = candidates(alert_at("a", shifted(center, -2.49, 0.0)), [star], 5.0) else panic("no fit")
   expect (found.separation - 2.49).abs() < 1e-6 and (found.sigmas - 4.98).abs() < 1e-6
-  expect not fits(alert_at("a", shifted(center, -2.51, 0.0)), star)
+  expect not is_fit(alert_at("a", shifted(center, -2.51, 0.0)), star)
 }
 
 test "an object is judged where it was at the alert's instant" {
@@ -17,20 +17,20 @@ test "an object is judged where it was at the alert's instant" {
   asteroid = KnownObject { ..object_at("x", center), east_rate: -0.1, north_rate: 0.05 }
   time = midnight() + 1s * seconds
   track = shifted(center, -0.1 * F64(seconds), 0.05 * F64(seconds))
-  expect fits(Alert { ..alert_at("a", track), time }, asteroid)
-  expect not fits(Alert { ..alert_at("a", center), time }, asteroid)
+  expect is_fit(Alert { ..alert_at("a", track), time }, asteroid)
+  expect not is_fit(Alert { ..alert_at("a", center), time }, asteroid)
 }
 
 test "an uncertain rate matters more as time passes" {
   center = Field.ordinary.center()
   asteroid = KnownObject { ..object_at("x", center), rate_error: 0.012 }
   alert = alert_at("a", shifted(center, 0.0, 6.4))
-  expect not fits(alert, asteroid)
+  expect not is_fit(alert, asteroid)
 
   // After 100 s the drift is 1.2 arcseconds, which makes one standard deviation 1.3.
   time = midnight() + each(100s, -100s)
-  expect fits(Alert { ..alert, time }, asteroid)
-  expect not fits(Alert { ..alert_at("a", shifted(center, 0.0, 6.6)), time }, asteroid)
+  expect is_fit(Alert { ..alert, time }, asteroid)
+  expect not is_fit(Alert { ..alert_at("a", shifted(center, 0.0, 6.6)), time }, asteroid)
 }
 
 test "the surroundings hold the most extreme object that fits" (field: Field, seed: u32) {
@@ -51,7 +51,7 @@ test "the surroundings hold the most extreme object that fits" (field: Field, se
   ahead = 0.5 * F64(seconds) + doubt.copysign(F64(seconds))
   point = shifted(field.center(), ahead * bearing.sin(), ahead * bearing.cos())
   alert = Alert { ..alert_at("a", point), time: midnight() + 1s * seconds }
-  expect fits(alert, object)
+  expect is_fit(alert, object)
 
   circle = surroundings(alert, midnight(), extremes, 5.0)
   expect circle.has(object.plane.center()) and circle.radius < ahead.abs() + 0.1
