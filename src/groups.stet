@@ -43,6 +43,10 @@ pub fn Group.halves(self) -> (Group, Group)? {
   (Group(near), Group(far))
 }
 
+pub spec fn is_among(target: Target, targets: [Target]) -> Bool {
+  any other in targets { identical(other, target) }
+}
+
 pub spec fn times_in(groups: [Group], target: Target) -> Int {
   groups.sum(group => group.targets.count_of(target))
 }
@@ -51,6 +55,9 @@ pub spec fn times_in(groups: [Group], target: Target) -> Int {
 pub fn gather(take targets: List<Target>, radius: Arcseconds) -> List<Group> {
   // No target is lost or put in two groups, and none is made up.
   claim every target: Target { times_in(result, target) == (old targets).count_of(target) }
+  claim every group in result {
+    every target in group.targets { is_among(target, old targets) }
+  }
 
   if targets.is_empty() { return [] }
 
@@ -58,6 +65,14 @@ pub fn gather(take targets: List<Target>, radius: Arcseconds) -> List<Group> {
   while pending.pop() is some(group) {
     invariant every target: Target {
       times_in(groups, target) + times_in(pending, target) == (old targets).count_of(target)
+    }
+
+    invariant every part in groups {
+      every target in part.targets { is_among(target, old targets) }
+    }
+
+    invariant every part in pending {
+      every target in part.targets { is_among(target, old targets) }
     }
 
     if group.circle.radius > radius and group.halves() is some((near, far)) {

@@ -1,8 +1,13 @@
 // Finds what one service knows about each alert, in as few searches as it allows.
+part survey_proofs
+
 import tasks
 import ./alerts { Alert }
-import ./groups { Group, Target }
-import ./matching { Candidate, Coverage, Extremes, Finding, KnownObject, Tolerance }
+import ./groups { Group, Target, is_among }
+import ./matching {
+  Candidate, Coverage, Extremes, Finding, KnownObject, Tolerance, fits, has_no_repeats, names,
+}
+import ./searched { Inquiry, Listing, has_every_answer }
 import ./sky { Arcseconds, Circle, Tile }
 
 // What a service says of a circle. Only a complete answer has every object in it.
@@ -40,7 +45,7 @@ pub fn Epochs.nearest(self, time: Moment) -> Moment {
 }
 
 // What stays the same from one search to the next.
-type Search { alerts: [Alert], tolerance: Tolerance }
+type Search { alerts: [Alert], tolerance: Tolerance, epoch: Moment, max_radius: Arcseconds }
 
 data Outcome { target: Target, finding: Finding }
 
@@ -52,6 +57,17 @@ fn Outcome.depends_on(self, circle: Circle) -> Bool {
   @finding.coverage is :full and @target.surroundings.overlaps(circle)
 }
 
+// What has to be searched for an alert, which depends on no other alert.
+pub spec fn Terms.inquiry(self, alert: Alert, tolerance: Tolerance) -> Inquiry {
+  opaque
+
+  claim identical(result.alert, alert) and identical(result.tolerance, tolerance)
+
+  epoch = @epochs.nearest(alert.time)
+  surroundings = matching.surroundings(alert, epoch, @extremes, tolerance)
+  Inquiry { alert, tolerance, epoch, surroundings }
+}
+
 // Returns a finding for each alert, in the same order. `ask` makes one search.
 pub fn run(
   alerts: [Alert],
@@ -59,9 +75,31 @@ pub fn run(
   settings: Settings,
   ask: concurrent fn(Circle, Moment) -> Answer,
 ) -> List<Finding> {
+  claim result.size == alerts.size
+
+  // Each alert gets its own finding, with only objects that fit it. A finding is `full` only if
+  // complete answers took in the alert's surroundings, and it has each object in them that fits.
+  claim every heard: List<Listing> {
+    if has_every_answer(heard) {
+      every i, alert in alerts {
+        terms.inquiry(alert, settings.tolerance).is_answered_by(result[i], heard)
+      }
+    }
+  }
+
   var findings = List<Finding?>.filled(alerts.size, none)
   var targets_by_epoch = Map<Moment, List<Target>>()
   for index, alert in alerts {
+    invariant every epoch, targets in targets_by_epoch {
+      every target in targets { is_aimed(target, epoch, alerts, terms, settings.tolerance) }
+    }
+
+    invariant every slot in findings {
+      if slot is some(finding) {
+        finding.coverage is not :full and finding.candidates.is_empty()
+      }
+    }
+
     epoch = terms.epochs.nearest(alert.time)
     surroundings = matching.surroundings(alert, epoch, terms.extremes, settings.tolerance)
     if surroundings.radius <= widest_surroundings {
@@ -73,44 +111,161 @@ pub fn run(
     }
   }
 
-  var plan = List<(Moment, Group)>()
-  for epoch, targets in targets_by_epoch {
-    for group in groups.gather(targets, min(settings.search_radius, terms.max_radius)) {
-      plan.push((epoch, group))
-    }
+  plan = plan_searches(targets_by_epoch, min(settings.search_radius, terms.max_radius))
+  prove every job in plan {
+    every target in job.1.targets { is_aimed(target, job.0, alerts, terms, settings.tolerance) }
   }
 
   outcomes = tasks.map(plan, max_tasks: settings.parallel, ((epoch, group)) => {
-    search = Search { alerts, tolerance: settings.tolerance }
-    search.cover(group, circle => if circle.radius > terms.max_radius {
-      :overflow
-    } else {
-      ask(circle, epoch)
-    })
+    search = Search { alerts, tolerance: settings.tolerance, epoch, max_radius: terms.max_radius }
+    search.cover(group, ask)
   })
 
+  prove every i, of_group in outcomes {
+    every outcome in of_group {
+      is_aimed(outcome.target, plan[i].0, alerts, terms, settings.tolerance)
+    }
+  }
+
+  prove every heard: List<Listing> {
+    if has_every_answer(heard) {
+      every of_group in outcomes {
+        every outcome in of_group {
+          terms.inquiry(alerts[outcome.target.index], settings.tolerance)
+            .is_answered_by(outcome.finding, heard)
+        }
+      }
+    }
+  }
+
   for of_group in take outcomes {
-    for outcome in take of_group { findings[outcome.target.index] = take outcome.finding }
+    invariant findings.size == alerts.size
+    invariant every heard: List<Listing> {
+      if has_every_answer(heard) {
+        every i, slot in findings {
+          if slot is some(finding) {
+            terms.inquiry(alerts[i], settings.tolerance).is_answered_by(finding, heard)
+          }
+        }
+      }
+    }
+
+    hand_back(of_group, edit findings)
   }
 
   findings.map(finding => finding else panic("every alert that can be searched for is in a group"))
 }
 
+// Returns the groups to search for, each with its epoch.
+fn plan_searches(
+  targets_by_epoch: Map<Moment, List<Target>>,
+  radius: Arcseconds,
+) -> List<(Moment, Group)> {
+  claim every job in result {
+    every target in job.1.targets {
+      targets_by_epoch.get(job.0) is some(targets) and is_among(target, targets)
+    }
+  }
+
+  var plan = List<(Moment, Group)>()
+  for epoch, targets in targets_by_epoch {
+    for group in groups.gather(targets, radius) { plan.push((epoch, group)) }
+  }
+
+  plan
+}
+
+// Puts each outcome's finding in its own alert's place.
+fn hand_back(take outcomes: List<Outcome>, edit findings: List<Finding?>) {
+  proved require every outcome in outcomes { outcome.target.index < findings.size }
+
+  claim findings.size == old findings.size
+  claim every i, slot in findings {
+    identical(slot, (old findings)[i]) or any outcome in old outcomes {
+      outcome.target.index == i and slot is some(finding) and identical(finding, outcome.finding)
+    }
+  }
+
+  for outcome in take outcomes { findings[outcome.target.index] = take outcome.finding }
+}
+
+// Every search goes through here, since a claim can't name the calls of a parameter.
+fn ask_once(circle: Circle, epoch: Moment, ask: fn(Circle, Moment) -> Answer) -> Answer {
+  ask(circle, epoch)
+}
+
+fn Search.answer(self, circle: Circle, ask: fn(Circle, Moment) -> Answer) -> Answer {
+  if circle.radius > @max_radius { :overflow } else { ask_once(circle, @epoch, ask) }
+}
+
 // Returns an outcome for each of the group's targets.
-fn Search.cover(self, group: Group, ask: fn(Circle) -> Answer) -> List<Outcome> {
-  match ask(group.circle) {
-    :complete(objects) => group.targets.map(target => {
+fn Search.cover(self, group: Group, ask: fn(Circle, Moment) -> Answer) -> List<Outcome> {
+  proved require every target in group.targets { target.index < @alerts.size }
+
+  claim is_permutation(result.map(outcome => outcome.target), group.targets)
+  claim every outcome in result { is_among(outcome.target, group.targets) }
+  claim every outcome in result { outcome.target.index < @alerts.size }
+  claim every heard: List<Listing> {
+    if has_every_answer(heard) {
+      every outcome in result {
+        @inquiry(outcome.target).is_answered_by(outcome.finding, heard)
+      }
+    }
+  }
+
+  answer = @answer(group.circle, ask)
+  if answer is not :overflow {
+    return group.targets.map(target => {
       var outcome = Outcome(target, :full)
-      outcome.finding.add(@candidates(target, objects))
+      @note(edit outcome, answer)
       outcome
     })
-    :failed(reason) => group.targets.map(target => Outcome(target, :gap(reason)))
-    :overflow => {
-      if group.halves() is some((near, far)) { return @cover(near, ask) + @cover(far, ask) }
+  }
 
-      var outcomes = group.targets.map(target => Outcome(target, :full))
-      for tile in Tile.around(group.circle).quarters() { @cover_tile(tile, edit outcomes, ask) }
-      outcomes
+  if group.halves() is some((near, far)) { return @cover(near, ask) + @cover(far, ask) }
+
+  var outcomes = group.targets.map(target => Outcome(target, :full))
+  @cover_quarters(Tile.around(group.circle), edit outcomes, ask)
+  outcomes
+}
+
+fn Search.cover_quarters(
+  self,
+  tile: Tile,
+  edit outcomes: List<Outcome>,
+  ask: fn(Circle, Moment) -> Answer,
+) {
+  proved require every outcome in outcomes { outcome.target.index < @alerts.size }
+
+  claim all_follow(old outcomes, outcomes)
+  claim every heard: List<Listing> {
+    if has_every_answer(heard) {
+      @adds_only_fits(old outcomes, outcomes, heard)
+        and every quarter in tile.quarters() { @has_tiled(quarter, outcomes, heard) }
+    }
+  }
+
+  quarters = tile.quarters()
+  for done, quarter in quarters {
+    invariant all_follow(old outcomes, outcomes)
+    invariant every heard: List<Listing> {
+      if has_every_answer(heard) { @adds_only_fits(old outcomes, outcomes, heard) }
+    }
+
+    invariant every heard: List<Listing> {
+      if has_every_answer(heard) {
+        every i in 0..done { @has_tiled(quarters[i], outcomes, heard) }
+      }
+    }
+
+    spec earlier = outcomes
+    @cover_tile(quarter, edit outcomes, ask)
+    prove every heard: List<Listing> {
+      every i in 0..done {
+        if @has_tiled(quarters[i], earlier, heard) { @has_tiled(quarters[i], outcomes, heard) }
+      }
+    } by {
+      all_stay_tiled(self, quarters[i], earlier, outcomes, heard)
     }
   }
 }
@@ -118,23 +273,76 @@ fn Search.cover(self, group: Group, ask: fn(Circle) -> Answer) -> List<Outcome> 
 // Searches one tile of a crowded group. Each target that reaches into it gets the tile's
 // candidates, or else a gap. Nothing more is asked for a target that has a gap, so a service that
 // always overflows costs a few searches and not one for every smallest tile.
-fn Search.cover_tile(self, tile: Tile, edit outcomes: List<Outcome>, ask: fn(Circle) -> Answer) {
+fn Search.cover_tile(
+  self,
+  tile: Tile,
+  edit outcomes: List<Outcome>,
+  ask: fn(Circle, Moment) -> Answer,
+) {
+  proved require every outcome in outcomes { outcome.target.index < @alerts.size }
+
+  claim all_follow(old outcomes, outcomes)
+  claim every heard: List<Listing> {
+    if has_every_answer(heard) {
+      @adds_only_fits(old outcomes, outcomes, heard) and @has_tiled(tile, outcomes, heard)
+    }
+  }
+
   circle = tile.circle()
   if not outcomes.any(outcome => outcome.depends_on(circle)) { return }
 
-  answer = ask(circle)
+  answer = @answer(circle, ask)
   if answer is :overflow and circle.radius > smallest_tile {
-    for quarter in tile.quarters() { @cover_tile(quarter, edit outcomes, ask) }
+    @cover_quarters(tile, edit outcomes, ask)
+    prove every heard: List<Listing> {
+      if has_every_answer(heard) { @has_tiled(tile, outcomes, heard) }
+    } by {
+      tiled_by_quarters(self, tile, outcomes, heard)
+    }
+
     return
   }
 
-  for edit outcome in outcomes {
-    if not outcome.depends_on(circle) { continue }
-    match answer {
-      :complete(objects) => outcome.finding.add(@candidates(outcome.target, objects))
-      :failed(reason) => outcome.finding.coverage = :gap(reason)
-      :overflow => outcome.finding.coverage = :gap("even the smallest search overflowed")
+  for at, edit outcome in outcomes {
+    invariant all_follow(old outcomes, outcomes)
+    invariant every heard: List<Listing> {
+      if has_every_answer(heard) { @adds_only_fits(old outcomes, outcomes, heard) }
     }
+
+    invariant every heard: List<Listing> {
+      if has_every_answer(heard) {
+        every i in 0..at {
+          if outcomes[i].finding.coverage is :full {
+            @inquiry(outcomes[i].target).is_done_with(outcomes[i].finding, tile, heard)
+          }
+        }
+      }
+    }
+
+    if outcome.depends_on(circle) { @note(edit outcome, answer) }
+  }
+}
+
+// Adds an answer's candidates to the outcome, or else a gap.
+fn Search.note(self, edit outcome: Outcome, answer: Answer) {
+  proved require outcome.target.index < @alerts.size
+
+  claim outcome.follows(old outcome)
+  claim if outcome.finding.coverage is :full {
+    answer is :complete(objects) and @inquiry(outcome.target).misses_none(outcome.finding, objects)
+  }
+
+  claim every candidate in outcome.finding.candidates {
+    any had in (old outcome).finding.candidates { identical(had, candidate) }
+      or (answer is :complete(objects)
+        and any object in objects { identical(object, candidate.object) }
+        and fits(@alerts[outcome.target.index], candidate.object, @tolerance))
+  }
+
+  match answer {
+    :complete(objects) => outcome.finding.add(@candidates(outcome.target, objects))
+    :failed(reason) => outcome.finding.coverage = :gap(reason)
+    :overflow => outcome.finding.coverage = :gap("even the smallest search overflowed")
   }
 }
 
