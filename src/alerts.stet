@@ -43,9 +43,7 @@ pub BadAlerts is Shown {
 pub fn parse(text: Str) -> List<Alert> {
   // An id names one alert.
   claim if succeeds {
-    every i, alert in result {
-      every j in 0..i { result[j].id != alert.id }
-    }
+    every alert in result { result.count(other => other.id == alert.id) == 1 }
   }
 
   if text.is_blank() { fail BadAlerts.no_header }
@@ -59,6 +57,7 @@ pub fn parse(text: Str) -> List<Alert> {
   while reader.next() {
     // The set has every id so far, so one that it lacks is new.
     invariant every alert in alerts { ids.has(alert.id) }
+    invariant every id: Text { alerts.count(other => other.id == id) == Int(ids.has(id)) }
 
     alert = reader.decode<Alert>(csv.RecordOptions { trim_cells: true })
     if not ids.add(alert.id) { fail BadAlerts.repeated_id(alert.id, reader.line) }

@@ -3,6 +3,7 @@ import tasks
 import ./alerts { Alert }
 import ./matching { Finding }
 import ./rivals
+import ./searched { Listing, has_every_answer }
 import ./services { Service }
 import ./survey { Settings }
 import ./verdicts { Evidence }
@@ -14,6 +15,27 @@ pub fn gather(
   asteroids: Service,
   settings: Settings,
 ) -> List<Evidence> {
+  claim result.size == alerts.size
+  claim every i, evidence in result { identical(evidence.alert, alerts[i]) }
+  claim every id: Text {
+    result.count(evidence => evidence.alert.id == id) == alerts.count(alert => alert.id == id)
+  }
+
+  // Each alert has what each service found for it, and neither is taken for the other.
+  claim every i, evidence in result {
+    any consult(service, _, _) returned findings {
+      service.kind == stars.kind and i < findings.size and identical(findings[i], evidence.stars)
+    }
+  }
+
+  claim every i, evidence in result {
+    any consult(service, _, _) returned findings {
+      service.kind == asteroids.kind
+        and i < findings.size
+        and identical(findings[i], evidence.asteroids)
+    }
+  }
+
   if alerts.is_empty() { return [] }
 
   (from_stars, from_asteroids) =
@@ -24,6 +46,21 @@ pub fn gather(
 }
 
 fn consult(service: Service, alerts: [Alert], settings: Settings) -> List<Finding> {
+  claim result.size == alerts.size
+
+  // An alert is covered only if the service gave its terms, and was searched as widely as they and
+  // the tolerance call for.
+  claim every heard: List<Listing> {
+    if has_every_answer(heard) {
+      every i, alert in alerts {
+        result[i].coverage is not :full
+          or any Service.terms(_) returned terms {
+            terms.inquiry(alert, settings.tolerance).is_answered_by(result[i], heard)
+          }
+      }
+    }
+  }
+
   terms = service.terms() catch e {
     return List.filled(alerts.size, Finding { coverage: :gap(e.reason), candidates: [] })
   }

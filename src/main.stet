@@ -51,6 +51,13 @@ fn read_alerts(file: cli.FileOrDash) -> List<Alert> {
 }
 
 fn check(options: Options) -> Report {
+  // Each alert that was read is in the report exactly once.
+  claim if succeeds {
+    any read_alerts(_) returned night {
+      every alert in night { result.times_listed(alert.id) == 1 }
+    }
+  }
+
   (stars, asteroids) = connect(options.observatory) catch e { fail Failure.bad_input("{e}") }
   night = read_alerts(options.alerts)
   survey_settings = survey.Settings {

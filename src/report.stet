@@ -47,7 +47,7 @@ spec fn is_double_booked(a: Known, b: Known) -> Bool {
     and a.exposure == b.exposure
 }
 
-spec fn Report.times_listed(self, id: Str) -> Int {
+pub spec fn Report.times_listed(self, id: Str) -> Int {
   @follow_up.count(entry => entry.alert == id)
     + @ambiguous.count(entry => entry.alert == id)
     + @known.count(entry => entry.alert == id)
