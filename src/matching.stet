@@ -129,13 +129,8 @@ fn without_repeats(found: [Candidate]) -> List<Candidate> {
 
   var kept = List<Candidate>(), ids = Set<Str>()
   kept.reserve(found.size)
-  for i, candidate in found {
+  for candidate in found {
     invariant every id: Text { ids.has(id) == names(kept, id) }
-    invariant has_no_repeats(kept)
-    invariant every j in 0..i { ids.has(found[j].object.id) }
-    invariant every each in kept {
-      any given in found { identical(given, each) }
-    }
 
     if ids.add(candidate.object.id) { kept.push(candidate) }
   }

@@ -172,7 +172,6 @@ pub fn build(night: [Evidence], tolerance: Tolerance) -> Report {
       }
     }
 
-    invariant report.follow_up.is_empty()
     invariant every id: Text {
       new_alerts.count(alert => alert.id == id) + report.times_listed(id)
         == night[..i].count(evidence => evidence.alert.id == id)

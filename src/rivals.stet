@@ -87,7 +87,6 @@ pub fn allow_for_gaps(
   unsearched = unsearched_by_exposure(findings, alerts, terms, tolerance)
   found = found_by_exposure(findings, alerts)
   for i, edit finding in findings {
-    invariant every j in i..findings.size { identical(findings[j], (old findings)[j]) }
     invariant every j in 0..i {
       if findings[j].coverage is :full {
         identical(findings[j], (old findings)[j])

@@ -98,7 +98,6 @@ pub proof fn quarters_tile(inquiry: Inquiry, finding: Finding, tile: Tile, heard
   } by {
     prove tiles.size > 1 and is_quarter(tiles[1], tile) and is_descent(tiles[1..], tiles[1])
     prove inquiry.is_tiled(finding, tiles[1], heard)
-    prove any step in tiles[1..] { inquiry.is_done_with(finding, step, heard) }
   }
 }
 

@@ -94,12 +94,6 @@ pub fn run(
       every target in targets { is_aimed(target, epoch, alerts, terms, settings.tolerance) }
     }
 
-    invariant every slot in findings {
-      if slot is some(finding) {
-        finding.coverage is not :full and finding.candidates.is_empty()
-      }
-    }
-
     epoch = terms.epochs.nearest(alert.time)
     surroundings = matching.surroundings(alert, epoch, terms.extremes, settings.tolerance)
     if surroundings.radius <= widest_surroundings {
@@ -139,7 +133,6 @@ pub fn run(
   }
 
   for of_group in take outcomes {
-    invariant findings.size == alerts.size
     invariant every heard: List<Listing> {
       if has_every_answer(heard) {
         every i, slot in findings {
@@ -247,11 +240,11 @@ fn Search.cover_quarters(
 
   quarters = tile.quarters()
   for done, quarter in quarters {
-    invariant all_follow(old outcomes, outcomes)
     invariant every heard: List<Listing> {
       if has_every_answer(heard) { @adds_only_fits(old outcomes, outcomes, heard) }
     }
 
+    // The quarters that are done stay covered, since a search only adds to what was found.
     invariant every heard: List<Listing> {
       if has_every_answer(heard) {
         every i in 0..done { @has_tiled(quarters[i], outcomes, heard) }
