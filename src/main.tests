@@ -435,6 +435,18 @@ test "a slow answer doesn't revive a service that the other searches gave up on 
   })
 }
 
+test "--parallel sets how many searches a service is sent at once" {
+  with_services(() => {
+    (options, seconds) = each(("", 100), ("--parallel 1", 400), ("--parallel 20", 20))
+    Peers.delay_asteroids(10s)
+    scenarios.write_file("night.csv", as_csv(scattered_night()))
+    start = Clock.now()
+    process = start_command("night.csv --observatory I41 {options}")
+    expect process.wait_for_exit(10m) == 0
+    expect (Clock.now() - start).seconds() == seconds
+  })
+}
+
 test "errors for one part of the sky don't stop the searches of the rest" {
   with_services(() => {
     Peers.refuse_asteroids_past(45.0)

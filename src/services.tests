@@ -57,6 +57,7 @@ test "a whole answer gives its objects, after a retry if need be" {
 test "an answer that's truncated or too large is an overflow" {
   expect answer_to([web.reply(200, page(row).replace("false", "true"))]) == :overflow
   expect answer_to([:too_large(200, :body)]) == :overflow
+  expect answer_to([:too_large(404, :body)]) is :failed(_)
 }
 
 test "an answer that can't be trusted is a failure, and not an empty sky" {

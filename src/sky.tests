@@ -65,3 +65,21 @@ test "a circle's tiles cover it, out to its edge" (field: Field, bearing: u16, d
   for _ in 0..depth % 4 { tiles = tiles.flat_map(tile => tile.quarters()) }
   expect tiles.any(tile => tile.circle().has(place))
 }
+
+// The proofs of coverage take these two tests at their word.
+test "circles that just touch overlap, and a circle has what's just inside it" (
+  field: Field,
+  bearing: u16,
+) {
+  (radius, other_radius) = each((0.5, 3.0), (100.0, 0.7), (36_000.0, 20_000.0))
+  (nudge, is_inside) = each((-0.0001, true), (0.0001, false))
+  (east, north) = (F64(bearing).sin(), F64(bearing).cos())
+  circle = Circle { center: place_of(field.center()), radius }
+
+  edge = radius + nudge
+  expect circle.has(place_of(shifted(field.center(), edge * east, edge * north))) == is_inside
+
+  apart = edge + other_radius
+  center = place_of(shifted(field.center(), apart * east, apart * north))
+  expect circle.overlaps(Circle { center, radius: other_radius }) == is_inside
+}

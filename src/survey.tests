@@ -177,3 +177,10 @@ test "an alert with a wild date isn't searched for, and doesn't spoil its neighb
   expect findings[0].coverage is :gap(_) and findings[1].coverage is :full
   expect Calls.circles().size == 1
 }
+
+test "an alert is searched for as long as a match can't be over 10 degrees away" {
+  (error, is_covered) = each((7199.0, true), (7201.0, false))
+  alert = Alert { ..alert_at("a", each(Field.all).center()), error }
+  findings = run([alert], terms, usual, (circle, epoch) => look_up([], 10, circle, epoch))
+  expect (findings[0].coverage is :full) == is_covered
+}
