@@ -6,6 +6,7 @@ pub data Target { index: Size, surroundings: Circle }
 
 // Some targets, and one circle that holds all of their surroundings.
 pub type Group { pub readonly targets: List<Target>, pub readonly circle: Circle }
+  claim not @targets.is_empty()
   claim every target in @targets { @circle.holds(target.surroundings) }
 
 // Halving a group whose circle is within this factor of its widest target's would only ask for much
