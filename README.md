@@ -26,7 +26,7 @@ The report is JSON on standard output, with a line for each alert, in one of fou
 | `follow_up` | Nothing fits. Those seen as new in the most exposures (`sightings`) rank first, and then the brightest |
 | `ambiguous` | More than one object fits (`several_objects`), or an asteroid also fits another alert of the same exposure (`shared_asteroid`). In that case one of the alerts may be new, so give them a look |
 | `known` | Just one object fits |
-| `unchecked` | A service didn't cover the surroundings. `stars` or `asteroids` says why |
+| `unchecked` | A service didn't cover the surroundings, or an asteroid that fits may also fit an alert of the same exposure that wasn't covered. `stars` or `asteroids` says why |
 
 It exits with 0 if every alert was checked, 1 if the report has unchecked alerts, 2 for a mistake in the input, the options or the addresses, and 3 if the report couldn't be written.
 
@@ -43,12 +43,21 @@ Both answer two GETs with JSON, and the asteroid service also gets `observatory=
       {"id": "runaway", "ra": 359.99, "dec": 5, "error": 0.02, "east_rate": 8, "north_rate": 0, "rate_error": 0}]}
 
 ## What's proved, and what's only tested
-The proofs start from what was found for each alert: which objects fit it, and whether each service covered it. From there, these are proved:
-- An alert is listed for follow-up exactly when both services covered it and nothing fits.
+**Proved of the searches,** however they're grouped, halved or tiled, and whatever a service answers:
+- Grouping puts each alert in one group, whose circle holds the alert's surroundings.
+- A service counts as covering an alert only if its complete answers, for that alert's epoch, took in such a circle, either whole or by every tile that touches the surroundings.
+- A covered alert has each object in those answers that's in its surroundings and fits it. It has no object that doesn't fit, none twice, and never another alert's finding.
+- An alert that the asteroid service didn't cover contests each asteroid that fits it, among those that were found for its exposure at its own ten-minute mark. It gains no asteroid that doesn't fit. An alert of that exposure at another mark stays covered only if its asteroids were too far away to have got there.
+
+**Proved of the report,** given what was found:
+- Each alert that was read is listed exactly once, and nothing else is listed.
+- An alert is listed for follow-up exactly when both services covered it and nothing fits, and with its own position and magnitude.
+- An alert is listed as known only when both services covered it and just one object fits, and the entry names that object.
 - The known list never names one asteroid for two alerts of the same exposure. An asteroid isn't accepted if it was found to fit a second alert there, and a lone asteroid isn't turned down for any other reason than that or a gap in coverage.
-- An alert is judged known only when both services covered it and just one object fits.
-- The report has as many entries as there are alerts.
+- An ambiguous entry gives a true reason, and an unchecked one says which service left a gap. Both name just the objects that were found for their own alert.
 
-The rest is only tested: the geometry and the motion, that the searches really cover an alert's surroundings, that grouping and subdividing never change a match, the order of the ranking, and reading and writing the formats. The tests compare the program with a model that matches every alert against every object, across right ascension 0 and at both poles. They also run it against failing services, where each alert has to keep its verdict or become unchecked. It has only met stand-in services, against which 300,000 alerts took about 10 seconds and 230 MB.
+**Where the proofs stop.** They take the geometry at its word: separations and motion, that whatever fits is listed within the surroundings, that a circle's tiles cover it, and which mark is nearest. So "grouping never changes a match" and "a failing service never changes a verdict" are each partly proved, and only tested as a whole. The proofs start from a decoded answer and end at the report's lists. They would also allow an alert to be left unchecked for no good reason.
 
-Checked on every call: an answer is for the epoch and the circle that were asked for, and its objects are within the limits in `/info`. If not, its alerts are unchecked.
+**Only tested:** all that the proofs take at its word or leave out, and also the HTTP calls and giving up on a service, that the options take effect, the sightings and the order of the ranking, the separations that are printed, and reading and writing the formats. The tests compare the program with a model that matches every alert against every object. They do that across right ascension 0 and at both poles, at 2, 5 and 12 standard deviations, and on nights of several marks, with exposures that span them. They also run it against failing services, where each alert has to keep its verdict or become unchecked. It has only met stand-in services, against which 300,000 alerts took about 10 seconds and 230 MB.
+
+**Checked on every call:** an answer is for the epoch that was asked for, and its objects are within an arcsecond of the circle and within the limits in `/info`. If not, its alerts are unchecked. The run would also stop with a panic if an alert were left out of every search. Nothing can check that an answer which says that it's complete really is.

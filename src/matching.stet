@@ -87,7 +87,7 @@ pub fn surroundings(
   Circle { center: alert.place(), radius: travel + doubt + extremes.rounding + sky.margin }
 }
 
-// Whether a service's answers took in all of an alert's surroundings, and if not, why.
+// Whether a service's answers settle all that it knows about an alert, and if not, why.
 pub type Coverage = full | gap(Text)
 
 // What one service knows about one alert. The candidates are best first, and each is there once.
