@@ -132,7 +132,14 @@ pub fn run(
     }
   }
 
+  // Every outcome has a place to go back to. The proof is slow without this and the size below.
+  prove every of_group in outcomes {
+    every outcome in of_group { outcome.target.index < alerts.size }
+  }
+
   for of_group in take outcomes {
+    // There's still a place for each alert.
+    invariant findings.size == alerts.size
     invariant every heard: List<Listing> {
       if has_every_answer(heard) {
         every i, slot in findings {
