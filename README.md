@@ -44,10 +44,10 @@ Both answer two GETs with JSON, and the asteroid service also gets `observatory=
 
 ## What's proved, and what's only tested
 **Proved of the searches,** however they're grouped, halved or tiled, and whatever a service answers:
-- Grouping puts each alert in one group, whose circle holds the alert's surroundings.
+- Grouping puts each alert that it's given in one group, whose circle holds the alert's surroundings.
 - A service counts as covering an alert only if its complete answers, for that alert's epoch, took in such a circle, either whole or by every tile that touches the surroundings.
 - A covered alert has each object in those answers that's in its surroundings and fits it. It has no object that doesn't fit, none twice, and never another alert's finding.
-- An alert that the asteroid service didn't cover contests each asteroid that fits it, among those that were found for its exposure at its own ten-minute mark. It gains no asteroid that doesn't fit. An alert of that exposure at another mark stays covered only if its asteroids were too far away to have got there.
+- An alert that the asteroid service didn't cover contests each asteroid that fits it, among those that its exposure's covered alerts have at the same ten-minute mark. It gains no asteroid that doesn't fit. An alert of that exposure at another mark stays covered only if its asteroids were too far away to have got there.
 
 **Proved of the report,** given what was found:
 - Each alert that was read is listed exactly once, and nothing else is listed.
