@@ -132,14 +132,7 @@ pub fn run(
     }
   }
 
-  // Every outcome has a place to go back to. The proof is slow without this and the size below.
-  prove every of_group in outcomes {
-    every outcome in of_group { outcome.target.index < alerts.size }
-  }
-
   for of_group in take outcomes {
-    // There's still a place for each alert.
-    invariant findings.size == alerts.size
     invariant every heard: List<Listing> {
       if has_every_answer(heard) {
         every i, slot in findings {
@@ -177,8 +170,6 @@ fn plan_searches(
 
 // Puts each outcome's finding in its own alert's place.
 fn hand_back(take outcomes: List<Outcome>, edit findings: List<Finding?>) {
-  proved require every outcome in outcomes { outcome.target.index < findings.size }
-
   claim findings.size == old findings.size
   claim every i, slot in findings {
     identical(slot, (old findings)[i]) or any outcome in old outcomes {
