@@ -16,6 +16,11 @@ const year = 365.25 * 86_400.0
 
 fn catalog_epoch() -> Moment { moment("2016-01-01T00:00:00Z") }
 
+// A round part of the sky that one service doesn't cover. The radius is in arcseconds.
+data Hole { service: Text, center: Coordinates, radius: F64 }
+
+fn Hole.distance_to(self, point: Coordinates) -> F64 { distance(@center, point) - @radius }
+
 shared type Services {
   stars: List<Body> = [],
   asteroids: List<Body> = [],
@@ -26,6 +31,7 @@ shared type Services {
   refused_searches: List<Int> = [],  // by their numbers, from 1
   delay_ms: Int = 0,
   places: Int = 12,  // of a degree, that positions are rounded to
+  hole: Hole? = none,
 }
 
 Services is Peers {
@@ -42,6 +48,12 @@ Services is Peers {
       ["GET", "search"] => {
         @searches += 1
         if @refused_searches.has(@searches) { return FakeResponse { status: 404 } }
+        if @hole is some(hole)
+            and hole.service == request.peer
+            and hole.distance_to(center_of(request)) < number(request, "radius") * 3600.0 {
+          return FakeResponse { status: 404 }
+        }
+
         if not is_stars and number(request, "ra") > @last_asteroid_ra {
           return FakeResponse { status: @refusal }
         }
@@ -71,14 +83,20 @@ fn Services.delay_asteroids(edit self, delay: Duration) { @delay_ms = delay.ms()
 
 fn Services.round_positions(edit self, places: Int) { @places = places }
 
+fn Services.leave_out(edit self, hole: Hole) { @hole = hole }
+
 with Peers = Services {}
 
 fn number(request: PeerRequest, name: Str) -> F64 {
   request.query[name].to_float() else panic("that's a number")
 }
 
+fn center_of(request: PeerRequest) -> Coordinates {
+  Coordinates { ra: number(request, "ra"), dec: number(request, "dec") }
+}
+
 fn Services.page(self, request: PeerRequest, bodies: [Body], rate_seconds: F64) -> FakeResponse {
-  center = Coordinates { ra: number(request, "ra"), dec: number(request, "dec") }
+  center = center_of(request)
   radius = number(request, "radius")
   epoch = moment(request.query["epoch"])
   expect 0.0 <= center.ra < 360.0 and center.dec.abs() <= 90.0 and 0.0 < radius <= 1.0
@@ -268,6 +286,22 @@ test "grouping doesn't change a match that rests on a position that the service 
     })
 
     expect verdicts_for(night, each("", "--search-radius 0")) == ["b new", "a star s"]
+  })
+}
+
+test "an alert past the edge of a catalog doesn't cost its neighbors their verdicts" {
+  with_services(() => {
+    south_pole = Coordinates { ra: 0.0, dec: -90.0 }
+    Peers.leave_out(Hole { service: "stars", center: south_pole, radius: 60.0 * 3600.0 })
+    star = Body { id: "s", epoch: catalog_epoch(), point: Coordinates { ra: 10.0, dec: -29.7 } }
+    Peers.fill([star], [], 100)
+    night = [
+      alert_at("a", star.point),
+      alert_at("b", Coordinates { ra: 10.1, dec: -29.7 }),
+      alert_at("south", Coordinates { ra: 10.0, dec: -30.1 }),
+    ]
+    expect verdicts_for(night, each("--search-radius 0", ""))
+      == ["b new", "a star s", "south unchecked"]
   })
 }
 
