@@ -5,7 +5,9 @@ import server/scenarios {
   Behavior, CommandResult, FakeResponse, PeerRequest, Peers, peer_address, run_command, set_peer,
   set_peer_behavior, start_command,
 }
-import ./helpers { Coordinates, Field, alert_at, distance, midnight, moment, shifted }
+import ./helpers {
+  Coordinates, Field, alert_at, between, distance, midnight, moment, scattered, shifted,
+}
 import ./model { Body, Pace, Strictness }
 
 with scenarios
@@ -302,6 +304,53 @@ test "an alert past the edge of a catalog doesn't cost its neighbors their verdi
     ]
     expect verdicts_for(night, each("--search-radius 0", ""))
       == ["b new", "a star s", "south unchecked"]
+  })
+}
+
+// How far from the alert a service has to be searched, going by the limits in its /info.
+fn reach(alert: Alert, service: Str, sigmas: F64) -> F64 {
+  (epoch, rate) = if service == "stars" {
+    (catalog_epoch(), 3.0 / year)
+  } else {
+    (model.nearest_mark(alert.time), 0.1)
+  }
+
+  travel = rate * (alert.time - epoch).float_seconds().abs()
+  travel + sigmas * (alert.error.powi(2) + 0.25 + (travel / 100.0).powi(2)).sqrt() + 1.0
+}
+
+test "an alert's verdict depends on whether its own surroundings are covered, and on no others" (
+  field: Field,
+  strictness: Strictness,
+  pace: Pace,
+  seed: u32,
+) {
+  sigmas = strictness.sigmas
+  var rng = random.new(seed)
+  (stars, asteroids, night) = random_night(field, sigmas, pace, edit rng)
+  expected = model.verdicts(night, stars, asteroids, sigmas)
+
+  // In an exposure that spans marks, a gap in the asteroids rightly unsettles other alerts too.
+  hole = Hole {
+    service: if pace is :long_scans or rng.below(2) == 0 { "stars" } else { "asteroids" },
+    center: scattered(edit rng, field.center(), 150.0),
+    radius: between(edit rng, 1.0, 100.0),
+  }
+
+  with_services(() => {
+    Peers.leave_out(hole)
+    for (options, limit) in [("", 100), ("--search-radius 0", 100), ("", 2)] {
+      Peers.fill(stars, asteroids, limit)
+      found = verdicts_for(night, "--sigmas {sigmas} {options}")
+      for i, alert in night {
+        clearance = hole.distance_to(Coordinates { ra: alert.ra, dec: alert.dec })
+          - reach(alert, hole.service, sigmas)
+
+        // The smallest search is up to two arcseconds across, and may touch both.
+        if clearance > 2.1 { expect found.has(expected[i]) }
+        if clearance < 0.0 { expect found.has("{alert.id} unchecked") }
+      }
+    }
   })
 }
 
