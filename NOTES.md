@@ -19,7 +19,8 @@
 - Asteroids are asked for at the ten-minute mark nearest to each alert, and moved in a straight line from there. Stars move in a straight line too, so a catalog has to count parallax in its errors.
 - A star may explain several alerts of one exposure. Exposures are told apart by name, and not by time.
 - When the asteroid service leaves a gap for one alert, that alert still contests the asteroids that were found for its exposure at its own mark. An alert of that exposure at another mark becomes unchecked too, if one of its asteroids could have reached the first alert at the service's `max_rate`.
-- An alert is unchecked if a match could be listed over 10 degrees away, or if a search of about an arcsecond beside it still overflows.
+- An alert is unchecked if a match could be listed over 10 degrees away, or if a search of about an arcsecond beside it still overflows or crosses the edge of the service's sky.
+- Alerts past the edge of a service's sky cost about two searches each, since each has to be refused by itself.
 - An answer of over 16 MB counts as an overflow.
 - A call has 30 seconds, and is tried up to three times. A service that's unavailable for ten calls in a row is asked nothing more in that run.
 - Each sighting of a new light has its own place in the follow-up list. Ties in rank go by id, and the other lists keep the input's order.

@@ -31,6 +31,13 @@ pub fn Group.halves(self) -> (Group, Group)? {
     return none
   }
 
+  @split()
+}
+
+// The same, however close together they are. It's none only if they're all at one spot.
+pub fn Group.split(self) -> (Group, Group)? {
+  claim if result is some((near, far)) { is_permutation(near.targets + far.targets, @targets) }
+
   var near = List<Target>(), far = List<Target>()
   for i, is_near in sky.bisect(@targets.map(target => target.surroundings)) {
     invariant every target: Target {

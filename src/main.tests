@@ -49,7 +49,7 @@ Services is Peers {
       }
       ["GET", "search"] => {
         @searches += 1
-        if @refused_searches.has(@searches) { return FakeResponse { status: 404 } }
+        if @refused_searches.has(@searches) { return FakeResponse { status: @refusal } }
         if @hole is some(hole)
             and hole.service == request.peer
             and hole.distance_to(center_of(request)) < number(request, "radius") * 3600.0 {
@@ -79,7 +79,10 @@ fn Services.refuse_asteroids_past(edit self, ra: F64, status: Int = 500) {
   @refusal = status
 }
 
-fn Services.refuse_searches(edit self, numbers: [Int]) { @refused_searches = numbers }
+fn Services.refuse_searches(edit self, numbers: [Int], status: Int) {
+  @refused_searches = numbers
+  @refusal = status
+}
 
 fn Services.delay_asteroids(edit self, delay: Duration) { @delay_ms = delay.ms() }
 
@@ -453,7 +456,7 @@ test "whichever searches are refused, each alert has the model's verdict or is u
 
   with_services(() => {
     Peers.fill(stars, asteroids, 3)
-    Peers.refuse_searches(refused)
+    Peers.refuse_searches(refused, each(400, 404))
     found = verdicts_for(night, "--sigmas {sigmas} --search-radius 0")
     expect found.size == night.size
     for i, alert in night {

@@ -54,7 +54,7 @@ data Row is Json {
 data Page is Json { epoch: Moment, truncated: Bool, objects: List<Row> }
 
 // Why a call gave nothing that can be used.
-pub type Trouble { pub readonly reason: Text }
+pub type Trouble { pub readonly reason: Text, status: u16? = none }
 
 // Waiting out each of a night's searches on a service that has gone away would take hours, so it's
 // asked nothing more after this many calls in a row have found it unavailable.
@@ -93,7 +93,9 @@ fn Service.fetch(self, path: Url) -> List<u8>? {
   Availability.record(@kind, is_unavailable(sent))
   match take sent {
     :response(response) if response.status == 200 => take response.body
-    :response(response) => fail Trouble { reason: "it answered with status {response.status}" }
+    :response(response) => {
+      fail Trouble { reason: "it answered with status {response.status}", status: response.status }
+    }
     :too_large(200, :body | :decompressed) => none
     other => fail Trouble { reason: other.describe() }
   }
@@ -130,8 +132,12 @@ fn search_path(circle: Circle, epoch: Moment) -> Url {
   "/search?ra={ra}&dec={dec}&radius={radius}&epoch={epoch}"
 }
 
+// Only a 404 leads to smaller searches. Other errors may be the same for every circle, as for a bad
+// observatory code, and would then cost a search for each alert.
 pub fn Service.search(self, terms: Terms, circle: Circle, epoch: Moment) -> Answer {
-  @try_search(terms, circle, epoch) catch e { :failed(e.reason) }
+  @try_search(terms, circle, epoch) catch e {
+    if e.status == 404 { :past_edge } else { :failed(e.reason) }
+  }
 }
 
 fn Service.try_search(self, terms: Terms, circle: Circle, epoch: Moment) -> Answer {

@@ -33,7 +33,7 @@ test "a service's terms are read in its own units" {
     stars = star_catalog("https://stars.example")
     found = stars.terms()
     expect found.epochs == :fixed(midnight()) and found.extremes.rate == 360.0 / (365.25 * 86_400.0)
-    expect stars.terms() fails Trouble { reason: "its answer to /info has no epoch" }
+    expect stars.terms() fails Trouble { reason: "its answer to /info has no epoch", status: none }
   }
 }
 
@@ -60,10 +60,14 @@ test "an answer that's truncated or too large is an overflow" {
   expect answer_to([:too_large(404, :body)]) is :failed(_)
 }
 
+test "a 404 is the edge of the service's sky, whatever its body holds" {
+  expect answer_to([web.reply(404, each("", page(row)))]) == :past_edge
+}
+
 test "an answer that can't be trusted is a failure, and not an empty sky" {
   whole = page(row)
   (status, body, reason) = each(
-    (404, whole, "status 404"),
+    (400, whole, "status 400"),
     (206, whole, "status 206"),
     (200, "<html>", "can't be read"),
     (200, whole.replace("]}", ""), "can't be read"),

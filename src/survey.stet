@@ -10,8 +10,12 @@ import ./matching {
 import ./searched { Inquiry, Listing, has_every_answer }
 import ./sky { Arcseconds, Circle, Tile }
 
-// What a service says of a circle. Only a complete answer has every object in it.
-pub type Answer = complete(List<KnownObject>) | overflow | failed(Text)
+// What a service says of a circle.
+pub type Answer =
+  | complete(List<KnownObject>)  // every object in it
+  | overflow  // it's too wide or too crowded for one answer
+  | past_edge  // some of it is in a part of the sky that the service doesn't cover
+  | failed(Text)
 
 // The instant that a service's positions are for.
 pub type Epochs = fixed(Moment) | on_request
@@ -25,7 +29,7 @@ pub data Settings { tolerance: Tolerance, search_radius: Arcseconds, parallel: I
 // enough for an asteroid's track to be straight.
 const epoch_spacing = 10m
 
-// A tile this small that still overflows isn't divided again.
+// A tile this small isn't divided again, whatever the answer.
 const smallest_tile: Arcseconds = 1.0
 
 // Tiles can't cover half of the sky, and far less than that would take a catalog's worth of
@@ -205,7 +209,8 @@ fn Search.cover(self, group: Group, ask: fn(Circle, Moment) -> Answer) -> List<O
   }
 
   answer = @answer(group.circle, ask)
-  if answer is not :overflow {
+  is_own_circle = group.targets.size == 1
+  if answer is :complete(_) | :failed(_) or (answer is :past_edge and is_own_circle) {
     return group.targets.map(target => {
       var outcome = Outcome(target, :full)
       @note(edit outcome, answer)
@@ -213,7 +218,9 @@ fn Search.cover(self, group: Group, ask: fn(Circle, Moment) -> Answer) -> List<O
     })
   }
 
-  if group.halves() is some((near, far)) { return @cover(near, ask) + @cover(far, ask) }
+  // Even between close neighbors, the edge may cut off one and not the other.
+  parts = if answer is :past_edge { group.split() } else { group.halves() }
+  if parts is some((near, far)) { return @cover(near, ask) + @cover(far, ask) }
 
   var outcomes = group.targets.map(target => Outcome(target, :full))
   @cover_quarters(Tile.around(group.circle), edit outcomes, ask)
@@ -283,7 +290,7 @@ fn Search.cover_tile(
   if not outcomes.any(outcome => outcome.depends_on(circle)) { return }
 
   answer = @answer(circle, ask)
-  if answer is :overflow and circle.radius > smallest_tile {
+  if answer is :overflow | :past_edge and circle.radius > smallest_tile {
     @cover_quarters(tile, edit outcomes, ask)
     prove every heard: List<Listing> {
       if has_every_answer(heard) { @has_tiled(tile, outcomes, heard) }
@@ -334,6 +341,8 @@ fn Search.note(self, edit outcome: Outcome, answer: Answer) {
     :complete(objects) => outcome.finding.add(@candidates(outcome.target, objects))
     :failed(reason) => outcome.finding.coverage = :gap(reason)
     :overflow => outcome.finding.coverage = :gap("even the smallest search overflowed")
+    :past_edge =>
+      outcome.finding.coverage = :gap("it answered with status 404, for sky that it doesn't cover")
   }
 }
 

@@ -107,6 +107,19 @@ test "a service that always overflows covers nothing" {
   expect Calls.circles().size <= 40
 }
 
+test "alerts that are all past the edge cost fewer than two searches each" {
+  apart = each(0.3, 50.0)
+  alerts =
+    List.filled_by(20, i => alert_at("a{i}", shifted(Field.ordinary.center(), apart * F64(i), 0.0)))
+  findings = run(alerts, terms, usual, (circle, epoch) => {
+    Calls.add(circle, epoch)
+    :past_edge
+  })
+
+  expect findings.all(finding => finding.coverage is :gap(_))
+  expect Calls.circles().size < 40
+}
+
 test "an alert is covered only if complete answers took in every point around it" (
   field: Field,
   strictness: Strictness,
