@@ -60,6 +60,10 @@ test "an answer that's truncated or too large is an overflow" {
   expect answer_to([:too_large(404, :body)]) is :failed(_)
 }
 
+test "an answer may say that it's truncated and nothing else" {
+  expect answer_to([web.reply(200, `{"truncated":true}`)]) == :overflow
+}
+
 test "a 404 is the edge of the service's sky, whatever its body holds" {
   expect answer_to([web.reply(404, each("", page(row)))]) == :past_edge
 }
