@@ -64,6 +64,14 @@ test "an answer may say that it's truncated and nothing else" {
   expect answer_to([web.reply(200, `{"truncated":true}`)]) == :overflow
 }
 
+test "nothing else in a truncated answer matters, since none of it is used" {
+  epoch =
+    each("", `"epoch":null,`, `"epoch":"2027-01-09T00:00:00Z",`, `"epoch":"1999-01-01T00:00:00Z",`)
+  rows = each(row, "", "\{\}", row.replace("216", "null"), row.replace("216", "217"))
+  objects = each("", `,"objects":null`, ",\"objects\":[{rows}]")
+  expect answer_to([web.reply(200, "\{{epoch}\"truncated\":true{objects}\}")]) == :overflow
+}
+
 test "a 404 is the edge of the service's sky, whatever its body holds" {
   expect answer_to([web.reply(404, each("", page(row)))]) == :past_edge
 }
