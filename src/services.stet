@@ -51,7 +51,10 @@ data Row is Json {
 }
 
 // `truncated` has no default, because an answer that doesn't say it's whole can't be trusted to be.
-data Page is Json { epoch: Moment, truncated: Bool, objects: List<Row> }
+data Extent is Json { truncated: Bool }
+
+// The rest of an answer, which is only read if it's whole.
+data Page is Json { epoch: Moment, objects: List<Row> }
 
 // Why a call gave nothing that can be used.
 pub type Trouble { pub readonly reason: Text, status: u16? = none }
@@ -142,8 +145,9 @@ pub fn Service.search(self, terms: Terms, circle: Circle, epoch: Moment) -> Answ
 
 fn Service.try_search(self, terms: Terms, circle: Circle, epoch: Moment) -> Answer {
   body = @fetch(search_path(circle, epoch)) else return :overflow
+  if decode<Extent>(body).truncated { return :overflow }
+
   page = decode<Page>(body)
-  if page.truncated { return :overflow }
   if page.epoch != epoch {
     fail Trouble { reason: "it gave positions for {page.epoch}, and not for {epoch}" }
   }
