@@ -22,6 +22,11 @@ test "columns are found by name, and others are ignored" {
   ]
 }
 
+test "spaces around the commas are ignored, in the header as in the rows" {
+  text = "{header}a,e1,2027-01-09T03:00:00Z,1,2,0.2,18\n"
+  expect parse(text.replace(",", each(", ", " ,", "\t,\t"))) == parse(text)
+}
+
 test "a quiet night has a header and no rows" {
   expect parse(header).is_empty()
   expect parse("") fails BadAlerts.no_header
