@@ -14,7 +14,7 @@
 6. A service that fails can leave an alert unchecked, but never gives it a different verdict.
 
 ## Other rules
-- One bad row refuses the whole file, before any service is asked. A file with only a header is a quiet night, and an empty file is a mistake.
+- One bad row refuses the whole file, before any service is asked. A file with only a header is a quiet night, and an empty file is a mistake. Spaces around a cell or a column's name are ignored, and no two columns may have the same name, even if they're unused.
 - An alert that either service didn't cover is unchecked even if the other has a match, since a second match may have been missed. What was found is listed with it.
 - Asteroids are asked for at the ten-minute mark nearest to each alert, and moved in a straight line from there. Stars move in a straight line too, so a catalog has to count parallax in its errors.
 - A star may explain several alerts of one exposure. Exposures are told apart by name, and not by time.

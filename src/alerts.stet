@@ -49,6 +49,7 @@ pub fn parse(text: Str) -> List<Alert> {
   if text.is_blank() { fail BadAlerts.no_header }
 
   var reader = csv.named_reader(text, ',')
+  reader.rename_columns(name => name.trim())
   for name in csv.column_names<Alert>() {
     if not reader.names.has(name) { fail BadAlerts.missing_column(name) }
   }
