@@ -21,9 +21,13 @@ def square(spacing):
     return [Body(f"{x} {y}", *shifted(270, -29, x, y), 0.05) for x in offsets for y in offsets]
 
 
-def check(bodies, alerts, limit):
-    """Takes a body and an error for each alert, and returns the report and the CPU seconds it took."""
-    rows = [f"{body.id},e1,{NOW},{body.ra!r},{body.dec!r},{error},18\n" for body, error in alerts]
+def cpu_seconds(bodies, limit, has_sharp=True, has_vague=False):
+    """Runs a night with a sharp alert on each body, or one vague alert that all of them fit, or both."""
+    sharp = bodies if has_sharp else []
+    rows = [f"{body.id},e1,{NOW},{body.ra!r},{body.dec!r},0.2,18\n" for body in sharp]
+    if has_vague:
+        rows.append(f"vague,e1,{NOW},270,-29,1300,18\n")
+
     with serving(star_catalog(bodies, NOW, limit), asteroid_service([], NOW, limit)) as variables:
         start = resource.getrusage(resource.RUSAGE_CHILDREN).ru_utime
         ended = subprocess.run(
@@ -34,16 +38,23 @@ def check(bodies, alerts, limit):
             text=True,
             check=True,
         )
-        return json.loads(ended.stdout), resource.getrusage(resource.RUSAGE_CHILDREN).ru_utime - start
+        seconds = resource.getrusage(resource.RUSAGE_CHILDREN).ru_utime - start
 
-
-def time_sharp_alerts(bodies, limit):
-    report, seconds = check(bodies, [(body, 0.2) for body in bodies], limit)
-    assert [entry["object"]["id"] for entry in report["known"]] == [body.id for body in bodies]
+    report, ids = json.loads(ended.stdout), [body.id for body in bodies]
+    assert [entry["object"]["id"] for entry in report["known"]] == (ids if has_sharp else [])
+    listed = [sorted(each["id"] for each in entry["candidates"]) for entry in report["ambiguous"]]
+    assert listed == ([sorted(ids)] if has_vague else [])
     return seconds
 
 
-usual = time_sharp_alerts(square(100), limit=100_000)
-crowded = time_sharp_alerts(square(7), limit=100_000)
-print(f"{crowded:.1f} s in one answer, against {usual:.1f} s")
-assert crowded < 4 * usual
+usual = cpu_seconds(square(100), limit=200)
+crowded = {
+    "one large answer": cpu_seconds(square(7), limit=100_000),
+    "many small answers": cpu_seconds(square(30), limit=200),
+    "a vague alert in large answers": cpu_seconds(square(30), limit=100_000, has_vague=True),
+    "a vague alert in small answers": cpu_seconds(square(30), limit=200, has_vague=True),
+    "a vague alert by itself": cpu_seconds(square(30), limit=200, has_sharp=False, has_vague=True),
+}
+for name, seconds in crowded.items():
+    print(f"{name}: {seconds:.1f} s, against {usual:.1f} s")
+assert max(crowded.values()) < 4 * usual
