@@ -12,7 +12,7 @@ pub data Listing { circle: Circle, epoch: Moment, objects: List<KnownObject> }
 // about the one that has nothing else, so it can only rest on answers that were really given.
 pub spec fn has_every_answer(heard: [Listing]) -> Bool {
   every survey.ask_once(circle, epoch, _) returned answer {
-    if answer is :complete(objects) { was_heard(heard, circle, epoch, objects) }
+    if answer is :complete(listed) { was_heard(heard, circle, epoch, listed.objects) }
   }
 }
 

@@ -2,6 +2,7 @@
 import json { Json }
 import web
 import ./alerts { Declination, Name, RightAscension }
+import ./chart { Chart }
 import ./matching { Extremes, KnownObject }
 import ./sky { Arcseconds, Circle, Plane }
 import ./survey { Answer, Epochs, Terms }
@@ -152,11 +153,11 @@ fn Service.try_search(self, terms: Terms, circle: Circle, epoch: Moment) -> Answ
     fail Trouble { reason: "it gave positions for {page.epoch}, and not for {epoch}" }
   }
 
-  :complete(page.objects.map(row => {
+  :complete(Chart(page.objects.map(row => {
     object = row.object(@kind, epoch)
     check_promises(object, terms.extremes, circle)
     object
-  }))
+  })))
 }
 
 fn Row.object(self, kind: Kind, epoch: Moment) -> KnownObject {

@@ -28,6 +28,9 @@ pub fn Place.ra(self) -> F64 { @vector.y.atan2(@vector.x).to_degrees().floor_mod
 // In degrees, from -90 to 90.
 pub fn Place.dec(self) -> F64 { @vector.z.atan2(@vector.x.hypot(@vector.y)).to_degrees() }
 
+// How far above the equator's plane it is, from -1 to 1.
+pub fn Place.height(self) -> F64 { @vector.z }
+
 // The arc cosine of the dot product would lose most of its digits at the small angles that matter.
 pub fn Place.separation(self, other: Place) -> Arcseconds {
   arcseconds(@vector.cross(other.vector).length().atan2(@vector.dot(other.vector)))
@@ -54,10 +57,17 @@ pub fn Plane.place(self, east: Arcseconds, north: Arcseconds) -> Place {
 
 pub data Circle { center: Place, radius: Arcseconds }
 
+// Two heights that the whole circle lies between.
+pub fn Circle.heights(self) -> (F64, F64) {
+  (@center.height() - radians(@radius), @center.height() + radians(@radius))
+}
+
 // A chord is shorter than its arc, so most places are ruled out with no trigonometry.
 pub fn Circle.has(self, place: Place) -> Bool {
+  (low, high) = @heights()
   reach = radians(@radius)
-  (@center.vector - place.vector).length_squared() <= reach * reach
+  low <= place.height() <= high
+    and (@center.vector - place.vector).length_squared() <= reach * reach
     and @center.separation(place) <= @radius
 }
 

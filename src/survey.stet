@@ -3,6 +3,7 @@ part survey_proofs
 
 import tasks
 import ./alerts { Alert }
+import ./chart { Chart }
 import ./groups { Group, Target, is_among }
 import ./matching {
   Candidate, Coverage, Extremes, Finding, KnownObject, Tolerance, fits, has_no_repeats, names,
@@ -12,9 +13,9 @@ import ./sky { Arcseconds, Circle, Tile }
 
 // What a service says of a circle.
 pub type Answer =
-  | complete(List<KnownObject>)  // every object in it
-  | overflow  // it's too wide or too crowded for one answer
-  | past_edge  // some of it is in a part of the sky that the service doesn't cover
+  | complete(Chart)  // every object in it
+  | overflow         // it's too wide or too crowded for one answer
+  | past_edge        // some of it is in a part of the sky that the service doesn't cover
   | failed(Text)
 
 // The instant that a service's positions are for.
@@ -327,18 +328,19 @@ fn Search.note(self, edit outcome: Outcome, answer: Answer) {
 
   claim outcome.follows(old outcome)
   claim if outcome.finding.coverage is :full {
-    answer is :complete(objects) and @inquiry(outcome.target).misses_none(outcome.finding, objects)
+    answer is :complete(listed)
+      and @inquiry(outcome.target).misses_none(outcome.finding, listed.objects)
   }
 
   claim every candidate in outcome.finding.candidates {
     any had in (old outcome).finding.candidates { identical(had, candidate) }
-      or (answer is :complete(objects)
-        and any object in objects { identical(object, candidate.object) }
+      or (answer is :complete(listed)
+        and any object in listed.objects { identical(object, candidate.object) }
         and fits(@alerts[outcome.target.index], candidate.object, @tolerance))
   }
 
   match answer {
-    :complete(objects) => outcome.finding.add(@candidates(outcome.target, objects))
+    :complete(listed) => outcome.finding.add(@candidates(outcome.target, listed))
     :failed(reason) => outcome.finding.coverage = :gap(reason)
     :overflow => outcome.finding.coverage = :gap("even the smallest search overflowed")
     :past_edge =>
@@ -346,7 +348,6 @@ fn Search.note(self, edit outcome: Outcome, answer: Answer) {
   }
 }
 
-fn Search.candidates(self, target: Target, objects: [KnownObject]) -> List<Candidate> {
-  nearby = objects.filter(object => target.surroundings.has(object.plane.center()))
-  matching.candidates(@alerts[target.index], nearby, @tolerance)
+fn Search.candidates(self, target: Target, listed: Chart) -> List<Candidate> {
+  matching.candidates(@alerts[target.index], listed.inside(target.surroundings), @tolerance)
 }
