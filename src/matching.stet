@@ -90,7 +90,8 @@ pub fn surroundings(
 // Whether a service's answers settle all that it knows about an alert, and if not, why.
 pub type Coverage = full | gap(Text)
 
-// What one service knows about one alert. The candidates are best first, and each is there once.
+// What one service knows about one alert. After `tidy`, the candidates are best first, and each is
+// there once.
 pub data Finding { coverage: Coverage, candidates: List<Candidate> }
 
 pub spec fn has_no_repeats(found: [Candidate]) -> Bool {
@@ -99,22 +100,20 @@ pub spec fn has_no_repeats(found: [Candidate]) -> Bool {
   }
 }
 
-// Searches overlap, so some of these may be here already.
-pub fn Finding.add(edit self, take found: List<Candidate>) {
+// Puts the best candidate first. Searches overlap, so an object may have been added twice.
+pub fn Finding.tidy(edit self) {
   claim @coverage == old @coverage
 
   // No object is lost or made up, and one that two searches returned doesn't count as two.
   claim every candidate in old @candidates { names(@candidates, candidate.object.id) }
-  claim every candidate in old found { names(@candidates, candidate.object.id) }
   claim every candidate in @candidates {
-    any given in old @candidates + old found { identical(given, candidate) }
+    any given in old @candidates { identical(given, candidate) }
   }
 
-  claim if has_no_repeats(old @candidates) { has_no_repeats(@candidates) }
+  claim has_no_repeats(@candidates)
 
-  if found.is_empty() { return }
+  if @candidates.size < 2 { return }
 
-  @candidates.append(found)
   @candidates.sort_by(candidate => (candidate.sigmas, candidate.object.id[..]))
   @candidates = without_repeats(@candidates)
 }

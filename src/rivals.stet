@@ -113,7 +113,8 @@ pub fn allow_for_gaps(
       }
     } else {
       objects = found.get((alert.exposure, terms.epochs.nearest(alert.time))) else continue
-      finding.add(matching.candidates(alert, objects, tolerance))
+      finding.candidates.append(matching.candidates(alert, objects, tolerance))
+      finding.tidy()
     }
   }
 }

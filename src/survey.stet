@@ -212,11 +212,7 @@ fn Search.cover(self, group: Group, ask: fn(Circle, Moment) -> Answer) -> List<O
   answer = @answer(group.circle, ask)
   is_own_circle = group.targets.size == 1
   if answer is :complete(_) | :failed(_) or (answer is :past_edge and is_own_circle) {
-    return group.targets.map(target => {
-      var outcome = Outcome(target, :full)
-      @note(edit outcome, answer)
-      outcome
-    })
+    return group.targets.map(target => @outcome_of(target, answer))
   }
 
   // Even between close neighbors, the edge may cut off one and not the other.
@@ -225,7 +221,51 @@ fn Search.cover(self, group: Group, ask: fn(Circle, Moment) -> Answer) -> List<O
 
   var outcomes = group.targets.map(target => Outcome(target, :full))
   @cover_quarters(Tile.around(group.circle), edit outcomes, ask)
+
+  // A vague alert may have thousands of tiles, so this isn't done after each one.
+  spec tiled = outcomes
+  tidy_all(edit outcomes)
+  prove every heard: List<Listing> {
+    every quarter in Tile.around(group.circle).quarters() {
+      if @has_tiled(quarter, tiled, heard) { @has_tiled(quarter, outcomes, heard) }
+    }
+  } by {
+    all_stay_tiled(self, quarter, tiled, outcomes, heard)
+  }
+
   outcomes
+}
+
+fn tidy_all(edit outcomes: List<Outcome>) {
+  claim all_follow(old outcomes, outcomes)
+  claim every i, outcome in outcomes {
+    has_no_repeats(outcome.finding.candidates) and every candidate in outcome.finding.candidates {
+      any had in (old outcomes)[i].finding.candidates { identical(had, candidate) }
+    }
+  }
+
+  for edit outcome in outcomes { outcome.finding.tidy() }
+}
+
+// The outcome for a target whose whole surroundings the answer is about.
+fn Search.outcome_of(self, target: Target, answer: Answer) -> Outcome {
+  proved require target.index < @alerts.size
+
+  claim identical(result.target, target) and has_no_repeats(result.finding.candidates)
+  claim if result.finding.coverage is :full {
+    answer is :complete(listed) and @inquiry(target).misses_none(result.finding, listed.objects)
+  }
+
+  claim every candidate in result.finding.candidates {
+    answer is :complete(listed)
+      and any object in listed.objects { identical(object, candidate.object) }
+      and fits(@alerts[target.index], candidate.object, @tolerance)
+  }
+
+  var outcome = Outcome(target, :full)
+  @note(edit outcome, answer)
+  outcome.finding.tidy()
+  outcome
 }
 
 fn Search.cover_quarters(
@@ -340,7 +380,7 @@ fn Search.note(self, edit outcome: Outcome, answer: Answer) {
   }
 
   match answer {
-    :complete(listed) => outcome.finding.add(@candidates(outcome.target, listed))
+    :complete(listed) => outcome.finding.candidates.append(@candidates(outcome.target, listed))
     :failed(reason) => outcome.finding.coverage = :gap(reason)
     :overflow => outcome.finding.coverage = :gap("even the smallest search overflowed")
     :past_edge =>

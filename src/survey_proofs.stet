@@ -29,7 +29,6 @@ spec fn is_aimed(
 spec fn Outcome.follows(self, earlier: Outcome) -> Bool {
   identical(@target, earlier.target)
     and (@finding.coverage is not :full or earlier.finding.coverage is :full)
-    and (has_no_repeats(@finding.candidates) or not has_no_repeats(earlier.finding.candidates))
     and every candidate in earlier.finding.candidates {
       names(@finding.candidates, candidate.object.id)
     }
