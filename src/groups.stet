@@ -9,8 +9,8 @@ pub type Group { pub readonly targets: List<Target>, pub readonly circle: Circle
   claim not @targets.is_empty()
   claim every target in @targets { @circle.holds(target.surroundings) }
 
-// Halving a group whose circle is within this factor of its widest target's would only ask for much
-// the same piece of sky twice.
+// Halving a group whose circle is within this factor of each target's would only ask for much the
+// same piece of sky twice.
 const tight_ratio = 1.5
 
 pub fn Group.new(take targets: List<Target>) -> Group {
@@ -27,7 +27,7 @@ pub fn Group.new(take targets: List<Target>) -> Group {
 pub fn Group.halves(self) -> (Group, Group)? {
   claim if result is some((near, far)) { is_permutation(near.targets + far.targets, @targets) }
 
-  if @targets.any(target => @circle.radius <= tight_ratio * target.surroundings.radius) {
+  if @targets.all(target => @circle.radius <= tight_ratio * target.surroundings.radius) {
     return none
   }
 

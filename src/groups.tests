@@ -26,3 +26,13 @@ test "targets at one spot are never parted" {
   targets = List.filled_by(3, i => target_at(i, Field.wraparound.center()))
   expect gather(targets, 0.0).size == 1
 }
+
+test "a vague target doesn't take its neighbors into its own wide search" {
+  var rng = random.new(1)
+  center = each(Field.all).center()
+  sharp = List.filled_by(50, i => target_at(i, scattered(edit rng, center, 600.0)))
+  surroundings = Circle { center: Place.at(center.ra, center.dec), radius: 7000.0 }
+  groups = gather(sharp + [Target { index: 50, surroundings }], 1800.0)
+  expect groups.all(group => group.circle.radius <= 1800.0 or group.targets.size == 1)
+  expect groups.size < 15
+}
