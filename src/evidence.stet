@@ -61,6 +61,11 @@ fn consult(service: Service, alerts: [Alert], settings: Settings) -> List<Findin
     }
   }
 
+  // The asteroids' findings always go through the step that allows for an unsearched rival.
+  claim if service.kind is :asteroids {
+    after Service.terms(_) returned _ { rivals.allow_for_gaps called }
+  }
+
   terms = service.terms() catch e {
     return List.filled(alerts.size, Finding { coverage: :gap(e.reason), candidates: [] })
   }
