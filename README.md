@@ -37,7 +37,7 @@ Both answer two GETs with JSON, and the asteroid service also gets `observatory=
 
     {"epoch": "2016-01-01T00:00:00Z", "max_radius": 1, "max_error": 0.1, "max_rate": 10.5, "max_rate_error": 0.01}
 
-`/search?ra=…&dec=…&radius=…&epoch=…` gives every object that's in the circle at that epoch, or else says that it's `truncated`, and then needs no other field. For a circle that reaches into sky that it doesn't cover, a service has to answer 404, and not with a list. The alerts in it are then searched for in smaller circles, down to one each. Any other error leaves them all unchecked. It may round the positions that it lists by up to an arcsecond.
+`/search?ra=…&dec=…&radius=…&epoch=…` gives every object that's in the circle at that epoch, or else says that it's `truncated`, and then needs no other field. For a circle that reaches into sky that it doesn't cover, a service has to answer 404, and not with a list. The alerts in it are then searched for in smaller circles, down to one each. Any other error leaves them all unchecked. It may round the positions that it lists by up to an arcsecond, **if each object's `error` counts that rounding.** Otherwise a known object can be called new. An `id` has to name one object, and be the same in every answer.
 
     {"epoch": "2016-01-01T00:00:00Z", "truncated": false, "objects": [
       {"id": "runaway", "ra": 359.99, "dec": 5, "error": 0.02, "east_rate": 8, "north_rate": 0, "rate_error": 0}]}
