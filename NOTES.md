@@ -3,7 +3,9 @@
 ## Open questions
 - **Which services?** SPEC.md names none, and no real one could be reached to check against. So the program speaks a small JSON protocol of its own, which README.md gives. Gaia, SkyBoT or the like would need an adapter in front.
 - **Who gets an asteroid that fits two alerts in one exposure?** Neither: both are ambiguous. Giving it to the nearer one would send a telescope to the other on a guess. The cost is that a new object right beside an asteroid is in the ambiguous list, and not in the follow-up list.
-- **How should new alerts be ranked?** SPEC.md doesn't say. Those seen in more exposures come first, since one sighting may be a cosmic ray, and then the brightest.
+- **How should new alerts be ranked?** SPEC.md doesn't say. Those seen in more exposures come first, since one sighting may be a cosmic ray, and then the brightest. An alert with a large error counts every new light within its reach as a sighting, and they count it, so a vague alert can rank above a real repeat.
+- **Should one object that breaks a service's `/info` limits make the whole night unchecked?** Today only the alerts that share its search are. So an asteroid that's faster than `max_rate` can be refused in one search while its own alert, in another, is called new, and the grouping decides which. Distrusting the service would keep rule 1, but one bad row would cost the night.
+- **Should a service that answers 500 to every search be given up on?** Today it isn't, since a 500 may be about one part of the sky. Each search is retried, so 1,000 of them take five minutes to fail.
 
 ## Rules that must always hold
 1. An alert is called new only when both services fully covered its surroundings, and nothing that they know of fits it.
@@ -14,7 +16,7 @@
 6. A service that fails can leave an alert unchecked, but never gives it a different verdict.
 
 ## Other rules
-- One bad row refuses the whole file, before any service is asked. A file with only a header is a quiet night, and an empty file is a mistake. Spaces around a cell or a column's name are ignored, and no two columns may have the same name, even if they're unused.
+- One bad row refuses the whole file, before any service is asked. A file with only a header is a quiet night, and an empty file is a mistake. Spaces around a cell or a column's name are ignored, and no two columns may have the same name, even if they're unused. The last line needs no line ending, so a file that's cut short in its last cell, or between rows, is read as it stands.
 - An alert that either service didn't cover is unchecked even if the other has a match, since a second match may have been missed. What was found is listed with it.
 - Asteroids are asked for at the ten-minute mark nearest to each alert, and moved in a straight line from there. Stars move in a straight line too, so a catalog has to count parallax in its errors.
 - A star may explain several alerts of one exposure. Exposures are told apart by name, and not by time.
