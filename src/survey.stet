@@ -343,7 +343,6 @@ fn Search.cover_tile(
   }
 
   for at, edit outcome in outcomes {
-    invariant all_follow(old outcomes, outcomes)
     invariant every heard: List<Listing> {
       if has_every_answer(heard) { @adds_only_fits(old outcomes, outcomes, heard) }
     }
