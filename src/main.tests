@@ -23,8 +23,20 @@ data Hole { service: Text, center: Coordinates, radius: F64 }
 
 fn Hole.distance_to(self, point: Coordinates) -> F64 { distance(@center, point) - @radius }
 
+// What a service's /info says, in its own units.
+data Stated { max_error: F64, max_rate: F64, max_rate_error: F64 }
+
+fn Stated.members(self) -> Text {
+  """
+    "max_radius":1,"max_error":{@max_error},"max_rate":{@max_rate},"max_rate_error":{@max_rate_error}
+    """
+}
+
 shared type Services {
+  star_limits: Stated = Stated { max_error: 0.5, max_rate: 3.0, max_rate_error: 0.03 },
+  asteroid_limits: Stated = Stated { max_error: 0.5, max_rate: 360.0, max_rate_error: 3.6 },
   stars: List<Body> = [],
+  strays: List<Body> = [],  // stars that are listed first in a search west of right ascension 180
   asteroids: List<Body> = [],
   limit: Int = 100,
   searches: Int = 0,
@@ -42,11 +54,9 @@ Services is Peers {
     expect request.query.get("observatory") == if is_stars { none } else { "I41" }
     match request.route {
       ["GET", "info"] if is_stars => FakeResponse {
-        body: `{"epoch":"2016-01-01T00:00:00Z","max_radius":1,"max_error":0.5,"max_rate":3,"max_rate_error":0.03}`,
+        body: "\{\"epoch\":\"{catalog_epoch()}\",{@star_limits.members()}\}",
       }
-      ["GET", "info"] => FakeResponse {
-        body: `{"max_radius":1,"max_error":0.5,"max_rate":360,"max_rate_error":3.6}`,
-      }
+      ["GET", "info"] => FakeResponse { body: "\{{@asteroid_limits.members()}\}" }
       ["GET", "search"] => {
         @searches += 1
         if @refused_searches.has(@searches) { return FakeResponse { status: @refusal } }
@@ -73,6 +83,13 @@ fn Services.fill(edit self, stars: [Body], asteroids: [Body], limit: Int) {
   @asteroids = asteroids
   @limit = limit
 }
+
+fn Services.state_limits(edit self, stars: Stated, asteroids: Stated) {
+  @star_limits = stars
+  @asteroid_limits = asteroids
+}
+
+fn Services.add_stray(edit self, star: Body) { @strays.push(star) }
 
 fn Services.refuse_asteroids_past(edit self, ra: F64, status: Int = 500) {
   @last_asteroid_ra = ra
@@ -106,7 +123,8 @@ fn Services.page(self, request: PeerRequest, bodies: [Body], rate_seconds: F64) 
   epoch = moment(request.query["epoch"])
   expect 0.0 <= center.ra < 360.0 and center.dec.abs() <= 90.0 and 0.0 < radius <= 1.0
 
-  inside = bodies.filter(body => distance(body.point_at(epoch), center) <= radius * 3600.0)
+  inside = @strays.filter(_ => request.peer == "stars" and center.ra < 180.0)
+    + bodies.filter(body => distance(body.point_at(epoch), center) <= radius * 3600.0)
   rows = inside.first_items(@limit).map(body => {
     point = body.point_at(epoch)
     (ra, dec) = (point.ra.to_fixed(@places), point.dec.to_fixed(@places))
@@ -485,6 +503,102 @@ test "whatever fails, each alert has its true verdict or is unchecked" {
     expect found.all(line => expected.has(line) or line.ends_with("unchecked"))
   })
 }
+
+// ## A service that breaks its own limits
+
+const readme_stars = Stated { max_error: 0.1, max_rate: 10.5, max_rate_error: 0.01 }
+const readme_asteroids = Stated { max_error: 5.0, max_rate: 600.0, max_rate_error: 10.0 }
+
+const sample_rows: List<Text> = [
+  "a,e1,2027-01-09T03:00:00Z,150,10,0.2,19",
+  "b,e2,2027-01-09T03:14:00Z,150,10.233333,0.2,19",
+  "c,e1,2027-01-09T03:00:00Z,200,10,0.2,19",
+  "d,e2,2027-01-09T03:04:00Z,150,10.066667,0.2,19",
+]
+
+// Runs the tool on the sample rows that have these ids, in this order.
+fn run_samples(ids: Str, options: Str = "") -> CommandResult {
+  rows = ids.words().map(id => sample_rows.filter(row => row.cut(',').0 == id)[0])
+  run_command("- --observatory I41 {options}", input: "{header}{rows.join("\n")}\n")
+}
+
+fn star_at(id: Str, ra: F64, error: F64 = 0.02) -> Body {
+  Body { id, epoch: catalog_epoch(), point: Coordinates { ra, dec: 10.0 }, error }
+}
+
+// It's on alert a, and moves 3,600 arcseconds an hour, through d and then b.
+fn fast_asteroid() -> Body {
+  point = Coordinates { ra: 150.0, dec: 10.0 }
+  Body { id: "fast", epoch: moment("2027-01-09T03:00:00Z"), point, error: 0.1, north_rate: 1.0 }
+}
+
+fn has_words(reason: Text?, words: Str) -> Bool {
+  reason is some(text) and words.words().all(word => text.replace(",", "").words().has(word))
+}
+
+fn candidate_ids(entry: report.Unchecked) -> List<Text> { entry.candidates.map(each => each.id) }
+
+test "an asteroid that's faster than its service allows isn't sent for follow-up" {
+  with_services(() => {
+    Peers.state_limits(readme_stars, readme_asteroids)
+    Peers.fill([star_at("s", 200.0)], [fast_asteroid()], 100)
+    ended = run_samples("a b c")
+    expect verdicts_in(ended) == ["a unchecked", "b unchecked", "c unchecked"]
+
+    entries = report_in(ended).unchecked
+    expect entries.all(entry => has_words(entry.asteroids, "fast max_rate 3600 600"))
+    expect entries.all(entry => entry.stars is none)
+    expect entries.map(entry => candidate_ids(entry)) == [[], [], ["s"]]
+  })
+}
+
+test "a broken limit leaves the same alerts unchecked, however they're grouped or ordered" {
+  with_services(() => {
+    Peers.state_limits(readme_stars, readme_asteroids)
+    Peers.fill([], [fast_asteroid()], 100)
+    ended = run_samples(each("a d", "d a"), each("", "--search-radius 0"))
+    expect verdicts_in(ended).sorted() == ["a unchecked", "d unchecked"]
+  })
+}
+
+test "an asteroid that's exactly as fast as its service allows is recognized" {
+  with_services(() => {
+    Peers.state_limits(readme_stars, Stated { ..readme_asteroids, max_rate: 3600.0 })
+    Peers.fill([star_at("s", 200.0)], [fast_asteroid()], 100)
+    expect verdicts_in(run_samples("a b c")) == ["a asteroid fast", "b asteroid fast", "c star s"]
+  })
+}
+
+test "a catalog with a star that's less certain than it allows covers no alert" {
+  with_services(() => {
+    (odd, words) = each(
+      (star_at("odd", 150.0, error: 0.5), "odd max_error 0.5 0.1"),
+      (Body { ..star_at("odd", 150.0), rate_error: 0.03 / year }, "odd max_rate_error 0.03 0.01"),
+    )
+    Peers.state_limits(readme_stars, readme_asteroids)
+    Peers.fill([star_at("s", 200.0), odd], [], 100)
+    entries = report_in(run_samples("a c")).unchecked
+    expect entries.map(entry => entry.alert) == ["a", "c"]
+    expect entries.all(entry => has_words(entry.stars, words) and entry.candidates.is_empty())
+  })
+}
+
+test "a star outside the circle costs one search, and doesn't hide a broken limit after it" {
+  with_services(() => {
+    Peers.state_limits(readme_stars, readme_asteroids)
+    Peers.add_stray(star_at("stray", 151.0))
+    Peers.fill([star_at("s", 200.0)], [], 100)
+    expect verdicts_in(run_samples("a c")) == ["c star s", "a unchecked"]
+
+    Peers.fill([star_at("s", 200.0), star_at("odd", 150.0, error: 0.5)], [], 100)
+    entries = report_in(run_samples("a c")).unchecked
+    expect entries.map(entry => entry.alert) == ["a", "c"]
+    expect entries.all(entry => has_words(entry.stars, "odd max_error 0.5 0.1"))
+    expect entries.all(entry => entry.candidates.is_empty())
+  })
+}
+
+// ## Slow services, and bad input
 
 // Forty alerts that each need a search of their own.
 fn scattered_night() -> List<Alert> {
