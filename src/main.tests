@@ -46,6 +46,7 @@ shared type Services {
   delay_ms: Int = 0,
   places: Int = 12,  // of a degree, that positions are rounded to
   hole: Hole? = none,
+  has_listed_rogue: Bool = false,  // in a complete answer, since the last `fill`
 }
 
 Services is Peers {
@@ -82,6 +83,7 @@ fn Services.fill(edit self, stars: [Body], asteroids: [Body], limit: Int) {
   @stars = stars
   @asteroids = asteroids
   @limit = limit
+  @has_listed_rogue = false
 }
 
 fn Services.state_limits(edit self, stars: Stated, asteroids: Stated) {
@@ -117,7 +119,12 @@ fn center_of(request: PeerRequest) -> Coordinates {
   Coordinates { ra: number(request, "ra"), dec: number(request, "dec") }
 }
 
-fn Services.page(self, request: PeerRequest, bodies: [Body], rate_seconds: F64) -> FakeResponse {
+fn Services.page(
+  edit self,
+  request: PeerRequest,
+  bodies: [Body],
+  rate_seconds: F64,
+) -> FakeResponse {
   center = center_of(request)
   radius = number(request, "radius")
   epoch = moment(request.query["epoch"])
@@ -125,6 +132,8 @@ fn Services.page(self, request: PeerRequest, bodies: [Body], rate_seconds: F64) 
 
   inside = @strays.filter(_ => request.peer == "stars" and center.ra < 180.0)
     + bodies.filter(body => distance(body.point_at(epoch), center) <= radius * 3600.0)
+  if inside.size <= @limit and inside.any(body => body.id == "rogue") { @has_listed_rogue = true }
+
   rows = inside.first_items(@limit).map(body => {
     point = body.point_at(epoch)
     (ra, dec) = (point.ra.to_fixed(@places), point.dec.to_fixed(@places))
@@ -595,6 +604,59 @@ test "a star outside the circle costs one search, and doesn't hide a broken limi
     expect entries.map(entry => entry.alert) == ["a", "c"]
     expect entries.all(entry => has_words(entry.stars, "odd max_error 0.5 0.1"))
     expect entries.all(entry => entry.candidates.is_empty())
+  })
+}
+
+type Limit = max_error | max_rate | max_rate_error
+
+// Returns an object near the field's alerts that's over one of its service's usual limits.
+fn random_rogue(field: Field, is_star: Bool, limit: Limit, edit rng: random.Rng) -> Body {
+  (epoch, max_rate) = if is_star { (catalog_epoch(), 3.0 / year) } else { (midnight(), 0.1) }
+  body = Body { id: "rogue", epoch, point: scattered(edit rng, field.center(), 200.0) }
+  times = 1.0 + between(edit rng, 0.01, 1.5).powi(3)
+  heading = between(edit rng, 0.0, 7.0)
+  match limit {
+    :max_error => Body { ..body, error: times * 0.5 }
+    :max_rate_error => Body { ..body, rate_error: times * max_rate / 100.0 }
+    :max_rate => Body {
+      ..body,
+      east_rate: times * max_rate * heading.sin(),
+      north_rate: times * max_rate * heading.cos(),
+    }
+  }
+}
+
+test "a service covers no alert if it was seen to break a limit, and otherwise nothing changes" (
+  field: Field,
+  pace: Pace,
+  is_star: Bool,
+  limit: Limit,
+  seed: u32,
+) {
+  var rng = random.new(seed)
+  (stars, asteroids, night) = random_night(field, 5.0, pace, edit rng)
+  rogue = random_rogue(field, is_star, limit, edit rng)
+  var listed = if is_star { copy stars } else { copy asteroids }
+  listed.insert(rng.below(listed.size + 1), rogue)
+  of_other = if is_star { asteroids } else { stars }
+
+  with_services(() => {
+    for (options, most) in [("--search-radius 0 --parallel 1", 100), ("", 100), ("", 2)] {
+      if is_star { Peers.fill(listed, asteroids, most) } else { Peers.fill(stars, listed, most) }
+      ended = run_tool(night, options)
+      if not Peers.has_listed_rogue {
+        expect verdicts_in(ended).sorted() == model.verdicts(night, stars, asteroids, 5.0).sorted()
+        continue
+      }
+
+      entries = report_in(ended).unchecked
+      expect entries.map(entry => entry.alert) == night.map(alert => alert.id)
+      for i, entry in entries {
+        expect has_words(if is_star { entry.stars } else { entry.asteroids }, "rogue {limit}")
+        expect (if is_star { entry.asteroids } else { entry.stars }) is none
+        expect candidate_ids(entry).sorted() == model.fitting_ids(night[i], of_other, 5.0)
+      }
+    }
   })
 }
 
