@@ -4,16 +4,17 @@
 - **Which services?** SPEC.md names none, and no real one could be reached to check against. So the program speaks a small JSON protocol of its own, which README.md gives. Gaia, SkyBoT or the like would need an adapter in front.
 - **Who gets an asteroid that fits two alerts in one exposure?** Neither: both are ambiguous. Giving it to the nearer one would send a telescope to the other on a guess. The cost is that a new object right beside an asteroid is in the ambiguous list, and not in the follow-up list.
 - **How should new alerts be ranked?** SPEC.md doesn't say. Those seen in more exposures come first, since one sighting may be a cosmic ray, and then the brightest. An alert with a large error counts every new light within its reach as a sighting, and they count it, so a vague alert can rank above a real repeat.
-- **Should one object that breaks a service's `/info` limits make the whole night unchecked?** Today only the alerts that share its search are. So an asteroid that's faster than `max_rate` can be refused in one search while its own alert, in another, is called new, and the grouping decides which. Distrusting the service would keep rule 1, but one bad row would cost the night.
+- **Can an answer be read if one of its rows can't?** The program says no: a row with a missing or impossible field makes the whole answer unreadable. That costs only the alerts that share its search, even if another of its rows is beyond a limit. An answer for the wrong epoch, or with an object outside the circle, can be read.
 - **Should a service that answers 500 to every search be given up on?** Today it isn't, since a 500 may be about one part of the sky. Each search is retried, so 1,000 of them take five minutes to fail.
 
 ## Rules that must always hold
 1. An alert is called new only when both services fully covered its surroundings, and nothing that they know of fits it.
-2. Grouping searches never changes a match, even where right ascension wraps around or at a pole.
+2. Grouping searches never changes a match, even where right ascension wraps around, at a pole, or beside the edge of a service's sky. It can only decide whether a service is seen to break its limits.
 3. One asteroid never explains two alerts in the same exposure.
 4. A known object is judged where it was at the alert's instant, with its uncertainty and the alert's both counted.
 5. No alert is lost: each is in the report exactly once.
 6. A service that fails can leave an alert unchecked, but never gives it a different verdict.
+7. No alert is called new, known or ambiguous in a run in which a service was seen to break its own limits.
 
 ## Other rules
 - One bad row refuses the whole file, before any service is asked. A file with only a header is a quiet night, and an empty file is a mistake. Spaces around a cell or a column's name are ignored, and no two columns may have the same name, even if they're unused. The last line needs no line ending, so a file that's cut short in its last cell, or between rows, is read as it stands.
@@ -23,6 +24,8 @@
 - When the asteroid service leaves a gap for one alert, that alert still contests the asteroids that were found for its exposure at its own mark. An alert of that exposure at another mark becomes unchecked too, if one of its asteroids could have reached the first alert at the service's `max_rate`.
 - An alert is unchecked if a match could be listed over 10 degrees away, or if a search of about an arcsecond beside it still overflows or crosses the edge of the service's sky.
 - Alerts past the edge of a service's sky cost about two searches each, since each has to be refused by itself.
+- A speed that's over `max_rate` by less than a billionth counts as at the limit, since it's worked out from two rates.
+- Once a service has broken a limit, its other searches are canceled. The reason gives the first object that was seen to, and replaces any other reason for that service.
 - An answer of over 16 MB counts as an overflow.
 - A call has 30 seconds, and is tried up to three times. A service that's unavailable for ten calls in a row is asked nothing more in that run.
 - Each sighting of a new light has its own place in the follow-up list. Ties in rank go by id, and the other lists keep the input's order.

@@ -33,7 +33,7 @@ It exits with 0 if every alert was checked, 1 if the report has unchecked alerts
 ## The services
 Both answer two GETs with JSON, and the asteroid service also gets `observatory=CODE` in each query. Positions and radii are in degrees, in the same frame as the alerts, and errors are one standard deviation in arcseconds. Rates are arcseconds on the sky (so `east_rate` includes cos dec), a Julian year for stars and an hour for asteroids. demo/services.py is a small example.
 
-`/info` gives the largest radius that may be searched, and limits that none of the service's objects exceeds. Those decide how far around an alert has to be searched, so **"new" is only as true as they are.** Only the star catalog gives an `epoch`, which is the instant that its positions are for.
+`/info` gives the largest radius that may be searched, and limits that none of the service's objects exceeds. Those decide how far around an alert has to be searched, so **"new" is only as true as they are.** `max_rate` limits the speed that `east_rate` and `north_rate` make together. Only the star catalog gives an `epoch`, which is the instant that its positions are for.
 
     {"epoch": "2016-01-01T00:00:00Z", "max_radius": 1, "max_error": 0.1, "max_rate": 10.5, "max_rate_error": 0.01}
 
@@ -41,6 +41,10 @@ Both answer two GETs with JSON, and the asteroid service also gets `observatory=
 
     {"epoch": "2016-01-01T00:00:00Z", "truncated": false, "objects": [
       {"id": "runaway", "ra": 359.99, "dec": 5, "error": 0.02, "east_rate": 8, "north_rate": 0, "rate_error": 0}]}
+
+**A service that breaks its own limits covers no alert in that run,** since none of its searches is then known to have been wide enough. One object beyond `max_error`, `max_rate` or `max_rate_error` is enough, in any complete answer that can be read, whatever else is wrong with that answer. Every alert is then unchecked, and lists only what the other service found. The reason names the object, the limit and both figures, in the units of `/info`, so that you can correct it and run again. An object that's exactly at a limit is allowed, and nothing in a truncated answer counts. **An object that no search happens to return can't be caught,** so its alert can still be called new.
+
+    "asteroids": "its /info says that max_rate is 600, but it lists fast at 3600"
 
 ## What's proved, and what's only tested
 **Proved of the searches,** however they're grouped, halved or tiled, and whatever a service answers:
@@ -58,6 +62,6 @@ Both answer two GETs with JSON, and the asteroid service also gets `observatory=
 
 **Where the proofs stop.** They take the geometry at its word: separations and motion, that whatever fits is listed within the surroundings, that a circle's tiles cover it, and which mark is nearest. So "grouping never changes a match" and "a failing service never changes a verdict" are each partly proved, and only tested as a whole. The proofs start from a decoded answer and end at the report's lists. They would also allow an alert to be left unchecked for no good reason.
 
-**Only tested:** all that the proofs take at its word or leave out, and also the HTTP calls and giving up on a service, that the options take effect, the sightings and the order of the ranking, the separations that are printed, and reading and writing the formats. The tests compare the program with a model that matches every alert against every object. They do that across right ascension 0 and at both poles, at 2, 5 and 12 standard deviations, and on nights of several marks, with exposures that span them. They also run it against failing services, where each alert has to keep its verdict or become unchecked, and against services with a hole in their sky, where each alert that's clear of it has to keep its verdict. It has only met stand-in services, against which 300,000 alerts took about 10 seconds and 230 MB, or 40 seconds when all were in one field of 80,000 stars.
+**Only tested:** all that the proofs take at its word or leave out, and also the HTTP calls and giving up on a service, that the options take effect, the sightings and the order of the ranking, the separations that are printed, and reading and writing the formats. The tests compare the program with a model that matches every alert against every object. They do that across right ascension 0 and at both poles, at 2, 5 and 12 standard deviations, and on nights of several marks, with exposures that span them. They also run it against failing services, where each alert has to keep its verdict or become unchecked, and against services with a hole in their sky, where each alert that's clear of it has to keep its verdict, and against services that break a limit, where no alert may keep one. It has only met stand-in services, against which 300,000 alerts took about 10 seconds and 230 MB, or 40 seconds when all were in one field of 80,000 stars.
 
-**Checked on every call:** a complete answer is for the epoch that was asked for, and its objects are within an arcsecond of the circle and within the limits in `/info`. If not, the alerts that share that search are unchecked, and no others. The run would also stop with a panic if an alert were left out of every search. Nothing can check that an answer which says that it's complete really is.
+**Checked on every call:** a complete answer is for the epoch that was asked for, and its objects are within an arcsecond of the circle. If not, the alerts that share that search are unchecked, and no others. The run would also stop with a panic if an alert were left out of every search. Nothing can check that an answer which says that it's complete really is.

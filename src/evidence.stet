@@ -54,7 +54,7 @@ fn consult(service: Service, alerts: [Alert], settings: Settings) -> List<Findin
     if has_every_answer(heard) {
       every i, alert in alerts {
         result[i].coverage is not :full
-          or any Service.terms(_) returned terms {
+          or any Service.terms(_, _) returned terms {
             terms.inquiry(alert, settings.tolerance).is_answered_by(result[i], heard)
           }
       }
@@ -63,18 +63,24 @@ fn consult(service: Service, alerts: [Alert], settings: Settings) -> List<Findin
 
   // The asteroids' findings always go through the step that allows for an unsearched rival.
   claim if service.kind is :asteroids {
-    after Service.terms(_) returned _ { rivals.allow_for_gaps called }
+    after survey.run(_, _, _, _) returned _ { rivals.allow_for_gaps called }
   }
 
-  terms = service.terms() catch e {
-    return List.filled(alerts.size, Finding { coverage: :gap(e.reason), candidates: [] })
+  info = service.info() catch e { return uncovered(alerts, e.reason) }
+  terms = service.terms(info) catch e { return uncovered(alerts, e.reason) }
+  var findings = survey.run(alerts, terms, settings, (circle, epoch) => {
+    service.search(info, circle, epoch)
+  }) catch breach {
+    return uncovered(alerts, breach.reason)
   }
 
-  var findings =
-    survey.run(alerts, terms, settings, (circle, epoch) => service.search(terms, circle, epoch))
   if service.kind is :asteroids {
     rivals.allow_for_gaps(edit findings, alerts, terms, settings.tolerance)
   }
 
   findings
+}
+
+fn uncovered(alerts: [Alert], reason: Str) -> List<Finding> {
+  List.filled(alerts.size, Finding { coverage: :gap(reason), candidates: [] })
 }

@@ -47,6 +47,7 @@ shared type Services {
   places: Int = 12,  // of a degree, that positions are rounded to
   hole: Hole? = none,
   has_listed_rogue: Bool = false,  // in a complete answer, since the last `fill`
+  searches_after_rogue: Int = 0,   // of the asteroids
 }
 
 Services is Peers {
@@ -60,6 +61,7 @@ Services is Peers {
       ["GET", "info"] => FakeResponse { body: "\{{@asteroid_limits.members()}\}" }
       ["GET", "search"] => {
         @searches += 1
+        if @has_listed_rogue and not is_stars { @searches_after_rogue += 1 }
         if @refused_searches.has(@searches) { return FakeResponse { status: @refusal } }
         if @hole is some(hole)
             and hole.service == request.peer
@@ -604,6 +606,26 @@ test "a star outside the circle costs one search, and doesn't hide a broken limi
     expect entries.map(entry => entry.alert) == ["a", "c"]
     expect entries.all(entry => has_words(entry.stars, "odd max_error 0.5 0.1"))
     expect entries.all(entry => entry.candidates.is_empty())
+  })
+}
+
+test "a broken limit throws away what came before it, and ends that service's searches" {
+  with_services(() => {
+    // The first alert is too vague to search for. The rogue is beside one of the other forty.
+    vague = Alert { ..alert_at("vague", Field.ordinary.center()), error: 9000.0 }
+    spots = scattered_night().map(alert => Coordinates { ra: alert.ra, dec: alert.dec })
+    var asteroids = spots.map(spot => Body { id: "x{spot.ra}", epoch: midnight(), point: spot })
+    point = spots[each(0, 1, 20, 39)]
+    asteroids.push(Body { id: "rogue", epoch: midnight(), point, error: 0.6 })
+    Peers.fill([], asteroids, 100)
+    Peers.delay_asteroids(1s)
+
+    parallel = each(1, 4, 40)
+    entries = report_in(run_tool([vague] + scattered_night(), "--parallel {parallel}")).unchecked
+    expect entries.size == 41
+    expect entries.all(entry => has_words(entry.asteroids, "rogue") and entry.candidates.is_empty())
+    expect entries[1..].all(entry => entry.stars is none)
+    expect Peers.searches_after_rogue <= 2 * (parallel - 1)
   })
 }
 

@@ -5,7 +5,7 @@ import ./alerts { Declination, Name, RightAscension }
 import ./chart { Chart }
 import ./matching { Extremes, KnownObject }
 import ./sky { Arcseconds, Circle, Plane }
-import ./survey { Answer, Epochs, Terms }
+import ./survey { Answer, Breach, Epochs, Terms }
 
 // A service gives its rates in arcseconds for each `rate_seconds`, which is a Julian year or an
 // hour.
@@ -33,7 +33,7 @@ type Amount = F64 where it >= 0.0 and it.is_finite(), "must be a number that's a
 type Rate = F64 where it.is_finite(), "must be a finite number"  // JSON's "NaN" would fit nothing.
 type Radius = F64 where 0.0 < it <= 180.0, "must be above 0 and at most 180 degrees"
 
-data Info is Json {
+pub data Info is Json {
   epoch: Moment?,
   max_radius: Radius,
   max_error: Amount,
@@ -109,9 +109,11 @@ fn decode<T: Json + Owned>(body: [u8]) -> T {
   json.decode<T>(body) catch e { fail Trouble { reason: "its answer can't be read: {e}" } }
 }
 
-pub fn Service.terms(self) -> Terms {
-  body = @fetch("/info") else fail Trouble { reason: "its answer to /info is too large" }
-  info = decode<Info>(body)
+pub fn Service.info(self) -> Info {
+  decode<Info>(@fetch("/info") else fail Trouble { reason: "its answer to /info is too large" })
+}
+
+pub fn Service.terms(self, info: Info) -> Terms {
   epochs: Epochs = match @kind {
     :stars => :fixed(info.epoch else fail Trouble { reason: "its answer to /info has no epoch" })
     :asteroids => :on_request
@@ -138,24 +140,27 @@ fn search_path(circle: Circle, epoch: Moment) -> Url {
 
 // Only a 404 leads to smaller searches. Other errors may be the same for every circle, as for a bad
 // observatory code, and would then cost a search for each alert.
-pub fn Service.search(self, terms: Terms, circle: Circle, epoch: Moment) -> Answer {
-  @try_search(terms, circle, epoch) catch e {
+pub fn Service.search(self, info: Info, circle: Circle, epoch: Moment) -> Answer fails Breach {
+  @try_search(info, circle, epoch) catch Trouble(e) {
     if e.status == 404 { :past_edge } else { :failed(e.reason) }
   }
 }
 
-fn Service.try_search(self, terms: Terms, circle: Circle, epoch: Moment) -> Answer {
+fn Service.try_search(self, info: Info, circle: Circle, epoch: Moment) -> Answer {
   body = @fetch(search_path(circle, epoch)) else return :overflow
   if decode<Extent>(body).truncated { return :overflow }
 
+  // The limits come first, so that a fault which costs one search can't hide one that costs all.
   page = decode<Page>(body)
+  for row in page.objects { row.check_limits(info) }
+
   if page.epoch != epoch {
     fail Trouble { reason: "it gave positions for {page.epoch}, and not for {epoch}" }
   }
 
   :complete(Chart(page.objects.map(row => {
     object = row.object(@kind, epoch)
-    check_promises(object, terms.extremes, circle)
+    check_position(object, circle)
     object
   })))
 }
@@ -173,18 +178,24 @@ fn Row.object(self, kind: Kind, epoch: Moment) -> KnownObject {
 }
 
 const position_slack: Arcseconds = 1.0  // A service may round its positions.
-const rate_slack = 1.000_000_001        // Changing a rate's unit rounds it.
+const rate_slack = 1.000_000_001        // Working out a speed from its two rates rounds it.
 
-// Surroundings are sized from the extremes, so one object beyond them means that others could have
-// been missed. An object outside the circle means that the service searched somewhere else.
-fn check_promises(object: KnownObject, extremes: Extremes, circle: Circle) {
-  if object.error > extremes.error
-      or object.rate_error > extremes.rate_error
-      or object.east_rate.hypot(object.north_rate) > extremes.rate * rate_slack {
-    fail Trouble { reason: "{object.id} is faster or less certain than its /info allows" }
+fn Row.check_limits(self, info: Info) {
+  speed = @east_rate.hypot(@north_rate)
+  if @error > info.max_error { fail @breach("max_error", info.max_error, @error) }
+  if speed > info.max_rate * rate_slack { fail @breach("max_rate", info.max_rate, speed) }
+  if @rate_error > info.max_rate_error {
+    fail @breach("max_rate_error", info.max_rate_error, @rate_error)
   }
+}
 
-  if circle.center.separation(object.plane.center()) > circle.radius + extremes.rounding {
+fn Row.breach(self, name: Str, limit: F64, figure: F64) -> Breach {
+  Breach { reason: "its /info says that {name} is {limit}, but it lists {@id} at {figure}" }
+}
+
+// An object outside the circle means that the service searched somewhere else.
+fn check_position(object: KnownObject, circle: Circle) {
+  if circle.center.separation(object.plane.center()) > circle.radius + position_slack {
     fail Trouble { reason: "{object.id} is outside the circle that was asked for" }
   }
 }

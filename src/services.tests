@@ -6,6 +6,14 @@ const limits = `"max_radius":1,"max_error":2,"max_rate":360,"max_rate_error":36`
 const row =
   `{"id":"x","ra":10,"dec":-20,"error":2,"east_rate":216,"north_rate":-288,"rate_error":36}`
 
+const info = Info {
+  epoch: none,
+  max_radius: 1.0,
+  max_error: 2.0,
+  max_rate: 360.0,
+  max_rate_error: 36.0,
+}
+
 const terms = Terms {
   epochs: :on_request,
   extremes: Extremes { error: 2.0, rate: 0.1, rate_error: 0.01, rounding: 1.0 },
@@ -20,7 +28,7 @@ fn page(rows: Str) -> Text {
 
 fn answer_to(take replies: List<web.SendResult>) -> Answer {
   with Http = web.FakeHttp { replies } {
-    asteroids().search(terms, Circle { center: Place.at(10.0, -20.0), radius: 36.0 }, midnight())
+    asteroids().search(info, Circle { center: Place.at(10.0, -20.0), radius: 36.0 }, midnight())
   }
 }
 
@@ -28,12 +36,15 @@ test "a service's terms are read in its own units" {
   with_epoch = web.reply(200, `{"epoch":"2027-01-09T00:00:00Z",` + limits + "}")
   without = web.reply(200, "\{{limits}}")
   with Http = web.FakeHttp { replies: [without, with_epoch, without] } {
-    expect asteroids().terms() == terms
+    expect asteroids().terms(asteroids().info()) == terms
 
     stars = star_catalog("https://stars.example")
-    found = stars.terms()
+    found = stars.terms(stars.info())
     expect found.epochs == :fixed(midnight()) and found.extremes.rate == 360.0 / (365.25 * 86_400.0)
-    expect stars.terms() fails Trouble { reason: "its answer to /info has no epoch", status: none }
+    expect stars.terms(stars.info()) fails Trouble {
+      reason: "its answer to /info has no epoch",
+      status: none,
+    }
   }
 }
 
@@ -41,7 +52,7 @@ test "a search names the observatory, and never a right ascension of 360" {
   var http = web.FakeHttp { replies: [web.reply(200, page(""))] }
   with Http = edit http {
     circle = Circle { center: Place.at(359.999_999_999_9, -20.0), radius: 36.0 }
-    expect asteroids().search(terms, circle, midnight()) == :complete(Chart([]))
+    expect asteroids().search(info, circle, midnight()) == :complete(Chart([]))
   }
 
   expect http.sent[0].url
@@ -88,14 +99,52 @@ test "an answer that can't be trusted is a failure, and not an empty sky" {
     (200, whole.replace("T00:00", "T00:10"), "positions for"),
     (200, whole.replace(`"dec":-20`, `"dec":-91`), "dec"),
     (200, whole.replace(`"dec":-20`, `"dec":20`), "outside the circle"),
-    (200, whole.replace(`"error":2`, `"error":2.1`), "less certain"),
-    (200, whole.replace(`"rate_error":36`, `"rate_error":37`), "less certain"),
-    (200, whole.replace("216", "217"), "faster"),
     (200, whole.replace("216", `"NaN"`), "can't be read"),
     (200, whole.replace("-288", `"NaN"`), "can't be read"),
     (200, whole.replace("216", "1e999"), "can't be read"),
   )
   expect answer_to([web.reply(u16(status), body)]) is :failed(why) and why.contains(reason)
+}
+
+test "an object beyond a limit is a breach, whatever else is wrong with the answer" {
+  (within, beyond, reason) = each(
+    (`"error":2`, `"error":2.1`, "max_error is 2, but it lists y at 2.1"),
+    (`"rate_error":36`, `"rate_error":37`, "max_rate_error is 36, but it lists y at 37"),
+    (`216,"north_rate":-288`, `219,"north_rate":-292`, "max_rate is 360, but it lists y at 365"),
+    ("216", "217", "max_rate is 360, but it lists y at {217.0.hypot(288.0)}"),
+  )
+  rogue = row.replace(`"x"`, `"y"`).replace(within, beyond)
+  stray = row.replace(`"dec":-20`, `"dec":20`)
+  rows = each(
+    rogue,
+    "{row},{rogue}",
+    "{stray},{rogue}",
+    "{rogue},{stray}",
+    rogue.replace(`"dec":-20`, `"dec":20`),
+  )
+  body = page(rows).replace("T00:00", each("T00:00", "T00:10"))
+  expect answer_to([web.reply(200, body)]) fails Breach { reason: "its /info says that {reason}" }
+}
+
+test "nothing in an answer that's refused or can't be read is a breach" {
+  rogue = row.replace("216", "217")
+  (status, body) = each(
+    (400, page(rogue)),
+    (200, page(rogue).replace("]}", "")),
+    (200, page(rogue).replace(`"truncated":false,`, "")),
+    (200, page("{rogue},\{\}")),
+  )
+  expect answer_to([web.reply(u16(status), body)]) is :failed(_)
+}
+
+test "a speed that's exactly at the limit is allowed, however it rounds" {
+  tenths = each(1..200)
+  (east, north, most) = (F64(3 * tenths) / 10.0, F64(4 * tenths) / 10.0, F64(5 * tenths) / 10.0)
+  body = page(row.replace(`216,"north_rate":-288`, "{east},\"north_rate\":{north}"))
+  circle = Circle { center: Place.at(10.0, -20.0), radius: 36.0 }
+  with Http = web.FakeHttp { replies: [web.reply(200, body)] } {
+    expect asteroids().search(Info { ..info, max_rate: most }, circle, midnight()) is :complete(_)
+  }
 }
 
 test "an object may be an arcsecond outside the circle, and no more" {

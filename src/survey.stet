@@ -18,6 +18,10 @@ pub type Answer =
   | past_edge        // some of it is in a part of the sky that the service doesn't cover
   | failed(Text)
 
+// A service listed an object that's beyond its own extremes. Every alert's surroundings were sized
+// from those, so none of its searches is known to have been wide enough.
+pub data Breach { reason: Text }
+
 // The instant that a service's positions are for.
 pub type Epochs = fixed(Moment) | on_request
 
@@ -73,19 +77,20 @@ pub spec fn Terms.inquiry(self, alert: Alert, tolerance: Tolerance) -> Inquiry {
   Inquiry { alert, tolerance, epoch, surroundings }
 }
 
-// Returns a finding for each alert, in the same order. `ask` makes one search.
+// Returns a finding for each alert, in the same order. `ask` makes one search, and if it fails, so
+// does the whole run, and the other searches are canceled.
 pub fn run(
   alerts: [Alert],
   terms: Terms,
   settings: Settings,
-  ask: concurrent fn(Circle, Moment) -> Answer,
+  ask: concurrent fn(Circle, Moment) -> Answer fails Breach,
 ) -> List<Finding> {
-  claim result.size == alerts.size
+  claim if succeeds { result.size == alerts.size }
 
   // Each alert gets its own finding, with only objects that fit it. A finding is `full` only if
   // complete answers took in the alert's surroundings, and it has each object in them that fits.
   claim every heard: List<Listing> {
-    if has_every_answer(heard) {
+    if succeeds and has_every_answer(heard) {
       every i, alert in alerts {
         terms.inquiry(alert, settings.tolerance).is_answered_by(result[i], heard)
       }
@@ -186,23 +191,40 @@ fn hand_back(take outcomes: List<Outcome>, edit findings: List<Finding?>) {
 }
 
 // Every search goes through here, since a claim can't name the calls of a parameter.
-fn ask_once(circle: Circle, epoch: Moment, ask: fn(Circle, Moment) -> Answer) -> Answer {
+fn ask_once(
+  circle: Circle,
+  epoch: Moment,
+  ask: fn(Circle, Moment) -> Answer fails Breach,
+) -> Answer {
   ask(circle, epoch)
 }
 
-fn Search.answer(self, circle: Circle, ask: fn(Circle, Moment) -> Answer) -> Answer {
+fn Search.answer(self, circle: Circle, ask: fn(Circle, Moment) -> Answer fails Breach) -> Answer {
   if circle.radius > @max_radius { :overflow } else { ask_once(circle, @epoch, ask) }
 }
 
 // Returns an outcome for each of the group's targets.
-fn Search.cover(self, group: Group, ask: fn(Circle, Moment) -> Answer) -> List<Outcome> {
+fn Search.cover(
+  self,
+  group: Group,
+  ask: fn(Circle, Moment) -> Answer fails Breach,
+) -> List<Outcome> {
   proved require every target in group.targets { target.index < @alerts.size }
 
-  claim is_permutation(result.map(outcome => outcome.target), group.targets)
-  claim every outcome in result { is_among(outcome.target, group.targets) }
-  claim every outcome in result { outcome.target.index < @alerts.size }
+  claim if succeeds {
+    is_permutation(result.map(outcome => outcome.target), group.targets)
+  }
+
+  claim if succeeds {
+    every outcome in result { is_among(outcome.target, group.targets) }
+  }
+
+  claim if succeeds {
+    every outcome in result { outcome.target.index < @alerts.size }
+  }
+
   claim every heard: List<Listing> {
-    if has_every_answer(heard) {
+    if succeeds and has_every_answer(heard) {
       every outcome in result {
         @inquiry(outcome.target).is_answered_by(outcome.finding, heard)
       }
@@ -272,13 +294,13 @@ fn Search.cover_quarters(
   self,
   tile: Tile,
   edit outcomes: List<Outcome>,
-  ask: fn(Circle, Moment) -> Answer,
+  ask: fn(Circle, Moment) -> Answer fails Breach,
 ) {
   proved require every outcome in outcomes { outcome.target.index < @alerts.size }
 
   claim all_follow(old outcomes, outcomes)
   claim every heard: List<Listing> {
-    if has_every_answer(heard) {
+    if succeeds and has_every_answer(heard) {
       @adds_only_fits(old outcomes, outcomes, heard)
         and every quarter in tile.quarters() { @has_tiled(quarter, outcomes, heard) }
     }
@@ -316,13 +338,13 @@ fn Search.cover_tile(
   self,
   tile: Tile,
   edit outcomes: List<Outcome>,
-  ask: fn(Circle, Moment) -> Answer,
+  ask: fn(Circle, Moment) -> Answer fails Breach,
 ) {
   proved require every outcome in outcomes { outcome.target.index < @alerts.size }
 
   claim all_follow(old outcomes, outcomes)
   claim every heard: List<Listing> {
-    if has_every_answer(heard) {
+    if succeeds and has_every_answer(heard) {
       @adds_only_fits(old outcomes, outcomes, heard) and @has_tiled(tile, outcomes, heard)
     }
   }
