@@ -61,6 +61,14 @@ fn consult(service: Service, alerts: [Alert], settings: Settings) -> List<Findin
     }
   }
 
+  // If any search showed the service's limits to be false, it covers no alert and nothing that it
+  // listed is kept.
+  claim if survey.ask_once failed _ {
+    every finding in result {
+      finding.coverage is :gap(_) and finding.candidates.is_empty()
+    }
+  }
+
   // The asteroids' findings always go through the step that allows for an unsearched rival.
   claim if service.kind is :asteroids {
     after survey.run(_, _, _, _) returned _ { rivals.allow_for_gaps called }

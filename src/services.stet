@@ -109,6 +109,8 @@ fn decode<T: Json + Owned>(body: [u8]) -> T {
   json.decode<T>(body) catch e { fail Trouble { reason: "its answer can't be read: {e}" } }
 }
 
+fn read_page(body: [u8]) -> Page { decode<Page>(body) }
+
 pub fn Service.info(self) -> Info {
   decode<Info>(@fetch("/info") else fail Trouble { reason: "its answer to /info is too large" })
 }
@@ -141,6 +143,12 @@ fn search_path(circle: Circle, epoch: Moment) -> Url {
 // Only a 404 leads to smaller searches. Other errors may be the same for every circle, as for a bad
 // observatory code, and would then cost a search for each alert.
 pub fn Service.search(self, info: Info, circle: Circle, epoch: Moment) -> Answer fails Breach {
+  // It fails exactly when an answer that it read lists an object beyond a limit, whatever else is
+  // wrong with that answer.
+  claim fails == any read_page(_) returned page {
+    any row in page.objects { row.is_beyond(info) }
+  }
+
   @try_search(info, circle, epoch) catch Trouble(e) {
     if e.status == 404 { :past_edge } else { :failed(e.reason) }
   }
@@ -151,7 +159,7 @@ fn Service.try_search(self, info: Info, circle: Circle, epoch: Moment) -> Answer
   if decode<Extent>(body).truncated { return :overflow }
 
   // The limits come first, so that a fault which costs one search can't hide one that costs all.
-  page = decode<Page>(body)
+  page = read_page(body)
   for row in page.objects { row.check_limits(info) }
 
   if page.epoch != epoch {
@@ -179,6 +187,12 @@ fn Row.object(self, kind: Kind, epoch: Moment) -> KnownObject {
 
 const position_slack: Arcseconds = 1.0  // A service may round its positions.
 const rate_slack = 1.000_000_001        // Working out a speed from its two rates rounds it.
+
+spec fn Row.is_beyond(self, info: Info) -> Bool {
+  @error > info.max_error
+    or @rate_error > info.max_rate_error
+    or @east_rate.hypot(@north_rate) > info.max_rate * 1.000_000_001
+}
 
 fn Row.check_limits(self, info: Info) {
   speed = @east_rate.hypot(@north_rate)

@@ -85,6 +85,7 @@ pub fn run(
   settings: Settings,
   ask: concurrent fn(Circle, Moment) -> Answer fails Breach,
 ) -> List<Finding> {
+  claim if ask_once failed _ { fails }
   claim if succeeds { result.size == alerts.size }
 
   // Each alert gets its own finding, with only objects that fit it. A finding is `full` only if
@@ -211,6 +212,7 @@ fn Search.cover(
 ) -> List<Outcome> {
   proved require every target in group.targets { target.index < @alerts.size }
 
+  claim if ask_once failed _ { fails }
   claim if succeeds {
     is_permutation(result.map(outcome => outcome.target), group.targets)
   }
@@ -298,6 +300,7 @@ fn Search.cover_quarters(
 ) {
   proved require every outcome in outcomes { outcome.target.index < @alerts.size }
 
+  claim if ask_once failed _ { fails }
   claim all_follow(old outcomes, outcomes)
   claim every heard: List<Listing> {
     if succeeds and has_every_answer(heard) {
@@ -342,6 +345,7 @@ fn Search.cover_tile(
 ) {
   proved require every outcome in outcomes { outcome.target.index < @alerts.size }
 
+  claim if ask_once failed _ { fails }
   claim all_follow(old outcomes, outcomes)
   claim every heard: List<Listing> {
     if succeeds and has_every_answer(heard) {
