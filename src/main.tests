@@ -39,6 +39,7 @@ shared type Services {
   strays: List<Body> = [],  // stars that are listed first in a search west of right ascension 180
   asteroids: List<Body> = [],
   limit: Int = 100,
+  calls: Int = 0,
   searches: Int = 0,
   last_asteroid_ra: F64 = 360.0,
   refusal: Int = 500,
@@ -52,6 +53,7 @@ shared type Services {
 
 Services is Peers {
   fn respond(edit self, request: PeerRequest) -> FakeResponse {
+    @calls += 1
     is_stars = request.peer == "stars"
     expect request.query.get("observatory") == if is_stars { none } else { "I41" }
     match request.route {
@@ -758,6 +760,24 @@ test "alerts that can't be read are refused" {
       "- --observatory I41",
       input: "{header}a,e1,2027-01-09T03:00:00Z,1,91,0.2,18\n",
     ) == refusal("-: dec: must be -90 to 90 degrees, on line 2")
+  })
+}
+
+// Runs the tool on sample alert a, with two more columns.
+fn run_with_columns(names: Str) -> CommandResult {
+  run_command("- --observatory I41", input: "{header.trim()},{names}\n{sample_rows[0]},0,1\n")
+}
+
+test "columns that aren't used may repeat" {
+  with_services(() => {
+    expect verdicts_in(run_with_columns("flag,flag")) == ["a new"]
+  })
+}
+
+test "a used column that repeats is refused by name, before any service is asked" {
+  with_services(() => {
+    expect run_with_columns("ra,flag") == refusal("-: there's more than one column named ra")
+    expect Peers.calls == 0
   })
 }
 
