@@ -15,9 +15,10 @@
 5. No alert is lost: each is in the report exactly once.
 6. A service that fails can leave an alert unchecked, but never gives it a different verdict.
 7. No alert is called new, known or ambiguous in a run in which a service was seen to break its own limits.
+8. Whatever the unused columns are called, the report is the same.
 
 ## Other rules
-- One bad row refuses the whole file, before any service is asked. A file with only a header is a quiet night, and an empty file is a mistake. Spaces around a cell or a column's name are ignored, and no two columns may have the same name, even if they're unused. The last line needs no line ending, so a file that's cut short in its last cell, or between rows, is read as it stands.
+- One bad row refuses the whole file, before any service is asked. A file with only a header is a quiet night, and an empty file is a mistake. Spaces around a cell or a column's name are ignored, so `ra` and ` ra` are one name. A used column that repeats is refused by name. The last line needs no line ending, so a file that's cut short in its last cell, or between rows, is read as it stands.
 - An alert that either service didn't cover is unchecked even if the other has a match, since a second match may have been missed. What was found is listed with it.
 - Asteroids are asked for at the ten-minute mark nearest to each alert, and moved in a straight line from there. Stars move in a straight line too, so a catalog has to count parallax in its errors.
 - A star may explain several alerts of one exposure. Exposures are told apart by name, and not by time.

@@ -8,7 +8,7 @@ Build it with `stet build`, and try it on a made-up sky, which the script serves
 
 For a real night, set `STARS_URL` and `ASTEROIDS_URL` to [your services](#the-services), and run it without the script. `--help` lists the options.
 
-The alerts are a CSV file, or `-` for standard input, with these columns in any order. Others are ignored.
+The alerts are a CSV file, or `-` for standard input, with these columns in any order. None of them may repeat. Others are ignored, and may.
 
 | Column | Holds |
 |-|-|

@@ -26,13 +26,18 @@ Alert is csv.Csv
 
 pub fn Alert.place(self) -> Place { Place.at(@ra, @dec) }
 
-pub type BadAlerts = no_header | missing_column(Text) | repeated_id(id: Text, line: Int)
+pub type BadAlerts =
+  | no_header
+  | missing_column(Text)
+  | repeated_column(Text)
+  | repeated_id(id: Text, line: Int)
 
 pub BadAlerts is Shown {
   fn text(self) -> LogLine {
     match self {
       :no_header => "there's no header row"
       :missing_column(name) => "there's no column named {name}"
+      :repeated_column(name) => "there's more than one column named {name}"
       :repeated_id(id, line) => "line {line}: an earlier alert has the id {id}"
     }
   }
@@ -48,7 +53,8 @@ pub fn parse(text: Str) -> List<Alert> {
 
   if text.is_blank() { fail BadAlerts.no_header }
 
-  var reader = csv.named_reader(text, ',')
+  renamed = without_repeated_names(text)
+  var reader = csv.named_reader(renamed else text, ',')
   reader.rename_columns(name => name.trim())
   for name in csv.column_names<Alert>() {
     if not reader.names.has(name) { fail BadAlerts.missing_column(name) }
@@ -66,4 +72,29 @@ pub fn parse(text: Str) -> List<Alert> {
   }
 
   alerts
+}
+
+// A named reader refuses any name that repeats. So if some do, this returns the file with a number
+// after each unused column's name, and otherwise none. It fails if a used column repeats.
+fn without_repeated_names(text: Str) -> Text? {
+  var header = csv.reader(text, ',')
+  if not header.next() { return none }
+
+  names = header.row.map(name => name.trim())
+  if Set.of(names).size == names.size { return none }
+
+  used = csv.column_names<Alert>()
+  for name in used {
+    if names.count(other => other == name) > 1 { fail BadAlerts.repeated_column(name) }
+  }
+
+  // A name keeps any line breaks in it, so that a message about a later row has the right line.
+  var changes = List<csv.Change>()
+  for column, name in header.row {
+    if not used.has(name.trim()) {
+      changes.push(:set(header.row_number, column, "{name} {column}"))
+    }
+  }
+
+  csv.with_changes(text, csv.Writer.for_programs(','), changes)
 }
