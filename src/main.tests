@@ -41,6 +41,7 @@ shared type Services {
   limit: Int = 100,
   calls: Int = 0,
   searches: Int = 0,
+  star_searches: Int = 0,
   last_asteroid_ra: F64 = 360.0,
   refusal: Int = 500,
   refused_searches: List<Int> = [],  // by their numbers, from 1
@@ -63,6 +64,7 @@ Services is Peers {
       ["GET", "info"] => FakeResponse { body: "\{{@asteroid_limits.members()}\}" }
       ["GET", "search"] => {
         @searches += 1
+        if is_stars { @star_searches += 1 }
         if @has_listed_rogue and not is_stars { @searches_after_rogue += 1 }
         if @refused_searches.has(@searches) { return FakeResponse { status: @refusal } }
         if @hole is some(hole)
@@ -174,6 +176,24 @@ fn as_csv(night: [Alert]) -> Text {
 
 fn run_tool(night: [Alert], options: Str) -> CommandResult {
   run_command("- --observatory I41 {options}", input: as_csv(night))
+}
+
+const readme_stars = Stated { max_error: 0.1, max_rate: 10.5, max_rate_error: 0.01 }
+const readme_asteroids = Stated { max_error: 5.0, max_rate: 600.0, max_rate_error: 10.0 }
+
+const sample_rows: List<Text> = [
+  "a,e1,2027-01-09T03:00:00Z,150,10,0.2,19",
+  "b,e2,2027-01-09T03:14:00Z,150,10.233333,0.2,19",
+  "c,e1,2027-01-09T03:00:00Z,200,10,0.2,19",
+  "d,e2,2027-01-09T03:04:00Z,150,10.066667,0.2,19",
+  "n,e1,2027-01-09T03:00:00Z,150,-29.967,0.2,19",
+  "p,e1,2027-01-09T03:00:00Z,150,-29.97,0.2,19",
+]
+
+// Runs the tool on the sample rows that have these ids, in this order.
+fn run_samples(ids: Str, options: Str = "") -> CommandResult {
+  rows = ids.words().map(id => sample_rows.filter(row => row.cut(',').0 == id)[0])
+  run_command("- --observatory I41 {options}", input: "{header}{rows.join("\n")}\n")
 }
 
 fn verdicts_for(night: [Alert], options: Str = "") -> List<Text> {
@@ -338,6 +358,21 @@ test "an alert past the edge of a catalog doesn't cost its neighbors their verdi
     ]
     expect verdicts_for(night, each("--search-radius 0", ""))
       == ["b new", "a star s", "south unchecked"]
+  })
+}
+
+test "of two close neighbors, the edge of a catalog cuts off only the one that it reaches" {
+  with_services(() => {
+    // Each needs 118 arcseconds around it. The edge is 118.8 from n, and 108 from p.
+    south_pole = Coordinates { ra: 0.0, dec: -90.0 }
+    Peers.leave_out(Hole { service: "stars", center: south_pole, radius: 60.0 * 3600.0 })
+    Peers.state_limits(readme_stars, readme_asteroids)
+    ended = run_samples("n p", each("", "--search-radius 0"))
+    expect verdicts_in(ended) == ["n new", "p unchecked"]
+
+    entry = report_in(ended).unchecked[0]
+    expect entry.stars is not none and entry.asteroids is none
+    expect Peers.star_searches <= 3
   })
 }
 
@@ -518,22 +553,6 @@ test "whatever fails, each alert has its true verdict or is unchecked" {
 }
 
 // ## A service that breaks its own limits
-
-const readme_stars = Stated { max_error: 0.1, max_rate: 10.5, max_rate_error: 0.01 }
-const readme_asteroids = Stated { max_error: 5.0, max_rate: 600.0, max_rate_error: 10.0 }
-
-const sample_rows: List<Text> = [
-  "a,e1,2027-01-09T03:00:00Z,150,10,0.2,19",
-  "b,e2,2027-01-09T03:14:00Z,150,10.233333,0.2,19",
-  "c,e1,2027-01-09T03:00:00Z,200,10,0.2,19",
-  "d,e2,2027-01-09T03:04:00Z,150,10.066667,0.2,19",
-]
-
-// Runs the tool on the sample rows that have these ids, in this order.
-fn run_samples(ids: Str, options: Str = "") -> CommandResult {
-  rows = ids.words().map(id => sample_rows.filter(row => row.cut(',').0 == id)[0])
-  run_command("- --observatory I41 {options}", input: "{header}{rows.join("\n")}\n")
-}
 
 fn star_at(id: Str, ra: F64, error: F64 = 0.02) -> Body {
   Body { id, epoch: catalog_epoch(), point: Coordinates { ra, dec: 10.0 }, error }

@@ -1,5 +1,7 @@
 import random
-import ./helpers { Coordinates, Field, alert_at, distance, midnight, moment, shifted }
+import ./helpers {
+  Coordinates, Field, alert_at, between, distance, midnight, moment, scattered, shifted,
+}
 import ./model {
   Body, Pace, Strictness, fitting_ids, nearest_mark, random_alerts, random_asteroids,
 }
@@ -118,6 +120,30 @@ test "alerts that are all past the edge cost fewer than two searches each" {
 
   expect findings.all(finding => finding.coverage is :gap(_))
   expect Calls.circles().size < 40
+}
+
+test "however close alerts are, an edge cuts off just those whose surroundings it reaches" (
+  field: Field,
+  seed: u32,
+) {
+  // Each needs 30 arcseconds around it, and the edge is that far from the middle of them.
+  var rng = random.new(seed)
+  error = (6.0.powi(2) - extremes.error.powi(2)).sqrt()
+  spread = each(0.5, 3.0, 10.0, 100.0)
+  points = List.filled_by(2 + rng.below(7), _ => scattered(edit rng, field.center(), spread))
+  alerts = points.map(point => Alert { ..alert_at("a", point), error })
+  bearing = between(edit rng, 0.0, 7.0)
+  hole = shifted(field.center(), 1030.0 * bearing.sin(), 1030.0 * bearing.cos())
+
+  settings = Settings { ..usual, search_radius: each(1800.0, 0.0) }
+  findings = run(alerts, terms, settings, (circle, epoch) => {
+    answer = look_up([], 10, circle, epoch)
+    if distance(center_of(circle), hole) - 1000.0 < circle.radius { :past_edge } else { answer }
+  })
+
+  expect findings.map(finding => finding.coverage is :full)
+    == points.map(point => distance(point, hole) - 1000.0 >= 30.0 + sky.margin)
+  expect Calls.circles().size < 2 * alerts.size
 }
 
 test "an alert is covered only if complete answers took in every point around it" (
