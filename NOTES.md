@@ -1,11 +1,7 @@
 # Notes
 
 ## Open questions
-- **Which services?** SPEC.md names none, and no real one could be reached to check against. So the program speaks a small JSON protocol of its own, which README.md gives. Gaia, SkyBoT or the like would need an adapter in front.
-- **Who gets an asteroid that fits two alerts in one exposure?** Neither: both are ambiguous. Giving it to the nearer one would send a telescope to the other on a guess. The cost is that a new object right beside an asteroid is in the ambiguous list, and not in the follow-up list.
-- **How should new alerts be ranked?** SPEC.md doesn't say. Those seen in more exposures come first, since one sighting may be a cosmic ray, and then the brightest. An alert with a large error counts every new light within its reach as a sighting, and they count it, so a vague alert can rank above a real repeat.
 - **Can an answer be read if one of its rows can't?** The program says no: a row with a missing or impossible field makes the whole answer unreadable. That costs only the alerts that share its search, even if another of its rows is beyond a limit. An answer for the wrong epoch, or with an object outside the circle, can be read.
-- **Should a service that answers 500 to every search be given up on?** Today it isn't, since a 500 may be about one part of the sky. Each search is retried, so 1,000 of them take five minutes to fail.
 
 ## Rules that must always hold
 1. An alert is called new only when both services fully covered its surroundings, and nothing that they know of fits it.
@@ -18,6 +14,9 @@
 8. Whatever the unused columns are called, the report is the same.
 
 ## Other rules
+- The program speaks its own protocol, which README.md gives. Gaia, SkyBoT or the like would need an adapter in front.
+- An asteroid that fits two alerts of one exposure leaves both ambiguous, even if one is nearer. So a new object right beside an asteroid is in the ambiguous list, and not in the follow-up list.
+- New alerts rank by sightings, and then by brightness. An alert with a large error counts every new light within its reach as a sighting, and they count it, so a vague alert can rank above a real repeat.
 - One bad row refuses the whole file, before any service is asked. A file with only a header is a quiet night, and an empty file is a mistake. Spaces around a cell or a column's name are ignored, so `ra` and ` ra` are one name. A used column that repeats is refused by name. The last line needs no line ending, so a file that's cut short in its last cell, or between rows, is read as it stands.
 - An alert that either service didn't cover is unchecked even if the other has a match, since a second match may have been missed. What was found is listed with it.
 - Asteroids are asked for at the ten-minute mark nearest to each alert, and moved in a straight line from there. Stars move in a straight line too, so a catalog has to count parallax in its errors.
@@ -29,4 +28,5 @@
 - Once a service has broken a limit, its other searches are canceled. The reason gives the first object that was seen to, and replaces any other reason for that service.
 - An answer of over 16 MB counts as an overflow.
 - A call has 30 seconds, and is tried up to three times. A service that's unavailable for ten calls in a row is asked nothing more in that run.
+- A 500 never makes the program give up on a service, since a late report is better than losing the sky that does answer.
 - Each sighting of a new light has its own place in the follow-up list. Ties in rank go by id, and the other lists keep the input's order.
