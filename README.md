@@ -8,7 +8,7 @@ Build it with `stet build`, and try it on a made-up sky, which the script serves
 
 For a real night, set `STARS_URL` and `ASTEROIDS_URL` to [your services](#the-services), and run it without the script. `--help` lists the options.
 
-The alerts are a CSV file, or `-` for standard input, with these columns in any order. None of them may repeat. Others are ignored, and may.
+The alerts are a CSV file, or `-` for standard input, with these columns in any order. Each has to be there just once. Others are ignored, even if their names repeat.
 
 | Column | Holds |
 |-|-|
@@ -51,7 +51,7 @@ Both answer two GETs with JSON, and the asteroid service also gets `observatory=
 - Grouping puts each alert that it's given in one group, whose circle holds the alert's surroundings.
 - A service counts as covering an alert only if its complete answers, for that alert's epoch, took in such a circle, either whole or by every tile that touches the surroundings.
 - A covered alert has each object in those answers that's in its surroundings and fits it. It has no object that doesn't fit, none twice, and never another alert's finding.
-- A search fails exactly when an answer that it read lists an object beyond a limit, whatever else is wrong with that answer. If any search fails in that way, the service covers no alert, and nothing that it listed is kept.
+- A search reports a broken limit exactly when the answer that it read lists an object beyond one, whatever else is wrong with that answer. If any search reports one, the service covers no alert, and nothing that it listed is kept.
 - An alert that the asteroid service didn't cover contests each asteroid that fits it, among those that its exposure's covered alerts have at the same ten-minute mark. It gains no asteroid that doesn't fit. An alert of that exposure at another mark stays covered only if its asteroids were too far away to have got there.
 
 **Proved of the report,** given what was found:
@@ -63,6 +63,6 @@ Both answer two GETs with JSON, and the asteroid service also gets `observatory=
 
 **Where the proofs stop.** They take the geometry at its word: separations and motion, that whatever fits is listed within the surroundings, that a circle's tiles cover it, and which mark is nearest. So "grouping never changes a match" and "a failing service never changes a verdict" are each partly proved, and only tested as a whole. The proofs start from a decoded answer and end at the report's lists. They would also allow an alert to be left unchecked for no good reason.
 
-**Only tested:** all that the proofs take at its word or leave out, and also the HTTP calls and giving up on a service, which answers count as complete and readable, the reason that's given for a broken limit, that the options take effect, the sightings and the order of the ranking, the separations that are printed, and reading and writing the formats. The tests compare the program with a model that matches every alert against every object. They do that across right ascension 0 and at both poles, at 2, 5 and 12 standard deviations, and on nights of several marks, with exposures that span them. They also run it against failing services, where each alert has to keep its verdict or become unchecked, and against services with a hole in their sky, where each alert that's clear of it has to keep its verdict, however close it is to one that isn't, and against services that break a limit, where no alert may keep one. It has only met stand-in services, against which 300,000 alerts took about 10 seconds and 230 MB, or 40 seconds when all were in one field of 80,000 stars.
+**Only tested:** all that the proofs take at its word or leave out, and also the HTTP calls and giving up on a service, which answers count as complete and readable, that each is held to its own service's `/info`, the reason that's given for a broken limit, that the options take effect, the sightings and the order of the ranking, the separations that are printed, and reading and writing the formats. The tests compare the program with a model that matches every alert against every object. They do that across right ascension 0 and at both poles, at 2, 5 and 12 standard deviations, and on nights of several marks, with exposures that span them. They also run it against failing services, where each alert has to keep its verdict or become unchecked, and against services with a hole in their sky, where each alert that's clear of it has to keep its verdict, even in a tight cluster across the edge. Against a service that's seen to break a limit, no alert may keep one. It has only met stand-in services, against which 300,000 alerts took about 10 seconds and 230 MB, or 40 seconds when all were in one field of 80,000 stars.
 
 **Checked on every call:** a complete answer is for the epoch that was asked for, and its objects are within an arcsecond of the circle. If not, the alerts that share that search are unchecked, and no others. The run would also stop with a panic if an alert were left out of every search. Nothing can check that an answer which says that it's complete really is.
