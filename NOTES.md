@@ -2,6 +2,7 @@
 
 ## Open questions
 - **Can an answer be read if one of its rows can't?** The program says no: a row with a missing or impossible field makes the whole answer unreadable. That costs only the alerts that share its search, even if another of its rows is beyond a limit. An answer for the wrong epoch, or with an object outside the circle, can be read.
+- **Should alerts at exactly the same position be searched apart at the edge of a service's sky?** Today they never are. So one that clears the edge by under two arcseconds, and would be new by itself, can be unchecked if a vaguer one at its position doesn't clear it. That falls short of rule 2, but parting them would change reports that the owner asked to keep.
 
 ## Rules that must always hold
 1. An alert is called new only when both services fully covered its surroundings, and nothing that they know of fits it.
