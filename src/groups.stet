@@ -34,8 +34,25 @@ pub fn Group.halves(self) -> (Group, Group)? {
   @split()
 }
 
-// The same, however close together they are. It's none only if they're all at one spot.
-pub fn Group.split(self) -> (Group, Group)? {
+// The same, however close together they are. It's none only for a single target.
+pub fn Group.part(self) -> (Group, Group)? {
+  claim if result is some((near, far)) { is_permutation(near.targets + far.targets, @targets) }
+  claim (result is none) == (@targets.size == 1)
+
+  if @targets.size == 1 { return none }
+
+  half = @targets.size / 2
+  @split() else (Group(copy @targets[..half]), Group(copy @targets[half..]))
+}
+
+// Whether two of the targets are at one position.
+pub fn Group.has_twins(self) -> Bool {
+  centers = @targets.map(target => target.surroundings.center)
+  centers.any(center => centers.count(other => center.separation(other) <= sky.noise) > 1)
+}
+
+// Parts the targets by position, or returns none if they're all at one spot.
+fn Group.split(self) -> (Group, Group)? {
   claim if result is some((near, far)) { is_permutation(near.targets + far.targets, @targets) }
 
   var near = List<Target>(), far = List<Target>()

@@ -188,6 +188,8 @@ const sample_rows: List<Text> = [
   "d,e2,2027-01-09T03:04:00Z,150,10.066667,0.2,19",
   "n,e1,2027-01-09T03:00:00Z,150,-29.967,0.2,19",
   "p,e1,2027-01-09T03:00:00Z,150,-29.97,0.2,19",
+  "w,e2,2027-01-09T03:00:00Z,150,-29.967,0.4,19",
+  "wide,e2,2027-01-09T03:00:00Z,150,-29.967,1000,19",
 ]
 
 // Runs the tool on the sample rows that have these ids, in this order.
@@ -373,6 +375,21 @@ test "of two close neighbors, the edge of a catalog cuts off only the one that i
     entry = report_in(ended).unchecked[0]
     expect entry.stars is not none and entry.asteroids is none
     expect Peers.star_searches <= 3
+  })
+}
+
+test "of two alerts at one position, the edge of a catalog cuts off only the vaguer" {
+  with_services(() => {
+    // The wide one needs more than the catalog's largest circle, so it's searched for in tiles.
+    south_pole = Coordinates { ra: 0.0, dec: -90.0 }
+    Peers.leave_out(Hole { service: "stars", center: south_pole, radius: 60.0 * 3600.0 })
+    Peers.state_limits(readme_stars, readme_asteroids)
+    vague = each("w", "wide")
+    ended = run_samples(each("n {vague}", "{vague} n"), each("", "--search-radius 0"))
+    expect verdicts_in(ended) == ["n new", "{vague} unchecked"]
+
+    entry = report_in(ended).unchecked[0]
+    expect entry.stars is not none and entry.asteroids is none
   })
 }
 

@@ -10,6 +10,9 @@ pub const arcseconds_per_degree = 3600.0
 // thousands of times the error of the arithmetic, and of the coordinates in a request.
 pub const margin: Arcseconds = 0.01
 
+// Angles that are this close differ only by the rounding of the arithmetic.
+pub const noise: Arcseconds = 1e-8
+
 fn radians(angle: Arcseconds) -> F64 { (angle / arcseconds_per_degree).to_radians() }
 
 fn arcseconds(angle: F64) -> Arcseconds { angle.to_degrees() * arcseconds_per_degree }

@@ -41,6 +41,8 @@ const smallest_tile: Arcseconds = 1.0
 // searches. Surroundings that are wider than this come from a wrong date or a wrong unit.
 const widest_surroundings: Arcseconds = 10.0 * sky.arcseconds_per_degree
 
+const past_edge_reason = "it answered with status 404, for sky that it doesn't cover"
+
 // The epoch depends on the alert alone. One that depended on its group would let the grouping
 // change where an asteroid is predicted to be.
 pub fn Epochs.nearest(self, time: Moment) -> Moment {
@@ -240,11 +242,17 @@ fn Search.cover(
   }
 
   // Even between close neighbors, the edge may cut off one and not the other.
-  parts = if answer is :past_edge { group.split() } else { group.halves() }
+  parts = if answer is :past_edge { group.part() } else { group.halves() }
   if parts is some((near, far)) { return @cover(near, ask) + @cover(far, ask) }
 
   var outcomes = group.targets.map(target => Outcome(target, :full))
   @cover_quarters(Tile.around(group.circle), edit outcomes, ask)
+
+  // Tiles find the edge only to within an arcsecond or two, where an alert's own circle is exact.
+  is_at_edge = outcomes.any(outcome => outcome.finding.coverage == :gap(past_edge_reason))
+  if is_at_edge and group.has_twins() and group.part() is some((near, far)) {
+    return @cover(near, ask) + @cover(far, ask)
+  }
 
   // A vague alert may have thousands of tiles, so this isn't done after each one.
   spec tiled = outcomes
@@ -408,8 +416,7 @@ fn Search.note(self, edit outcome: Outcome, answer: Answer) {
     :complete(listed) => outcome.finding.candidates.append(@candidates(outcome.target, listed))
     :failed(reason) => outcome.finding.coverage = :gap(reason)
     :overflow => outcome.finding.coverage = :gap("even the smallest search overflowed")
-    :past_edge =>
-      outcome.finding.coverage = :gap("it answered with status 404, for sky that it doesn't cover")
+    :past_edge => outcome.finding.coverage = :gap(past_edge_reason)
   }
 }
 

@@ -146,6 +146,33 @@ test "however close alerts are, an edge cuts off just those whose surroundings i
   expect Calls.circles().size < 2 * alerts.size
 }
 
+test "alerts at one position beside an edge are each covered just as they would be alone" (
+  field: Field,
+  seed: u32,
+) {
+  // They need 25 to 35 arcseconds around them, and the edge is 30 away.
+  var rng = random.new(seed)
+  points = List.filled_by(each(1, 2), _ => scattered(edit rng, field.center(), 1.0))
+  alerts = points.flat_map(point => List.filled_by(2 + rng.below(4), _ => {
+    Alert { ..alert_at("a", point), error: between(edit rng, 5.0, 7.0) }
+  }))
+
+  hole = shifted(field.center(), 1030.0, 0.0)
+  limits = Terms { ..terms, max_radius: each(3600.0, 31.0) }
+  expect coverage_beside(hole, alerts, limits)
+    == alerts.flat_map(alert => coverage_beside(hole, [alert], limits))
+}
+
+// Whether each alert is covered by a service that lacks the 1,000 arcseconds around `hole`.
+fn coverage_beside(hole: Coordinates, alerts: [Alert], limits: Terms) -> List<Bool> {
+  findings = run(alerts, limits, usual, (circle, _) => {
+    is_past_edge = distance(center_of(circle), hole) - 1000.0 < circle.radius
+    if is_past_edge { :past_edge } else { :complete(Chart([])) }
+  })
+
+  findings.map(finding => finding.coverage is :full)
+}
+
 test "an alert is covered only if complete answers took in every point around it" (
   field: Field,
   strictness: Strictness,
