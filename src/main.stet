@@ -11,7 +11,7 @@ import system
 import ./alerts { Alert, Name }
 import ./evidence
 import ./matching { Tolerance }
-import ./report { Report }
+import ./report { ByLight, Report }
 import ./services { Service }
 import ./sky
 import ./survey
@@ -24,16 +24,23 @@ data Options {
   sigmas: Tolerance = 5.0,       // how many standard deviations away a match may be
   search_radius: Degrees = 0.5,  // the largest radius of a search that alerts share
   parallel: Parallel = 4,        // how many searches each service is sent at once
-}
+  lights: Bool,                  // rank lights and not alerts, by linking the sightings of each
+  at: Moment?,                   // with --lights, when they will be observed
+} where lights or at is none, "--at needs --lights"
 
 Options is cli.Cli {
   alerts as "ALERTS",
   observatory as "--observatory CODE",
-  search_radius as "--search-radius DEGREES"
+  search_radius as "--search-radius DEGREES",
+  at as "--at TIME"
 }
 
 type Degrees = F64 where 0.0 <= it <= 180.0, "must be 0 to 180"
 type Parallel = Int where it >= 1
+
+fn Options.by_light(self) -> ByLight? {
+  if @lights { ByLight { at: @at } } else { none }
+}
 
 // The ways that a run can end with no report. Each one holds the message for the user.
 type Failure = bad_input(Text) | output_lost(Text)
@@ -68,7 +75,8 @@ fn check(options: Options) -> Report {
 
   // The report says why each failed search failed, so the client needn't log it too.
   with Http = client.new_pool(quiet: true) {
-    report.build(evidence.gather(night, stars, asteroids, survey_settings), options.sigmas)
+    gathered = evidence.gather(night, stars, asteroids, survey_settings)
+    report.build(gathered, options.sigmas, options.by_light())
   }
 }
 
@@ -78,8 +86,14 @@ fn run(options: Options) -> u8 {
     fail Failure.output_lost("the report is incomplete: {e}")
   }
 
+  lights = if found.lights is some(entries) {
+    ", {entries.size.with_noun("light", "lights")}"
+  } else {
+    ""
+  }
+
   Log.line(
-    "{found.follow_up.size} new, {found.ambiguous.size} ambiguous, {found.known.size} known, {found.unchecked.size} unchecked"
+    "{found.follow_up.size} new, {found.ambiguous.size} ambiguous, {found.known.size} known, {found.unchecked.size} unchecked{system.unquoted_line(lights)}"
   )
   if found.unchecked.is_empty() { 0 } else { 1 }
 }

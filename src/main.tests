@@ -190,6 +190,8 @@ const sample_rows: List<Text> = [
   "p,e1,2027-01-09T03:00:00Z,150,-29.97,0.2,19",
   "w,e2,2027-01-09T03:00:00Z,150,-29.967,0.4,19",
   "wide,e2,2027-01-09T03:00:00Z,150,-29.967,1000,19",
+  "s1,e1,2027-01-09T03:00:00Z,150,10,0.2,19.2",
+  "j,e1,2027-01-09T03:00:00Z,150.1,10,0.2,17",
 ]
 
 // Runs the tool on the sample rows that have these ids, in this order.
@@ -717,6 +719,55 @@ test "a service covers no alert if it was seen to break a limit, and otherwise n
         expect candidate_ids(entry).sorted() == model.fitting_ids(night[i], of_other, 5.0)
       }
     }
+  })
+}
+
+// ## Lights
+
+// Runs the tool with --lights on sample rows, against services that have README.md's limits.
+fn run_lights(ids: Str, options: Str = "") -> CommandResult {
+  Peers.state_limits(readme_stars, readme_asteroids)
+  run_samples(ids, "--lights {options}")
+}
+
+// Returns the follow-up list's entries as they're printed.
+fn light_lines(ended: CommandResult) -> List<Text> {
+  expect ended.exit_code == 0
+  ended.stdout.lines()
+    .filter(line => line.contains(`"rank"`))
+    .map(line => "{line.trim().trim_suffix(",")}")
+}
+
+test "lone alerts are single lights, for their own time or that of --at" {
+  with_services(() => {
+    (options, time) = each(("", "03:00"), ("--at 2027-01-09T05:30:00+01:00", "04:30"))
+    ended = run_lights("s1 j", options)
+    expect light_lines(ended).map(line => line.replace(time, "HH:MM")) == [
+      `{"rank":1,"kind":"single","alerts":["j"],"time":"2027-01-09THH:MM:00Z","ra":150.1,"dec":10,"error":0.2,"magnitude":17,"sightings":1}`,
+      `{"rank":2,"kind":"single","alerts":["s1"],"time":"2027-01-09THH:MM:00Z","ra":150,"dec":10,"error":0.2,"magnitude":19.2,"sightings":1}`,
+    ]
+    expect ended.stderr == "2 new, 0 ambiguous, 0 known, 0 unchecked, 2 lights\n"
+  })
+}
+
+test "a quiet night has no lights" {
+  with_services(() => {
+    ended = run_command("- --observatory I41 --lights", input: header)
+    expect report_in(ended) == Report {}
+    expect ended.stderr == "0 new, 0 ambiguous, 0 known, 0 unchecked, 0 lights\n"
+  })
+}
+
+test "a bad option for lights is refused by name, before any service is asked" {
+  with_services(() => {
+    (flag, option) = each(
+      ("--lights", "--at tonight"),
+      ("--lights", "--at 2027-01-09T05:30:00"),
+      ("", "--at 2027-01-09T05:30:00Z"),
+    )
+    ended = run_samples("s1 j", "{flag} {option}")
+    expect ended.exit_code == 2 and ended.stdout == "" and ended.stderr.contains(option.cut(' ').0)
+    expect Peers.calls == 0
   })
 }
 

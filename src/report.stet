@@ -1,6 +1,8 @@
 // The night's report, which has each alert in one of four lists.
 import json { Json }
 import ./alerts { Alert }
+import ./lights
+import ./linking
 import ./matching { Candidate, Coverage, Finding, Tolerance }
 import ./ranking
 import ./verdicts { Evidence, has_counts, is_contested, is_covered }
@@ -26,8 +28,10 @@ pub data Known is Json { alert: Text, exposure: Text, object: Match }
 // `stars` and `asteroids` say why that service left a gap, if it did.
 pub data Unchecked is Json { alert: Text, stars: Text?, asteroids: Text?, candidates: List<Match> }
 
+// If there are `lights`, they're made of the alerts in `follow_up`, and are printed in its place.
 pub data Report is Json {
   follow_up: List<FollowUp> = [],
+  lights: List<lights.Entry>? = none,
   ambiguous: List<Ambiguous> = [],
   known: List<Known> = [],
   unchecked: List<Unchecked> = [],
@@ -120,7 +124,10 @@ spec fn Unchecked.is_right_for(self, evidence: Evidence) -> Bool {
     and lists_all(@candidates, evidence)
 }
 
-pub fn build(night: [Evidence], tolerance: Tolerance) -> Report {
+// A request to follow up lights and not alerts. `at` is when they'll be observed.
+pub data ByLight { at: Moment? }
+
+pub fn build(night: [Evidence], tolerance: Tolerance, by_light: ByLight? = none) -> Report {
   // No telescope is sent to an alert that something fits, or that wasn't fully searched around.
   claim every entry in result.follow_up {
     any evidence in night { entry.points_at(evidence.alert) and is_unexplained(evidence) }
@@ -204,6 +211,10 @@ pub fn build(night: [Evidence], tolerance: Tolerance) -> Report {
 
   leads = ranking.rank(new_alerts, tolerance)
   report.follow_up = List.filled_by(leads.size, i => follow_up(i + 1, leads[i]))
+  if by_light is some(asked) {
+    report.lights = lights.rank(linking.link(new_alerts), asked.at)
+  }
+
   report
 }
 
@@ -253,10 +264,14 @@ fn describe(kind: ObjectKind, candidate: Candidate) -> Match {
   }
 }
 
-// One JSON object with a line for each alert, so that people and grep can read it too.
+// One JSON object with a line for each entry, so that people and grep can read it too.
 pub fn Report.text(self) -> Text {
   sections = [
-    section("follow_up", @follow_up),
+    if @lights is some(entries) {
+      section("follow_up", entries)
+    } else {
+      section("follow_up", @follow_up)
+    },
     section("ambiguous", @ambiguous),
     section("known", @known),
     section("unchecked", @unchecked),

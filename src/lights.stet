@@ -1,0 +1,59 @@
+// The lights that new alerts are sightings of, and their entries in the follow-up list.
+import json { Json }
+import time { Timestamp }
+import ./alerts { Alert }
+
+pub type Kind = moving | still | single
+
+// The alerts go by time and then id.
+pub type Light { pub readonly kind: Kind, pub readonly alerts: List<Alert> }
+  claim not @alerts.is_empty()
+
+pub fn Light.new(kind: Kind, take alerts: List<Alert>) -> Light {
+  require not alerts.is_empty()
+
+  alerts.sort_by(alert => (alert.time, alert.id[..]))
+  Light { kind, alerts }
+}
+
+fn Light.magnitude(self) -> F64 {
+  @alerts.map(alert => alert.magnitude).min() else panic("a light has an alert")
+}
+
+// The position, its error and the rates are for `time`. Rates are in arcseconds an hour.
+pub data Entry is Json {
+  rank: Int,
+  kind: Kind,
+  alerts: List<Text>,
+  time: Timestamp,  // A Moment would be written with ".000".
+  ra: F64,
+  dec: F64,
+  error: F64,
+  east_rate: F64?,
+  north_rate: F64?,
+  magnitude: F64,
+  sightings: Int,
+}
+
+// `at` is when the lights will be observed. Without it, each is given for its last alert's time.
+pub fn rank(take lights: List<Light>, at: Moment?) -> List<Entry> {
+  lights.sort_by(light => (-light.alerts.size, light.magnitude(), light.alerts[0].id[..]))
+  List.filled_by(lights.size, i => lights[i].entry(i + 1, at))
+}
+
+fn Light.entry(self, rank: Int, at: Moment?) -> Entry {
+  sharpest = @alerts.min_by(alert => alert.error) else panic("a light has an alert")
+  Entry {
+    rank,
+    kind: @kind,
+    alerts: @alerts.map(alert => alert.id),
+    time: Timestamp.of(at else @alerts[@alerts.size - 1].time),
+    ra: sharpest.ra.floor_mod(360.0),
+    dec: sharpest.dec,
+    error: sharpest.error,
+    east_rate: none,
+    north_rate: none,
+    magnitude: @magnitude(),
+    sightings: @alerts.size,
+  }
+}
