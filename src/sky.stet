@@ -74,6 +74,13 @@ pub fn Circle.has(self, place: Place) -> Bool {
     and @center.separation(place) <= @radius
 }
 
+// True only if all of the circle is over `distance` from the place. It's quick, as it goes by the
+// chord, and so it misses some circles that are just beyond.
+pub fn Circle.is_beyond(self, place: Place, distance: Arcseconds) -> Bool {
+  reach = radians(@radius + distance + margin)
+  (@center.vector - place.vector).length_squared() > reach * reach
+}
+
 // No part of the other circle reaches past this one's edge.
 pub spec fn Circle.holds(self, other: Circle) -> Bool {
   not (@center.separation(other.center) + other.radius > @radius)
