@@ -11,6 +11,7 @@ import system
 import ./alerts { Alert, Name }
 import ./evidence
 import ./matching { Tolerance }
+import ./possibilities { LinkLimit, Rules }
 import ./report { ByLight, Report }
 import ./services { Service }
 import ./sky
@@ -26,20 +27,25 @@ data Options {
   parallel: Parallel = 4,        // how many searches each service is sent at once
   lights: Bool,                  // rank lights and not alerts, by linking the sightings of each
   at: Moment?,                   // with --lights, when they will be observed
-} where lights or at is none, "--at needs --lights"
+  link_error: LinkLimit?,        // with --lights, the largest error that may be linked (default: 2)
+}
+  where lights or at is none, "--at needs --lights",
+    lights or link_error is none, "--link-error needs --lights"
 
 Options is cli.Cli {
   alerts as "ALERTS",
   observatory as "--observatory CODE",
   search_radius as "--search-radius DEGREES",
-  at as "--at TIME"
+  at as "--at TIME",
+  link_error as "--link-error ARCSECONDS"
 }
 
 type Degrees = F64 where 0.0 <= it <= 180.0, "must be 0 to 180"
 type Parallel = Int where it >= 1
 
 fn Options.by_light(self) -> ByLight? {
-  if @lights { ByLight { at: @at } } else { none }
+  if not @lights { return none }
+  ByLight { rules: Rules { tolerance: @sigmas, max_error: @link_error else 2.0 }, at: @at }
 }
 
 // The ways that a run can end with no report. Each one holds the message for the user.

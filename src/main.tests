@@ -8,6 +8,7 @@ import server/scenarios {
 import ./helpers {
   Coordinates, Field, alert_at, between, distance, midnight, moment, scattered, shifted,
 }
+import ./lights
 import ./model { Body, Pace, Strictness }
 
 with scenarios
@@ -191,7 +192,12 @@ const sample_rows: List<Text> = [
   "w,e2,2027-01-09T03:00:00Z,150,-29.967,0.4,19",
   "wide,e2,2027-01-09T03:00:00Z,150,-29.967,1000,19",
   "s1,e1,2027-01-09T03:00:00Z,150,10,0.2,19.2",
+  "s2,e2,2027-01-09T03:15:00Z,150,10.0001,0.1,19",
+  "s3,e3,2027-01-09T03:30:00Z,150,10,0.2,19.1",
   "j,e1,2027-01-09T03:00:00Z,150.1,10,0.2,17",
+  "v,e2,2027-01-09T03:15:00Z,150,10.005,30,21",
+  "k,e3,2027-01-09T03:30:00Z,150,10.01,0.2,21.5",
+  "t,e5,2027-01-09T03:00:30Z,150,10,0.2,19.3",
 ]
 
 // Runs the tool on the sample rows that have these ids, in this order.
@@ -738,6 +744,35 @@ fn light_lines(ended: CommandResult) -> List<Text> {
     .map(line => "{line.trim().trim_suffix(",")}")
 }
 
+fn lights_in(ended: CommandResult) -> List<lights.Entry> {
+  json.parse(ended.stdout).at("follow_up").decode<List<lights.Entry>>()
+}
+
+// Returns each light's kind and alerts, in order of rank.
+fn outline(ended: CommandResult, exit_code: Int = 0) -> Text {
+  expect ended.exit_code == exit_code
+  lights_in(ended).map(light => "{light.kind} {light.alerts.join(" ")}").join(", ")
+}
+
+test "--sigmas and --link-error decide what joins a still light" {
+  with_services(() => {
+    (ids, options, expected) = each(
+      ("s1 s2 s3", "", "still s1 s2 s3"),
+      ("s1 s2 s3", "--sigmas 1.6", "still s1 s3, single s2"),
+      ("s1 s2 s3", "--link-error 0.1", "single s2, single s3, single s1"),
+      ("s1 v", "", "single s1, single v"),
+      ("s1 v", "--link-error 30", "still s1 v"),
+    )
+    expect outline(run_lights(ids, options)) == expected
+  })
+}
+
+test "exposures that are back to back make a still light, and no path to a third alert" {
+  with_services(() => {
+    expect outline(run_lights("s1 t k")) == "still s1 t, single k"
+  })
+}
+
 test "lone alerts are single lights, for their own time or that of --at" {
   with_services(() => {
     (options, time) = each(("", "03:00"), ("--at 2027-01-09T05:30:00+01:00", "04:30"))
@@ -763,7 +798,12 @@ test "a bad option for lights is refused by name, before any service is asked" {
     (flag, option) = each(
       ("--lights", "--at tonight"),
       ("--lights", "--at 2027-01-09T05:30:00"),
+      ("--lights", "--link-error -1"),
+      ("--lights", "--link-error inf"),
+      ("--lights", "--link-error nan"),
       ("", "--at 2027-01-09T05:30:00Z"),
+      ("", "--link-error 3"),
+      ("", "--link-error 2"),
     )
     ended = run_samples("s1 j", "{flag} {option}")
     expect ended.exit_code == 2 and ended.stdout == "" and ended.stderr.contains(option.cut(' ').0)

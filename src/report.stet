@@ -4,6 +4,7 @@ import ./alerts { Alert }
 import ./lights
 import ./linking
 import ./matching { Candidate, Coverage, Finding, Tolerance }
+import ./possibilities { Rules }
 import ./ranking
 import ./verdicts { Evidence, has_counts, is_contested, is_covered }
 
@@ -125,7 +126,7 @@ spec fn Unchecked.is_right_for(self, evidence: Evidence) -> Bool {
 }
 
 // A request to follow up lights and not alerts. `at` is when they'll be observed.
-pub data ByLight { at: Moment? }
+pub data ByLight { rules: Rules, at: Moment? }
 
 pub fn build(night: [Evidence], tolerance: Tolerance, by_light: ByLight? = none) -> Report {
   // No telescope is sent to an alert that something fits, or that wasn't fully searched around.
@@ -212,7 +213,7 @@ pub fn build(night: [Evidence], tolerance: Tolerance, by_light: ByLight? = none)
   leads = ranking.rank(new_alerts, tolerance)
   report.follow_up = List.filled_by(leads.size, i => follow_up(i + 1, leads[i]))
   if by_light is some(asked) {
-    report.lights = lights.rank(linking.link(new_alerts), asked.at)
+    report.lights = lights.rank(linking.link(new_alerts, asked.rules), asked.at)
   }
 
   report
