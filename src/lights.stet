@@ -2,10 +2,11 @@
 import json { Json }
 import time { Timestamp }
 import ./alerts { Alert }
+import ./tracks { Track }
 
 pub type Kind = moving | still | single
 
-// The alerts go by time and then id.
+// The alerts go by time and then id, so a moving light's ends are the first and the last.
 pub type Light { pub readonly kind: Kind, pub readonly alerts: List<Alert> }
   claim not @alerts.is_empty()
 
@@ -42,12 +43,14 @@ pub fn rank(take lights: List<Light>, at: Moment?) -> List<Entry> {
 }
 
 fn Light.entry(self, rank: Int, at: Moment?) -> Entry {
+  last = @alerts[@alerts.size - 1]
+  time = at else last.time
   sharpest = @alerts.min_by(alert => alert.error) else panic("a light has an alert")
-  Entry {
+  entry = Entry {
     rank,
     kind: @kind,
     alerts: @alerts.map(alert => alert.id),
-    time: Timestamp.of(at else @alerts[@alerts.size - 1].time),
+    time: Timestamp.of(time),
     ra: sharpest.ra.floor_mod(360.0),
     dec: sharpest.dec,
     error: sharpest.error,
@@ -56,4 +59,20 @@ fn Light.entry(self, rank: Int, at: Moment?) -> Entry {
     magnitude: @magnitude(),
     sightings: @alerts.size,
   }
+
+  if @kind is not :moving { return entry }
+
+  track = Track(@alerts[0], last)
+  (place, (east_rate, north_rate)) = (track.place_at(time), track.rates_at(time))
+  Entry {
+    ..entry,
+    ra: rounded(place.ra(), 6).floor_mod(360.0),
+    dec: rounded(place.dec(), 6),
+    error: rounded(track.error_at(time), 3),
+    east_rate: rounded(east_rate, 3),
+    north_rate: rounded(north_rate, 3),
+  }
 }
+
+// Adding zero turns -0 into 0.
+fn rounded(number: F64, places: Int) -> F64 { number.round_to(places) + 0.0 }

@@ -31,3 +31,13 @@ test "right ascension 360 is written as 0" {
   expect Light(:single, [alert_at("a", Coordinates { ra: 360.0, dec: 0.0 })]).entry(1, none).ra
     == 0.0
 }
+
+test "a moving light's figures are rounded, and never to 360 or -0" {
+  light = Light(:moving, [
+    Alert { ..seen("a", 0), ra: 0.01, dec: 0.0 },
+    Alert { ..seen("b", 70), ra: 359.9999999, dec: -0.0000001, error: 0.12345 },
+  ])
+  expect json.encode(light.entry(1, none))
+    == `{"rank":1,"kind":"moving","alerts":["a","b"],"time":"2027-01-09T01:10:00Z","ra":0,"dec":0,"error":0.123,"east_rate":-30.857,"north_rate":0,"magnitude":18,"sightings":2}`
+  expect light.entry(1, midnight() + 10m).ra == 0.008571
+}

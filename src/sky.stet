@@ -58,6 +58,32 @@ pub fn Plane.place(self, east: Arcseconds, north: Arcseconds) -> Place {
   Place { vector: point / point.length() }
 }
 
+// The shorter way along the great circle from one place to another. `onward` is the direction that
+// it sets out in.
+pub type Arc { start: Vec3<F64>, onward: Vec3<F64>, pub readonly length: Arcseconds }
+
+// If the places are the same or opposite, any direction is right.
+pub fn Arc.between(start: Place, end: Place) -> Arc {
+  onward = start.vector.cross(end.vector).cross(start.vector).normalize()
+    else Plane.at(start.ra(), start.dec()).north
+  Arc { start: start.vector, onward, length: start.separation(end) }
+}
+
+// A fraction below 0 or above 1 carries on around the great circle.
+pub fn Arc.place(self, fraction: F64) -> Place {
+  angle = radians(fraction * @length)
+  Place { vector: @start * angle.cos() + @onward * angle.sin() }
+}
+
+// The east and north parts of the direction of travel there. At a pole, they go by the place's
+// `ra`.
+pub fn Arc.heading(self, fraction: F64) -> (F64, F64) {
+  (angle, place) = (radians(fraction * @length), @place(fraction))
+  direction = @onward * angle.cos() - @start * angle.sin()
+  plane = Plane.at(place.ra(), place.dec())
+  (direction.dot(plane.east), direction.dot(plane.north))
+}
+
 pub data Circle { center: Place, radius: Arcseconds }
 
 // Two heights that the whole circle lies between.
