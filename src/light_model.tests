@@ -1,8 +1,8 @@
 // A slow and obvious way to link alerts, which tries every possibility again after each light.
 import ./alerts { Alert }
-import ./helpers { Coordinates, distance }
+import ./helpers { Coordinates, distance, shifted }
 
-pub data Limits { sigmas: F64 = 5.0, link_error: F64 = 2.0 }
+pub data Limits { sigmas: F64 = 5.0, link_rate: F64 = 600.0, link_error: F64 = 2.0 }
 
 data Taken { alert: Alert, miss: F64 }
 data Choice { kind: Text, ids: List<Text>, squared_misses: F64 }
@@ -40,12 +40,48 @@ fn still_around(center: Alert, alerts: [Alert], limits: Limits) -> Choice? {
   if taken.is_empty() { none } else { choice("still", [center], taken) }
 }
 
+// The textbook's formula for the bearing that a great circle sets out on.
+fn bearing(from: Coordinates, to: Coordinates) -> F64 {
+  (across, start, end) =
+    ((to.ra - from.ra).to_radians(), from.dec.to_radians(), to.dec.to_radians())
+  (across.sin() * end.cos()).atan2(start.cos() * end.sin() - start.sin() * end.cos() * across.cos())
+}
+
+fn fraction(alert: Alert, first: Alert, last: Alert) -> F64 {
+  F64((alert.time - first.time).micros()) / F64((last.time - first.time).micros())
+}
+
+fn moving_between(first: Alert, last: Alert, alerts: [Alert], limits: Limits) -> Choice? {
+  hours = (last.time - first.time).float_seconds() / 3600.0
+  if first.exposure == last.exposure or not 0.0 < hours <= 2.0 { return none }
+
+  length = distance(point_of(first), point_of(last))
+  if length / hours > limits.link_rate { return none }
+
+  heading = bearing(point_of(first), point_of(last))
+  tried = alerts
+    .filter(alert => alert.exposure != first.exposure and alert.exposure != last.exposure)
+    .filter(alert => first.time < alert.time < last.time)
+    .map(alert => {
+      f = fraction(alert, first, last)
+      point = shifted(point_of(first), f * length * heading.sin(), f * length * heading.cos())
+      error = (((1.0 - f) * first.error).powi(2) + (f * last.error).powi(2)).sqrt()
+      Taken { alert, miss: miss_of(alert, point, error) }
+    })
+
+  taken = one_of_each_exposure(tried, limits.sigmas)
+  if not taken.any(each => 0.1 <= fraction(each.alert, first, last) <= 0.9) { return none }
+  choice("moving", [first, last], taken)
+}
+
 // Returns a line for each light, which has its kind and its sorted ids. The lines are sorted too.
 pub fn link(alerts: [Alert], limits: Limits) -> List<Text> {
   var left = copy alerts, lines = List<Text>()
   loop {
     sharp = left.filter(alert => alert.error <= limits.link_error)
-    choices = sharp.filter_map(alert => still_around(alert, sharp, limits))
+    choices = sharp.filter_map(alert => still_around(alert, sharp, limits)) + sharp.flat_map(
+      first => sharp.filter_map(last => moving_between(first, last, sharp, limits))
+    )
     best = choices.min_by(each => {
       (-each.ids.size, each.kind != "still", each.squared_misses, copy each.ids)
     }) else break

@@ -12,7 +12,8 @@ fn is_before(a: Offer, b: Offer) -> Bool { a.possibility.is_better_than(b.possib
 //
 // Working every possibility out afresh each time would take too long. So each alert offers the best
 // light that it could found. While none of an offer's alerts is taken it stays just as it was, and
-// losing one can only make it worse, so it needn't be worked out again until it comes up.
+// losing one can only make it worse, so it needn't be worked out again until it comes up. A founder
+// can gain a better light only when one of its blockers is taken, and then it makes a new offer.
 pub fn link(alerts: [Alert], rules: Rules) -> List<Light> {
   if alerts.is_empty() { return [] }
 
@@ -22,17 +23,24 @@ pub fn link(alerts: [Alert], rules: Rules) -> List<Light> {
   var spots = by_id.map(alert => Spot { alert, place: alert.place() })
   var made = List<Light>(), offers = Heap<Offer>()
   var founders = List<Size>.filled_by(spots.size, i => i)
+  var blocked_by = Map<Size, Set<Size>>()
   loop {
     while founders.pop() is some(founder) {
-      possibility = Finder(spots, atlas, rules).best_from(founder) else continue
-      offers.push(Offer { founder, possibility }, is_before)
+      var blockers = List<Size>()
+      best = Finder(spots, atlas, rules).best_from(founder, edit blockers)
+      if best is some(possibility) { offers.push(Offer { founder, possibility }, is_before) }
+      for blocker in blockers { blocked_by.get_or_insert(blocker, Set()).add(founder) }
     }
 
     offer = offers.pop(is_before) else break
     if offer.possibility.members.any(member => spots[member].is_taken) {
       founders.push(offer.founder)
-    } else {
-      made.push(make(offer.possibility, edit spots))
+      continue
+    }
+
+    made.push(make(offer.possibility, edit spots))
+    for member in offer.possibility.members {
+      if blocked_by.swap_remove(member) is some(freed) { founders.append(freed.keys()) }
     }
   }
 

@@ -20,16 +20,18 @@ import ./survey
 // Checks a night's sky alerts against the star catalog at STARS_URL and the asteroid service at
 // ASTEROIDS_URL, and ranks the ones that nothing known explains.
 data Options {
-  alerts: cli.FileOrDash,        // a CSV file of alerts, or - for standard input
-  observatory: Name,             // the code that the asteroid service knows the observatory by
-  sigmas: Tolerance = 5.0,       // how many standard deviations away a match may be
+  alerts: cli.FileOrDash,  // a CSV file of alerts, or - for standard input
+  observatory: Name,  // the code that the asteroid service knows the observatory by
+  sigmas: Tolerance = 5.0,  // how many standard deviations away a match may be
   search_radius: Degrees = 0.5,  // the largest radius of a search that alerts share
-  parallel: Parallel = 4,        // how many searches each service is sent at once
-  lights: Bool,                  // rank lights and not alerts, by linking the sightings of each
-  at: Moment?,                   // with --lights, when they will be observed
-  link_error: LinkLimit?,        // with --lights, the largest error that may be linked (default: 2)
+  parallel: Parallel = 4,  // how many searches each service is sent at once
+  lights: Bool,  // rank lights and not alerts, by linking the sightings of each
+  at: Moment?,  // with --lights, when they will be observed
+  link_rate: LinkLimit?,  // with --lights, the fastest light, in arcseconds an hour (default: 600)
+  link_error: LinkLimit?,  // with --lights, the largest error that may be linked (default: 2)
 }
   where lights or at is none, "--at needs --lights",
+    lights or link_rate is none, "--link-rate needs --lights",
     lights or link_error is none, "--link-error needs --lights"
 
 Options is cli.Cli {
@@ -37,6 +39,7 @@ Options is cli.Cli {
   observatory as "--observatory CODE",
   search_radius as "--search-radius DEGREES",
   at as "--at TIME",
+  link_rate as "--link-rate RATE",
   link_error as "--link-error ARCSECONDS"
 }
 
@@ -45,7 +48,14 @@ type Parallel = Int where it >= 1
 
 fn Options.by_light(self) -> ByLight? {
   if not @lights { return none }
-  ByLight { rules: Rules { tolerance: @sigmas, max_error: @link_error else 2.0 }, at: @at }
+
+  rules = Rules {
+    tolerance: @sigmas,
+    max_rate: @link_rate else 600.0,
+    max_error: @link_error else 2.0,
+  }
+
+  ByLight { rules, at: @at }
 }
 
 // The ways that a run can end with no report. Each one holds the message for the user.

@@ -802,6 +802,9 @@ test "a bad option for lights is refused by name, before any service is asked" {
       ("--lights", "--link-error inf"),
       ("--lights", "--link-error nan"),
       ("", "--at 2027-01-09T05:30:00Z"),
+      ("--lights", "--link-rate -1"),
+      ("--lights", "--link-rate inf"),
+      ("", "--link-rate 600"),
       ("", "--link-error 3"),
       ("", "--link-error 2"),
     )

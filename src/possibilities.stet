@@ -4,12 +4,16 @@ import ./atlas { Atlas }
 import ./lights { Kind }
 import ./matching { Tolerance }
 import ./sky { Arcseconds, Place }
+import ./tracks { Track, hours }
 
 pub type LinkLimit = F64
   where it >= 0.0 and it.is_finite(), "must be a finite number, and at least 0"
 
-// An alert whose error is over `max_error` joins no other.
-pub data Rules { tolerance: Tolerance, max_error: LinkLimit }
+// `max_rate` is in arcseconds an hour. An alert whose error is over `max_error` joins no other.
+pub data Rules { tolerance: Tolerance, max_rate: LinkLimit, max_error: LinkLimit }
+
+// The most that a moving light's ends may be apart in time.
+const longest_span = 2h
 
 pub data Spot { alert: Alert, place: Place, is_taken: Bool = false }
 
@@ -40,10 +44,22 @@ pub fn Finder.new(spots: [Spot], atlas: Atlas, rules: Rules) -> Finder {
   Finder { spots, atlas, rules }
 }
 
-// Returns the best light that could begin with this alert.
-pub fn Finder.best_from(self, founder: Size) -> Possibility? {
+// Returns the best light that has this alert as its still center or as its first end.
+//
+// A path can also fail only because an alert near an end beat one of its exposure that's nearer the
+// middle. Those winners are added to `blockers`, since losing one may allow a better light.
+pub fn Finder.best_from(self, founder: Size, edit blockers: List<Size>) -> Possibility? {
   if not @is_free(founder) { return none }
-  @still_around(founder)
+
+  var best = @still_around(founder)
+  for end in @ends_from(founder) {
+    if best is some(leader) and end.between.size + 2 < leader.members.size { break }
+    moving = @moving_to(end, founder, edit blockers) else continue
+    if best is some(leader) and leader.is_better_than(moving) { continue }
+    best = moving
+  }
+
+  best
 }
 
 fn Finder.is_free(self, index: Size) -> Bool {
@@ -84,4 +100,84 @@ fn Finder.still_around(self, founder: Size) -> Possibility? {
     .filter_map(index => @fit(index, place, error))
   if fits.is_empty() { return none }
   Possibility(:still, [founder], @best_of_each_exposure(fits))
+}
+
+// An alert that a path could end at. `between` has each alert that fits that path, and some others.
+data End { index: Size, speed: tracks.ArcsecondsPerHour, between: List<Size> = [] }
+
+// Returns the ends that have some alert between, and those with the most come first.
+fn Finder.ends_from(self, founder: Size) -> List<End> {
+  first = @spots[founder]
+  var ends = List<End>(), vaguest = first.alert.error, span = 0s
+  for index in @reachable(founder, longest_span, _ => 0.0) {
+    last = @spots[index]
+    (distance, elapsed) = (first.place.separation(last.place), last.alert.time - first.alert.time)
+    if distance > @rules.max_rate * hours(elapsed) + sky.noise { continue }
+
+    ends.push(End { index, speed: distance / hours(elapsed) })
+    vaguest = max(vaguest, last.alert.error)
+    span = max(span, elapsed)
+  }
+
+  if ends.is_empty() { return [] }
+
+  // An alert that fits a path is as far from the first end as the path has gone by then, give or
+  // take its leeway. That leaves it a narrow range of speeds, and so only a few of the ends.
+  ends.sort_by(end => end.speed)
+  for index in @reachable(founder, span - 1us, error => @leeway(error, vaguest)) {
+    spot = @spots[index]
+    (distance, elapsed) = (first.place.separation(spot.place), spot.alert.time - first.alert.time)
+    leeway = @leeway(spot.alert.error, vaguest) + sky.margin
+    slowest = ends.partition_point(end => end.speed < (distance - leeway) / hours(elapsed))
+    for edit end in ends[slowest..] {
+      if end.speed > (distance + leeway) / hours(elapsed) { break }
+      if spot.alert.time < @spots[end.index].alert.time { end.between.push(index) }
+    }
+  }
+
+  ends.retain(end => not end.between.is_empty())
+  ends.sort_by(end => -end.between.size)
+  ends
+}
+
+// Returns the alerts that could join the founder, and are after it by at most `span`. It leaves out
+// those that are farther than a light could have gone, plus the `leeway` for their error.
+fn Finder.reachable(
+  self,
+  founder: Size,
+  span: Duration,
+  leeway: fn(Arcseconds) -> Arcseconds,
+) -> List<Size> {
+  start = @spots[founder].alert.time
+  nearby = @atlas.near(@spots[founder].place, extent => {
+    if extent.latest <= start or extent.earliest - start > span { return none }
+    @rules.max_rate * hours(min(extent.latest - start, span)) + leeway(extent.largest_error)
+  })
+
+  nearby.filter(index => @could_join(index, founder))
+}
+
+fn Finder.moving_to(self, end: End, founder: Size, edit blockers: List<Size>) -> Possibility? {
+  last = @spots[end.index].alert
+  track = Track(@spots[founder].alert, last)
+  fits = end.between.filter_map(index => {
+    alert = @spots[index].alert
+    if alert.exposure == last.exposure { return none }
+    @fit(index, track.place_at(alert.time), track.error_at(alert.time))
+  })
+
+  if not @confirms(fits, track) { return none }
+
+  taken = @best_of_each_exposure(fits)
+  if not @confirms(taken, track) {
+    blockers.append(taken.map(fit => fit.index))
+    return none
+  }
+
+  Possibility(:moving, [founder, end.index], taken)
+}
+
+// An alert that's just beside one end would fit a path to almost anywhere.
+fn Finder.confirms(self, fits: [Fit], track: Track) -> Bool {
+  fits.any(fit => track.is_well_inside(@spots[fit.index].alert.time))
 }

@@ -31,6 +31,11 @@ fn Track.fraction(self, time: Moment) -> F64 {
   (time - @start).float_seconds() / @span.float_seconds()
 }
 
+// From a tenth to nine tenths of the way, inclusive. It's worked out in whole numbers, to be exact.
+pub fn Track.is_well_inside(self, time: Moment) -> Bool {
+  @span <= (time - @start) * 10 <= @span * 9
+}
+
 pub fn Track.place_at(self, time: Moment) -> Place { @arc.place(@fraction(time)) }
 
 pub fn Track.error_at(self, time: Moment) -> Arcseconds {
