@@ -198,6 +198,18 @@ const sample_rows: List<Text> = [
   "v,e2,2027-01-09T03:15:00Z,150,10.005,30,21",
   "k,e3,2027-01-09T03:30:00Z,150,10.01,0.2,21.5",
   "t,e5,2027-01-09T03:00:30Z,150,10,0.2,19.3",
+  "m1,e1,2027-01-09T03:00:00Z,359.99,0,0.2,20",
+  "m2,e2,2027-01-09T03:15:00Z,0,0,0.2,20.1",
+  "m3,e3,2027-01-09T03:30:00Z,0.01,0,0.2,20.2",
+  "m4,e4,2027-01-09T03:45:00Z,0.02,0,0.2,19.9",
+  "x,e2,2027-01-09T03:15:00Z,0,0.0002,0.2,18",
+  "q1,e1,2027-01-09T03:00:00Z,0.0001,-0.01,0.2,18.5",
+  "q3,e3,2027-01-09T03:30:00Z,0.0001,0.01,0.2,18.6",
+  "p1,e1,2027-01-09T03:00:00Z,0,89.99,0.2,19",
+  "p2,e2,2027-01-09T03:15:00Z,0,90,0.2,19",
+  "p3,e3,2027-01-09T03:30:00Z,180,89.99,0.2,19",
+  "p4,e4,2027-01-09T05:00:00Z,180,89.93,0.2,19",
+  "p4-late,e4,2027-01-09T05:30:00Z,180,89.91,0.2,19",
 ]
 
 // Runs the tool on the sample rows that have these ids, in this order.
@@ -752,6 +764,137 @@ fn lights_in(ended: CommandResult) -> List<lights.Entry> {
 fn outline(ended: CommandResult, exit_code: Int = 0) -> Text {
   expect ended.exit_code == exit_code
   lights_in(ended).map(light => "{light.kind} {light.alerts.join(" ")}").join(", ")
+}
+
+fn motion(light: lights.Entry) -> (F64, F64, F64?, F64?) {
+  (light.ra, light.dec, light.east_rate, light.north_rate)
+}
+
+const three_kinds = "m1 m2 m3 m4 s1 s2 s3 j"
+
+test "moving, still and single lights are listed, whatever the order of the rows" {
+  with_services(() => {
+    ended = run_lights(each(three_kinds, "j s3 s2 s1 m4 m3 m2 m1", "s2 m3 j m1 s3 m4 s1 m2"))
+    expect light_lines(ended) == [
+      `{"rank":1,"kind":"moving","alerts":["m1","m2","m3","m4"],"time":"2027-01-09T03:45:00Z","ra":0.02,"dec":0,"error":0.2,"east_rate":144,"north_rate":0,"magnitude":19.9,"sightings":4}`,
+      `{"rank":2,"kind":"still","alerts":["s1","s2","s3"],"time":"2027-01-09T03:30:00Z","ra":150,"dec":10.0001,"error":0.1,"magnitude":19,"sightings":3}`,
+      `{"rank":3,"kind":"single","alerts":["j"],"time":"2027-01-09T03:00:00Z","ra":150.1,"dec":10,"error":0.2,"magnitude":17,"sightings":1}`,
+    ]
+    expect ended.stderr == "8 new, 0 ambiguous, 0 known, 0 unchecked, 3 lights\n"
+  })
+}
+
+test "--at moves a moving light along its path, and only changes the time of the others" {
+  with_services(() => {
+    expect light_lines(run_lights(three_kinds, "--at 2027-01-09T05:30:00+01:00")) == [
+      `{"rank":1,"kind":"moving","alerts":["m1","m2","m3","m4"],"time":"2027-01-09T04:30:00Z","ra":0.05,"dec":0,"error":0.447,"east_rate":144,"north_rate":0,"magnitude":19.9,"sightings":4}`,
+      `{"rank":2,"kind":"still","alerts":["s1","s2","s3"],"time":"2027-01-09T04:30:00Z","ra":150,"dec":10.0001,"error":0.1,"magnitude":19,"sightings":3}`,
+      `{"rank":3,"kind":"single","alerts":["j"],"time":"2027-01-09T04:30:00Z","ra":150.1,"dec":10,"error":0.2,"magnitude":17,"sightings":1}`,
+    ]
+  })
+}
+
+test "--link-rate sets how fast a light may move" {
+  with_services(() => {
+    expect outline(run_lights(three_kinds, each("--link-rate 100", "--link-rate 0")))
+      == "still s1 s2 s3, single j, single m4, single m1, single m2, single m3"
+    expect outline(run_lights(three_kinds, "--link-rate 144"))
+      == "moving m1 m2 m3 m4, still s1 s2 s3, single j"
+  })
+}
+
+test "by default a light may move 600 arcseconds an hour, and have errors of 2" {
+  with_services(() => {
+    (rate, error, count) = each((600.0, 2.0, 1), (600.01, 2.0, 3), (600.0, 2.01, 3))
+    night = List.filled_by(3, i => {
+      alert = alert_at("a{i}", shifted(Field.ordinary.center(), rate * F64(i), 0.0))
+      Alert { ..alert, exposure: "e{i}", time: midnight() + 1h * i, error }
+    })
+
+    expect lights_in(run_tool(night, "--lights")).size == count
+  })
+}
+
+test "a known or unchecked alert is in no light" {
+  with_services(() => {
+    point = Coordinates { ra: 0.0, dec: 0.0 }
+    Peers.fill([Body { id: "s", epoch: catalog_epoch(), point, error: 0.02 }], [], 100)
+    ended = run_lights("m1 m2 m3 m4")
+    expect outline(ended) == "moving m1 m3 m4"
+    expect other_verdicts(ended) == ["m2 star s"]
+
+    // This is the hemisphere that's east of right ascension 0.05.
+    center = Coordinates { ra: 90.05, dec: 0.0 }
+    Peers.leave_out(Hole { service: "stars", center, radius: 90.0 * 3600.0 })
+    at_edge = run_lights("m1 m2 m3 m4")
+    expect outline(at_edge, exit_code: 1) == "single m1, single m3"
+    expect other_verdicts(at_edge) == ["m2 star s", "m4 unchecked"]
+  })
+}
+
+// Returns the run with its follow-up list emptied, and without its summary.
+fn without_follow_up(ended: CommandResult) -> CommandResult {
+  lines = ended.stdout.lines().filter(line => not line.contains(`"rank"`))
+  CommandResult { exit_code: ended.exit_code, stdout: lines.join("\n") }
+}
+
+fn other_verdicts(ended: CommandResult) -> List<Text> { verdicts_in(without_follow_up(ended)) }
+
+test "--lights regroups the new alerts, and changes no other list, search or exit code" (
+  field: Field,
+  pace: Pace,
+  seed: u32,
+) {
+  var rng = random.new(seed)
+  (stars, asteroids, night) = random_night(field, 5.0, pace, edit rng)
+  hole = Hole { service: "stars", center: scattered(edit rng, field.center(), 200.0), radius: 20.0 }
+
+  with_services(() => {
+    // Half of the objects are unknown, so their alerts are new.
+    Peers.fill(stars[1..], asteroids[3..], 100)
+    Peers.leave_out(hole)
+    by_alert = run_tool(night, "")
+    searches = Peers.searches
+    by_light = run_tool(night, "--lights")
+    expect Peers.searches == 2 * searches
+    expect without_follow_up(by_light) == without_follow_up(by_alert)
+    expect lights_in(by_light).flat_map(light => light.alerts).sorted()
+      == report_in(by_alert).follow_up.map(entry => entry.alert).sorted()
+  })
+}
+
+test "of two lights that want one alert, the better gets it" {
+  with_services(() => {
+    expect outline(run_lights("m1 m2 m3 m4 q1 q3")) == "moving m1 m2 m3 m4, single q1, single q3"
+    expect outline(run_lights("m1 m2 m3 q1 q3")) == "moving m1 m2 m3, single q1, single q3"
+
+    ended = run_lights("m1 m2 m3 m4 q1 q3 x")
+    expect outline(ended) == "moving m1 m2 m3 m4, moving q1 x q3"
+    second = lights_in(ended)[1]
+    expect motion(second) == (0.0001, 0.01, 0.0, 144.0) and second.magnitude == 18.0
+  })
+}
+
+test "a vague alert joins a light only if --link-error allows, and is never its center" {
+  with_services(() => {
+    expect outline(run_lights("s1 v k")) == "single s1, single v, single k"
+
+    ended = run_lights("s1 v k", "--link-error 30")
+    expect outline(ended) == "moving s1 v k"
+    expect motion(lights_in(ended)[0]) == (150.0, 10.01, 0.0, 72.0)
+  })
+}
+
+test "a light is followed over the pole, for up to two hours" {
+  with_services(() => {
+    (last, expected, dec) = each(
+      ("p4", "moving p1 p2 p3 p4", 89.93),
+      ("p4-late", "moving p1 p2 p3, single p4-late", 89.99),
+    )
+    ended = run_lights("p1 p2 p3 {last}")
+    expect outline(ended) == expected
+    expect motion(lights_in(ended)[0]) == (180.0, dec, 0.0, -144.0)
+  })
 }
 
 test "--sigmas and --link-error decide what joins a still light" {
