@@ -102,10 +102,10 @@ fn run(options: Options) -> u8 {
     fail Failure.output_lost("the report is incomplete: {e}")
   }
 
-  lights = if found.lights is some(entries) {
-    ", {entries.size.with_noun("light", "lights")}"
-  } else {
-    ""
+  lights = match found.lights?.size {
+    none => ""
+    some(1) => ", 1 light"
+    some(count) => ", {count} lights"
   }
 
   Log.line(

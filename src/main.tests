@@ -821,6 +821,7 @@ test "a known or unchecked alert is in no light" {
     Peers.fill([Body { id: "s", epoch: catalog_epoch(), point, error: 0.02 }], [], 100)
     ended = run_lights("m1 m2 m3 m4")
     expect outline(ended) == "moving m1 m3 m4"
+    expect ended.stderr == "3 new, 0 ambiguous, 1 known, 0 unchecked, 1 light\n"
     expect other_verdicts(ended) == ["m2 star s"]
 
     // This is the hemisphere that's east of right ascension 0.05.
