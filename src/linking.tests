@@ -132,3 +132,17 @@ test "a vague end lets an alert that's out of the first end's reach fit" {
   ]
   expect lines_for(alerts, Limits { link_error: 30.0 }) == ["moving a b c"]
 }
+
+test "a clump of still lights doesn't take long" {
+  var rng = random.new(1)
+  alerts = List.filled_by(1200, i => {
+    Field.ordinary.seen(
+      "a{i}",
+      15 * (i % 4),
+      between(edit rng, 0.0, 1.0),
+      between(edit rng, 0.0, 1.0),
+    )
+  })
+
+  expect lines_for(alerts).size == 300
+}

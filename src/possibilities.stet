@@ -52,7 +52,7 @@ pub fn Finder.best_from(self, founder: Size, edit blockers: List<Size>) -> Possi
   if not @is_free(founder) { return none }
 
   var best = @still_around(founder)
-  for end in @ends_from(founder) {
+  for end in @ends_from(founder, still_size: best?.members.size else 1) {
     if best is some(leader) and end.between.size + 2 < leader.members.size { break }
     moving = @moving_to(end, founder, edit blockers) else continue
     if best is some(leader) and leader.is_better_than(moving) { continue }
@@ -105,8 +105,9 @@ fn Finder.still_around(self, founder: Size) -> Possibility? {
 // An alert that a path could end at. `between` has each alert that fits that path, and some others.
 data End { index: Size, speed: tracks.ArcsecondsPerHour, between: List<Size> = [] }
 
-// Returns the ends that have some alert between, and those with the most come first.
-fn Finder.ends_from(self, founder: Size) -> List<End> {
+// Returns the ends that have some alert between, and those with the most come first. There are
+// none if no path could have more alerts than the founder's still light.
+fn Finder.ends_from(self, founder: Size, still_size: Int) -> List<End> {
   first = @spots[founder]
   var ends = List<End>(), vaguest = first.alert.error, span = 0s
   for index in @reachable(founder, longest_span, _ => 0.0) {
@@ -121,10 +122,16 @@ fn Finder.ends_from(self, founder: Size) -> List<End> {
 
   if ends.is_empty() { return [] }
 
+  // In a clump of alerts nearly every path fits, and trying them all would take minutes.
+  middles = @reachable(founder, span - 1us, error => @leeway(error, vaguest))
+  if still_size > 2 and @count_exposures(middles + ends.map(end => end.index)) < still_size {
+    return []
+  }
+
   // An alert that fits a path is as far from the first end as the path has gone by then, give or
   // take its leeway. That leaves it a narrow range of speeds, and so only a few of the ends.
   ends.sort_by(end => end.speed)
-  for index in @reachable(founder, span - 1us, error => @leeway(error, vaguest)) {
+  for index in middles {
     spot = @spots[index]
     (distance, elapsed) = (first.place.separation(spot.place), spot.alert.time - first.alert.time)
     leeway = @leeway(spot.alert.error, vaguest) + sky.margin
@@ -138,6 +145,10 @@ fn Finder.ends_from(self, founder: Size) -> List<End> {
   ends.retain(end => not end.between.is_empty())
   ends.sort_by(end => -end.between.size)
   ends
+}
+
+fn Finder.count_exposures(self, indexes: [Size]) -> Int {
+  Set.of(indexes.map(index => @spots[index].alert.exposure[..])).size
 }
 
 // Returns the alerts that could join the founder, and are after it by at most `span`. It leaves out
