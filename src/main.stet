@@ -20,15 +20,16 @@ import ./survey
 // Checks a night's sky alerts against the star catalog at STARS_URL and the asteroid service at
 // ASTEROIDS_URL, and ranks the ones that nothing known explains.
 data Options {
-  alerts: cli.FileOrDash,  // a CSV file of alerts, or - for standard input
-  observatory: Name,  // the code that the asteroid service knows the observatory by
-  sigmas: Tolerance = 5.0,  // how many standard deviations away a match may be
+  alerts: cli.FileOrDash,        // a CSV file of alerts, or - for standard input
+  observatory: Name,             // the code that the asteroid service knows the observatory by
+  sigmas: Tolerance = 5.0,       // how many standard deviations away a match may be
   search_radius: Degrees = 0.5,  // the largest radius of a search that alerts share
-  parallel: Parallel = 4,  // how many searches each service is sent at once
-  lights: Bool,  // rank lights and not alerts, by linking the sightings of each
-  at: Moment?,  // with --lights, when they will be observed
-  link_rate: LinkLimit?,  // with --lights, the fastest light, in arcseconds an hour (default: 600)
-  link_error: LinkLimit?,  // with --lights, the largest error that may be linked (default: 2)
+  parallel: Parallel = 4,        // how many searches each service is sent at once
+  lights: Bool,                  // rank lights and not alerts, by linking the sightings of each
+  at: Moment?,                   // with --lights, when they will be observed
+  // with --lights, the fastest light, in arcseconds an hour (600 by default)
+  link_rate: LinkLimit?,
+  link_error: LinkLimit?,  // with --lights, the largest error that may be linked (2 by default)
 }
   where lights or at is none, "--at needs --lights",
     lights or link_rate is none, "--link-rate needs --lights",
