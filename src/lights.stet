@@ -9,9 +9,35 @@ pub type Kind = moving | still | single
 // The alerts go by time and then id, so a moving light's ends are the first and the last.
 pub type Light { pub readonly kind: Kind, pub readonly alerts: List<Alert> }
   claim not @alerts.is_empty()
+  claim has_one_per_exposure(@alerts)
+
+pub spec fn has_one_per_exposure(alerts: [Alert]) -> Bool {
+  every exposure: Text { alerts.count(alert => alert.exposure == exposure) <= 1 }
+}
+
+// If at most one item passes a test, no two do.
+pub proof fn not_both<T: Exact>(items: [T], earlier: Int, later: Int, passes: fn(T) -> Bool) {
+  require 0 <= earlier < later < items.size, items.count(passes) <= 1
+
+  claim not (passes(items[earlier]) and passes(items[later]))
+
+  count_join(items[..later], items[later..], passes)
+  count_range(items[..later], passes)
+  count_range(items[later..], passes)
+  prove identical(items[..later] + items[later..], items)
+  prove identical(items[..later][earlier], items[earlier])
+    and identical(items[later..][0], items[later])
+}
+
+pub spec fn times_in(lights: [Light], id: Str) -> Int {
+  lights.sum(light => light.alerts.count(alert => alert.id == id))
+}
 
 pub fn Light.new(kind: Kind, take alerts: List<Alert>) -> Light {
   require not alerts.is_empty()
+  proved require has_one_per_exposure(alerts)
+
+  claim is_permutation(result.alerts, old alerts)
 
   alerts.sort_by(alert => (alert.time, alert.id[..]))
   Light { kind, alerts }

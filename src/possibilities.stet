@@ -21,6 +21,17 @@ pub data Spot { alert: Alert, place: Place, is_taken: Bool = false }
 // compares ids.
 pub data Possibility { kind: Kind, members: List<Size>, squared_misses: F64 }
 
+pub spec fn is_of(spots: [Spot], index: Size, exposure: Str) -> Bool {
+  index < spots.size and spots[index].alert.exposure == exposure
+}
+
+// No two members are of one exposure, and so none is there twice.
+pub spec fn Possibility.is_sound(self, spots: [Spot]) -> Bool {
+  every exposure: Text {
+    @members.count(member => is_of(spots, member, exposure)) <= 1
+  }
+}
+
 pub fn Possibility.is_better_than(self, other: Possibility) -> Bool {
   if @members.size != other.members.size { return @members.size > other.members.size }
   if @kind != other.kind { return @kind is :still }
@@ -31,12 +42,6 @@ pub fn Possibility.is_better_than(self, other: Possibility) -> Bool {
 // The miss is a whole number of millionths. So a sum of squares is exact in any order, and a tie is
 // settled by the ids and not by rounding, which differs around the sky.
 data Fit { index: Size, miss: F64 }
-
-// `founders` are the alerts that the others were fitted to.
-fn Possibility.new(kind: Kind, founders: [Size], fits: [Fit]) -> Possibility {
-  members = (founders + fits.map(fit => fit.index)).sorted()
-  Possibility { kind, members, squared_misses: fits.sum(fit => fit.miss * fit.miss) }
-}
 
 pub type Finder { spots: [Spot], atlas: read Atlas, rules: Rules }
 
@@ -49,6 +54,8 @@ pub fn Finder.new(spots: [Spot], atlas: Atlas, rules: Rules) -> Finder {
 // A path can also fail only because an alert near an end beat one of its exposure that's nearer the
 // middle. Those winners are added to `blockers`, since losing one may allow a better light.
 pub fn Finder.best_from(self, founder: Size, edit blockers: List<Size>) -> Possibility? {
+  claim if result is some(found) { found.is_sound(@spots) }
+
   if not @is_free(founder) { return none }
 
   var best = @still_around(founder)
@@ -84,30 +91,83 @@ fn Finder.fit(self, index: Size, place: Place, error: Arcseconds) -> Fit? {
 }
 
 fn Finder.best_of_each_exposure(self, fits: [Fit]) -> List<Fit> {
+  claim every exposure: Text { result.count(fit => is_of(@spots, fit.index, exposure)) <= 1 }
+  claim every kept in result {
+    any fit in fits { fit.index == kept.index }
+  }
+
   var best = List<Fit>(), exposures = Set<Str>()
   for fit in fits.sorted_by(each => (each.miss, each.index)) {
+    invariant every exposure: Text {
+      best.count(kept => is_of(@spots, kept.index, exposure)) == Int(exposures.has(exposure))
+    }
+
     if exposures.add(@spots[fit.index].alert.exposure) { best.push(fit) }
   }
 
   best
 }
 
+// `founders` are the alerts that the others were fitted to.
+fn Finder.possibility(self, kind: Kind, founders: [Size], fits: [Fit]) -> Possibility {
+  proved require every exposure: Text {
+    founders.count(founder => is_of(@spots, founder, exposure)) <= 1
+      and fits.count(fit => is_of(@spots, fit.index, exposure)) <= 1
+  }
+
+  proved require every fit in fits {
+    every founder in founders { @differ(fit.index, founder) }
+  }
+
+  claim result.is_sound(@spots)
+
+  prove every exposure: Text {
+    founders.count(founder => is_of(@spots, founder, exposure)) == 0
+      or fits.count(fit => is_of(@spots, fit.index, exposure)) == 0
+  } by {
+    count_range(founders, founder => is_of(@spots, founder, exposure))
+    count_range(fits, fit => is_of(@spots, fit.index, exposure))
+  }
+
+  members = (founders + fits.map(fit => fit.index)).sorted()
+  prove every exposure: Text {
+    members.count(member => is_of(@spots, member, exposure))
+      == founders.count(founder => is_of(@spots, founder, exposure))
+        + fits.count(fit => is_of(@spots, fit.index, exposure))
+  }
+
+  Possibility { kind, members, squared_misses: fits.sum(fit => fit.miss * fit.miss) }
+}
+
 fn Finder.still_around(self, founder: Size) -> Possibility? {
+  claim if result is some(found) { found.is_sound(@spots) }
+
   (place, error) = (@spots[founder].place, @spots[founder].alert.error)
   fits = @atlas
     .near(place, extent => @leeway(extent.largest_error, error))
     .filter(index => @could_join(index, founder) and @spots[index].alert.error >= error)
     .filter_map(index => @fit(index, place, error))
   if fits.is_empty() { return none }
-  Possibility(:still, [founder], @best_of_each_exposure(fits))
+  @possibility(:still, [founder], @best_of_each_exposure(fits))
 }
 
 // An alert that a path could end at. `between` has each alert that fits that path, and some others.
 data End { index: Size, speed: tracks.ArcsecondsPerHour, between: List<Size> = [] }
 
+spec fn Finder.differ(self, a: Size, b: Size) -> Bool {
+  a < @spots.size and b < @spots.size and @spots[a].alert.exposure != @spots[b].alert.exposure
+}
+
+// Neither the end nor any alert between is of the founder's exposure.
+spec fn Finder.is_apart(self, end: End, founder: Size) -> Bool {
+  @differ(end.index, founder) and every index in end.between { @differ(index, founder) }
+}
+
 // Returns the ends that have some alert between, and those with the most come first. There are
 // none if no path could have more alerts than the founder's still light.
 fn Finder.ends_from(self, founder: Size, still_size: Int) -> List<End> {
+  claim every end in result { @is_apart(end, founder) }
+
   first = @spots[founder]
   var ends = List<End>(), vaguest = first.alert.error, span = 0s
   for index in @reachable(founder, longest_span, _ => 0.0) {
@@ -159,6 +219,8 @@ fn Finder.reachable(
   span: Duration,
   leeway: fn(Arcseconds) -> Arcseconds,
 ) -> List<Size> {
+  claim every index in result { @differ(index, founder) }
+
   start = @spots[founder].alert.time
   nearby = @atlas.near(@spots[founder].place, extent => {
     if extent.latest <= start or extent.earliest - start > span { return none }
@@ -169,6 +231,10 @@ fn Finder.reachable(
 }
 
 fn Finder.moving_to(self, end: End, founder: Size, edit blockers: List<Size>) -> Possibility? {
+  proved require @is_apart(end, founder)
+
+  claim if result is some(found) { found.is_sound(@spots) }
+
   last = @spots[end.index].alert
   track = Track(@spots[founder].alert, last)
   fits = end.between.filter_map(index => {
@@ -185,7 +251,7 @@ fn Finder.moving_to(self, end: End, founder: Size, edit blockers: List<Size>) ->
     return none
   }
 
-  Possibility(:moving, [founder, end.index], taken)
+  @possibility(:moving, [founder, end.index], taken)
 }
 
 // An alert that's just beside one end would fit a path to almost anywhere.
