@@ -62,13 +62,39 @@ pub data Entry is Json {
   sightings: Int,
 }
 
+pub spec fn times_named(entries: [Entry], id: Str) -> Int {
+  entries.sum(entry => entry.alerts.count(name => name == id))
+}
+
+pub spec fn Entry.names(self, light: Light) -> Bool {
+  @alerts.size == light.alerts.size and every i, id in @alerts { id == light.alerts[i].id }
+}
+
 // `at` is when the lights will be observed. Without it, each is given for its last alert's time.
 pub fn rank(take lights: List<Light>, at: Moment?) -> List<Entry> {
+  // Ranking neither adds an alert nor drops one, and moves none to another light.
+  claim every id: Text { times_named(result, id) == times_in(old lights, id) }
+  claim every entry in result {
+    any light in old lights { entry.names(light) }
+  }
+
   lights.sort_by(light => (-light.alerts.size, light.magnitude(), light.alerts[0].id[..]))
-  List.filled_by(lights.size, i => lights[i].entry(i + 1, at))
+  var entries = List<Entry>()
+  for i, light in lights {
+    invariant every id: Text { times_named(entries, id) == times_in(lights[..i], id) }
+
+    entries.push(light.entry(i + 1, at))
+  }
+
+  entries
 }
 
 fn Light.entry(self, rank: Int, at: Moment?) -> Entry {
+  claim result.names(self)
+  claim every id: Text {
+    result.alerts.count(name => name == id) == @alerts.count(alert => alert.id == id)
+  }
+
   last = @alerts[@alerts.size - 1]
   time = at else last.time
   sharpest = @alerts.min_by(alert => alert.error) else panic("a light has an alert")

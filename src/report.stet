@@ -1,7 +1,7 @@
 // The night's report, which has each alert in one of four lists.
 import json { Json }
 import ./alerts { Alert }
-import ./lights
+import ./lights { Light }
 import ./linking
 import ./matching { Candidate, Coverage, Finding, Tolerance }
 import ./possibilities { Rules }
@@ -125,6 +125,17 @@ spec fn Unchecked.is_right_for(self, evidence: Evidence) -> Bool {
     and lists_all(@candidates, evidence)
 }
 
+// The entry's ids are those of some of the night's alerts, no two of which share an exposure.
+spec fn names_each_exposure_once(entry: lights.Entry, night: [Evidence]) -> Bool {
+  any light: Light {
+    entry.names(light)
+      and lights.has_one_per_exposure(light.alerts)
+      and every alert in light.alerts {
+        any evidence in night { identical(evidence.alert, alert) }
+      }
+  }
+}
+
 // A request to follow up lights and not alerts. `at` is when they'll be observed.
 pub data ByLight { rules: Rules, at: Moment? }
 
@@ -139,6 +150,20 @@ pub fn build(night: [Evidence], tolerance: Tolerance, by_light: ByLight? = none)
     if is_unexplained(evidence) {
       any entry in result.follow_up { entry.alert == evidence.alert.id }
     }
+  }
+
+  // If lights were asked for, each new alert is in just one, and no other alert is in any.
+  claim (result.lights is none) == (by_light is none)
+  claim if result.lights is some(entries) {
+    every id: Text {
+      lights.times_named(entries, id)
+        == night.count(evidence => evidence.alert.id == id and is_unexplained(evidence))
+    }
+  }
+
+  // No light has two alerts of one exposure.
+  claim if result.lights is some(entries) {
+    every entry in entries { names_each_exposure_once(entry, night) }
   }
 
   // Every other entry says what was found for its own alert.
@@ -183,6 +208,11 @@ pub fn build(night: [Evidence], tolerance: Tolerance, by_light: ByLight? = none)
     invariant every id: Text {
       new_alerts.count(alert => alert.id == id) + report.times_listed(id)
         == night[..i].count(evidence => evidence.alert.id == id)
+    }
+
+    invariant every id: Text {
+      new_alerts.count(alert => alert.id == id)
+        == night[..i].count(evidence => evidence.alert.id == id and is_unexplained(evidence))
     }
 
     invariant every j in 0..i {
