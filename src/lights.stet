@@ -15,20 +15,6 @@ pub spec fn has_one_per_exposure(alerts: [Alert]) -> Bool {
   every exposure: Text { alerts.count(alert => alert.exposure == exposure) <= 1 }
 }
 
-// If at most one item passes a test, no two do.
-pub proof fn not_both<T: Exact>(items: [T], earlier: Int, later: Int, passes: fn(T) -> Bool) {
-  require 0 <= earlier < later < items.size, items.count(passes) <= 1
-
-  claim not (passes(items[earlier]) and passes(items[later]))
-
-  count_join(items[..later], items[later..], passes)
-  count_range(items[..later], passes)
-  count_range(items[later..], passes)
-  prove identical(items[..later] + items[later..], items)
-  prove identical(items[..later][earlier], items[earlier])
-    and identical(items[later..][0], items[later])
-}
-
 pub spec fn times_in(lights: [Light], id: Str) -> Int {
   lights.sum(light => light.alerts.count(alert => alert.id == id))
 }

@@ -8,7 +8,7 @@ data Offer { founder: Size, possibility: Possibility }
 
 fn is_before(a: Offer, b: Offer) -> Bool { a.possibility.is_better_than(b.possibility) }
 
-pub spec fn is_among(alert: Alert, alerts: [Alert]) -> Bool {
+spec fn is_among(alert: Alert, alerts: [Alert]) -> Bool {
   any other in alerts { identical(other, alert) }
 }
 
@@ -110,14 +110,8 @@ fn make(possibility: Possibility, edit spots: List<Spot>) -> Light {
   proof no_repeats(possibility, spots)
   var taken = List<Alert>()
   for at, member in members {
-    invariant spots.size == old spots.size
-    invariant every i, spot in spots { identical(spot.alert, (old spots)[i].alert) }
     invariant every i in at..members.size { not spots[members[i]].is_taken }
-    invariant every alert in taken {
-      any spot in old spots { identical(spot.alert, alert) }
-    }
 
-    invariant taken.size == at
     invariant every exposure: Text {
       taken.count(alert => alert.exposure == exposure)
         == members[..at].count(each => is_of(old spots, each, exposure))
@@ -134,6 +128,7 @@ fn make(possibility: Possibility, edit spots: List<Spot>) -> Light {
   Light(possibility.kind, taken)
 }
 
+// An alert that was a member twice would be two of its exposure.
 proof fn no_repeats(possibility: Possibility, spots: [Spot]) {
   require possibility.is_sound(spots), every member in possibility.members { member < spots.size }
 
@@ -155,5 +150,12 @@ proof fn not_both_of(possibility: Possibility, spots: [Spot], j: Int, i: Int, ex
   claim not (is_of(spots, possibility.members[j], exposure)
     and is_of(spots, possibility.members[i], exposure))
 
-  lights.not_both(possibility.members, j, i, member => is_of(spots, member, exposure))
+  not_both(possibility.members, j, i, member => is_of(spots, member, exposure))
+}
+
+// If at most one item passes a test, no two do.
+proof fn not_both(items: [Size], earlier: Int, later: Int, passes: fn(Size) -> Bool) {
+  require 0 <= earlier < later < items.size, items.count(passes) <= 1
+
+  claim not (passes(items[earlier]) and passes(items[later]))
 }

@@ -124,18 +124,9 @@ fn Finder.possibility(self, kind: Kind, founders: [Size], fits: [Fit]) -> Possib
   prove every exposure: Text {
     founders.count(founder => is_of(@spots, founder, exposure)) == 0
       or fits.count(fit => is_of(@spots, fit.index, exposure)) == 0
-  } by {
-    count_range(founders, founder => is_of(@spots, founder, exposure))
-    count_range(fits, fit => is_of(@spots, fit.index, exposure))
   }
 
   members = (founders + fits.map(fit => fit.index)).sorted()
-  prove every exposure: Text {
-    members.count(member => is_of(@spots, member, exposure))
-      == founders.count(founder => is_of(@spots, founder, exposure))
-        + fits.count(fit => is_of(@spots, fit.index, exposure))
-  }
-
   Possibility { kind, members, squared_misses: fits.sum(fit => fit.miss * fit.miss) }
 }
 

@@ -210,6 +210,7 @@ pub fn build(night: [Evidence], tolerance: Tolerance, by_light: ByLight? = none)
         == night[..i].count(evidence => evidence.alert.id == id)
     }
 
+    // The lights are made of these, so they have to be just the unexplained alerts.
     invariant every id: Text {
       new_alerts.count(alert => alert.id == id)
         == night[..i].count(evidence => evidence.alert.id == id and is_unexplained(evidence))
