@@ -123,6 +123,20 @@ test "a path can become possible when another light takes an alert" {
     == ["moving first last middle", "still again early"]
 }
 
+test "of two paths from one alert, the straighter is made, whether it's the faster or the slower" {
+  field = each(Field.all)
+  speed = each(2.0, 8.0)
+  alerts = [
+    field.seen("first", 0, 0.0),
+    field.seen("bent", 30, 0.5, 150.0),
+    field.seen("bent-end", 60, 0.0, 300.0),
+    field.seen("straight", 30, 30.0 * speed),
+    field.seen("straight-end", 60, 60.0 * speed),
+  ]
+  expect lines_for(alerts)
+    == ["moving first straight straight-end", "single bent", "single bent-end"]
+}
+
 test "a vague end lets an alert that's out of the first end's reach fit" {
   field = each(Field.all)
   alerts = [
