@@ -19,7 +19,7 @@ The alerts are a CSV file, or `-` for standard input, with these columns in any 
 | `error` | One standard deviation of that position, in arcseconds |
 | `magnitude` | Its brightness |
 
-The report is JSON on standard output, with a line for each alert, in one of four lists. Separations are in arcseconds.
+The report is JSON on standard output, with a line for each alert, in one of four lists, unless you [rank lights](#ranking-lights). Separations are in arcseconds.
 
 | List | Has the alerts for which |
 |-|-|
@@ -30,6 +30,37 @@ The report is JSON on standard output, with a line for each alert, in one of fou
 
 It exits with 0 if every alert was checked, 1 if the report has unchecked alerts, 2 for a mistake in the input, the options or the addresses, and 3 if the report couldn't be written.
 
+## Ranking lights
+With `--lights`, `follow_up` has an entry for each light, made from the new alerts alone. The other lists, the searches and the exit code are the same, and the summary on standard error also counts the lights. To try it, add `--lights` to the command above.
+
+    {"rank":1,"kind":"moving","alerts":["m1","m2","m3","m4"],"time":"2027-01-09T03:45:00Z","ra":0.02,"dec":0,"error":0.2,"east_rate":144,"north_rate":0,"magnitude":19.9,"sightings":4}
+
+A *miss* is a separation divided by the root of the two errors' summed squares, and an alert fits if its miss is at most `--sigmas`. Where several of one exposure fit, the smallest miss is taken, and then the first id. An alert whose error is over `--link-error` arcseconds (2 by default) joins no other.
+
+| `kind` | Is made of |
+|-|-|
+| `still` | An alert, with one from each other exposure that has no smaller an error and fits its position. It needs two alerts |
+| `moving` | Two ends from different exposures, over zero and at most two hours apart, with one alert from each other exposure that's between them in time and fits their path. One of those has to be from 0.1 to 0.9 of the way. The path is a great circle, at a steady speed of at most `--link-rate` arcseconds an hour (600 by default). At a fraction f of the way, its error is the root of ((1 − f) × first's error)² + (f × last's error)² |
+| `single` | An alert that's left over |
+
+The best possible light is made first, and then the best among the alerts that remain. Best means most alerts, then still before moving, then the smallest sum of squared misses, and then the first sorted list of ids.
+
+`alerts` go by time and then id, `sightings` counts them, and `magnitude` is their brightest. Lights rank by most sightings, then brightest, and then the id that begins `alerts`. `time` is the last alert's, in UTC, or for every light that of `--at TIME` (RFC 3339), which says when you'll observe. A moving light gives its path's position, error and rates at `time`, even beyond its ends. Its rates are as an asteroid service gives them, with degrees rounded to six places and arcseconds to three. Any other light gives the position and error of its alert with the smallest error, and no rates.
+
+Both limits have to be finite and at least 0. A bad value, or any of the three options without `--lights`, exits with 2 before any service is asked.
+
+**Chance can link unrelated alerts.** Three that happen to line up are a moving light, with nothing to mark it as false, and it can take an alert from a real light that has fewer sightings or larger misses. So trust four sightings far more than three.
+
+**Crowding costs both time and false links.** Ten times the alerts in the same sky make about a thousand times as many chance lines, and take over 50 times as long. A higher `--link-rate` costs as crowding does, and vaguer alerts or a higher `--sigmas` make more false links. These nights each have 60,000 new alerts with errors of 0.2 arcseconds, in four visits over two hours. 20,000 belong to real lights, and the rest are junk.
+
+| Square degrees | Seconds that linking adds | False moving lights |
+|-:|-:|-:|
+| 150 | 1 | 15 |
+| 15 | 6 | 1,300 |
+| 3 | 46 | 7,800 |
+
+A pile of alerts at one spot is slow too: 300 copies of an alert in each of four exposures took 17 seconds.
+
 ## The services
 Both answer two GETs with JSON, and the asteroid service also gets `observatory=CODE` in each query. Positions and radii are in degrees, in the same frame as the alerts, and errors are one standard deviation in arcseconds. Rates are arcseconds on the sky (so `east_rate` includes cos dec), a Julian year for stars and an hour for asteroids. demo/services.py is a small example.
 
@@ -37,7 +68,7 @@ Both answer two GETs with JSON, and the asteroid service also gets `observatory=
 
     {"epoch": "2016-01-01T00:00:00Z", "max_radius": 1, "max_error": 0.1, "max_rate": 10.5, "max_rate_error": 0.01}
 
-`/search?ra=…&dec=…&radius=…&epoch=…` gives every object that's in the circle at that epoch, or else says that it's `truncated`, and then needs no other field. For a circle that reaches into sky that it doesn't cover, a service has to answer 404, and not with a list. The alerts in it are then searched for in smaller circles, down to one each. Any other error leaves them all unchecked. It may round the positions that it lists by up to an arcsecond, **if each object's `error` counts that rounding.** Otherwise a known object can be called new. An `id` has to name one object, and be the same in every answer.
+`/search?ra=…&dec=…&radius=…&epoch=…` gives every object that's in the circle at that epoch, or else says that it's `truncated`, and then needs no other field. For a circle that reaches into sky that it doesn't cover, a service has to answer 404, and not with a list. The alerts in it are then searched for in smaller circles, down to one each, even if they're at one position. Any other error leaves them all unchecked. It may round the positions that it lists by up to an arcsecond, **if each object's `error` counts that rounding.** Otherwise a known object can be called new. An `id` has to name one object, and be the same in every answer.
 
     {"epoch": "2016-01-01T00:00:00Z", "truncated": false, "objects": [
       {"id": "runaway", "ra": 359.99, "dec": 5, "error": 0.02, "east_rate": 8, "north_rate": 0, "rate_error": 0}]}
@@ -61,8 +92,14 @@ Both answer two GETs with JSON, and the asteroid service also gets `observatory=
 - The known list never names one asteroid for two alerts of the same exposure. An asteroid isn't accepted if it was found to fit a second alert there, and a lone asteroid isn't turned down for any other reason than that or a gap in coverage.
 - An ambiguous entry gives a true reason, and an unchecked one says which service left a gap. Both name just the objects that were found for their own alert.
 
+**Proved of the lights,** which `--lights` prints in place of that follow-up list:
+- Each new alert is in exactly one light, and no other alert is in any.
+- No light has two alerts of one exposure.
+
+Both would hold if every light were single. Which alerts are linked is only tested, and so are a light's figures and rank, and that the order of the rows doesn't matter. The tests compare the linking with a model that tries every possibility afresh after each light, on crowded and shuffled nights, across right ascension 0 and at both poles.
+
 **Where the proofs stop.** They take the geometry at its word: separations and motion, that whatever fits is listed within the surroundings, that a circle's tiles cover it, and which mark is nearest. So "grouping never changes a match" and "a failing service never changes a verdict" are each partly proved, and only tested as a whole. The proofs start from a decoded answer and end at the report's lists. They would also allow an alert to be left unchecked for no good reason.
 
-**Only tested:** all that the proofs take at its word or leave out, and also the HTTP calls and giving up on a service, which answers count as complete and readable, that each is held to its own service's `/info`, the reason that's given for a broken limit, that the options take effect, the sightings and the order of the ranking, the separations that are printed, and reading and writing the formats. The tests compare the program with a model that matches every alert against every object. They do that across right ascension 0 and at both poles, at 2, 5 and 12 standard deviations, and on nights of several marks, with exposures that span them. They also run it against failing services, where each alert has to keep its verdict or become unchecked, and against services with a hole in their sky, where each alert that's clear of it has to keep its verdict, even in a tight cluster across the edge. Against a service that's seen to break a limit, no alert may keep one. It has only met stand-in services, against which 300,000 alerts took about 10 seconds and 230 MB, or 40 seconds when all were in one field of 80,000 stars.
+**Only tested:** all that the proofs take at its word or leave out, and also the HTTP calls and giving up on a service, which answers count as complete and readable, that each is held to its own service's `/info`, the reason that's given for a broken limit, that the options take effect, the sightings and the order of the ranking, the separations that are printed, and reading and writing the formats. The tests compare the program with a model that matches every alert against every object. They do that across right ascension 0 and at both poles, at 2, 5 and 12 standard deviations, and on nights of several marks, with exposures that span them. They also run it against failing services, where each alert has to keep its verdict or become unchecked, and against services with a hole in their sky, where each alert that's clear of it has to keep its verdict, even in a tight cluster across the edge, or at one position with a vaguer alert. Against a service that's seen to break a limit, no alert may keep one. It has only met stand-in services, against which 300,000 alerts took about 10 seconds and 230 MB, or 40 seconds when all were in one field of 80,000 stars.
 
 **Checked on every call:** a complete answer is for the epoch that was asked for, and its objects are within an arcsecond of the circle. If not, the alerts that share that search are unchecked, and no others. The run would also stop with a panic if an alert were left out of every search. Nothing can check that an answer which says that it's complete really is.
