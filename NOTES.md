@@ -1,7 +1,8 @@
 # Notes
 
 ## Open questions
-- **Is a still or single light's position rounded too?** The ticket gives the rounding with the moving lights. So the others give their alert's own figures, as the report without `--lights` does, except that `ra` 360 is written as 0. No `magnitude` is rounded.
+- **Should `--settle` pick between two alerts of one exposure that would both be settled on one asteroid?** The ticket would list both as known, which rule 3 forbids. So both keep their ambiguous entries, even if one is nearer. An alert that the asteroid only fits, and that wouldn't be settled on it, stops nothing.
+- **Is unchecked the right list when that second alert is unchecked itself?** Whether the first is known or ambiguous then depends on what the failed search missed, so either could break rule 6. It's listed as unchecked, though the ticket has an unsettled alert keep its entry. That only happens if the asteroid is far the nearest, or the only one, of the objects that were found for the unchecked alert.
 
 ## Rules that must always hold
 1. An alert is called new only when both services fully covered its surroundings, and nothing that they know of fits it.
@@ -15,10 +16,13 @@
 9. With `--lights`, each new alert is in exactly one light, and no other alert is in any.
 10. No light has two alerts of one exposure.
 11. The lights are the same whatever the order of the rows, and are found as well across right ascension 0 and the poles as anywhere.
+12. A settled alert is named for the nearest of the objects that fit it, and its entry shows all of the others.
+13. `--settle` never changes the follow-up list.
+14. Without `--settle`, no alert is settled, and no entry has `passed_over`.
 
 ## Other rules
 - The program speaks its own protocol, which README.md gives. Gaia, SkyBoT or the like would need an adapter in front.
-- An asteroid that fits two alerts of one exposure leaves both ambiguous, even if one is nearer. So a new object right beside an asteroid is in the ambiguous list, and not in the follow-up list.
+- Unless `--settle` settles one, an asteroid that fits two alerts of one exposure leaves both ambiguous, even if one is nearer. So a new object right beside an asteroid is in the ambiguous list, and not in the follow-up list.
 - Without `--lights`, new alerts rank by sightings, and then by brightness. An alert with a large error counts every new light within its reach as a sighting, and they count it, so a vague alert can rank above a real repeat.
 - One bad row refuses the whole file, before any service is asked. A file with only a header is a quiet night, and an empty file is a mistake. Spaces around a cell or a column's name are ignored, so `ra` and ` ra` are one name. A used column that repeats is refused by name. The last line needs no line ending, so a file that's cut short in its last cell, or between rows, is read as it stands.
 - An alert that either service didn't cover is unchecked even if the other has a match, since a second match may have been missed. What was found is listed with it.
@@ -39,3 +43,5 @@
 - Ids are compared byte by byte, so `a10` comes before `a9`.
 - The alerts of a still light may be any time apart, or at one instant.
 - With `--lights`, the summary ends with their count, as in `8 new, 0 ambiguous, 0 known, 0 unchecked, 3 lights`.
+- A still or single light keeps its alert's own figures, unrounded, except that `ra` 360 is written as 0. No `magnitude` is rounded.
+- `--settle` compares the printed separations as decimals, so 0.9 is exactly 3 times 0.3, and isn't more. A nearest candidate at 0 settles the alert for any N, if no other is at 0.
