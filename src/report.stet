@@ -1,18 +1,15 @@
 // The night's report, which has each alert in one of four lists.
 import json { Json }
 import ./alerts { Alert }
+import ./descriptions { Match, ObjectKind, all_matches, describe, lists_all }
 import ./lights { Light }
 import ./linking
-import ./matching { Candidate, Coverage, Finding, Tolerance }
+import ./matching { Coverage, Finding, Tolerance }
 import ./possibilities { Rules }
 import ./ranking
 import ./verdicts { Evidence, has_counts, is_contested, is_covered }
 
-pub type ObjectKind = star | asteroid
 pub type Doubt = several_objects | shared_asteroid
-
-// `separation` is in arcseconds.
-pub data Match { kind: ObjectKind, id: Text, separation: F64, sigmas: F64 }
 
 pub data FollowUp is Json {
   rank: Int,
@@ -61,22 +58,6 @@ pub spec fn Report.times_listed(self, id: Str) -> Int {
 
 spec fn FollowUp.points_at(self, alert: Alert) -> Bool {
   @alert == alert.id and identical((@ra, @dec, @magnitude), (alert.ra, alert.dec, alert.magnitude))
-}
-
-spec fn Match.names(self, kind: ObjectKind, candidate: Candidate) -> Bool {
-  @kind == kind and @id == candidate.object.id
-}
-
-// The list has each object that fits the alert, and nothing else.
-spec fn lists_all(matches: [Match], evidence: Evidence) -> Bool {
-  (stars, asteroids) = (evidence.stars.candidates, evidence.asteroids.candidates)
-  matches.size == stars.size + asteroids.size
-    and every star in stars {
-      any each in matches { each.names(:star, star) }
-    }
-    and every asteroid in asteroids {
-      any each in matches { each.names(:asteroid, asteroid) }
-    }
 }
 
 spec fn Known.is_right_for(self, night: [Evidence], i: Int) -> Bool {
@@ -276,23 +257,6 @@ fn unchecked(evidence: Evidence) -> Unchecked {
     stars: if evidence.stars.coverage is :gap(reason) { reason } else { none },
     asteroids: if evidence.asteroids.coverage is :gap(reason) { reason } else { none },
     candidates: all_matches(evidence),
-  }
-}
-
-fn all_matches(evidence: Evidence) -> List<Match> {
-  claim lists_all(result, evidence)
-
-  stars = evidence.stars.candidates.map(candidate => describe(:star, candidate))
-  asteroids = evidence.asteroids.candidates.map(candidate => describe(:asteroid, candidate))
-  (stars + asteroids).sorted_by(each => each.sigmas)
-}
-
-fn describe(kind: ObjectKind, candidate: Candidate) -> Match {
-  Match {
-    kind,
-    id: candidate.object.id,
-    separation: candidate.separation.round_to(3),
-    sigmas: candidate.sigmas.round_to(2),
   }
 }
 

@@ -1,5 +1,5 @@
 import ./helpers { Field, alert_at, object_at }
-import ./matching { Coverage }
+import ./matching { Candidate, Coverage }
 
 fn finding(fits: [(Str, F64)], take coverage: Coverage = :full) -> Finding {
   candidates = fits.map(((id, sigmas)) => {

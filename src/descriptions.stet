@@ -1,0 +1,41 @@
+// The objects that fit an alert, as the report prints them.
+import ./matching { Candidate }
+import ./verdicts { Evidence }
+
+pub type ObjectKind = star | asteroid
+
+// `separation` is in arcseconds.
+pub data Match { kind: ObjectKind, id: Text, separation: F64, sigmas: F64 }
+
+spec fn Match.names(self, kind: ObjectKind, candidate: Candidate) -> Bool {
+  @kind == kind and @id == candidate.object.id
+}
+
+// The list has each object that fits the alert, and nothing else.
+pub spec fn lists_all(matches: [Match], evidence: Evidence) -> Bool {
+  (stars, asteroids) = (evidence.stars.candidates, evidence.asteroids.candidates)
+  matches.size == stars.size + asteroids.size
+    and every star in stars {
+      any each in matches { each.names(:star, star) }
+    }
+    and every asteroid in asteroids {
+      any each in matches { each.names(:asteroid, asteroid) }
+    }
+}
+
+pub fn all_matches(evidence: Evidence) -> List<Match> {
+  claim lists_all(result, evidence)
+
+  stars = evidence.stars.candidates.map(candidate => describe(:star, candidate))
+  asteroids = evidence.asteroids.candidates.map(candidate => describe(:asteroid, candidate))
+  (stars + asteroids).sorted_by(each => each.sigmas)
+}
+
+pub fn describe(kind: ObjectKind, candidate: Candidate) -> Match {
+  Match {
+    kind,
+    id: candidate.object.id,
+    separation: candidate.separation.round_to(3),
+    sigmas: candidate.sigmas.round_to(2),
+  }
+}
