@@ -1,3 +1,7 @@
+import ./alerts { Alert }
+import ./helpers { Field, alert_at, object_at }
+import ./matching { Candidate, Finding }
+
 // Returns the separations of the choice among stars at these separations, with the nearest first.
 fn chosen(separations: [F64], factor: Factor) -> List<F64>? {
   matches = separations.map(separation => Match { kind: :star, id: "s", separation, sigmas: 1.0 })
@@ -36,4 +40,69 @@ test "the limit is where whole numbers put it" (near: u16, hundredths: u16) {
     choice = chosen([F64(near) / 10.0, F64(far) / 1000.0], factor)
     expect (choice is not none) == (far > limit)
   }
+}
+
+fn finding(fits: [(Str, F64)], is_covered: Bool = true) -> Finding {
+  Finding {
+    coverage: if is_covered { :full } else { :gap("it's down") },
+    candidates: fits.map(((id, separation)) => {
+      Candidate { object: object_at(id, Field.ordinary.center()), separation, sigmas: 1.0 }
+    }),
+  }
+}
+
+fn seen(asteroids: Finding, stars: Finding = finding([]), exposure: Str = "e1") -> Evidence {
+  Evidence { alert: Alert { ..alert_at("a", Field.ordinary.center()), exposure }, stars, asteroids }
+}
+
+// Returns a word for each alert: the object that it's settled on, "?" if in doubt, or else "-".
+fn outline(night: [Evidence]) -> Text {
+  outcomes = settle(night, 10.0)
+  words = List.filled_by(night.size, i => match outcomes.get(i) {
+    some(:settled(choice)) => "{choice.nearest.id}"
+    some(:in_doubt) => "?"
+    none => "-"
+  })
+
+  words.join(" ")
+}
+
+fn near_x() -> Finding { finding([("x", 0.1), ("lost", 50.0)]) }
+
+test "only a covered alert with several candidates is settled" {
+  expect outline([seen(near_x())]) == "x"
+  expect outline([seen(finding([]))]) == "-"
+  expect outline([seen(finding([("x", 0.1)]))]) == "-"
+  expect outline([seen(near_x(), finding([], is_covered: false))]) == "-"
+  expect outline([seen(Finding { ..near_x(), coverage: :gap("it's down") })]) == "-"
+}
+
+test "an asteroid settles one alert in each exposure, and none of several in the same one" {
+  night = ["e1", "e2", "e3", "e2", "e2"].map(exposure => seen(near_x(), exposure: exposure))
+  expect outline(night) == "x - x - -"
+}
+
+test "a star settles several alerts of one exposure, and is no rival of an asteroid with its id" {
+  on_star = seen(finding([("lost", 50.0)]), finding([("x", 0.1)]))
+  expect outline([on_star, on_star, seen(near_x())]) == "x x x"
+}
+
+test "an alert that wouldn't be settled on the asteroid is no rival" {
+  expect outline([seen(near_x()), seen(finding([("x", 0.1)]))]) == "x -"
+  expect outline([seen(near_x()), seen(finding([("x", 0.1), ("y", 0.2)]))]) == "x -"
+  expect outline([seen(near_x()), seen(finding([("x", 2.0), ("y", 0.1)]))]) == "x y"
+}
+
+test "an unchecked alert leaves another in doubt only if it might be a rival" {
+  down = finding([], is_covered: false)
+  expect outline([seen(near_x()), seen(near_x(), down)]) == "? -"
+  expect outline([seen(near_x()), seen(finding([("x", 0.1)], is_covered: false))]) == "? -"
+  expect outline([seen(near_x()), seen(near_x(), down, "e2")]) == "x -"
+  expect outline([seen(near_x()), seen(finding([("x", 0.1), ("y", 0.2)]), down)]) == "x -"
+  expect outline([seen(near_x()), seen(finding([("lost", 50.0)]), down)]) == "x -"
+}
+
+test "two rivals stay ambiguous whatever was missed for a third" {
+  unchecked = seen(near_x(), finding([], is_covered: false))
+  expect outline([seen(near_x()), unchecked, seen(near_x())]) == "- - -"
 }

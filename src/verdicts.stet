@@ -104,7 +104,7 @@ table by_counts(stars: Int, asteroids: Int) -> Verdict {
   _ | _ => :several_objects
 }
 
-data AsteroidInExposure { exposure: Text, asteroid: Text }
+pub data AsteroidInExposure { exposure: Text, asteroid: Text }
 
 fn Evidence.key(self, candidate: Candidate) -> AsteroidInExposure {
   AsteroidInExposure { exposure: @alert.exposure, asteroid: candidate.object.id }
