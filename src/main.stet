@@ -14,6 +14,7 @@ import ./matching { Tolerance }
 import ./possibilities { LinkLimit, Rules }
 import ./report { ByLight, Report }
 import ./services { Service }
+import ./settling { Factor }
 import ./sky
 import ./survey
 
@@ -25,8 +26,10 @@ data Options {
   sigmas: Tolerance = 5.0,       // how many standard deviations away a match may be
   search_radius: Degrees = 0.5,  // the largest radius of a search that alerts share
   parallel: Parallel = 4,        // how many searches each service is sent at once
-  lights: Bool,                  // rank lights and not alerts, by linking the sightings of each
-  at: Moment?,                   // with --lights, when they will be observed
+  // list an ambiguous alert as known if its other candidates are over N times as far as the nearest
+  settle: Factor?,
+  lights: Bool,  // rank lights and not alerts, by linking the sightings of each
+  at: Moment?,   // with --lights, when they will be observed
   // with --lights, the fastest light, in arcseconds an hour (600 by default)
   link_rate: LinkLimit?,
   link_error: LinkLimit?,  // with --lights, the largest error that may be linked (2 by default)
@@ -39,6 +42,7 @@ Options is cli.Cli {
   alerts as "ALERTS",
   observatory as "--observatory CODE",
   search_radius as "--search-radius DEGREES",
+  settle as "--settle N",
   at as "--at TIME",
   link_rate as "--link-rate RATE",
   link_error as "--link-error ARCSECONDS"
@@ -93,7 +97,7 @@ fn check(options: Options) -> Report {
   // The report says why each failed search failed, so the client needn't log it too.
   with Http = client.new_pool(quiet: true) {
     gathered = evidence.gather(night, stars, asteroids, survey_settings)
-    report.build(gathered, options.sigmas, options.by_light())
+    report.build(gathered, options.sigmas, options.by_light(), options.settle)
   }
 }
 

@@ -213,8 +213,8 @@ const sample_rows: List<Text> = [
 ]
 
 // Runs the tool on the sample rows that have these ids, in this order.
-fn run_samples(ids: Str, options: Str = "") -> CommandResult {
-  rows = ids.words().map(id => sample_rows.filter(row => row.cut(',').0 == id)[0])
+fn run_samples(ids: Str, options: Str = "", from: [Text] = sample_rows) -> CommandResult {
+  rows = ids.words().map(id => from.filter(row => row.cut(',').0 == id)[0])
   run_command("- --observatory I41 {options}", input: "{header}{rows.join("\n")}\n")
 }
 
@@ -748,13 +748,15 @@ fn run_lights(ids: Str, options: Str = "") -> CommandResult {
   run_samples(ids, "--lights {options}")
 }
 
-// Returns the follow-up list's entries as they're printed.
-fn light_lines(ended: CommandResult) -> List<Text> {
+fn lines_with(ended: CommandResult, field: Str) -> List<Text> {
   expect ended.exit_code == 0
   ended.stdout.lines()
-    .filter(line => line.contains(`"rank"`))
+    .filter(line => line.contains(field))
     .map(line => "{line.trim().trim_suffix(",")}")
 }
+
+// Returns the follow-up list's entries as they're printed.
+fn light_lines(ended: CommandResult) -> List<Text> { lines_with(ended, `"rank"`) }
 
 fn lights_in(ended: CommandResult) -> List<lights.Entry> {
   json.parse(ended.stdout).at("follow_up").decode<List<lights.Entry>>()
@@ -954,6 +956,160 @@ test "a bad option for lights is refused by name, before any service is asked" {
     )
     ended = run_samples("s1 j", "{flag} {option}")
     expect ended.exit_code == 2 and ended.stdout == "" and ended.stderr.contains(option.cut(' ').0)
+    expect Peers.calls == 0
+  })
+}
+
+// ## Settling
+
+// These are apart from the sample rows, which have other alerts with these ids.
+const settling_rows: List<Text> = [
+  "a,e1,2027-01-09T03:00:00Z,150,10,0.2,19",
+  "b,e1,2027-01-09T03:00:00Z,150,10.1,0.2,19",
+  "c,e1,2027-01-09T03:00:00Z,150,10.2,0.2,19",
+  "d,e1,2027-01-09T03:00:00Z,0,0,0.2,19",
+  "g,e1,2027-01-09T03:00:00Z,40,0,0.2,18",
+  "beside-a,e1,2027-01-09T03:00:00Z,150,10.0003,0.2,19",
+  "a-again,e2,2027-01-09T03:00:00Z,150,10,0.2,19",
+]
+
+table Object | is_star: Bool | ra: F64   | dec: F64 | error: F64 {
+  r1         | false         | 150.0     | 10.0001  | 0.1
+  r2         | false         | 150.0     | 10.1     | 0.1
+  lost       | false         | 150.0     | 10.01    | 300.0
+  r3         | false         | 0.0       | 0.0001   | 0.1
+  r4         | false         | 0.0       | 0.0      | 0.1
+  s0         | true          | 0.0       | 0.0      | 0.1
+  s1         | true          | 359.99995 | 0.0      | 0.1
+  s2         | true          | 0.0001    | 0.0      | 0.1
+  s3         | true          | 0.0002    | 0.0      | 0.1
+}
+
+fn bodies_of(objects: [Object]) -> List<Body> {
+  objects.map(object => {
+    point = Coordinates { ra: object.ra, dec: object.dec }
+    Body { id: object.name, epoch: midnight(), point, error: object.error }
+  })
+}
+
+// Runs the tool on the settling rows that have these ids, against services that know the objects.
+fn run_among(ids: Str, objects: [Object], options: Str) -> CommandResult {
+  Peers.state_limits(readme_stars, Stated { ..readme_asteroids, max_error: 300.0 })
+  stars = bodies_of(objects.filter(object => object.is_star))
+  Peers.fill(stars, bodies_of(objects.filter(object => not object.is_star)), 100)
+  run_samples(ids, options, from: settling_rows)
+}
+
+// Returns the known list's entries as they're printed.
+fn known_lines(ended: CommandResult) -> List<Text> { lines_with(ended, `"object"`) }
+
+fn passed_over(ended: CommandResult) -> List<Text>? {
+  report_in(ended).known[0].passed_over.map(others => others.map(each => each.id))
+}
+
+const settled_a = `{"alert":"a","exposure":"e1","object":{"kind":"asteroid","id":"r1","separation":0.36,"sigmas":1.61},"passed_over":[{"kind":"asteroid","id":"lost","separation":36,"sigmas":0.12}]}`
+
+test "--settle passes over an asteroid with a poor orbit" {
+  with_services(() => {
+    plain = run_among("a b c", [:r1, :r2, :lost], "")
+    expect verdicts_in(plain)
+      == ["a shared_asteroid lost r1", "b shared_asteroid lost r2", "c shared_asteroid lost"]
+
+    ended = run_among("a b c", [:r1, :r2, :lost], "--settle 10")
+    expect known_lines(ended) == [
+      settled_a,
+      `{"alert":"b","exposure":"e1","object":{"kind":"asteroid","id":"r2","separation":0,"sigmas":0},"passed_over":[{"kind":"asteroid","id":"lost","separation":324,"sigmas":1.08}]}`,
+    ]
+    expect report_in(ended).ambiguous == [report_in(plain).ambiguous[2]]
+    expect ended.stderr == "0 new, 1 ambiguous, 2 known, 0 unchecked\n"
+  })
+}
+
+test "a candidate that's exactly N times as far away isn't passed over" {
+  with_services(() => {
+    ended = run_among("d", [:s1, :s2], "--settle 1.9")
+    expect verdicts_in(ended) == ["d star s1"] and passed_over(ended) == ["s2"]
+    expect verdicts_in(run_among("d", [:s1, :s2], "--settle 2")) == ["d several_objects s1 s2"]
+  })
+}
+
+test "every other candidate has to be far away, whether it's a star or an asteroid" {
+  with_services(() => {
+    expect verdicts_in(run_among("d", [:s1, :s3, :r3], "--settle 3"))
+      == ["d several_objects r3 s1 s3"]
+
+    ended = run_among("d", [:s1, :s3, :r3], "--settle 1.5")
+    expect verdicts_in(ended) == ["d star s1"] and passed_over(ended) == ["r3", "s3"]
+    expect verdicts_in(run_among("d", [:s1, :s3], "--settle 3")) == ["d star s1"]
+  })
+}
+
+test "two candidates at a separation of 0 settle nothing" {
+  with_services(() => {
+    expect verdicts_in(run_among("d", [:s0, :r4], "--settle 1")) == ["d several_objects r4 s0"]
+  })
+}
+
+test "an unchecked alert isn't settled" {
+  with_services(() => {
+    Peers.leave_out(Hole {
+      service: "stars",
+      center: Field.ordinary.center(),
+      radius: 180.0 * 3600.0,
+    })
+
+    ended = run_among("a", [:r1, :lost], "--settle 10")
+    expect verdicts_in(ended) == ["a unchecked"]
+
+    entry = report_in(ended).unchecked[0]
+    expect entry.stars is not none and entry.asteroids is none
+    expect candidate_ids(entry) == ["lost", "r1"]
+  })
+}
+
+test "a settled alert takes its place among the known ones, beside the lights" {
+  with_services(() => {
+    ended = run_among("a g d", [:r1, :lost, :s1], "--settle 10 --lights")
+    expect known_lines(ended) == [
+      settled_a,
+      `{"alert":"d","exposure":"e1","object":{"kind":"star","id":"s1","separation":0.18,"sigmas":0.8}}`,
+    ]
+    expect outline(ended) == "single g"
+    expect ended.stderr == "1 new, 0 ambiguous, 2 known, 0 unchecked, 1 light\n"
+  })
+}
+
+test "--settle doesn't name one asteroid for two alerts of an exposure" {
+  with_services(() => {
+    ids = each("a beside-a a-again", "a-again beside-a a")
+    ended = run_among(ids, [:r1, :lost], "--settle 10")
+    expect verdicts_in(ended).sorted()
+      == ["a shared_asteroid lost r1", "a-again asteroid r1", "beside-a shared_asteroid lost r1"]
+    expect report_in(ended).ambiguous
+      == report_in(run_among(ids, [:r1, :lost], "")).ambiguous
+        .filter(entry => entry.alert != "a-again")
+  })
+}
+
+test "a failed search for a rival doesn't settle an alert" {
+  with_services(() => {
+    // Each needs 118 arcseconds of the catalog around it. The edge is 118.6 from a, and 117.5 from
+    // the rival.
+    center = Coordinates { ra: 150.0, dec: 11.0 }
+    Peers.leave_out(Hole { service: "stars", center, radius: 3600.0 - 118.6 })
+    ended = run_among("a beside-a", [:r1, :lost], "--settle 10")
+    expect verdicts_in(ended) == ["a unchecked", "beside-a unchecked"]
+
+    entry = report_in(ended).unchecked[0]
+    expect entry.stars is none and candidate_ids(entry) == ["lost", "r1"]
+    expect entry.asteroids == "its nearest asteroid may also settle an unchecked alert"
+  })
+}
+
+test "a bad value for --settle is refused, before any service is asked" {
+  with_services(() => {
+    ended = run_among("a", [:r1], "--settle {each("0.5", "inf", "near", "nan", "-2", "1e999")}")
+    expect ended.exit_code == 2 and ended.stdout == "" and ended.stderr.contains("--settle")
     expect Peers.calls == 0
   })
 }

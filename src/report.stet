@@ -7,6 +7,7 @@ import ./linking
 import ./matching { Coverage, Finding, Tolerance }
 import ./possibilities { Rules }
 import ./ranking
+import ./settling { Factor, Outcome }
 import ./verdicts { Evidence, has_counts, is_contested, is_covered }
 
 pub type Doubt = several_objects | shared_asteroid
@@ -21,7 +22,14 @@ pub data FollowUp is Json {
 }
 
 pub data Ambiguous is Json { alert: Text, reason: Doubt, candidates: List<Match> }
-pub data Known is Json { alert: Text, exposure: Text, object: Match }
+
+// Only a settled alert has `passed_over`, which lists its other candidates.
+pub data Known is Json {
+  alert: Text,
+  exposure: Text,
+  object: Match,
+  passed_over: List<Match>? = none,
+}
 
 // `stars` and `asteroids` say why that service left a gap, if it did.
 pub data Unchecked is Json { alert: Text, stars: Text?, asteroids: Text?, candidates: List<Match> }
@@ -74,7 +82,17 @@ spec fn Known.is_right_for(self, night: [Evidence], i: Int) -> Bool {
     and @exposure == evidence.alert.exposure
     and is_covered(evidence)
     and is_only_fit
+    and @passed_over is none
     and not is_contested(night, i)
+}
+
+spec fn Known.is_settled_for(self, evidence: Evidence) -> Bool {
+  @alert == evidence.alert.id
+    and @exposure == evidence.alert.exposure
+    and is_covered(evidence)
+    and @passed_over is some(others)
+    and not others.is_empty()
+    and lists_all([@object] + others, evidence)
 }
 
 spec fn Ambiguous.is_right_for(self, night: [Evidence], i: Int) -> Bool {
@@ -106,6 +124,14 @@ spec fn Unchecked.is_right_for(self, evidence: Evidence) -> Bool {
     and lists_all(@candidates, evidence)
 }
 
+spec fn Unchecked.is_in_doubt_for(self, evidence: Evidence) -> Bool {
+  @alert == evidence.alert.id
+    and is_covered(evidence)
+    and @stars is none
+    and @asteroids is not none
+    and lists_all(@candidates, evidence)
+}
+
 // The entry's ids are those of some of the night's alerts, no two of which share an exposure.
 spec fn names_each_exposure_once(entry: lights.Entry, night: [Evidence]) -> Bool {
   any light: Light {
@@ -120,7 +146,12 @@ spec fn names_each_exposure_once(entry: lights.Entry, night: [Evidence]) -> Bool
 // A request to follow up lights and not alerts. `at` is when they'll be observed.
 pub data ByLight { rules: Rules, at: Moment? }
 
-pub fn build(night: [Evidence], tolerance: Tolerance, by_light: ByLight? = none) -> Report {
+pub fn build(
+  night: [Evidence],
+  tolerance: Tolerance,
+  by_light: ByLight? = none,
+  settle: Factor? = none,
+) -> Report {
   // No telescope is sent to an alert that something fits, or that wasn't fully searched around.
   claim every entry in result.follow_up {
     any evidence in night { entry.points_at(evidence.alert) and is_unexplained(evidence) }
@@ -149,7 +180,9 @@ pub fn build(night: [Evidence], tolerance: Tolerance, by_light: ByLight? = none)
 
   // Every other entry says what was found for its own alert.
   claim every entry in result.known {
-    any i in 0..night.size { entry.is_right_for(night, i) }
+    any i in 0..night.size {
+      entry.is_right_for(night, i) or (settle is not none and entry.is_settled_for(night[i]))
+    }
   }
 
   claim every entry in result.ambiguous {
@@ -157,7 +190,9 @@ pub fn build(night: [Evidence], tolerance: Tolerance, by_light: ByLight? = none)
   }
 
   claim every entry in result.unchecked {
-    any evidence in night { entry.is_right_for(evidence) }
+    any evidence in night {
+      entry.is_right_for(evidence) or (settle is not none and entry.is_in_doubt_for(evidence))
+    }
   }
 
   // No asteroid is named for two alerts of one exposure.
@@ -176,6 +211,12 @@ pub fn build(night: [Evidence], tolerance: Tolerance, by_light: ByLight? = none)
 
   var report = Report {}, new_alerts = List<Alert>()
   judged = verdicts.judge(night)
+  outcomes = if settle is some(factor) {
+    settling.settle(night, factor)
+  } else {
+    Map<Int, Outcome>()
+  }
+
   for i, verdict in judged {
     invariant new_alerts.size + report.ambiguous.size + report.known.size + report.unchecked.size
       == i
@@ -212,6 +253,15 @@ pub fn build(night: [Evidence], tolerance: Tolerance, by_light: ByLight? = none)
     }
 
     evidence = night[i]
+    if outcomes.get(i) is some(outcome) {
+      match outcome {
+        :settled(choice) => report.known.push(settled(evidence.alert, choice))
+        :in_doubt => report.unchecked.push(in_doubt(evidence))
+      }
+
+      continue
+    }
+
     match verdict {
       :new => new_alerts.push(evidence.alert)
       :star => report.known.push(known(evidence.alert, :star, evidence.stars))
@@ -247,6 +297,15 @@ fn known(alert: Alert, kind: ObjectKind, finding: Finding) -> Known {
   Known { alert: alert.id, exposure: alert.exposure, object: describe(kind, finding.candidates[0]) }
 }
 
+fn settled(alert: Alert, choice: settling.Choice) -> Known {
+  Known {
+    alert: alert.id,
+    exposure: alert.exposure,
+    object: choice.nearest,
+    passed_over: choice.passed_over,
+  }
+}
+
 fn ambiguous(evidence: Evidence, reason: Doubt) -> Ambiguous {
   Ambiguous { alert: evidence.alert.id, reason, candidates: all_matches(evidence) }
 }
@@ -257,6 +316,13 @@ fn unchecked(evidence: Evidence) -> Unchecked {
     stars: if evidence.stars.coverage is :gap(reason) { reason } else { none },
     asteroids: if evidence.asteroids.coverage is :gap(reason) { reason } else { none },
     candidates: all_matches(evidence),
+  }
+}
+
+fn in_doubt(evidence: Evidence) -> Unchecked {
+  Unchecked {
+    ..unchecked(evidence),
+    asteroids: "its nearest asteroid may also settle an unchecked alert",
   }
 }
 
