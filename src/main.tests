@@ -1106,6 +1106,74 @@ test "a failed search for a rival doesn't settle an alert" {
   })
 }
 
+// Fills the services with a crowded field, in which an asteroid with a poor orbit fits most alerts.
+// Returns the alerts, and the model's verdicts with `--settle times`.
+fn night_to_settle(
+  field: Field,
+  pace: Pace,
+  times: Int,
+  edit rng: random.Rng,
+) -> (List<Alert>, List<Text>) {
+  (stars, sharp, night) = random_night(field, 5.0, pace, edit rng)
+  lost = Body {
+    id: "lost",
+    epoch: midnight(),
+    point: field.center(),
+    error: 30.0,
+    is_asteroid: true,
+  }
+
+  Peers.state_limits(Peers.star_limits, Stated { ..Peers.asteroid_limits, max_error: 30.0 })
+  Peers.fill(stars, sharp + [lost], 100)
+  (night, model.settled_verdicts(night, stars, sharp + [lost], 5.0, times))
+}
+
+test "--settle settles the model's alerts, and changes no other entry or search" (
+  field: Field,
+  pace: Pace,
+  seed: u32,
+) {
+  with_services(() => {
+    var rng = random.new(seed)
+    times = 1 + rng.below(10).pow(2)
+    (night, expected) = night_to_settle(field, pace, times, edit rng)
+    plain = report_in(run_tool(night, ""))
+    searches = Peers.searches
+    ended = run_tool(night, "--settle {times}")
+    expect Peers.searches == 2 * searches
+    expect verdicts_in(ended).sorted() == expected.sorted()
+
+    found = report_in(ended)
+    known_ids = found.known.map(entry => entry.alert)
+    expect known_ids == night.map(alert => alert.id).filter(id => known_ids.has(id))
+    expect found.follow_up == plain.follow_up
+    expect found.known.filter(entry => entry.passed_over is none) == plain.known
+    expect found.ambiguous == plain.ambiguous.filter(entry => not known_ids.has(entry.alert))
+    for was in plain.ambiguous {
+      entry = found.known.first_where(each => each.alert == was.alert) else continue
+      expect was.candidates.has(entry.object)
+      expect entry.passed_over == was.candidates.filter(each => each != entry.object)
+    }
+  })
+}
+
+test "with --settle, whichever searches are refused, each alert has its verdict or is unchecked" (
+  field: Field,
+  pace: Pace,
+  seed: u32,
+) {
+  with_services(() => {
+    var rng = random.new(seed)
+    (night, expected) = night_to_settle(field, pace, 3, edit rng)
+    Peers.refuse_searches(List.filled_by(6, _ => 1 + rng.below(30)), 400)
+    found = verdicts_for(night, "--settle 3 --search-radius 0")
+    expect found.size == night.size
+    for i, alert in night {
+      expect found.has(expected[i]) or found.has("{alert.id} unchecked")
+    }
+  })
+}
+
 test "a bad value for --settle is refused, before any service is asked" {
   with_services(() => {
     ended = run_among("a", [:r1], "--settle {each("0.5", "inf", "near", "nan", "-2", "1e999")}")

@@ -30,12 +30,18 @@ pub fn nearest_mark(time: Moment) -> Moment {
   midnight() + 10m * (marks.to_int() else panic("that's a whole number"))
 }
 
+fn Body.listed_for(self, alert: Alert) -> Body {
+  @listed_at(if @is_asteroid { nearest_mark(alert.time) } else { @epoch })
+}
+
+fn Body.separation(self, alert: Alert) -> F64 {
+  distance(@listed_for(alert).point_at(alert.time), Coordinates { ra: alert.ra, dec: alert.dec })
+}
+
 pub fn Body.fits(self, alert: Alert, sigmas: F64) -> Bool {
-  listed = @listed_at(if @is_asteroid { nearest_mark(alert.time) } else { @epoch })
-  drift = @rate_error * (alert.time - listed.epoch).float_seconds()
+  drift = @rate_error * (alert.time - @listed_for(alert).epoch).float_seconds()
   sigma = (alert.error * alert.error + @error * @error + drift * drift).sqrt()
-  distance(listed.point_at(alert.time), Coordinates { ra: alert.ra, dec: alert.dec })
-    <= sigmas * sigma
+  @separation(alert) <= sigmas * sigma
 }
 
 pub fn fitting_ids(alert: Alert, bodies: [Body], sigmas: F64) -> List<Text> {
@@ -138,4 +144,46 @@ pub fn verdicts(night: [Alert], stars: [Body], asteroids: [Body], sigmas: F64) -
 
     "{alert.id} {verdict} {ids.join(" ")}"
   })
+}
+
+// The separation as it's printed, in thousandths.
+fn Body.printed(self, alert: Alert) -> Int {
+  @separation(alert).to_fixed(3).replace(".", "").to_int() else panic("that's a number")
+}
+
+// Of two or more bodies that fit, the one that all the others are over `times` as far away as.
+fn far_nearest(alert: Alert, bodies: [Body], sigmas: F64, times: Int) -> Body? {
+  fitting = bodies.filter(body => body.fits(alert, sigmas))
+  if fitting.size < 2 { return none }
+  fitting.first_where(body => {
+    fitting.all(other => other.id == body.id or other.printed(alert) > times * body.printed(alert))
+  })
+}
+
+// Returns the lines of `verdicts`, as they are with `--settle times`.
+pub fn settled_verdicts(
+  night: [Alert],
+  stars: [Body],
+  asteroids: [Body],
+  sigmas: F64,
+  times: Int,
+) -> List<Text> {
+  var lines = verdicts(night, stars, asteroids, sigmas)
+  nearest = night.map(alert => far_nearest(alert, stars + asteroids, sigmas, times))
+  for i, alert in night {
+    body = nearest[i] else continue
+    if not body.is_asteroid {
+      lines[i] = "{alert.id} star {body.id}"
+      continue
+    }
+
+    var explained = 0
+    for j, other in night {
+      if other.exposure == alert.exposure and nearest[j]?.id == body.id { explained += 1 }
+    }
+
+    if explained == 1 { lines[i] = "{alert.id} asteroid {body.id}" }
+  }
+
+  lines
 }
