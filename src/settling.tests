@@ -1,3 +1,4 @@
+import random
 import ./alerts { Alert }
 import ./helpers { Field, alert_at, object_at }
 import ./matching { Candidate, Finding }
@@ -105,4 +106,22 @@ test "an unchecked alert leaves another in doubt only if it might be a rival" {
 test "two rivals stay ambiguous whatever was missed for a third" {
   unchecked = seen(near_x(), finding([], is_covered: false))
   expect outline([seen(near_x()), unchecked, seen(near_x())]) == "- - -"
+}
+
+test "whatever star is missed for one alert, each other has the same outcome or is in doubt" (
+  seed: u32,
+) {
+  var rng = random.new(seed)
+  for _ in 0..20 {
+    var night = List.filled_by(3, _ => {
+      fits = ["x", "y", "s"].map(id => (id, [0.1, 2.0, 50.0][rng.below(3)]))
+      seen(finding(fits[..rng.below(3)]), finding(fits[2..2 + rng.below(2)]))
+    })
+
+    whole = outline(night)
+    night[0].stars = finding([], is_covered: false)
+    for i, word in outline(night).words().list() {
+      if i > 0 { expect word == "?" or word == whole.words().get(i) }
+    }
+  }
 }
