@@ -7,11 +7,13 @@ pub type ObjectKind = star | asteroid
 // `separation` is in arcseconds.
 pub data Match { kind: ObjectKind, id: Text, separation: F64, sigmas: F64 }
 
-spec fn Match.names(self, kind: ObjectKind, candidate: Candidate) -> Bool {
-  @kind == kind and @id == candidate.object.id
+pub spec fn Match.names(self, kind: ObjectKind, candidate: Candidate) -> Bool {
+  @kind == kind
+    and @id == candidate.object.id
+    and identical(@separation, candidate.separation.round_to(3))
 }
 
-// The list has each object that fits the alert, and nothing else.
+// The list has each object that fits the alert, with its separation, and nothing else.
 pub spec fn lists_all(matches: [Match], evidence: Evidence) -> Bool {
   (stars, asteroids) = (evidence.stars.candidates, evidence.asteroids.candidates)
   matches.size == stars.size + asteroids.size
@@ -25,6 +27,10 @@ pub spec fn lists_all(matches: [Match], evidence: Evidence) -> Bool {
 
 pub fn all_matches(evidence: Evidence) -> List<Match> {
   claim lists_all(result, evidence)
+  claim every each in result {
+    each.kind is :star
+      or any asteroid in evidence.asteroids.candidates { each.id == asteroid.object.id }
+  }
 
   stars = evidence.stars.candidates.map(candidate => describe(:star, candidate))
   asteroids = evidence.asteroids.candidates.map(candidate => describe(:asteroid, candidate))

@@ -92,7 +92,7 @@ spec fn Known.is_settled_for(self, evidence: Evidence) -> Bool {
     and is_covered(evidence)
     and @passed_over is some(others)
     and not others.is_empty()
-    and lists_all([@object] + others, evidence)
+    and settling.is_nearest(@object, others, evidence)
 }
 
 spec fn Ambiguous.is_right_for(self, night: [Evidence], i: Int) -> Bool {
@@ -124,9 +124,11 @@ spec fn Unchecked.is_right_for(self, evidence: Evidence) -> Bool {
     and lists_all(@candidates, evidence)
 }
 
-spec fn Unchecked.is_in_doubt_for(self, evidence: Evidence) -> Bool {
+spec fn Unchecked.is_in_doubt_for(self, evidence: Evidence, night: [Evidence]) -> Bool {
   @alert == evidence.alert.id
     and is_covered(evidence)
+    and night.any(other => not is_covered(other))
+    and @candidates.size > 1
     and @stars is none
     and @asteroids is not none
     and lists_all(@candidates, evidence)
@@ -191,7 +193,8 @@ pub fn build(
 
   claim every entry in result.unchecked {
     any evidence in night {
-      entry.is_right_for(evidence) or (settle is not none and entry.is_in_doubt_for(evidence))
+      entry.is_right_for(evidence)
+        or (settle is not none and entry.is_in_doubt_for(evidence, night))
     }
   }
 
@@ -246,9 +249,12 @@ pub fn build(
 
     invariant every entry in report.known {
       entry.object.kind is :star or any j in 0..i {
-        judged[j] is :asteroid
-          and night[j].alert.exposure == entry.exposure
-          and night[j].asteroids.candidates[0].object.id == entry.object.id
+        night[j].alert.exposure == entry.exposure
+          and if outcomes.get(j) is some(:settled(choice)) {
+            choice.nearest.kind is :asteroid and choice.nearest.id == entry.object.id
+          } else {
+            judged[j] is :asteroid and night[j].asteroids.candidates[0].object.id == entry.object.id
+          }
       }
     }
 

@@ -1,11 +1,18 @@
 // Settles an ambiguous alert on the candidate that's far the nearest.
-import ./descriptions { Match, all_matches }
-import ./verdicts { AsteroidInExposure, Evidence }
+import ./descriptions { Match, all_matches, lists_all }
+import ./verdicts { AsteroidInExposure, Evidence, is_covered }
 
 // Every other candidate has to be more than this many times as far away as the nearest.
 pub type Factor = F64 where it >= 1.0 and it.is_finite(), "must be a finite number, and at least 1"
 
 pub data Choice { nearest: Match, passed_over: List<Match> }
+
+// Between them, the choice and those passed over are just the objects that fit the alert, and the
+// choice is nearer than any other.
+pub spec fn is_nearest(nearest: Match, passed_over: [Match], evidence: Evidence) -> Bool {
+  lists_all([nearest] + passed_over, evidence)
+    and every other in passed_over { other.separation > nearest.separation }
+}
 
 pub type Outcome =
   | settled(Choice)
@@ -15,12 +22,60 @@ pub type Outcome =
 //
 // One asteroid can't explain two alerts of an exposure, so if two bid for it, neither is settled.
 pub fn settle(night: [Evidence], factor: Factor) -> Map<Int, Outcome> {
+  // Only an alert that's covered and has several candidates is touched.
+  claim every i, _ in result {
+    0 <= i < night.size
+      and is_covered(night[i])
+      and night[i].stars.candidates.size + night[i].asteroids.candidates.size > 1
+  }
+
+  claim every i, evidence in night {
+    if result.get(i) is some(:settled(choice)) {
+      is_nearest(choice.nearest, choice.passed_over, evidence)
+    }
+  }
+
+  // An asteroid only settles an alert that it fits.
+  claim every i, evidence in night {
+    if result.get(i) is some(:settled(choice)) and choice.nearest.kind is :asteroid {
+      any candidate in evidence.asteroids.candidates { candidate.object.id == choice.nearest.id }
+    }
+  }
+
+  // No asteroid settles two alerts of one exposure.
+  claim every i, evidence in night {
+    every j, other in night {
+      if i != j
+          and evidence.alert.exposure == other.alert.exposure
+          and result.get(i) is some(:settled(a))
+          and result.get(j) is some(:settled(b))
+          and a.nearest.kind is :asteroid
+          and b.nearest.kind is :asteroid {
+        a.nearest.id != b.nearest.id
+      }
+    }
+  }
+
+  // Where every alert was covered, settling leaves none unchecked.
+  claim every _, outcome in result {
+    outcome is :settled(_) or any other in night { not is_covered(other) }
+  }
+
   bids = night.map(evidence => bid(evidence, factor))
   contested = wanted_twice(bids, only_firm: true)
   doubted = wanted_twice(bids, only_firm: false)
 
   var outcomes = Map<Int, Outcome>()
   for i, each in bids {
+    invariant every j, outcome in outcomes {
+      0 <= j < i and bids[j] is some(made) and made.is_firm and match outcome {
+        :settled(choice) => identical(choice, made.choice)
+          and not (made.asteroid is some(asteroid) and doubted.has(asteroid))
+        :in_doubt =>
+          made.asteroid is some(asteroid) and doubted.has(asteroid) and not contested.has(asteroid)
+      }
+    }
+
     some(made) = each else continue
     if not made.is_firm { continue }
     if made.asteroid is some(asteroid) and doubted.has(asteroid) {
@@ -38,6 +93,10 @@ pub fn settle(night: [Evidence], factor: Factor) -> Map<Int, Outcome> {
 data Bid { choice: Choice, asteroid: AsteroidInExposure?, is_firm: Bool }
 
 fn bid(evidence: Evidence, factor: Factor) -> Bid? {
+  claim if result is some(made) {
+    is_nearest(made.choice.nearest, made.choice.passed_over, evidence)
+  }
+
   choice = try choose(all_matches(evidence), factor)
   is_firm = evidence.stars.coverage is :full and evidence.asteroids.coverage is :full
 
@@ -53,9 +112,30 @@ fn bid(evidence: Evidence, factor: Factor) -> Bid? {
   Bid { choice, asteroid, is_firm }
 }
 
+spec fn wants(each: Bid?, asteroid: AsteroidInExposure, only_firm: Bool) -> Bool {
+  each is some(made) and made.asteroid == asteroid and (made.is_firm or not only_firm)
+}
+
 fn wanted_twice(bids: [Bid?], only_firm: Bool) -> Set<AsteroidInExposure> {
+  claim every asteroid: AsteroidInExposure {
+    result.has(asteroid) == any i in 0..bids.size {
+      wants(bids[i], asteroid, only_firm) and any j in 0..i { wants(bids[j], asteroid, only_firm) }
+    }
+  }
+
   var once = Set<AsteroidInExposure>(), twice = Set<AsteroidInExposure>()
-  for each in bids {
+  for at, each in bids {
+    invariant every asteroid: AsteroidInExposure {
+      once.has(asteroid) == any i in 0..at { wants(bids[i], asteroid, only_firm) }
+    }
+
+    invariant every asteroid: AsteroidInExposure {
+      twice.has(asteroid) == any i in 0..at {
+        wants(bids[i], asteroid, only_firm)
+          and any j in 0..i { wants(bids[j], asteroid, only_firm) }
+      }
+    }
+
     if each is some(made) and made.asteroid is some(asteroid) and (made.is_firm or not only_firm) {
       if not once.add(asteroid) { twice.add(asteroid) }
     }
@@ -66,6 +146,11 @@ fn wanted_twice(bids: [Bid?], only_firm: Bool) -> Set<AsteroidInExposure> {
 
 // Returns none unless one match is far the nearest, as a lone one is. The others keep their order.
 fn choose(take matches: List<Match>, factor: Factor) -> Choice? {
+  claim if result is some(choice) {
+    is_permutation([choice.nearest] + choice.passed_over, old matches)
+      and every other in choice.passed_over { other.separation > choice.nearest.separation }
+  }
+
   nearest = matches.remove(try matches.find_min_by(each => each.separation))
   if not matches.all(other => is_far_beyond(other, nearest, factor)) { return none }
   Choice { nearest, passed_over: matches }
