@@ -1,0 +1,63 @@
+#!/usr/bin/env python3
+# Runs the built tool with --settle on a night in which an asteroid with a poor orbit fits every
+# alert of its field. An argument sets the number of fields, which have 1,000 alerts each.
+import json
+import os
+import pathlib
+import subprocess
+import sys
+import time
+
+sys.dont_write_bytecode = True
+sys.path.insert(0, str(pathlib.Path(__file__).resolve().parent.parent / "demo"))
+from services import Body, asteroid_service, serving, shifted, star_catalog
+
+NOW = "2027-01-09T02:00:00Z"
+field_count = int(sys.argv[1]) if len(sys.argv) > 1 else 20
+asteroids, rows, settled, rivals = [], [], [], []
+
+
+def add_alert(exposure, body):
+    name = f"a{len(rows)}"
+    ra, dec = shifted(body.ra, body.dec, 0.2, 0)
+    rows.append(f"{name},{exposure},{NOW},{ra!r},{dec!r},0.2,18\n")
+    return name
+
+
+# Each field is a lattice of 100 asteroids that's seen in ten exposures. In each of those, the
+# first asteroid has two alerts, and the last has none.
+for number in range(field_count):
+    field = 5 * number % 360, 20 - 5 * (number // 72)
+    lattice = [Body(f"{number}-{i}", *shifted(*field, 60 * (i % 10), 60 * (i // 10)), 0.1) for i in range(100)]
+    lost = Body(f"{number}-lost", *shifted(*field, 270, 270), 300)
+    asteroids += lattice + [lost]
+    for exposure in [f"{number}-{visit}" for visit in range(10)]:
+        rivals += [add_alert(exposure, lattice[0]) for _ in range(2)]
+        settled += [(add_alert(exposure, body), body.id, [lost.id]) for body in lattice[1:-1]]
+
+service = asteroid_service(asteroids, NOW, limit=200)
+service.info["max_error"] = 300
+
+
+def run(*options):
+    with serving(star_catalog([], NOW, limit=200), service) as variables:
+        start = time.monotonic()
+        ended = subprocess.run(
+            [os.environ["PROGRAM"], "-", "--observatory", "I41", *options],
+            input="id,exposure,time,ra,dec,error,magnitude\n" + "".join(rows),
+            env={**os.environ, **variables},
+            stdout=subprocess.PIPE,
+            text=True,
+            check=True,
+        )
+        print(f"{len(rows)} alerts took {time.monotonic() - start:.1f} s", *options)
+    return json.loads(ended.stdout)
+
+
+assert len(run()["ambiguous"]) == len(rows)
+
+report = run("--settle", "10")
+assert [entry["alert"] for entry in report["ambiguous"]] == rivals
+assert settled == [
+    (entry["alert"], entry["object"]["id"], [each["id"] for each in entry["passed_over"]]) for entry in report["known"]
+]
