@@ -25,10 +25,23 @@ The report is JSON on standard output, with a line for each alert, in one of fou
 |-|-|
 | `follow_up` | Nothing fits. Those seen as new in the most exposures (`sightings`) rank first, and then the brightest |
 | `ambiguous` | More than one object fits (`several_objects`), or an asteroid also fits another alert of the same exposure (`shared_asteroid`). In that case one of the alerts may be new, so give them a look |
-| `known` | Just one object fits |
+| `known` | Just one object fits, or you asked to [settle](#settling-ambiguous-alerts) on one that's far the nearest |
 | `unchecked` | A service didn't cover the surroundings, or an asteroid that fits may also fit an alert of the same exposure that wasn't covered. `stars` or `asteroids` says why |
 
 It exits with 0 if every alert was checked, 1 if the report has unchecked alerts, 2 for a mistake in the input, the options or the addresses, and 3 if the report couldn't be written.
+
+## Settling ambiguous alerts
+An asteroid with a poor orbit fits almost anything near it. With `--settle N`, an ambiguous alert that has two or more candidates is listed as known instead, if every other candidate is more than N times as far away as the nearest. That goes by `separation` as it's printed, and not by `sigmas`. Stars and asteroids count alike, and a tie for nearest settles nothing. To try it, add `--settle 1.4` to the command above.
+
+    {"alert":"a","exposure":"e1","object":{"kind":"asteroid","id":"r1","separation":0.36,"sigmas":1.61},"passed_over":[{"kind":"asteroid","id":"lost","separation":36,"sigmas":0.12}]}
+
+Only a settled entry has `passed_over`, which lists the other candidates as the ambiguous entry would. Settled alerts keep the input's order among the known ones, and the summary counts them as known. The follow-up list, the searches and the exit code are the same, with or without `--lights`. N has to be finite and at least 1, and a bad value exits with 2 before any service is asked.
+
+**The nearest object isn't always the right one.** An asteroid with a poor orbit can be far from where it's listed, so it may be the true source though another object is nearer. It can also happen to be listed right beside an alert that's something else, even something new. The smaller N is, the more of these are settled wrongly, so look at `passed_over` where it matters.
+
+**One asteroid still never explains two alerts of one exposure.** If two would be settled on it, both stay ambiguous. If one would, and an unchecked alert of that exposure might have been too, the first is unchecked as well, since its verdict depends on what was missed:
+
+    "asteroids": "its nearest asteroid may also settle an unchecked alert"
 
 ## Ranking lights
 With `--lights`, `follow_up` has an entry for each light, made from the new alerts alone. The other lists, the searches and the exit code are the same, and the summary on standard error also counts the lights. To try it, add `--lights` to the command above.
@@ -88,9 +101,12 @@ Both answer two GETs with JSON, and the asteroid service also gets `observatory=
 **Proved of the report,** given what was found:
 - Each alert that was read is listed exactly once, and nothing else is listed.
 - An alert is listed for follow-up exactly when both services covered it and nothing fits, and with its own position and magnitude.
-- An alert is listed as known only when both services covered it and just one object fits, and the entry names that object.
-- The known list never names one asteroid for two alerts of the same exposure. An asteroid isn't accepted if it was found to fit a second alert there, and a lone asteroid isn't turned down for any other reason than that or a gap in coverage.
-- An ambiguous entry gives a true reason, and an unchecked one says which service left a gap. Both name just the objects that were found for their own alert.
+- An alert is listed as known only when both services covered it. Unless it's settled, just one object fits, and the entry names that object.
+- An alert is settled only with `--settle`, and when several objects fit. It's named for the one whose printed separation is less than any other's, and `passed_over` has just the others.
+- The known list never names one asteroid for two alerts of the same exposure, with or without `--settle`. Except by settling, an asteroid isn't accepted if it was found to fit a second alert there, and a lone asteroid isn't turned down for any other reason than that or a gap in coverage.
+- An ambiguous entry gives a true reason, and an unchecked one says which service left a gap. Both name just the objects that were found for their own alert. `--settle` can also leave a covered alert unchecked, but only one that has several candidates, and on a night when another alert wasn't covered.
+
+Those would hold if `--settle` settled nothing, or ignored N. Which alerts it settles or leaves unchecked is only tested, and so is that it changes no other entry, nor the follow-up list's order. The tests compare it with a slow model, also while searches are refused.
 
 **Proved of the lights,** which `--lights` prints in place of that follow-up list:
 - Each new alert is in exactly one light, and no other alert is in any.
