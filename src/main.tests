@@ -1107,13 +1107,13 @@ test "a failed search for a rival doesn't settle an alert" {
 }
 
 // Fills the services with a crowded field, in which an asteroid with a poor orbit fits most alerts.
-// Returns the alerts, and the model's verdicts with `--settle times`.
+// Returns the alerts, their usual report, and the model's verdicts with `--settle times`.
 fn night_to_settle(
   field: Field,
   pace: Pace,
   times: Int,
   edit rng: random.Rng,
-) -> (List<Alert>, List<Text>) {
+) -> (List<Alert>, Report, List<Text>) {
   (stars, sharp, night) = random_night(field, 5.0, pace, edit rng)
   lost = Body {
     id: "lost",
@@ -1125,19 +1125,23 @@ fn night_to_settle(
 
   Peers.state_limits(Peers.star_limits, Stated { ..Peers.asteroid_limits, max_error: 30.0 })
   Peers.fill(stars, sharp + [lost], 100)
-  (night, model.settled_verdicts(night, stars, sharp + [lost], 5.0, times))
+
+  plain = report_in(run_tool(night, ""))
+  var printed = model.Printed { separations: Map() }
+  for entry in plain.ambiguous {
+    for each in entry.candidates {
+      printed.separations[(entry.alert, each.id)] = each.separation
+    }
+  }
+
+  (night, plain, model.settled_verdicts(night, stars, sharp + [lost], 5.0, times, printed))
 }
 
-test "--settle settles the model's alerts, and changes no other entry or search" (
-  field: Field,
-  pace: Pace,
-  seed: u32,
-) {
+fn check_settling(field: Field, pace: Pace, seed: u32) {
   with_services(() => {
     var rng = random.new(seed)
     times = 1 + rng.below(10).pow(2)
-    (night, expected) = night_to_settle(field, pace, times, edit rng)
-    plain = report_in(run_tool(night, ""))
+    (night, plain, expected) = night_to_settle(field, pace, times, edit rng)
     searches = Peers.searches
     ended = run_tool(night, "--settle {times}")
     expect Peers.searches == 2 * searches
@@ -1157,6 +1161,18 @@ test "--settle settles the model's alerts, and changes no other entry or search"
   })
 }
 
+test "--settle settles the model's alerts, and changes no other entry or search" (
+  field: Field,
+  pace: Pace,
+  seed: u32,
+) {
+  check_settling(field, pace, seed)
+}
+
+test "--settle goes by the printed tie of a star that's on the edge of rounding up" {
+  check_settling(:opposite, :long_scans, 2202469313)
+}
+
 test "with --settle, whichever searches are refused, each alert has its verdict or is unchecked" (
   field: Field,
   pace: Pace,
@@ -1164,8 +1180,8 @@ test "with --settle, whichever searches are refused, each alert has its verdict 
 ) {
   with_services(() => {
     var rng = random.new(seed)
-    (night, expected) = night_to_settle(field, pace, 3, edit rng)
-    Peers.refuse_searches(List.filled_by(6, _ => 1 + rng.below(30)), 400)
+    (night, _, expected) = night_to_settle(field, pace, 3, edit rng)
+    Peers.refuse_searches(List.filled_by(6, _ => Peers.searches + 1 + rng.below(30)), 400)
     found = verdicts_for(night, "--settle 3 --search-radius 0")
     expect found.size == night.size
     for i, alert in night {

@@ -146,17 +146,24 @@ pub fn verdicts(night: [Alert], stars: [Body], asteroids: [Body], sigmas: F64) -
   })
 }
 
-// The separation as it's printed, in thousandths.
-fn Body.printed(self, alert: Alert) -> Int {
-  @separation(alert).to_fixed(3).replace(".", "").to_int() else panic("that's a number")
+// The separations that a report prints, by the ids of the alert and the body.
+pub data Printed { separations: Map<(Text, Text), F64> }
+
+// The model's own separation can be a millionth of an arcsecond from the program's, and so may
+// round the other way.
+fn Printed.thousandths(self, alert: Alert, body: Body) -> Int {
+  separation = @separations[(alert.id, body.id)]
+  expect (separation - body.separation(alert)).abs() <= 0.000501
+  separation.to_fixed(3).replace(".", "").to_int() else panic("that's a number")
 }
 
 // Of two or more bodies that fit, the one that all the others are over `times` as far away as.
-fn far_nearest(alert: Alert, bodies: [Body], sigmas: F64, times: Int) -> Body? {
+fn far_nearest(alert: Alert, bodies: [Body], sigmas: F64, times: Int, printed: Printed) -> Body? {
   fitting = bodies.filter(body => body.fits(alert, sigmas))
   if fitting.size < 2 { return none }
   fitting.first_where(body => {
-    fitting.all(other => other.id == body.id or other.printed(alert) > times * body.printed(alert))
+    limit = times * printed.thousandths(alert, body)
+    fitting.all(other => other.id == body.id or printed.thousandths(alert, other) > limit)
   })
 }
 
@@ -167,9 +174,10 @@ pub fn settled_verdicts(
   asteroids: [Body],
   sigmas: F64,
   times: Int,
+  printed: Printed,
 ) -> List<Text> {
   var lines = verdicts(night, stars, asteroids, sigmas)
-  nearest = night.map(alert => far_nearest(alert, stars + asteroids, sigmas, times))
+  nearest = night.map(alert => far_nearest(alert, stars + asteroids, sigmas, times, printed))
   for i, alert in night {
     body = nearest[i] else continue
     if not body.is_asteroid {
