@@ -91,20 +91,24 @@ Both answer two GETs with JSON, and the asteroid service also gets `observatory=
     "asteroids": "its /info says that max_rate is 600, but it lists fast at 3600"
 
 ## What's proved, and what's only tested
-**Proved of the searches,** however they're grouped, halved or tiled, and whatever a service answers:
+An alert's *surroundings* are the circle in which an object that fits it could be listed, going by `/info`. A circle that's too wide or too crowded is searched in smaller pieces, called *tiles*. Asteroids are asked for at the ten-minute *mark* that's nearest to the alert's time.
+
+**Proved of the searches,** however they're grouped or divided, and whatever a service answers:
 - Grouping puts each alert that it's given in one group, whose circle holds the alert's surroundings.
-- A service counts as covering an alert only if its complete answers, for that alert's epoch, took in such a circle, either whole or by every tile that touches the surroundings.
-- A covered alert has each object in those answers that's in its surroundings and fits it. It has no object that doesn't fit, none twice, and never another alert's finding.
-- A search reports a broken limit exactly when the answer that it read lists an object beyond one, whatever else is wrong with that answer. If any search reports one, the service covers no alert, and nothing that it listed is kept.
-- An alert that the asteroid service didn't cover contests each asteroid that fits it, among those that its exposure's covered alerts have at the same ten-minute mark. It gains no asteroid that doesn't fit. An alert of that exposure at another mark stays covered only if its asteroids were too far away to have got there.
+- A service covers an alert only if it gave complete answers for all of the surroundings, in one circle or in tiles, at its epoch or the alert's mark.
+- A covered alert's candidates include each object in those answers that's in its surroundings and fits it. None is there twice, and none is there that doesn't fit.
+- A broken limit is noticed exactly when an answer that was read lists an object beyond one, whatever else is wrong with that answer. Once a search reports one, the service covers no alert, and nothing that it listed is kept.
+- If the asteroid service covered one alert of an exposure and missed another at the same mark, the missed one gains each of the covered one's asteroids that fits it. It gains none that doesn't fit. If their marks differ, the first stays covered only if its asteroids were too far away to reach the missed one.
 
 **Proved of the report,** given what was found:
 - Each alert that was read is listed exactly once, and nothing else is listed.
 - An alert is listed for follow-up exactly when both services covered it and nothing fits, and with its own position and magnitude.
 - An alert is listed as known only when both services covered it. Unless it's settled, just one object fits, and the entry names that object.
 - An alert is settled only with `--settle`, and when several objects fit. It's named for the one whose printed separation is less than any other's, and `passed_over` has just the others.
-- The known list never names one asteroid for two alerts of the same exposure, with or without `--settle`. Except by settling, an asteroid isn't accepted if it was found to fit a second alert there, and a lone asteroid isn't turned down for any other reason than that or a gap in coverage.
-- An ambiguous entry gives a true reason, and an unchecked one says which service left a gap. Both name just the objects that were found for their own alert. `--settle` can also leave a covered alert unchecked, but only one that has several candidates, and on a night when another alert wasn't covered.
+- The known list never names one asteroid for two alerts of the same exposure, with or without `--settle`.
+- If a covered alert's only candidate is an asteroid, it's known exactly when that asteroid wasn't found to fit another alert of its exposure. A settled alert's asteroid may fit another alert there, even a nearer one.
+- An ambiguous entry gives a true reason, and an unchecked one says which service left a gap. Both name just the objects that were found for their own alert.
+- `--settle` can also list a covered alert as unchecked, but only if it has several candidates, and another alert of the night wasn't covered.
 
 Those would hold if `--settle` settled nothing, or ignored N. Which alerts it settles or leaves unchecked is only tested, and so is that it changes no other entry, nor the follow-up list's order. The tests compare it with a slow model, also while searches are refused.
 
@@ -114,8 +118,18 @@ Those would hold if `--settle` settled nothing, or ignored N. Which alerts it se
 
 Both would hold if every light were single. Which alerts are linked is only tested, and so are a light's figures and rank, and that the order of the rows doesn't matter. The tests compare the linking with a model that tries every possibility afresh after each light, on crowded and shuffled nights, across right ascension 0 and at both poles.
 
-**Where the proofs stop.** They take the geometry at its word: separations and motion, that whatever fits is listed within the surroundings, that a circle's tiles cover it, and which mark is nearest. So "grouping never changes a match" and "a failing service never changes a verdict" are each partly proved, and only tested as a whole. The proofs start from a decoded answer and end at the report's lists. They would also allow an alert to be left unchecked for no good reason.
+**Where the proofs stop.**
+- They take the geometry on trust: separations and motion, that whatever fits is listed within the surroundings, that a circle's tiles cover it, and which mark is nearest. So it's only tested that the printed separations, which `--settle` goes by, are right.
+- They start once an answer's rows have been turned into objects, and end at the report's lists. It's only tested that every row becomes an object, with its rates in the right units.
+- The steps are proved one by one. Some of the handing on is only tested, such as that a broken limit which is noticed is then reported, and that the report is made from what the searches found.
+- They would allow an alert to be left unchecked for no good reason.
 
-**Only tested:** all that the proofs take at its word or leave out, and also the HTTP calls and giving up on a service, which answers count as complete and readable, that each is held to its own service's `/info`, the reason that's given for a broken limit, that the options take effect, the sightings and the order of the ranking, the separations that are printed, and reading and writing the formats. The tests compare the program with a model that matches every alert against every object. They do that across right ascension 0 and at both poles, at 2, 5 and 12 standard deviations, and on nights of several marks, with exposures that span them. They also run it against failing services, where each alert has to keep its verdict or become unchecked, and against services with a hole in their sky, where each alert that's clear of it has to keep its verdict, even in a tight cluster across the edge, or at one position with a vaguer alert. Against a service that's seen to break a limit, no alert may keep one. It has only met stand-in services, against which 300,000 alerts took about 10 seconds and 230 MB, or 40 seconds when all were in one field of 80,000 stars.
+So "grouping never changes a match" and "a failing service never changes a verdict" are each partly proved, and only tested as a whole. The first has a known exception: if an alert's surroundings end within about an arcsecond of the edge of a service's sky, a neighbor can leave it unchecked ([REVIEWS.md](REVIEWS.md)).
 
-**Checked on every call:** a complete answer is for the epoch that was asked for, and its objects are within an arcsecond of the circle. If not, the alerts that share that search are unchecked, and no others. The run would also stop with a panic if an alert were left out of every search. Nothing can check that an answer which says that it's complete really is.
+**Only tested:** all that the proofs take on trust or leave out, and also the HTTP calls and giving up on a service, which answers count as complete and readable, that each is held to its own service's `/info`, the reason that's given for a broken limit, that the options take effect, the sightings and the order of the ranking, and reading and writing the formats.
+
+The tests compare the program with a model that matches every alert against every object. They do that across right ascension 0 and at both poles, at 2, 5 and 12 standard deviations, and on nights of several marks, with exposures that span them. They also run it against failing services, where each alert has to keep its verdict or become unchecked, and against services with a hole in their sky, where each alert that's clear of it has to keep its verdict, even in a tight cluster across the edge, or at one position with a vaguer alert. Against a service that's seen to break a limit, no alert may keep one.
+
+The program has only met stand-in services, against which 300,000 alerts took about 10 seconds and 230 MB, or 40 seconds when all were in one field of 80,000 stars. Poor orbits can make a large night take minutes, if `max_error` is near a degree or many asteroid searches fail.
+
+**Checked on every call:** a complete answer is for the epoch that was asked for, and its objects are within an arcsecond of the circle. If not, that search has failed, and the alerts that share it are unchecked. As with any failed search, so may be another alert of the same exposure, if they could share an asteroid. The run would also stop with a panic if an alert were left out of every search. Nothing can check that an answer which says that it's complete really is.
