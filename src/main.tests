@@ -36,6 +36,8 @@ fn Stated.members(self) -> Text {
 shared type Services {
   star_limits: Stated = Stated { max_error: 0.5, max_rate: 3.0, max_rate_error: 0.03 },
   asteroid_limits: Stated = Stated { max_error: 0.5, max_rate: 360.0, max_rate_error: 3.6 },
+  asteroid_epoch: Text = "",        // a member for the asteroid service's /info, with its comma
+  has_wrong_address: Bool = false,  // the catalog may be called as the asteroid service
   stars: List<Body> = [],
   strays: List<Body> = [],  // stars that are listed first in a search west of right ascension 180
   asteroids: List<Body> = [],
@@ -57,15 +59,16 @@ Services is Peers {
   fn respond(edit self, request: PeerRequest) -> FakeResponse {
     @calls += 1
     is_stars = request.peer == "stars"
-    expect request.query.get("observatory") == if is_stars { none } else { "I41" }
+    observatory = request.query.get("observatory")
+    expect observatory == (if is_stars { none } else { "I41" }) or @has_wrong_address
     match request.route {
       ["GET", "info"] if is_stars => FakeResponse {
         body: "\{\"epoch\":\"{catalog_epoch()}\",{@star_limits.members()}\}",
       }
-      ["GET", "info"] => FakeResponse { body: "\{{@asteroid_limits.members()}\}" }
+      ["GET", "info"] => FakeResponse { body: "\{{@asteroid_epoch}{@asteroid_limits.members()}\}" }
       ["GET", "search"] => {
         @searches += 1
-        if is_stars { @star_searches += 1 }
+        if observatory is none { @star_searches += 1 }
         if @has_listed_rogue and not is_stars { @searches_after_rogue += 1 }
         if @refused_searches.has(@searches) { return FakeResponse { status: @refusal } }
         if @hole is some(hole)
@@ -97,6 +100,10 @@ fn Services.state_limits(edit self, stars: Stated, asteroids: Stated) {
   @star_limits = stars
   @asteroid_limits = asteroids
 }
+
+fn Services.state_asteroid_epoch(edit self, value: Str) { @asteroid_epoch = "\"epoch\":{value}," }
+
+fn Services.allow_wrong_address(edit self) { @has_wrong_address = true }
 
 fn Services.add_stray(edit self, star: Body) { @strays.push(star) }
 
@@ -1195,6 +1202,56 @@ test "a bad value for --settle is refused, before any service is asked" {
     ended = run_among("a", [:r1], "--settle {each("0.5", "inf", "near", "nan", "-2", "1e999")}")
     expect ended.exit_code == 2 and ended.stdout == "" and ended.stderr.contains("--settle")
     expect Peers.calls == 0
+  })
+}
+
+// ## Alerts around one asteroid
+
+const close_rows: List<Text> = ["a,e1,2027-01-09T03:00:00Z,150,10,0.2,19"]
+
+fn body_at(id: Str, dec: F64, error: F64) -> Body {
+  Body { id, epoch: midnight(), point: Coordinates { ra: 150.0, dec }, error }
+}
+
+fn r1() -> Body { body_at("r1", 10.0, 0.1) }
+
+fn fill_close(stars: [Body], asteroids: [Body], limit: Int = 100) {
+  Peers.state_limits(readme_stars, Stated { ..readme_asteroids, max_error: 300.0 })
+  Peers.fill(stars, asteroids, limit)
+}
+
+fn run_close(ids: Str, options: Str = "") -> CommandResult {
+  run_samples(ids, options, from: close_rows)
+}
+
+test "the catalog's address in both variables covers no alert, and is sent no asteroid search" {
+  with_services(() => {
+    has_star = each(false, true)
+    fill_close(if has_star { [body_at("s", 10.0, 0.02)] } else { [] }, [r1()])
+    expect verdicts_in(run_close("a")) != ["a new"]
+
+    Peers.allow_wrong_address()
+    asteroid_searches = Peers.searches - Peers.star_searches
+    ended = run_command(
+      "ASTEROIDS_URL={peer_address("stars")} - --observatory I41",
+      input: "{header}{close_rows[0]}\n",
+    )
+    found = if has_star { `{"kind":"star","id":"s","separation":0,"sigmas":0}` } else { "" }
+    expect verdicts_in(ended) == ["a unchecked"]
+    expect ended.stdout.contains(
+      `{"alert":"a","asteroids":"its answer to /info has an epoch, as only a star catalog's does","candidates":[`
+        + found
+        + "]}"
+    )
+    expect Peers.searches - Peers.star_searches == asteroid_searches
+  })
+}
+
+test "a null epoch in the asteroid service's /info counts as none" {
+  with_services(() => {
+    fill_close([], [r1()])
+    Peers.state_asteroid_epoch("null")
+    expect verdicts_in(run_close("a")) == ["a asteroid r1"]
   })
 }
 
