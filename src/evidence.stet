@@ -61,6 +61,9 @@ fn consult(service: Service, alerts: [Alert], settings: Settings) -> List<Findin
     }
   }
 
+  // A service whose terms were refused is sent no search.
+  claim if Service.terms failed _ { Service.search never called }
+
   // If any search showed the service's limits to be false, it covers no alert and nothing that it
   // listed is kept.
   claim if survey.ask_once failed _ {

@@ -116,6 +116,9 @@ pub fn Service.info(self) -> Info {
 }
 
 pub fn Service.terms(self, info: Info) -> Terms {
+  // Neither kind of service is taken for the other, and neither is refused in its own place.
+  claim succeeds == ((@kind is :stars) == (info.epoch is not none))
+
   epochs: Epochs = match @kind {
     :stars => :fixed(info.epoch else fail Trouble { reason: "its answer to /info has no epoch" })
     :asteroids => :on_request
