@@ -5,7 +5,7 @@
 - **Is unchecked the right list when that second alert is unchecked itself?** Whether the first is known or ambiguous then depends on what the failed search missed, so either could break rule 6. It's listed as unchecked, though the ticket has an unsettled alert keep its entry. That only happens if the asteroid is far the nearest, or the only one, of the objects that were found for the unchecked alert.
 
 ## Rules that must always hold
-1. An alert is called new only when both services fully covered its surroundings, and nothing that they know of fits it.
+1. An alert is called new only when both a star catalog and an asteroid service fully covered its surroundings, and nothing that they know of fits it.
 2. Grouping searches never changes a match, even where right ascension wraps around, at a pole, or beside the edge of a service's sky. It can only decide whether a service is seen to break its limits.
 3. One asteroid never explains two alerts in the same exposure.
 4. A known object is judged where it was at the alert's instant, with its uncertainty and the alert's both counted.

@@ -77,7 +77,7 @@ A pile of alerts at one spot is slow too: 300 copies of an alert in each of four
 ## The services
 Both answer two GETs with JSON, and the asteroid service also gets `observatory=CODE` in each query. Positions and radii are in degrees, in the same frame as the alerts, and errors are one standard deviation in arcseconds. Rates are arcseconds on the sky (so `east_rate` includes cos dec), a Julian year for stars and an hour for asteroids. demo/services.py is a small example.
 
-`/info` gives the largest radius that may be searched, and limits that none of the service's objects exceeds. Those decide how far around an alert has to be searched, so **"new" is only as true as they are.** `max_rate` limits the speed that `east_rate` and `north_rate` make together. Only the star catalog gives an `epoch`, which is the instant that its positions are for.
+`/info` gives the largest radius that may be searched, and limits that none of the service's objects exceeds. Those decide how far around an alert has to be searched, so **"new" is only as true as they are.** `max_rate` limits the speed that `east_rate` and `north_rate` make together. Only the star catalog gives an `epoch`, which is the instant that its positions are for. So a catalog without one covers no alert, and nor does an asteroid service with one, and neither is sent a search. A null `epoch` counts as none. **A wrong service at `ASTEROIDS_URL` can't be caught if it gives no `epoch`,** and a known asteroid can then be called new.
 
     {"epoch": "2016-01-01T00:00:00Z", "max_radius": 1, "max_error": 0.1, "max_rate": 10.5, "max_rate_error": 0.01}
 
@@ -94,6 +94,7 @@ Both answer two GETs with JSON, and the asteroid service also gets `observatory=
 An alert's *surroundings* are the circle in which an object that fits it could be listed, going by `/info`. A circle that's too wide or too crowded is searched in smaller pieces, called *tiles*. Asteroids are asked for at the ten-minute *mark* that's nearest to the alert's time.
 
 **Proved of the searches,** however they're grouped or divided, and whatever a service answers:
+- A service's `/info` is accepted exactly when it has an `epoch` for the stars, or none for the asteroids. One that's refused is sent no search.
 - Grouping puts each alert that it's given in one group, whose circle holds the alert's surroundings.
 - A service covers an alert only if it gave complete answers for all of the surroundings, in one circle or in tiles, at its epoch or the alert's mark.
 - A covered alert's candidates include each object in those answers that's in its surroundings and fits it. None is there twice, and none is there that doesn't fit.

@@ -121,7 +121,10 @@ pub fn Service.terms(self, info: Info) -> Terms {
 
   epochs: Epochs = match @kind {
     :stars => :fixed(info.epoch else fail Trouble { reason: "its answer to /info has no epoch" })
-    :asteroids => :on_request
+    :asteroids if info.epoch is none => :on_request
+    :asteroids => {
+      fail Trouble { reason: "its answer to /info has an epoch, as only a star catalog's does" }
+    }
   }
 
   extremes = Extremes {
