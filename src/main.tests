@@ -1207,13 +1207,26 @@ test "a bad value for --settle is refused, before any service is asked" {
 
 // ## Alerts around one asteroid
 
-const close_rows: List<Text> = ["a,e1,2027-01-09T03:00:00Z,150,10,0.2,19"]
+const close_rows: List<Text> = [
+  "a,e1,2027-01-09T03:00:00Z,150,10,0.2,19",
+  "a2,e2,2027-01-09T03:00:00Z,150,10,0.2,19",
+  "b,e1,2027-01-09T03:00:00Z,150,10.0003,0.3,19",
+  "tie,e1,2027-01-09T03:00:00Z,150,9.9997,0.2,19",
+  "far,e1,2027-01-09T03:00:00Z,150,9.99969,0.2,19",
+]
 
 fn body_at(id: Str, dec: F64, error: F64) -> Body {
   Body { id, epoch: midnight(), point: Coordinates { ra: 150.0, dec }, error }
 }
 
 fn r1() -> Body { body_at("r1", 10.0, 0.1) }
+
+fn poor_orbit() -> Body { body_at("lost", 10.01, 7.0) }
+
+// The sky that's south of a declination.
+fn south_of(dec: F64, service: Str) -> Hole {
+  Hole { service, center: Coordinates { ra: 0.0, dec: -90.0 }, radius: (90.0 + dec) * 3600.0 }
+}
 
 fn fill_close(stars: [Body], asteroids: [Body], limit: Int = 100) {
   Peers.state_limits(readme_stars, Stated { ..readme_asteroids, max_error: 300.0 })
@@ -1252,6 +1265,42 @@ test "a null epoch in the asteroid service's /info counts as none" {
     fill_close([], [r1()])
     Peers.state_asteroid_epoch("null")
     expect verdicts_in(run_close("a")) == ["a asteroid r1"]
+  })
+}
+
+test "--settle doesn't give an asteroid to an alert when another of its exposure is as near" {
+  with_services(() => {
+    fill_close([], [r1(), poor_orbit()])
+    (rival, separation) = each(("a", 0.0), ("tie", 1.08))
+    ids = each("{rival} b", "b {rival}")
+    ended = run_close(ids, "--settle 10")
+    expect verdicts_in(ended).sorted()
+      == ["{rival} shared_asteroid r1", "b shared_asteroid lost r1"].sorted()
+    expect ended == run_close(ids)
+
+    listed = report_in(ended).ambiguous.flat_map(entry => entry.candidates)
+    expect listed.map(each => each.separation).sorted() == [separation, 1.08, 34.92]
+  })
+}
+
+test "an alert that's further from the asteroid, or in another exposure, stops no settling" {
+  with_services(() => {
+    fill_close([], [r1(), poor_orbit()])
+    expect verdicts_in(run_close("a2 b", "--settle 10")) == ["a2 asteroid r1", "b asteroid r1"]
+    expect passed_over(run_close("b a2", "--settle 10")) == ["lost"]
+    expect verdicts_in(run_close("far b", "--settle 10"))
+      == ["far shared_asteroid r1", "b asteroid r1"]
+  })
+}
+
+test "an alert stays ambiguous when the one that's nearer its asteroid is unchecked" {
+  with_services(() => {
+    fill_close([], [r1(), poor_orbit()])
+    Peers.leave_out(south_of(9.9673, "stars"))
+    ended = run_close("a b", "--settle 10")
+    expect verdicts_in(ended) == ["b shared_asteroid lost r1", "a unchecked"]
+    expect report_in(ended).unchecked[0].stars is not none
+    expect ended == run_close("a b")
   })
 }
 
