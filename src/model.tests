@@ -190,7 +190,14 @@ pub fn settled_verdicts(
       if other.exposure == alert.exposure and nearest[j]?.id == body.id { explained += 1 }
     }
 
-    if explained == 1 { lines[i] = "{alert.id} asteroid {body.id}" }
+    is_as_near_another = night.any(other => {
+      other.id != alert.id
+        and other.exposure == alert.exposure
+        and body.fits(other, sigmas)
+        and printed.thousandths(other, body) <= printed.thousandths(alert, body)
+    })
+
+    if explained == 1 and not is_as_near_another { lines[i] = "{alert.id} asteroid {body.id}" }
   }
 
   lines

@@ -86,13 +86,17 @@ spec fn Known.is_right_for(self, night: [Evidence], i: Int) -> Bool {
     and not is_contested(night, i)
 }
 
-spec fn Known.is_settled_for(self, evidence: Evidence) -> Bool {
+spec fn Known.is_settled_for(self, night: [Evidence], i: Int) -> Bool {
+  require 0 <= i < night.size
+
+  evidence = night[i]
   @alert == evidence.alert.id
     and @exposure == evidence.alert.exposure
     and is_covered(evidence)
     and @passed_over is some(others)
     and not others.is_empty()
     and settling.is_nearest(@object, others, evidence)
+    and not settling.is_as_near_another(@object, night, i)
 }
 
 spec fn Ambiguous.is_right_for(self, night: [Evidence], i: Int) -> Bool {
@@ -183,7 +187,7 @@ pub fn build(
   // Every other entry says what was found for its own alert.
   claim every entry in result.known {
     any i in 0..night.size {
-      entry.is_right_for(night, i) or (settle is not none and entry.is_settled_for(night[i]))
+      entry.is_right_for(night, i) or (settle is not none and entry.is_settled_for(night, i))
     }
   }
 

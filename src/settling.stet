@@ -14,6 +14,20 @@ pub spec fn is_nearest(nearest: Match, passed_over: [Match], evidence: Evidence)
     and every other in passed_over { other.separation > nearest.separation }
 }
 
+// The object is an asteroid that also fits another alert of this one's exposure, at the same or a
+// smaller printed separation.
+pub spec fn is_as_near_another(object: Match, night: [Evidence], i: Int) -> Bool {
+  require 0 <= i < night.size
+
+  object.kind is :asteroid and any j, other in night {
+    j != i
+      and other.alert.exposure == night[i].alert.exposure
+      and any candidate in other.asteroids.candidates {
+        candidate.object.id == object.id and candidate.separation.round_to(3) <= object.separation
+      }
+  }
+}
+
 pub type Outcome =
   | settled(Choice)
   | in_doubt  // it's settled or ambiguous, depending on what was missed for an unchecked alert
@@ -40,6 +54,11 @@ pub fn settle(night: [Evidence], factor: Factor) -> Map<Int, Outcome> {
     if result.get(i) is some(:settled(choice)) and choice.nearest.kind is :asteroid {
       any candidate in evidence.asteroids.candidates { candidate.object.id == choice.nearest.id }
     }
+  }
+
+  // No asteroid is taken from an alert that's as near to it, whether or not that one was covered.
+  claim every i in 0..night.size {
+    if result.get(i) is some(:settled(choice)) { not is_as_near_another(choice.nearest, night, i) }
   }
 
   // No asteroid settles two alerts of one exposure.
