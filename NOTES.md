@@ -1,8 +1,7 @@
 # Notes
 
 ## Open questions
-- **Should `--settle` pick between two alerts of one exposure that would both be settled on one asteroid?** The ticket would list both as known, which rule 3 forbids. So both keep their ambiguous entries, even if one is nearer. An alert that the asteroid only fits, and that wouldn't be settled on it, stops nothing.
-- **Is unchecked the right list when that second alert is unchecked itself?** Whether the first is known or ambiguous then depends on what the failed search missed, so either could break rule 6. It's listed as unchecked, though the ticket has an unsettled alert keep its entry. That only happens if the asteroid is far the nearest, or the only one, of the objects that were found for the unchecked alert.
+None.
 
 ## Rules that must always hold
 1. An alert is called new only when both a star catalog and an asteroid service fully covered its surroundings, and nothing that they know of fits it.
@@ -19,6 +18,7 @@
 12. A settled alert is named for the nearest of the objects that fit it, and its entry shows all of the others.
 13. `--settle` never changes the follow-up list.
 14. Without `--settle`, no alert is settled, and no entry has `passed_over`.
+15. No alert is settled on an asteroid that fits another alert of its exposure as near or nearer.
 
 ## Other rules
 - The program speaks its own protocol, which README.md gives. Gaia, SkyBoT or the like would need an adapter in front.

@@ -39,7 +39,7 @@ Only a settled entry has `passed_over`, which lists the other candidates as the 
 
 **The nearest object isn't always the right one.** An asteroid with a poor orbit can be far from where it's listed, so it may be the true source though another object is nearer. It can also happen to be listed right beside an alert that's something else, even something new. The smaller N is, the more of these are settled wrongly, so look at `passed_over` where it matters.
 
-**One asteroid still never explains two alerts of one exposure.** If two would be settled on it, both stay ambiguous. If one would, and an unchecked alert of that exposure might have been too, the first is unchecked as well, since its verdict depends on what was missed:
+**One asteroid still never explains two alerts of one exposure.** An alert isn't settled on an asteroid that also fits another alert of its exposure at the same or a smaller `separation`, as printed. It keeps the entry that it has without the option, even if that other alert is unchecked. If two would otherwise be settled on one asteroid, both stay ambiguous, even the nearer. If the nearest would, and a further, unchecked alert of that exposure might have been too, the first is unchecked as well, since its verdict depends on what was missed:
 
     "asteroids": "its nearest asteroid may also settle an unchecked alert"
 
@@ -107,7 +107,8 @@ An alert's *surroundings* are the circle in which an object that fits it could b
 - An alert is listed as known only when both services covered it. Unless it's settled, just one object fits, and the entry names that object.
 - An alert is settled only with `--settle`, and when several objects fit. It's named for the one whose printed separation is less than any other's, and `passed_over` has just the others.
 - The known list never names one asteroid for two alerts of the same exposure, with or without `--settle`.
-- If a covered alert's only candidate is an asteroid, it's known exactly when that asteroid wasn't found to fit another alert of its exposure. A settled alert's asteroid may fit another alert there, even a nearer one.
+- If a covered alert's only candidate is an asteroid, it's known exactly when that asteroid wasn't found to fit another alert of its exposure.
+- A settled alert's asteroid wasn't found to fit another alert of its exposure at the same or a smaller printed separation.
 - An ambiguous entry gives a true reason, and an unchecked one says which service left a gap. Both name just the objects that were found for their own alert.
 - `--settle` can also list a covered alert as unchecked, but only if it has several candidates, and another alert of the night wasn't covered.
 

@@ -70,6 +70,8 @@ fn outline(night: [Evidence]) -> Text {
 
 fn near_x() -> Finding { finding([("x", 0.1), ("lost", 50.0)]) }
 
+fn further_x() -> Finding { finding([("x", 0.101), ("lost", 50.0)]) }
+
 test "only a covered alert with several candidates is settled" {
   expect outline([seen(near_x())]) == "x"
   expect outline([seen(finding([]))]) == "-"
@@ -88,18 +90,31 @@ test "a star settles several alerts of one exposure, and is no rival of an aster
   expect outline([on_star, on_star, seen(near_x())]) == "x x x"
 }
 
-test "an alert that wouldn't be settled on the asteroid is no rival" {
-  expect outline([seen(near_x()), seen(finding([("x", 0.1)]))]) == "x -"
-  expect outline([seen(near_x()), seen(finding([("x", 0.1), ("y", 0.2)]))]) == "x -"
+test "an alert that's as near the asteroid stops the settling, whatever else is true of it" {
+  // The last of these is printed as 0.1.
+  fit = ("x", each(0.0, 0.1, 0.1004))
+  asteroids = finding([fit, ("y", 0.2)][..each(1, 2)], is_covered: each(true, false))
+  stars = finding([], is_covered: each(true, false))
+  expect outline([seen(near_x()), seen(asteroids, stars)]).starts_with("- ")
+  expect outline([seen(near_x()), seen(asteroids, stars, "e2")]).starts_with("x ")
+}
+
+test "the nearer of two that would be settled on one asteroid stays ambiguous too" {
+  expect outline([seen(near_x()), seen(further_x())]) == "- -"
+}
+
+test "a further alert that wouldn't be settled on the asteroid is no rival" {
+  expect outline([seen(near_x()), seen(finding([("x", 0.101)]))]) == "x -"
+  expect outline([seen(near_x()), seen(finding([("x", 0.101), ("y", 0.2)]))]) == "x -"
   expect outline([seen(near_x()), seen(finding([("x", 2.0), ("y", 0.1)]))]) == "x y"
 }
 
 test "an unchecked alert leaves another in doubt only if it might be a rival" {
   down = finding([], is_covered: false)
-  expect outline([seen(near_x()), seen(near_x(), down)]) == "? -"
-  expect outline([seen(near_x()), seen(finding([("x", 0.1)], is_covered: false))]) == "? -"
+  expect outline([seen(near_x()), seen(further_x(), down)]) == "? -"
+  expect outline([seen(near_x()), seen(finding([("x", 0.101)], is_covered: false))]) == "? -"
   expect outline([seen(near_x()), seen(near_x(), down, "e2")]) == "x -"
-  expect outline([seen(near_x()), seen(finding([("x", 0.1), ("y", 0.2)]), down)]) == "x -"
+  expect outline([seen(near_x()), seen(finding([("x", 0.101), ("y", 0.2)]), down)]) == "x -"
   expect outline([seen(near_x()), seen(finding([("lost", 50.0)]), down)]) == "x -"
 }
 

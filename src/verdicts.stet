@@ -106,7 +106,7 @@ table by_counts(stars: Int, asteroids: Int) -> Verdict {
 
 pub data AsteroidInExposure { exposure: Text, asteroid: Text }
 
-fn Evidence.key(self, candidate: Candidate) -> AsteroidInExposure {
+pub fn Evidence.key(self, candidate: Candidate) -> AsteroidInExposure {
   AsteroidInExposure { exposure: @alert.exposure, asteroid: candidate.object.id }
 }
 
