@@ -25,11 +25,11 @@ data Hole { service: Text, center: Coordinates, radius: F64 }
 fn Hole.distance_to(self, point: Coordinates) -> F64 { distance(@center, point) - @radius }
 
 // What a service's /info says, in its own units.
-data Stated { max_error: F64, max_rate: F64, max_rate_error: F64 }
+data Stated { max_error: F64, max_rate: F64, max_rate_error: F64, max_radius: F64 = 1.0 }
 
 fn Stated.members(self) -> Text {
   """
-    "max_radius":1,"max_error":{@max_error},"max_rate":{@max_rate},"max_rate_error":{@max_rate_error}
+    "max_radius":{@max_radius},"max_error":{@max_error},"max_rate":{@max_rate},"max_rate_error":{@max_rate_error}
     """
 }
 
@@ -1205,7 +1205,7 @@ test "a bad value for --settle is refused, before any service is asked" {
   })
 }
 
-// ## Alerts around one asteroid
+// ## A wrong address, and close neighbors
 
 const close_rows: List<Text> = [
   "a,e1,2027-01-09T03:00:00Z,150,10,0.2,19",
@@ -1213,6 +1213,9 @@ const close_rows: List<Text> = [
   "b,e1,2027-01-09T03:00:00Z,150,10.0003,0.3,19",
   "tie,e1,2027-01-09T03:00:00Z,150,9.9997,0.2,19",
   "far,e1,2027-01-09T03:00:00Z,150,9.99969,0.2,19",
+  "c,e1,2027-01-09T03:00:00Z,150,9.8,0.2,19",
+  "n,e1,2027-01-09T03:00:00Z,150,-29.96719,0.2,19",
+  "w,e1,2027-01-09T03:00:00Z,150,-29.96164,0.2,19",
 ]
 
 fn body_at(id: Str, dec: F64, error: F64) -> Body {
@@ -1301,6 +1304,29 @@ test "an alert stays ambiguous when the one that's nearer its asteroid is unchec
     expect verdicts_in(ended) == ["b shared_asteroid lost r1", "a unchecked"]
     expect report_in(ended).unchecked[0].stars is not none
     expect ended == run_close("a b")
+  })
+}
+
+test "a far neighbor doesn't cost an alert its verdict at the edge of the asteroids' sky" {
+  with_services(() => {
+    (edge, asteroids, verdict) =
+      each((10.417, 0, "a new"), (10.417, 1, "a asteroid r1"), (10.4169, 0, "a unchecked"))
+    fill_close([], List.filled(asteroids, r1()))
+    Peers.state_limits(readme_stars, Stated { ..Peers.asteroid_limits, max_radius: 0.5 })
+    center = Coordinates { ra: 0.0, dec: 90.0 }
+    Peers.leave_out(Hole { service: "asteroids", center, radius: (90.0 - edge) * 3600.0 })
+    expect verdicts_in(run_close("a")) == [verdict]
+    expect verdicts_in(run_close(each("a c", "c a"))).sorted() == [verdict, "c new"]
+  })
+}
+
+test "a close neighbor whose search overflows doesn't cost an alert its verdict at an edge" {
+  with_services(() => {
+    stars = [-29.9327, -29.9322, -29.9316].map(dec => body_at("s{dec}", dec, 0.02))
+    fill_close(stars, [], limit: 2)
+    Peers.leave_out(south_of(-30.0, "stars"))
+    for id in ["n", "w"] { expect verdicts_in(run_close(id)) == ["{id} new"] }
+    expect verdicts_in(run_close(each("n w", "w n"))) == ["n new", "w new"]
   })
 }
 
