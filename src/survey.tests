@@ -173,6 +173,78 @@ fn coverage_beside(hole: Coordinates, alerts: [Alert], limits: Terms) -> List<Bo
   findings.map(finding => finding.coverage is :full)
 }
 
+// Returns some close alerts that need 25 to 35 arcseconds around them.
+fn cluster(field: Field, edit rng: random.Rng) -> List<Alert> {
+  spread = [0.0, 1.0, 4.0, 10.0][rng.below(4)]
+  List.filled_by(2 + rng.below(4), _ => {
+    point = scattered(edit rng, field.center(), spread)
+    Alert { ..alert_at("a", point), error: between(edit rng, 5.0, 7.0) }
+  })
+}
+
+// Returns the point that's this far beyond the alert's surroundings, at a bearing.
+fn beyond(alert: Alert, bearing: F64, clearance: F64) -> Coordinates {
+  out = 5.0 * alert.error.hypot(extremes.error) + sky.margin + clearance
+  shifted(Coordinates { ra: alert.ra, dec: alert.dec }, out * bearing.sin(), out * bearing.cos())
+}
+
+// What each alert matches, or none if it isn't covered. The service lacks the 1,000 arcseconds
+// around `hole`, and returns at most two objects.
+fn matches_beside(
+  hole: Coordinates,
+  bodies: [Body],
+  alerts: [Alert],
+  max_radius: F64,
+) -> List<List<Text>?> {
+  findings = run(alerts, Terms { ..terms, max_radius }, usual, (circle, epoch) => {
+    if distance(center_of(circle), hole) - 1000.0 < circle.radius { return :past_edge }
+    look_up(bodies, 2, circle, epoch)
+  })
+
+  findings.map(finding => if finding.coverage is :full { ids(finding) } else { none })
+}
+
+test "however narrowly an alert clears an edge, it has the same matches among others as alone" (
+  field: Field,
+  seed: u32,
+) {
+  var rng = random.new(seed)
+  alerts = cluster(field, edit rng)
+  clearance = between(edit rng, -1.0, 1.5).powi(3)
+  hole = beyond(alerts[0], between(edit rng, 0.0, 7.0), 1000.0 + clearance)
+
+  // These are too far apart for a tile of an arcsecond to overflow.
+  bodies = List.filled_by(rng.below(6), i => {
+    point = shifted(field.center(), 15.0 * F64(i - 2), between(edit rng, -40.0, 40.0))
+    Body { id: "x{i}", epoch: midnight(), point }
+  })
+
+  max_radius = each(3600.0, 35.1, 20.0)
+  together = matches_beside(hole, bodies, alerts, max_radius)
+  expect together == alerts.flat_map(alert => matches_beside(hole, bodies, [alert], max_radius))
+  if clearance < -0.0001 { expect together[0] is none }
+  if clearance > 2.0 { expect together[0] is not none }
+}
+
+test "beside a clump that overflows, an alert that's covered alone is covered among others" (
+  field: Field,
+  seed: u32,
+) {
+  var rng = random.new(seed)
+  alerts = cluster(field, edit rng)
+  spot = beyond(alerts[0], between(edit rng, 0.0, 7.0), between(edit rng, -3.0, 2.0))
+  clump = List.filled_by(3, i => {
+    Body { id: "x{i}", epoch: midnight(), point: scattered(edit rng, spot, 0.7) }
+  })
+
+  far_hole = shifted(field.center(), 9000.0, 0.0)
+  together = matches_beside(far_hole, clump, alerts, 3600.0)
+  for i, alert in alerts {
+    alone = matches_beside(far_hole, clump, [alert], 3600.0)[0]
+    if alone is not none { expect together[i] == alone }
+  }
+}
+
 test "an alert is covered only if complete answers took in every point around it" (
   field: Field,
   strictness: Strictness,
