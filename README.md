@@ -126,11 +126,11 @@ Both would hold if every light were single. Which alerts are linked is only test
 - The steps are proved one by one. Some of the handing on is only tested, such as that a broken limit which is noticed is then reported, and that the report is made from what the searches found.
 - They would allow an alert to be left unchecked for no good reason.
 
-So "grouping never changes a match" and "a failing service never changes a verdict" are each partly proved, and only tested as a whole. The first has a known exception: if an alert's surroundings end within about an arcsecond of the edge of a service's sky, a neighbor can leave it unchecked ([REVIEWS.md](REVIEWS.md)).
+So "grouping never changes a match" and "a failing service never changes a verdict" are each partly proved, and only tested as a whole. Beside the edge of a sky, or a clump that overflows the smallest tile, an alert that's covered by itself is covered among neighbors too. Where an answer can only hold a few arcseconds of sky, their tiles may also happen to cover one that its own wouldn't.
 
 **Only tested:** all that the proofs take on trust or leave out, and also the HTTP calls and giving up on a service, which answers count as complete and readable, that each is held to its own service's `/info`, the reason that's given for a broken limit, that the options take effect, the sightings and the order of the ranking, and reading and writing the formats.
 
-The tests compare the program with a model that matches every alert against every object. They do that across right ascension 0 and at both poles, at 2, 5 and 12 standard deviations, and on nights of several marks, with exposures that span them. They also run it against failing services, where each alert has to keep its verdict or become unchecked, and against services with a hole in their sky, where each alert that's clear of it has to keep its verdict, even in a tight cluster across the edge, or at one position with a vaguer alert. Against a service that's seen to break a limit, no alert may keep one.
+The tests compare the program with a model that matches every alert against every object. They do that across right ascension 0 and at both poles, at 2, 5 and 12 standard deviations, and on nights of several marks, with exposures that span them. They also run it against failing services, where each alert has to keep its verdict or become unchecked, and against services with a hole in their sky, where each alert that's clear of it has to keep its verdict, even in a tight cluster across the edge, or at one position with a vaguer alert. In clusters that share tiles, each alert has to match just as it does alone, however narrowly it clears the edge. Against a service that's seen to break a limit, no alert may keep one.
 
 The program has only met stand-in services, against which 300,000 alerts took about 10 seconds and 230 MB, or 40 seconds when all were in one field of 80,000 stars. Poor orbits can make a large night take minutes, if `max_error` is near a degree or many asteroid searches fail.
 

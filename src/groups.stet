@@ -45,12 +45,6 @@ pub fn Group.part(self) -> (Group, Group)? {
   @split() else (Group(copy @targets[..half]), Group(copy @targets[half..]))
 }
 
-// Whether two of the targets are at one position.
-pub fn Group.has_twins(self) -> Bool {
-  centers = @targets.map(target => target.surroundings.center)
-  centers.any(center => centers.count(other => center.separation(other) <= sky.noise) > 1)
-}
-
 // Parts the targets by position, or returns none if they're all at one spot.
 fn Group.split(self) -> (Group, Group)? {
   claim if result is some((near, far)) { is_permutation(near.targets + far.targets, @targets) }

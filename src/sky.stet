@@ -154,6 +154,10 @@ pub fn bisect(circles: [Circle]) -> List<Bool> {
   circles.map(circle => circle.center.vector.component(axis) < middle)
 }
 
+pub fn Circle.is_inside(self, other: Circle) -> Bool {
+  @center.separation(other.center) + @radius <= other.radius
+}
+
 pub fn Circle.overlaps(self, other: Circle) -> Bool {
   @center.separation(other.center) <= @radius + other.radius
 }

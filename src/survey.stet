@@ -9,7 +9,8 @@ import ./matching {
   Candidate, Coverage, Extremes, Finding, KnownObject, Tolerance, fits, has_no_repeats, names,
 }
 import ./searched { Inquiry, Listing, has_every_answer }
-import ./sky { Arcseconds, Circle, Tile }
+import ./sky { Arcseconds, Circle }
+import ./tiling { Tiling, past_edge_reason }
 
 // What a service says of a circle.
 pub type Answer =
@@ -34,14 +35,9 @@ pub data Settings { tolerance: Tolerance, search_radius: Arcseconds, parallel: I
 // enough for an asteroid's track to be straight.
 const epoch_spacing = 10m
 
-// A tile this small isn't divided again, whatever the answer.
-const smallest_tile: Arcseconds = 1.0
-
 // Tiles can't cover half of the sky, and far less than that would take a catalog's worth of
 // searches. Surroundings that are wider than this come from a wrong date or a wrong unit.
 const widest_surroundings: Arcseconds = 10.0 * sky.arcseconds_per_degree
-
-const past_edge_reason = "it answered with status 404, for sky that it doesn't cover"
 
 // The epoch depends on the alert alone. One that depended on its group would let the grouping
 // change where an asteroid is predicted to be.
@@ -59,14 +55,6 @@ pub fn Epochs.nearest(self, time: Moment) -> Moment {
 type Search { alerts: [Alert], tolerance: Tolerance, epoch: Moment, max_radius: Arcseconds }
 
 data Outcome { target: Target, finding: Finding }
-
-fn Outcome.new(target: Target, take coverage: Coverage) -> Outcome {
-  Outcome { target, finding: Finding { coverage, candidates: [] } }
-}
-
-fn Outcome.depends_on(self, circle: Circle) -> Bool {
-  @finding.coverage is :full and @target.surroundings.overlaps(circle)
-}
 
 // What has to be searched for an alert, which depends on no other alert.
 pub spec fn Terms.inquiry(self, alert: Alert, tolerance: Tolerance) -> Inquiry {
@@ -236,190 +224,63 @@ fn Search.cover(
   }
 
   answer = @answer(group.circle, ask)
-  is_own_circle = group.targets.size == 1
-  if answer is :complete(_) | :failed(_) or (answer is :past_edge and is_own_circle) {
-    return group.targets.map(target => @outcome_of(target, answer))
-  }
-
-  // Even between close neighbors, the edge may cut off one and not the other.
-  parts = if answer is :past_edge { group.part() } else { group.halves() }
-  if parts is some((near, far)) { return @cover(near, ask) + @cover(far, ask) }
-
-  var outcomes = group.targets.map(target => Outcome(target, :full))
-  @cover_quarters(Tile.around(group.circle), edit outcomes, ask)
-
-  // Tiles find the edge only to within an arcsecond or two, where an alert's own circle is exact.
-  is_at_edge = outcomes.any(outcome => outcome.finding.coverage == :gap(past_edge_reason))
-  if is_at_edge and group.has_twins() and group.part() is some((near, far)) {
-    return @cover(near, ask) + @cover(far, ask)
-  }
-
-  // A vague alert may have thousands of tiles, so this isn't done after each one.
-  spec tiled = outcomes
-  tidy_all(edit outcomes)
-  prove every heard: List<Listing> {
-    every quarter in Tile.around(group.circle).quarters() {
-      if @has_tiled(quarter, tiled, heard) { @has_tiled(quarter, outcomes, heard) }
+  match answer {
+    :complete(listed) => group.targets.map(target => @outcome_of(target, :full, listed))
+    :failed(reason) => uncovered(group, reason)
+    :past_edge => {
+      // Even between close neighbors, the edge may cut off one and not the other.
+      (near, far) = group.part() else return uncovered(group, past_edge_reason)
+      @cover(near, ask) + @cover(far, ask)
     }
-  } by {
-    all_stay_tiled(self, quarter, tiled, outcomes, heard)
+    :overflow => {
+      (near, far) = group.halves() else return @cover_in_tiles(group, ask)
+      @cover(near, ask) + @cover(far, ask)
+    }
+  }
+}
+
+fn uncovered(group: Group, reason: Str) -> List<Outcome> {
+  group.targets.map(target => {
+    Outcome { target, finding: Finding { coverage: :gap(reason), candidates: [] } }
+  })
+}
+
+fn Search.cover_in_tiles(
+  self,
+  group: Group,
+  ask: fn(Circle, Moment) -> Answer fails Breach,
+) -> List<Outcome> {
+  var tiles = Tiling(group, @epoch)
+  while tiles.next() is some(circle) { tiles.record(@answer(circle, ask)) }
+
+  listed = Chart(tiles.listings.flat_map(listing => listing.objects))
+  var outcomes = List<Outcome>()
+  for i, target in group.targets {
+    match tiles.standings[i] {
+      :covered => outcomes.push(@outcome_of(target, :full, listed))
+      :gap(reason) => outcomes.push(@outcome_of(target, :gap(reason), listed))
+      :apart => outcomes.append(@cover(Group([target]), ask))
+    }
   }
 
   outcomes
 }
 
-fn tidy_all(edit outcomes: List<Outcome>) {
-  claim all_follow(old outcomes, outcomes)
-  claim every i, outcome in outcomes {
-    has_no_repeats(outcome.finding.candidates) and every candidate in outcome.finding.candidates {
-      any had in (old outcomes)[i].finding.candidates { identical(had, candidate) }
-    }
-  }
-
-  for edit outcome in outcomes { outcome.finding.tidy() }
-}
-
-// The outcome for a target whose whole surroundings the answer is about.
-fn Search.outcome_of(self, target: Target, answer: Answer) -> Outcome {
+// Gives the target each of the listed objects that fits it.
+fn Search.outcome_of(self, target: Target, take coverage: Coverage, listed: Chart) -> Outcome {
   proved require target.index < @alerts.size
 
   claim identical(result.target, target) and has_no_repeats(result.finding.candidates)
-  claim if result.finding.coverage is :full {
-    answer is :complete(listed) and @inquiry(target).misses_none(result.finding, listed.objects)
-  }
-
+  claim result.finding.coverage == old coverage
+  claim @inquiry(target).misses_none(result.finding, listed.objects)
   claim every candidate in result.finding.candidates {
-    answer is :complete(listed)
-      and any object in listed.objects { identical(object, candidate.object) }
+    any object in listed.objects { identical(object, candidate.object) }
       and fits(@alerts[target.index], candidate.object, @tolerance)
   }
 
-  var outcome = Outcome(target, :full)
-  @note(edit outcome, answer)
-  outcome.finding.tidy()
-  outcome
-}
-
-fn Search.cover_quarters(
-  self,
-  tile: Tile,
-  edit outcomes: List<Outcome>,
-  ask: fn(Circle, Moment) -> Answer fails Breach,
-) {
-  proved require every outcome in outcomes { outcome.target.index < @alerts.size }
-
-  claim if ask_once failed _ { fails }
-  claim all_follow(old outcomes, outcomes)
-  claim every heard: List<Listing> {
-    if succeeds and has_every_answer(heard) {
-      @adds_only_fits(old outcomes, outcomes, heard)
-        and every quarter in tile.quarters() { @has_tiled(quarter, outcomes, heard) }
-    }
-  }
-
-  quarters = tile.quarters()
-  for done, quarter in quarters {
-    invariant every heard: List<Listing> {
-      if has_every_answer(heard) { @adds_only_fits(old outcomes, outcomes, heard) }
-    }
-
-    // The quarters that are done stay covered, since a search only adds to what was found.
-    invariant every heard: List<Listing> {
-      if has_every_answer(heard) {
-        every i in 0..done { @has_tiled(quarters[i], outcomes, heard) }
-      }
-    }
-
-    spec earlier = outcomes
-    @cover_tile(quarter, edit outcomes, ask)
-    prove every heard: List<Listing> {
-      every i in 0..done {
-        if @has_tiled(quarters[i], earlier, heard) { @has_tiled(quarters[i], outcomes, heard) }
-      }
-    } by {
-      all_stay_tiled(self, quarters[i], earlier, outcomes, heard)
-    }
-  }
-}
-
-// Searches one tile of a crowded group. Each target that reaches into it gets the tile's
-// candidates, or else a gap. Nothing more is asked for a target that has a gap, so a service that
-// always overflows costs a few searches and not one for every smallest tile.
-fn Search.cover_tile(
-  self,
-  tile: Tile,
-  edit outcomes: List<Outcome>,
-  ask: fn(Circle, Moment) -> Answer fails Breach,
-) {
-  proved require every outcome in outcomes { outcome.target.index < @alerts.size }
-
-  claim if ask_once failed _ { fails }
-  claim all_follow(old outcomes, outcomes)
-  claim every heard: List<Listing> {
-    if succeeds and has_every_answer(heard) {
-      @adds_only_fits(old outcomes, outcomes, heard) and @has_tiled(tile, outcomes, heard)
-    }
-  }
-
-  circle = tile.circle()
-  if not outcomes.any(outcome => outcome.depends_on(circle)) { return }
-
-  answer = @answer(circle, ask)
-  if answer is :overflow | :past_edge and circle.radius > smallest_tile {
-    @cover_quarters(tile, edit outcomes, ask)
-    prove every heard: List<Listing> {
-      if has_every_answer(heard) { @has_tiled(tile, outcomes, heard) }
-    } by {
-      tiled_by_quarters(self, tile, outcomes, heard)
-    }
-
-    return
-  }
-
-  for at, edit outcome in outcomes {
-    invariant every heard: List<Listing> {
-      if has_every_answer(heard) { @adds_only_fits(old outcomes, outcomes, heard) }
-    }
-
-    invariant every heard: List<Listing> {
-      if has_every_answer(heard) {
-        every i in 0..at {
-          if outcomes[i].finding.coverage is :full {
-            @inquiry(outcomes[i].target).is_done_with(outcomes[i].finding, tile, heard)
-          }
-        }
-      }
-    }
-
-    if outcome.depends_on(circle) { @note(edit outcome, answer) }
-  }
-}
-
-// Adds an answer's candidates to the outcome, or else a gap.
-fn Search.note(self, edit outcome: Outcome, answer: Answer) {
-  proved require outcome.target.index < @alerts.size
-
-  claim outcome.follows(old outcome)
-  claim if outcome.finding.coverage is :full {
-    answer is :complete(listed)
-      and @inquiry(outcome.target).misses_none(outcome.finding, listed.objects)
-  }
-
-  claim every candidate in outcome.finding.candidates {
-    any had in (old outcome).finding.candidates { identical(had, candidate) }
-      or (answer is :complete(listed)
-        and any object in listed.objects { identical(object, candidate.object) }
-        and fits(@alerts[outcome.target.index], candidate.object, @tolerance))
-  }
-
-  match answer {
-    :complete(listed) => outcome.finding.candidates.append(@candidates(outcome.target, listed))
-    :failed(reason) => outcome.finding.coverage = :gap(reason)
-    :overflow => outcome.finding.coverage = :gap("even the smallest search overflowed")
-    :past_edge => outcome.finding.coverage = :gap(past_edge_reason)
-  }
-}
-
-fn Search.candidates(self, target: Target, listed: Chart) -> List<Candidate> {
-  matching.candidates(@alerts[target.index], listed.inside(target.surroundings), @tolerance)
+  nearby = listed.inside(target.surroundings)
+  candidates = matching.candidates(@alerts[target.index], nearby, @tolerance)
+  var finding = Finding { coverage, candidates }
+  finding.tidy()
+  Outcome { target, finding }
 }

@@ -122,6 +122,21 @@ test "alerts that are all past the edge cost fewer than two searches each" {
   expect Calls.circles().size < 40
 }
 
+test "neighbors that share tiles aren't searched apart when they're well past the edge" {
+  var rng = random.new(1)
+  alerts = List.filled_by(200, _ => {
+    Alert { ..alert_at("a", scattered(edit rng, Field.ordinary.center(), 1000.0)), error: 3600.0 }
+  })
+
+  findings = run(alerts, terms, usual, (circle, epoch) => {
+    Calls.add(circle, epoch)
+    :past_edge
+  })
+
+  expect findings.all(finding => finding.coverage is :gap(_))
+  expect Calls.circles().size < 40
+}
+
 test "however close alerts are, an edge cuts off just those whose surroundings it reaches" (
   field: Field,
   seed: u32,
