@@ -1,0 +1,64 @@
+#!/usr/bin/env python3
+# The built tool's work should depend on the objects that are near its alerts, and not on the worst
+# that /info allows for. Each night here is timed against the same one with narrow limits.
+import json
+import os
+import pathlib
+import random
+import resource
+import subprocess
+import sys
+
+sys.dont_write_bytecode = True
+sys.path.insert(0, str(pathlib.Path(__file__).resolve().parent.parent / "demo"))
+from services import Body, asteroid_service, serving, star_catalog
+
+NOW = "2027-01-09T03:00:00Z"
+ALERTS = 30_000
+rng = random.Random(1)
+
+
+def spot(degrees):
+    return 150 + rng.uniform(-degrees, degrees), rng.uniform(-degrees, degrees)
+
+
+def night_at(time):
+    return "".join("a{},e{},{},{!r},{!r},0.2,19\n".format(i, i % 10, time, *spot(1.5)) for i in range(ALERTS))
+
+
+def run(night, asteroids, **limits):
+    """Returns the report, and the processor time that the tool took."""
+    service = asteroid_service(asteroids, NOW, limit=10_000)
+    service.info.update({"max_error": 300, **limits})
+    with serving(star_catalog([], NOW, limit=10_000), service) as variables:
+        start = resource.getrusage(resource.RUSAGE_CHILDREN).ru_utime
+        ended = subprocess.run(
+            [os.environ["PROGRAM"], "-", "--observatory", "I41"],
+            input="id,exposure,time,ra,dec,error,magnitude\n" + night,
+            env={**os.environ, **variables},
+            stdout=subprocess.PIPE,
+            text=True,
+            check=True,
+        )
+        return ended.stdout, resource.getrusage(resource.RUSAGE_CHILDREN).ru_utime - start
+
+
+def check_time(name, seconds, usual):
+    print(f"{name}: {seconds:.1f} s, against {usual:.1f} s", flush=True)
+    assert seconds < 3 * usual + 1
+
+
+night = night_at(NOW)
+still = [Body(f"x{i}", *spot(7), 0.2) for i in range(50_000)]
+expected, usual = run(night, still)
+report, seconds = run(night, still, max_error=3600)
+assert report == expected
+check_time("a large max_error", seconds, usual)
+
+# Each of these fits every alert.
+lost = [Body(f"lost{i}", *spot(1.5), 3600) for i in range(3)]
+report, seconds = run(night, still + lost, max_error=3600)
+entries = json.loads(report)["ambiguous"]
+assert len(entries) == ALERTS
+assert all({body.id for body in lost} <= {each["id"] for each in entry["candidates"]} for entry in entries)
+check_time("three asteroids that are that uncertain", seconds, usual)
