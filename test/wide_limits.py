@@ -62,3 +62,21 @@ entries = json.loads(report)["ambiguous"]
 assert len(entries) == ALERTS
 assert all({body.id for body in lost} <= {each["id"] for each in entry["candidates"]} for entry in entries)
 check_time("three asteroids that are that uncertain", seconds, usual)
+
+# Away from a mark, the limits on rates widen the surroundings too. These asteroids are of all sorts,
+# and for each limit, one that's far from the alerts really is at it.
+night = night_at("2027-01-09T03:04:00Z")
+mixed = [
+    Body(f"x{i}", *spot(7), 10 ** rng.uniform(-2, 1), rng.gauss(0, 30), rng.gauss(0, 30), 10 ** rng.uniform(-3, 1))
+    for i in range(50_000)
+]
+expected, usual = run(night, mixed)
+for limit, field, figure in [
+    ("max_error", "error", 2500),
+    ("max_rate", "north_rate", 200_000),
+    ("max_rate_error", "rate_error", 40_000),
+]:
+    extreme = Body(**{"id": "extreme", "ra": 154.3, "dec": 4.3, "error": 0.2, field: figure})
+    report, seconds = run(night, mixed + [extreme], **{limit: figure})
+    assert report == expected
+    check_time(f"a large {limit}, among all sorts", seconds, usual)
