@@ -97,7 +97,7 @@ An alert's *surroundings* are the circle in which an object that fits it could b
 - A service's `/info` is accepted exactly when it has an `epoch` for the stars, or none for the asteroids. One that's refused is sent no search.
 - Grouping puts each alert that it's given in one group, whose circle holds the alert's surroundings.
 - A service covers an alert only if it gave complete answers for all of the surroundings, in one circle or in tiles, at its epoch or the alert's mark.
-- A covered alert's candidates include each object in those answers that's in its surroundings and fits it. None is there twice, and none is there that doesn't fit.
+- A covered alert's candidates include each object in those answers that fits it, unless it's listed beyond the surroundings, or beyond those for narrower limits that the object is within. None is there twice, and none is there that doesn't fit.
 - A broken limit is noticed exactly when an answer that was read lists an object beyond one, whatever else is wrong with that answer. Once a search reports one, the service covers no alert, and nothing that it listed is kept.
 - If the asteroid service covered one alert of an exposure and missed another at the same mark, the missed one gains each of the covered one's asteroids that fits it. It gains none that doesn't fit. If their marks differ, the first stays covered only if its asteroids were too far away to reach the missed one.
 
@@ -121,7 +121,7 @@ Those would hold if `--settle` settled nothing, or ignored N. Which alerts it se
 Both would hold if every light were single. Which alerts are linked is only tested, and so are a light's figures and rank, and that the order of the rows doesn't matter. The tests compare the linking with a model that tries every possibility afresh after each light, on crowded and shuffled nights, across right ascension 0 and at both poles.
 
 **Where the proofs stop.**
-- They take the geometry on trust: separations and motion, that whatever fits is listed within the surroundings, that a circle's tiles cover it, and which mark is nearest. So it's only tested that the printed separations, which `--settle` goes by, are right.
+- They take the geometry on trust: separations and motion, that whatever fits is listed within the surroundings for any limits that it's within, that a circle's tiles cover it, and which mark is nearest. So it's only tested that the printed separations, which `--settle` goes by, are right.
 - They start once an answer's rows have been turned into objects, and end at the report's lists. It's only tested that every row becomes an object, with its rates in the right units.
 - The steps are proved one by one. Some of the handing on is only tested, such as that a broken limit which is noticed is then reported, and that the report is made from what the searches found.
 - They would allow an alert to be left unchecked for no good reason.

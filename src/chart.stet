@@ -1,4 +1,4 @@
-// The objects of one answer, arranged so that each alert only has to look at a few of them.
+// Some listed objects, arranged so that each alert only has to look at a few of them.
 import ./matching { KnownObject }
 import ./sky { Circle }
 

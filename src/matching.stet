@@ -18,6 +18,8 @@ pub data KnownObject {
   rate_error: ArcsecondsPerSecond,
 }
 
+pub fn KnownObject.speed(self) -> ArcsecondsPerSecond { @east_rate.hypot(@north_rate) }
+
 fn KnownObject.place_at(self, time: Moment) -> Place {
   elapsed = (time - @epoch).float_seconds()
   @plane.place(@east_rate * elapsed, @north_rate * elapsed)
@@ -82,9 +84,36 @@ pub fn surroundings(
   extremes: Extremes,
   tolerance: Tolerance,
 ) -> Circle {
+  Circle { center: alert.place(), radius: reach(alert, epoch, extremes, tolerance) }
+}
+
+// How far from the alert an object that fits it can be listed, if it's within the extremes.
+pub fn reach(alert: Alert, epoch: Moment, extremes: Extremes, tolerance: Tolerance) -> Arcseconds {
   travel = extremes.rate * (alert.time - epoch).float_seconds().abs()
   doubt = tolerance * combined_error(alert, epoch, extremes.error, extremes.rate_error)
-  Circle { center: alert.place(), radius: travel + doubt + extremes.rounding + sky.margin }
+  travel + doubt + extremes.rounding + sky.margin
+}
+
+pub spec fn KnownObject.is_within(self, extremes: Extremes) -> Bool {
+  not (@error > extremes.error or @speed() > extremes.rate or @rate_error > extremes.rate_error)
+    and extremes.rounding >= 0.0
+}
+
+// The object is within some narrower extremes than its service's, and is listed beyond their reach.
+// So it can't fit the alert, for the same reason as one that's outside the surroundings.
+pub spec fn is_out_of_reach(
+  object: KnownObject,
+  alert: Alert,
+  epoch: Moment,
+  surroundings: Circle,
+  tolerance: Tolerance,
+) -> Bool {
+  any extremes: Extremes {
+    radius = reach(alert, epoch, extremes, tolerance)
+    object.is_within(extremes)
+      and radius < surroundings.radius
+      and not Circle { ..surroundings, radius }.has(object.plane.center())
+  }
 }
 
 // Whether a service's answers settle all that it knows about an alert, and if not, why.

@@ -1,7 +1,7 @@
 // What it means for a service to have been searched for an alert. These are the terms of the claims
 // in survey.stet.
 import ./alerts { Alert }
-import ./matching { Finding, KnownObject, Tolerance, fits, has_no_repeats, names }
+import ./matching { Finding, KnownObject, Tolerance, fits, has_no_repeats, is_out_of_reach, names }
 import ./sky { Circle, Tile }
 import ./survey
 
@@ -12,7 +12,7 @@ pub data Listing { circle: Circle, epoch: Moment, objects: List<KnownObject> }
 // about the one that has nothing else, so it can only rest on answers that were really given.
 pub spec fn has_every_answer(heard: [Listing]) -> Bool {
   every survey.ask_once(circle, epoch, _) returned answer {
-    if answer is :complete(listed) { was_heard(heard, circle, epoch, listed.objects) }
+    if answer is :complete(objects) { was_heard(heard, circle, epoch, objects) }
   }
 }
 
@@ -32,11 +32,12 @@ pub spec fn was_heard(
 // One alert, and where and when the objects that may fit it are listed.
 pub spec data Inquiry { alert: Alert, tolerance: Tolerance, epoch: Moment, surroundings: Circle }
 
-// The finding has each of these objects that's in the surroundings and fits.
+// The finding has each of these objects that's in the surroundings, within its own reach, and fits.
 pub spec fn Inquiry.misses_none(self, finding: Finding, objects: [KnownObject]) -> Bool {
   every object in objects {
     if @surroundings.has(object.plane.center()) and fits(@alert, object, @tolerance) {
       names(finding.candidates, object.id)
+        or is_out_of_reach(object, @alert, @epoch, @surroundings, @tolerance)
     }
   }
 }

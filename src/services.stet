@@ -2,7 +2,6 @@
 import json { Json }
 import web
 import ./alerts { Declination, Name, RightAscension }
-import ./chart { Chart }
 import ./matching { Extremes, KnownObject }
 import ./sky { Arcseconds, Circle, Plane }
 import ./survey { Answer, Breach, Epochs, Terms }
@@ -172,11 +171,11 @@ fn Service.try_search(self, info: Info, circle: Circle, epoch: Moment) -> Answer
     fail Trouble { reason: "it gave positions for {page.epoch}, and not for {epoch}" }
   }
 
-  :complete(Chart(page.objects.map(row => {
+  :complete(page.objects.map(row => {
     object = row.object(@kind, epoch)
     check_position(object, circle)
     object
-  })))
+  }))
 }
 
 fn Row.object(self, kind: Kind, epoch: Moment) -> KnownObject {

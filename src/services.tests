@@ -52,7 +52,7 @@ test "a search names the observatory, and never a right ascension of 360" {
   var http = web.FakeHttp { replies: [web.reply(200, page(""))] }
   with Http = edit http {
     circle = Circle { center: Place.at(359.999_999_999_9, -20.0), radius: 36.0 }
-    expect asteroids().search(info, circle, midnight()) == :complete(Chart([]))
+    expect asteroids().search(info, circle, midnight()) == :complete([])
   }
 
   expect http.sent[0].url
@@ -61,7 +61,7 @@ test "a search names the observatory, and never a right ascension of 360" {
 
 test "a whole answer gives its objects, after a retry if need be" {
   :complete(listed) = answer_to([web.reply(503), web.reply(200, page(row))]) else panic("an answer")
-  [object] = listed.objects else panic("one object")
+  [object] = listed else panic("one object")
   expect object.id == "x" and object.east_rate == 0.06 and object.north_rate == -0.08
 }
 
@@ -156,7 +156,7 @@ test "an object may be an arcsecond outside the circle, and no more" {
   // The stray object isn't the first, so every row has to be looked at.
   answer = answer_to([web.reply(200, page("{row},{moved}"))])
   if is_trusted {
-    expect answer is :complete(listed) and listed.objects.size == 2
+    expect answer is :complete(listed) and listed.size == 2
   } else {
     expect answer == :failed("x is outside the circle that was asked for")
   }

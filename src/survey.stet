@@ -3,20 +3,20 @@ part survey_proofs
 
 import tasks
 import ./alerts { Alert }
-import ./chart { Chart }
 import ./groups { Group, Target, is_among }
 import ./matching {
   Candidate, Coverage, Extremes, Finding, KnownObject, Tolerance, fits, has_no_repeats, names,
 }
 import ./searched { Inquiry, Listing, has_every_answer }
 import ./sky { Arcseconds, Circle }
+import ./tiers { Tiers }
 import ./tiling { Tiling, past_edge_reason }
 
 // What a service says of a circle.
 pub type Answer =
-  | complete(Chart)  // every object in it
-  | overflow         // it's too wide or too crowded for one answer
-  | past_edge        // some of it is in a part of the sky that the service doesn't cover
+  | complete(List<KnownObject>)  // every object in it
+  | overflow  // it's too wide or too crowded for one answer
+  | past_edge  // some of it is in a part of the sky that the service doesn't cover
   | failed(Text)
 
 // A service listed an object that's beyond its own extremes. Every alert's surroundings were sized
@@ -225,7 +225,10 @@ fn Search.cover(
 
   answer = @answer(group.circle, ask)
   match answer {
-    :complete(listed) => group.targets.map(target => @outcome_of(target, :full, listed))
+    :complete(objects) => {
+      listed = @arrange(objects, group)
+      group.targets.map(target => @outcome_of(target, :full, listed))
+    }
     :failed(reason) => uncovered(group, reason)
     :past_edge => {
       // Even between close neighbors, the edge may cut off one and not the other.
@@ -253,7 +256,7 @@ fn Search.cover_in_tiles(
   var tiles = Tiling(group, @epoch)
   while tiles.next() is some(circle) { tiles.record(@answer(circle, ask)) }
 
-  listed = Chart(tiles.listings.flat_map(listing => listing.objects))
+  listed = @arrange(tiles.listings.flat_map(listing => listing.objects), group)
   var outcomes = List<Outcome>()
   for i, target in group.targets {
     match tiles.standings[i] {
@@ -266,21 +269,34 @@ fn Search.cover_in_tiles(
   outcomes
 }
 
+fn Search.arrange(self, objects: [KnownObject], group: Group) -> Tiers {
+  var span = 0s
+  for target in group.targets {
+    span = max(span, (@alerts[target.index].time - @epoch).abs())
+  }
+
+  Tiers(objects, span)
+}
+
 // Gives the target each of the listed objects that fits it.
-fn Search.outcome_of(self, target: Target, take coverage: Coverage, listed: Chart) -> Outcome {
+fn Search.outcome_of(self, target: Target, take coverage: Coverage, listed: Tiers) -> Outcome {
   proved require target.index < @alerts.size
 
   claim identical(result.target, target) and has_no_repeats(result.finding.candidates)
   claim result.finding.coverage == old coverage
-  claim @inquiry(target).misses_none(result.finding, listed.objects)
-  claim every candidate in result.finding.candidates {
-    any object in listed.objects { identical(object, candidate.object) }
-      and fits(@alerts[target.index], candidate.object, @tolerance)
+  claim every objects: List<KnownObject> {
+    if every object in objects { listed.has(object) } {
+      @inquiry(target).misses_none(result.finding, objects)
+    }
   }
 
-  nearby = listed.inside(target.surroundings)
-  candidates = matching.candidates(@alerts[target.index], nearby, @tolerance)
-  var finding = Finding { coverage, candidates }
+  claim every candidate in result.finding.candidates {
+    listed.has(candidate.object) and fits(@alerts[target.index], candidate.object, @tolerance)
+  }
+
+  alert = @alerts[target.index]
+  nearby = listed.near(alert, @epoch, target.surroundings, @tolerance)
+  var finding = Finding { coverage, candidates: matching.candidates(alert, nearby, @tolerance) }
   finding.tidy()
   Outcome { target, finding }
 }

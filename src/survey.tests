@@ -38,7 +38,7 @@ fn look_up(bodies: [Body], limit: Int, circle: Circle, epoch: Moment) -> Answer 
     .map(body => body.listed_at(epoch))
     .filter(body => distance(body.point, center) <= circle.radius)
   if inside.size > limit { return :overflow }
-  :complete(Chart(inside.map(body => KnownObject {
+  :complete(inside.map(body => KnownObject {
     id: body.id,
     epoch: body.epoch,
     plane: Plane.at(body.point.ra, body.point.dec),
@@ -46,7 +46,7 @@ fn look_up(bodies: [Body], limit: Int, circle: Circle, epoch: Moment) -> Answer 
     east_rate: body.east_rate,
     north_rate: body.north_rate,
     rate_error: body.rate_error,
-  })))
+  }))
 }
 
 fn ids(finding: Finding) -> List<Text> { finding.candidates.map(each => each.object.id).sorted() }
@@ -95,7 +95,7 @@ test "an epoch is the nearest ten minutes" {
 test "a search that fails leaves a gap for its own alerts only" {
   alerts = [alert_at("a", Field.ordinary.center()), alert_at("b", Field.north_pole.center())]
   findings = run(alerts, terms, usual, (circle, _) => {
-    if circle.center.dec() > 80.0 { :failed("it's down") } else { :complete(Chart([])) }
+    if circle.center.dec() > 80.0 { :failed("it's down") } else { :complete([]) }
   })
 
   expect findings.map(finding => finding.coverage) == [:full, :gap("it's down")]
@@ -182,7 +182,7 @@ test "alerts at one position beside an edge are each covered just as they would 
 fn coverage_beside(hole: Coordinates, alerts: [Alert], limits: Terms) -> List<Bool> {
   findings = run(alerts, limits, usual, (circle, _) => {
     is_past_edge = distance(center_of(circle), hole) - 1000.0 < circle.radius
-    if is_past_edge { :past_edge } else { :complete(Chart([])) }
+    if is_past_edge { :past_edge } else { :complete([]) }
   })
 
   findings.map(finding => finding.coverage is :full)

@@ -70,7 +70,7 @@ pub fn Tiling.record(edit self, take answer: Answer) {
   circle = piece.tile.circle()
   is_shared = @group.targets.size > 1
   match take answer {
-    :complete(listed) => @listings.push(Listing { circle, epoch: @epoch, objects: listed.objects })
+    :complete(objects) => @listings.push(Listing { circle, epoch: @epoch, objects })
     :failed(reason) => @give_up(piece, :gap(reason))
     :overflow if circle.radius > smallest_tile => @pending.append(@divide(piece))
     :overflow if is_shared => @give_up(piece, :apart)
