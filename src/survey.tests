@@ -1,4 +1,5 @@
 import random
+import sim
 import ./helpers {
   Coordinates, Field, alert_at, between, distance, midnight, moment, scattered, shifted,
 }
@@ -24,7 +25,20 @@ fn CallLog.circles_at(self, epoch: Moment) -> List<Circle> {
   @asked.filter_map(((circle, at)) => if at == epoch { circle } else { none })
 }
 
-with Calls = CallLog {}, Answered = CallLog {}
+shared port Load = UnderWay { start, finish, most }
+
+type UnderWay { now: Int = 0, peak: Int = 0 }
+
+fn UnderWay.start(edit self) {
+  @now += 1
+  @peak = max(@peak, @now)
+}
+
+fn UnderWay.finish(edit self) { @now -= 1 }
+
+fn UnderWay.most(self) -> Int { @peak }
+
+with Calls = CallLog {}, Answered = CallLog {}, Load = UnderWay {}
 
 fn center_of(circle: Circle) -> Coordinates {
   Coordinates { ra: circle.center.ra(), dec: circle.center.dec() }
@@ -336,4 +350,68 @@ test "an alert is searched for as long as a match can't be over 10 degrees away"
   alert = Alert { ..alert_at("a", each(Field.all).center()), error }
   findings = run([alert], terms, usual, (circle, epoch) => look_up([], 10, circle, epoch))
   expect (findings[0].coverage is :full) == is_covered
+}
+
+// Why the searches of one field are divided.
+table Division  | spread: F64 | error: F64 | widest: F64 | has_edge: Bool {
+  halves        | 600.0       | 0.3        | 30.0        | false
+  tiles         | 10.0        | 100.0      | 70.0        | false
+  both          | 400.0       | 40.0       | 100.0       | false
+  across_edge   | 600.0       | 0.3        | 3600.0      | true
+  tiles_at_edge | 400.0       | 40.0       | 100.0       | true
+}
+
+data Timed { findings: List<Finding>, searches: Int, most_at_once: Int, seconds: Int }
+
+// The service takes a second over each search, and overflows above the division's widest.
+fn timed(
+  alerts: [Alert],
+  bodies: [Body],
+  division: Division,
+  hole: Coordinates,
+  parallel: Int,
+) -> Timed {
+  start = Clock.now()
+  with Calls = CallLog {}, Load = UnderWay {} {
+    findings = run(alerts, terms, Settings { ..usual, parallel }, (circle, epoch) => {
+      Load.start()
+      _ = tasks.sleep(1s)
+      Load.finish()
+      answer = look_up(bodies, bodies.size, circle, epoch)
+      if division.has_edge and distance(center_of(circle), hole) - 9000.0 < circle.radius {
+        return :past_edge
+      }
+
+      if circle.radius > division.widest { :overflow } else { answer }
+    })
+
+    seconds = (Clock.now() - start).seconds()
+    Timed { findings, searches: Calls.circles().size, most_at_once: Load.most(), seconds }
+  }
+}
+
+test "however searches are divided, they're sent as many at once as is allowed, to the same end" (
+  field: Field,
+  division: Division,
+  seed: u32,
+) {
+  sim.set_max_delay(0ms)
+  var rng = random.new(seed)
+  bodies = random_asteroids(edit rng, 5, field.center())
+  centers = List.filled_by(1 + rng.below(2), i => shifted(field.center(), 5000.0 * F64(i), 0.0))
+  alerts = centers.flat_map(center => List.filled_by(100, _ => {
+    Alert { ..alert_at("a", scattered(edit rng, center, division.spread)), error: division.error }
+  }))
+
+  hole = shifted(field.center(), 0.0, -9000.0)
+  in_turn = timed(alerts, bodies, division, hole, 1)
+  expect in_turn.most_at_once == 1 and in_turn.searches > 80
+
+  parallel = [3, 8, 32][rng.below(3)]
+  at_once = timed(alerts, bodies, division, hole, parallel)
+  expect at_once.findings == in_turn.findings and at_once.searches == in_turn.searches
+  expect at_once.most_at_once <= parallel
+
+  // Each division has to wait for the answer that called for it.
+  expect at_once.seconds <= in_turn.searches / parallel + 50
 }
