@@ -5,7 +5,7 @@ None.
 
 ## Rules that must always hold
 1. An alert is called new only when both a star catalog and an asteroid service fully covered its surroundings, and nothing that they know of fits it.
-2. Grouping searches never changes a match, even where right ascension wraps around, at a pole, or beside the edge of a service's sky. It can only decide whether a service is seen to break its limits.
+2. Grouping searches, or sending them at once, never changes a match, even where right ascension wraps around, at a pole, or beside the edge of a service's sky. It can only decide whether a service is seen to break its limits.
 3. One asteroid never explains two alerts in the same exposure.
 4. A known object is judged where it was at the alert's instant, with its uncertainty and the alert's both counted.
 5. No alert is lost: each is in the report exactly once, by itself or in a light.
@@ -19,6 +19,7 @@ None.
 13. `--settle` never changes the follow-up list.
 14. Without `--settle`, no alert is settled, and no entry has `passed_over`.
 15. No alert is settled on an asteroid that fits another alert of its exposure as near or nearer.
+16. No service ever has more than `--parallel` searches at once.
 
 ## Other rules
 - The program speaks its own protocol, which README.md gives. Gaia, SkyBoT or the like would need an adapter in front.
@@ -35,6 +36,7 @@ None.
 - A row with a missing or impossible field makes its whole answer unreadable. That costs only the alerts that share its search, even if another of its rows is beyond a limit. An answer for the wrong epoch, or with an object outside the circle, can be read.
 - A speed that's over `max_rate` by less than a billionth counts as at the limit, since it's worked out from two rates.
 - Once a service has broken a limit, its other searches are canceled. The reason gives the first object that was seen to, and replaces any other reason for that service.
+- A group's tiles are sent in batches, which start at one and grow with each complete answer. If one tile leaves a gap, the rest of its batch is still searched.
 - An answer of over 16 MB counts as an overflow.
 - A call has 30 seconds, and is tried up to three times. A service that's unavailable for ten calls in a row is asked nothing more in that run.
 - A 500 never makes the program give up on a service, since a late report is better than losing the sky that does answer.

@@ -1369,7 +1369,12 @@ test "a slow answer doesn't revive a service that the other searches gave up on 
 
 test "--parallel sets how many searches a service is sent at once" {
   with_services(() => {
-    (options, seconds) = each(("", 100), ("--parallel 1", 400), ("--parallel 20", 20))
+    (options, seconds) = each(
+      ("", 100),
+      ("--parallel 1", 400),
+      ("--parallel 20", 20),
+      ("--parallel {Int.max_value()}", 10),
+    )
     Peers.delay_asteroids(10s)
     scenarios.write_file("night.csv", as_csv(scattered_night()))
     start = Clock.now()

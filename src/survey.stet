@@ -1,6 +1,7 @@
 // Finds what one service knows about each alert, in as few searches as it allows.
 part survey_proofs
 
+import semaphore { Semaphore }
 import tasks
 import ./alerts { Alert }
 import ./groups { Group, Target, is_among }
@@ -52,9 +53,16 @@ pub fn Epochs.nearest(self, time: Moment) -> Moment {
 }
 
 // What stays the same from one search to the next.
-type Search { alerts: [Alert], tolerance: Tolerance, epoch: Moment, max_radius: Arcseconds }
+type Search { alerts: [Alert], settings: Settings, epoch: Moment, max_radius: Arcseconds }
 
 data Outcome { target: Target, finding: Finding }
+
+// What came of searching for a group. Each of its targets has an outcome, or is in one of the
+// smaller groups that are still to be searched for.
+data Progress { outcomes: List<Outcome> = [], parts: List<Group> = [] }
+
+// A search holds one of these while it's under way, whichever group or tile it's for.
+shared port Permits = Semaphore
 
 // What has to be searched for an alert, which depends on no other alert.
 pub spec fn Terms.inquiry(self, alert: Alert, tolerance: Tolerance) -> Inquiry {
@@ -106,45 +114,21 @@ pub fn run(
     }
   }
 
-  plan = plan_searches(targets_by_epoch, min(settings.search_radius, terms.max_radius))
-  prove every job in plan {
-    every target in job.1.targets { is_aimed(target, job.0, alerts, terms, settings.tolerance) }
-  }
+  // Each round searches for all of the groups that the last one left, so the parts of one crowded
+  // field share the work as separate fields do.
+  var plan = plan_searches(targets_by_epoch, min(settings.search_radius, terms.max_radius))
+  with Permits = Semaphore.new(min(settings.parallel, Size.largest())) {
+    while not plan.is_empty() {
+      round = replace(edit plan, [])
+      made = tasks.map(round, max_tasks: settings.parallel, ((epoch, group)) => {
+        Search { alerts, settings, epoch, max_radius: terms.max_radius }.cover(group, ask)
+      })
 
-  outcomes = tasks.map(plan, max_tasks: settings.parallel, ((epoch, group)) => {
-    search = Search { alerts, tolerance: settings.tolerance, epoch, max_radius: terms.max_radius }
-    search.cover(group, ask)
-  })
-
-  prove every i, of_group in outcomes {
-    every outcome in of_group {
-      is_aimed(outcome.target, plan[i].0, alerts, terms, settings.tolerance)
-    }
-  }
-
-  prove every heard: List<Listing> {
-    if has_every_answer(heard) {
-      every of_group in outcomes {
-        every outcome in of_group {
-          terms.inquiry(alerts[outcome.target.index], settings.tolerance)
-            .is_answered_by(outcome.finding, heard)
-        }
+      for i, progress in take made {
+        hand_back(progress.outcomes, edit findings)
+        for part in progress.parts { plan.push((round[i].0, part)) }
       }
     }
-  }
-
-  for of_group in take outcomes {
-    invariant every heard: List<Listing> {
-      if has_every_answer(heard) {
-        every i, slot in findings {
-          if slot is some(finding) {
-            terms.inquiry(alerts[i], settings.tolerance).is_answered_by(finding, heard)
-          }
-        }
-      }
-    }
-
-    hand_back(of_group, edit findings)
   }
 
   findings.map(finding => finding else panic("every alert that can be searched for is in a group"))
@@ -191,82 +175,74 @@ fn ask_once(
 }
 
 fn Search.answer(self, circle: Circle, ask: fn(Circle, Moment) -> Answer fails Breach) -> Answer {
-  if circle.radius > @max_radius { :overflow } else { ask_once(circle, @epoch, ask) }
+  if circle.radius > @max_radius { return :overflow }
+
+  semaphore.with_permit(Permits, () => ask_once(circle, @epoch, ask)) catch tasks.CancelReason(_) {
+    :failed("it wasn't asked, as the search was canceled")
+  }
 }
 
-// Returns an outcome for each of the group's targets.
 fn Search.cover(
   self,
   group: Group,
-  ask: fn(Circle, Moment) -> Answer fails Breach,
-) -> List<Outcome> {
+  ask: concurrent fn(Circle, Moment) -> Answer fails Breach,
+) -> Progress {
   proved require every target in group.targets { target.index < @alerts.size }
 
   claim if ask_once failed _ { fails }
-  claim if succeeds {
-    is_permutation(result.map(outcome => outcome.target), group.targets)
-  }
-
-  claim if succeeds {
-    every outcome in result { is_among(outcome.target, group.targets) }
-  }
-
-  claim if succeeds {
-    every outcome in result { outcome.target.index < @alerts.size }
-  }
-
+  claim if succeeds { result.accounts_for(group) }
   claim every heard: List<Listing> {
-    if succeeds and has_every_answer(heard) {
-      every outcome in result {
-        @inquiry(outcome.target).is_answered_by(outcome.finding, heard)
-      }
-    }
+    if succeeds and has_every_answer(heard) { @are_answered(result.outcomes, heard) }
   }
 
-  answer = @answer(group.circle, ask)
-  match answer {
+  match @answer(group.circle, ask) {
     :complete(objects) => {
       listed = @arrange(objects, group)
-      group.targets.map(target => @outcome_of(target, :full, listed))
+      Progress { outcomes: group.targets.map(target => @outcome_of(target, :full, listed)) }
     }
     :failed(reason) => uncovered(group, reason)
     :past_edge => {
       // Even between close neighbors, the edge may cut off one and not the other.
       (near, far) = group.part() else return uncovered(group, past_edge_reason)
-      @cover(near, ask) + @cover(far, ask)
+      Progress { parts: [near, far] }
     }
     :overflow => {
       (near, far) = group.halves() else return @cover_in_tiles(group, ask)
-      @cover(near, ask) + @cover(far, ask)
+      Progress { parts: [near, far] }
     }
   }
 }
 
-fn uncovered(group: Group, reason: Str) -> List<Outcome> {
-  group.targets.map(target => {
-    Outcome { target, finding: Finding { coverage: :gap(reason), candidates: [] } }
-  })
+fn uncovered(group: Group, reason: Str) -> Progress {
+  finding = Finding { coverage: :gap(reason), candidates: [] }
+  Progress { outcomes: group.targets.map(target => Outcome { target, finding }) }
 }
 
 fn Search.cover_in_tiles(
   self,
   group: Group,
-  ask: fn(Circle, Moment) -> Answer fails Breach,
-) -> List<Outcome> {
+  ask: concurrent fn(Circle, Moment) -> Answer fails Breach,
+) -> Progress {
+  proved require every target in group.targets { target.index < @alerts.size }
+
   var tiles = Tiling(group, @epoch)
-  while tiles.next() is some(circle) { tiles.record(@answer(circle, ask)) }
+  loop {
+    batch = tiles.next_batch()
+    if batch.is_empty() { break }
+    tiles.record(tasks.map(batch, max_tasks: @settings.parallel, circle => @answer(circle, ask)))
+  }
 
   listed = @arrange(tiles.listings.flat_map(listing => listing.objects), group)
-  var outcomes = List<Outcome>()
+  var progress = Progress {}
   for i, target in group.targets {
     match tiles.standings[i] {
-      :covered => outcomes.push(@outcome_of(target, :full, listed))
-      :gap(reason) => outcomes.push(@outcome_of(target, :gap(reason), listed))
-      :apart => outcomes.append(@cover(Group([target]), ask))
+      :covered => progress.outcomes.push(@outcome_of(target, :full, listed))
+      :gap(reason) => progress.outcomes.push(@outcome_of(target, :gap(reason), listed))
+      :apart => progress.parts.push(Group([target]))
     }
   }
 
-  outcomes
+  progress
 }
 
 fn Search.arrange(self, objects: [KnownObject], group: Group) -> Tiers {
@@ -291,12 +267,17 @@ fn Search.outcome_of(self, target: Target, take coverage: Coverage, listed: Tier
   }
 
   claim every candidate in result.finding.candidates {
-    listed.has(candidate.object) and fits(@alerts[target.index], candidate.object, @tolerance)
+    listed.has(candidate.object)
+      and fits(@alerts[target.index], candidate.object, @settings.tolerance)
   }
 
   alert = @alerts[target.index]
-  nearby = listed.near(alert, @epoch, target.surroundings, @tolerance)
-  var finding = Finding { coverage, candidates: matching.candidates(alert, nearby, @tolerance) }
+  nearby = listed.near(alert, @epoch, target.surroundings, @settings.tolerance)
+  var finding = Finding {
+    coverage,
+    candidates: matching.candidates(alert, nearby, @settings.tolerance),
+  }
+
   finding.tidy()
   Outcome { target, finding }
 }

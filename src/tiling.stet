@@ -27,8 +27,11 @@ pub type Tiling {
   epoch: Moment,
   pub readonly standings: List<Standing>,  // in the order of the group's targets
   pub readonly listings: List<Listing> = [],
+  asked: List<Piece> = [],
   pending: List<Piece> = [],  // the last is next
   put_off: List<Piece> = [],  // these wait until none is pending
+  // One bad answer can make the rest of a batch needless, so batches grow only with good ones.
+  batch_size: Int = 1,
 }
 
 pub fn Tiling.new(group: Group, epoch: Moment) -> Tiling {
@@ -52,38 +55,47 @@ fn Tiling.depends_on(self, i: Size, circle: Circle) -> Bool {
   @standings[i] is :covered and @group.targets[i].surroundings.overlaps(circle)
 }
 
-// Returns the circle to search next, or none when there's no more to ask.
-pub fn Tiling.next(edit self) -> Circle? {
-  loop {
-    if @pending.is_empty() { swap(edit @pending, edit @put_off) }
+// Returns the circles to search next, which may be searched at once. There are none at the end.
+// They don't depend on `--parallel`, so neither does the report.
+pub fn Tiling.next_batch(edit self) -> List<Circle> {
+  while @asked.size < @batch_size {
+    if @asked.is_empty() and @pending.is_empty() { swap(edit @pending, edit @put_off) }
 
-    piece = try @pending.last()
+    piece = @pending.pop() else break
     circle = piece.tile.circle()
-    if piece.nearby.any(i => @depends_on(i, circle)) { return circle }
-    _ = @pending.pop()
+    if piece.nearby.any(i => @depends_on(i, circle)) { @asked.push(piece) }
   }
+
+  @asked.map(piece => piece.tile.circle())
 }
 
-// Takes the answer for the circle that `next` gave.
-pub fn Tiling.record(edit self, take answer: Answer) {
-  piece = @pending.pop() else panic("a circle was asked for")
+// Takes an answer for each circle of the batch, in the same order.
+pub fn Tiling.record(edit self, take answers: List<Answer>) {
+  require answers.size == @asked.size
+
+  while answers.pop() is some(answer) { @record_last(answer) }
+}
+
+fn Tiling.record_last(edit self, take answer: Answer) {
+  piece = @asked.pop() else panic("there's a piece for each answer")
   circle = piece.tile.circle()
   is_shared = @group.targets.size > 1
   match take answer {
-    :complete(objects) => @listings.push(Listing { circle, epoch: @epoch, objects })
+    :complete(objects) => {
+      @listings.push(Listing { circle, epoch: @epoch, objects })
+      @batch_size += 1
+    }
     :failed(reason) => @give_up(piece, :gap(reason))
     :overflow if circle.radius > smallest_tile => @pending.append(@divide(piece))
     :overflow if is_shared => @give_up(piece, :apart)
     :overflow => @give_up(piece, :gap("even the smallest search overflowed"))
-    :past_edge if is_shared => @record_shared_edge(piece)
-    :past_edge if circle.radius > smallest_tile => @pending.append(@divide(piece))
-    :past_edge => @give_up(piece, :gap(past_edge_reason))
+    :past_edge => @record_edge(piece, is_shared)
   }
 }
 
 // Surroundings that hold a refused circle cross the edge, however they're searched. Its quarters
-// are put off so that the largest such circles are found first, and few targets are left to part.
-fn Tiling.record_shared_edge(edit self, piece: Piece) {
+// are put off so that the largest such circles are found first, which saves following the edge.
+fn Tiling.record_edge(edit self, piece: Piece, is_shared: Bool) {
   circle = piece.tile.circle()
   for i in piece.nearby {
     if @standings[i] is not :gap(_) and circle.is_inside(@group.targets[i].surroundings) {
@@ -91,10 +103,11 @@ fn Tiling.record_shared_edge(edit self, piece: Piece) {
     }
   }
 
-  if circle.radius > smallest_shared_at_edge {
+  smallest = if is_shared { smallest_shared_at_edge } else { smallest_tile }
+  if circle.radius > smallest {
     @put_off.append(@divide(piece))
   } else {
-    @give_up(piece, :apart)
+    @give_up(piece, if is_shared { :apart } else { :gap(past_edge_reason) })
   }
 }
 
