@@ -79,47 +79,6 @@ pub spec fn Inquiry.is_tiled(self, finding: Finding, tile: Tile, heard: [Listing
   }
 }
 
-// A tile that's done with needs no smaller ones.
-proof fn done_is_tiled(inquiry: Inquiry, finding: Finding, tile: Tile, heard: [Listing]) {
-  about inquiry.is_tiled(finding, tile, heard)
-  claim if inquiry.is_done_with(finding, tile, heard) { inquiry.is_tiled(finding, tile, heard) }
-}
-
-// A tile of over an arcsecond is tiled once its quarters are.
-pub proof fn quarters_tile(inquiry: Inquiry, finding: Finding, tile: Tile, heard: [Listing]) {
-  require tile.circle().radius > 1.0
-  require every quarter in tile.quarters() { inquiry.is_tiled(finding, quarter, heard) }
-
-  claim inquiry.is_tiled(finding, tile, heard)
-
-  prove every tiles: List<Tile> {
-    if is_descent(tiles, tile) {
-      any step in tiles { inquiry.is_done_with(finding, step, heard) }
-    }
-  } by {
-    prove tiles.size > 1 and is_quarter(tiles[1], tile) and is_descent(tiles[1..], tiles[1])
-    prove inquiry.is_tiled(finding, tiles[1], heard)
-  }
-}
-
-// A finding that gains candidates loses no tile.
-pub proof fn stays_tiled(
-  inquiry: Inquiry,
-  earlier: Finding,
-  later: Finding,
-  tile: Tile,
-  heard: [Listing],
-) {
-  require inquiry.is_tiled(earlier, tile, heard)
-  require every candidate in earlier.candidates { names(later.candidates, candidate.object.id) }
-
-  claim inquiry.is_tiled(later, tile, heard)
-
-  prove every step: Tile {
-    if inquiry.is_done_with(earlier, step, heard) { inquiry.is_done_with(later, step, heard) }
-  }
-}
-
 // A circle that holds the surroundings was taken in, either whole or by tiles.
 pub spec fn Inquiry.is_covered_by(
   self,

@@ -8,7 +8,7 @@ import ./groups { Group, Target, is_among }
 import ./matching {
   Candidate, Coverage, Extremes, Finding, KnownObject, Tolerance, fits, has_no_repeats, names,
 }
-import ./searched { Inquiry, Listing, has_every_answer }
+import ./searched { Inquiry, Listing, has_every_answer, was_heard }
 import ./sky { Arcseconds, Circle }
 import ./tiers { Tiers }
 import ./tiling { Tiling, past_edge_reason }
@@ -119,15 +119,26 @@ pub fn run(
   var plan = plan_searches(targets_by_epoch, min(settings.search_radius, terms.max_radius))
   with Permits = Semaphore.new(min(settings.parallel, Size.largest())) {
     while not plan.is_empty() {
-      round = replace(edit plan, [])
-      made = tasks.map(round, max_tasks: settings.parallel, ((epoch, group)) => {
-        Search { alerts, settings, epoch, max_radius: terms.max_radius }.cover(group, ask)
-      })
-
-      for i, progress in take made {
-        hand_back(progress.outcomes, edit findings)
-        for part in progress.parts { plan.push((round[i].0, part)) }
+      invariant are_aimed(plan, alerts, terms, settings.tolerance)
+      invariant every heard: List<Listing> {
+        if has_every_answer(heard) {
+          are_right(findings, alerts, terms, settings.tolerance, heard)
+        }
       }
+
+      (outcomes, parts) = search_round(plan, alerts, terms, settings, ask)
+      spec earlier = findings
+      spec handed = outcomes
+      hand_back(outcomes, edit findings)
+      prove every heard: List<Listing> {
+        if has_every_answer(heard) {
+          are_right(findings, alerts, terms, settings.tolerance, heard)
+        }
+      } by {
+        stay_right(earlier, handed, findings, alerts, terms, settings.tolerance, heard)
+      }
+
+      plan = parts
     }
   }
 
@@ -153,14 +164,71 @@ fn plan_searches(
   plan
 }
 
-// Puts each outcome's finding in its own alert's place.
-fn hand_back(take outcomes: List<Outcome>, edit findings: List<Finding?>) {
-  claim findings.size == old findings.size
-  claim every i, slot in findings {
-    identical(slot, (old findings)[i]) or any outcome in old outcomes {
-      outcome.target.index == i and slot is some(finding) and identical(finding, outcome.finding)
+// Searches for each group of the plan. Returns the outcomes, and the next round's plan.
+fn search_round(
+  plan: [(Moment, Group)],
+  alerts: [Alert],
+  terms: Terms,
+  settings: Settings,
+  ask: concurrent fn(Circle, Moment) -> Answer fails Breach,
+) -> (List<Outcome>, List<(Moment, Group)>) {
+  proved require are_aimed(plan, alerts, terms, settings.tolerance)
+
+  claim if ask_once failed _ { fails }
+  claim if succeeds { are_aimed(result.1, alerts, terms, settings.tolerance) }
+  claim every heard: List<Listing> {
+    if succeeds and has_every_answer(heard) {
+      every outcome in result.0 { outcome.is_right(alerts, terms, settings.tolerance, heard) }
     }
   }
+
+  made = tasks.map(plan, max_tasks: settings.parallel, ((epoch, group)) => {
+    Search { alerts, settings, epoch, max_radius: terms.max_radius }.cover(group, ask)
+  })
+
+  prove every i, progress in made {
+    every part in progress.parts {
+      every target in part.targets {
+        is_aimed(target, plan[i].0, alerts, terms, settings.tolerance)
+      }
+    }
+  }
+
+  prove every i, progress in made {
+    every outcome in progress.outcomes {
+      is_aimed(outcome.target, plan[i].0, alerts, terms, settings.tolerance)
+    }
+  }
+
+  prove every heard: List<Listing> {
+    if has_every_answer(heard) {
+      every progress in made {
+        every outcome in progress.outcomes {
+          outcome.is_right(alerts, terms, settings.tolerance, heard)
+        }
+      }
+    }
+  }
+
+  var outcomes = List<Outcome>(), parts = List<(Moment, Group)>()
+  for i, progress in take made {
+    invariant are_aimed(parts, alerts, terms, settings.tolerance)
+    invariant every heard: List<Listing> {
+      if has_every_answer(heard) {
+        every outcome in outcomes { outcome.is_right(alerts, terms, settings.tolerance, heard) }
+      }
+    }
+
+    outcomes.append(progress.outcomes)
+    parts.append(progress.parts.map(part => (plan[i].0, part)))
+  }
+
+  (outcomes, parts)
+}
+
+// Puts each outcome's finding in its own alert's place.
+fn hand_back(take outcomes: List<Outcome>, edit findings: List<Finding?>) {
+  claim are_handed_back(old findings, old outcomes, findings)
 
   for outcome in take outcomes { findings[outcome.target.index] = take outcome.finding }
 }
@@ -175,6 +243,13 @@ fn ask_once(
 }
 
 fn Search.answer(self, circle: Circle, ask: fn(Circle, Moment) -> Answer fails Breach) -> Answer {
+  claim if ask_once failed _ { fails }
+  claim every heard: List<Listing> {
+    if succeeds and has_every_answer(heard) and result is :complete(objects) {
+      was_heard(heard, circle, @epoch, objects)
+    }
+  }
+
   if circle.radius > @max_radius { return :overflow }
 
   semaphore.with_permit(Permits, () => ask_once(circle, @epoch, ask)) catch tasks.CancelReason(_) {
@@ -190,7 +265,7 @@ fn Search.cover(
   proved require every target in group.targets { target.index < @alerts.size }
 
   claim if ask_once failed _ { fails }
-  claim if succeeds { result.accounts_for(group) }
+  claim if succeeds { result.accounts_for(group.targets) }
   claim every heard: List<Listing> {
     if succeeds and has_every_answer(heard) { @are_answered(result.outcomes, heard) }
   }
@@ -214,6 +289,11 @@ fn Search.cover(
 }
 
 fn uncovered(group: Group, reason: Str) -> Progress {
+  claim result.accounts_for(group.targets)
+  claim every outcome in result.outcomes {
+    outcome.finding.coverage is :gap(_) and outcome.finding.candidates.is_empty()
+  }
+
   finding = Finding { coverage: :gap(reason), candidates: [] }
   Progress { outcomes: group.targets.map(target => Outcome { target, finding }) }
 }
@@ -225,27 +305,92 @@ fn Search.cover_in_tiles(
 ) -> Progress {
   proved require every target in group.targets { target.index < @alerts.size }
 
-  var tiles = Tiling(group, @epoch)
-  loop {
-    batch = tiles.next_batch()
-    if batch.is_empty() { break }
-    tiles.record(tasks.map(batch, max_tasks: @settings.parallel, circle => @answer(circle, ask)))
+  claim if ask_once failed _ { fails }
+  claim if succeeds { result.accounts_for(group.targets) }
+  claim every heard: List<Listing> {
+    if succeeds and has_every_answer(heard) { @are_answered(result.outcomes, heard) }
   }
 
+  tiles = @search_tiles(group, ask)
   listed = @arrange(tiles.listings.flat_map(listing => listing.objects), group)
+  prove every listing in tiles.listings {
+    every object in listing.objects { listed.has(object) }
+  }
+
   var progress = Progress {}
   for i, target in group.targets {
-    match tiles.standings[i] {
-      :covered => progress.outcomes.push(@outcome_of(target, :full, listed))
-      :gap(reason) => progress.outcomes.push(@outcome_of(target, :gap(reason), listed))
-      :apart => progress.parts.push(Group([target]))
+    invariant progress.accounts_for(group.targets[..i])
+    invariant every heard: List<Listing> {
+      if has_every_answer(heard) { @are_answered(progress.outcomes, heard) }
     }
+
+    if tiles.standings[i] is :apart {
+      progress.parts.push(Group([target]))
+      continue
+    }
+
+    coverage: Coverage = if tiles.standings[i] is :gap(reason) { :gap(reason) } else { :full }
+    outcome = @outcome_of(target, coverage, listed)
+    prove every heard: List<Listing> {
+      if has_every_answer(heard) { @inquiry(target).is_answered_by(outcome.finding, heard) }
+    } by {
+      answered_by_tiles(@inquiry(target), outcome.finding, tiles, i, heard)
+    }
+
+    progress.outcomes.push(outcome)
   }
 
   progress
 }
 
+fn Search.search_tiles(
+  self,
+  group: Group,
+  ask: concurrent fn(Circle, Moment) -> Answer fails Breach,
+) -> Tiling {
+  claim if ask_once failed _ { fails }
+  claim if succeeds {
+    identical(result.group, group)
+      and result.epoch == @epoch
+      and result.is_finished()
+      and result.is_on_track()
+  }
+
+  claim every heard: List<Listing> {
+    if succeeds and has_every_answer(heard) { result.only_lists(heard) }
+  }
+
+  var tiles = Tiling(group, @epoch)
+  loop {
+    invariant identical(tiles.group, group) and tiles.epoch == @epoch and tiles.is_on_track()
+    invariant every heard: List<Listing> {
+      if has_every_answer(heard) { tiles.only_lists(heard) }
+    }
+
+    batch = tiles.next_batch()
+    if batch.is_empty() { return tiles }
+
+    answers = tasks.map(batch, max_tasks: @settings.parallel, circle => @answer(circle, ask))
+    prove every heard: List<Listing> {
+      every k, answer in answers {
+        if has_every_answer(heard) and answer is :complete(objects) {
+          was_heard(heard, batch[k], @epoch, objects)
+        }
+      }
+    }
+
+    tiles.record(answers)
+  }
+}
+
 fn Search.arrange(self, objects: [KnownObject], group: Group) -> Tiers {
+  claim every object in objects { result.has(object) }
+  claim every object: KnownObject {
+    if result.has(object) {
+      any given in objects { identical(given, object) }
+    }
+  }
+
   var span = 0s
   for target in group.targets {
     span = max(span, (@alerts[target.index].time - @epoch).abs())

@@ -1,6 +1,8 @@
 // Which smaller circles to search, for a group whose own circle is too wide or too crowded.
+part tiling_proofs
+
 import ./groups { Group }
-import ./searched { Listing }
+import ./searched { Listing, is_descent, is_quarter, was_heard }
 import ./sky { Arcseconds, Circle, Tile }
 import ./survey { Answer }
 
@@ -22,19 +24,24 @@ pub type Standing =
 // A tile that's still to be searched, and the positions of the targets that may reach into it.
 data Piece { tile: Tile, nearby: Frozen<List<Size>> }
 
+type Count = Int where it >= 1
+
 pub type Tiling {
-  group: read Group,
-  epoch: Moment,
+  pub readonly group: read Group,
+  pub readonly epoch: Moment,
   pub readonly standings: List<Standing>,  // in the order of the group's targets
   pub readonly listings: List<Listing> = [],
   asked: List<Piece> = [],
   pending: List<Piece> = [],  // the last is next
   put_off: List<Piece> = [],  // these wait until none is pending
   // One bad answer can make the rest of a batch needless, so batches grow only with good ones.
-  batch_size: Int = 1,
+  batch_size: Count = 1,
 }
 
 pub fn Tiling.new(group: Group, epoch: Moment) -> Tiling {
+  claim identical(result.group, group) and result.epoch == epoch and result.listings.is_empty()
+  claim result.is_on_track()
+
   count = group.targets.size
   Tiling {
     group,
@@ -45,6 +52,12 @@ pub fn Tiling.new(group: Group, epoch: Moment) -> Tiling {
 }
 
 fn quarters_of(tile: Tile, take nearby: List<Size>) -> List<Piece> {
+  claim every quarter: Tile {
+    every i in old nearby {
+      if is_quarter(quarter, tile) { has_piece(result, quarter, i) }
+    }
+  }
+
   frozen = Frozen.of(nearby)
   tile.quarters().reversed().map(quarter => Piece { tile: quarter, nearby: frozen })
 }
@@ -58,7 +71,13 @@ fn Tiling.depends_on(self, i: Size, circle: Circle) -> Bool {
 // Returns the circles to search next, which may be searched at once. There are none at the end.
 // They don't depend on `--parallel`, so neither does the report.
 pub fn Tiling.next_batch(edit self) -> List<Circle> {
+  claim @follows(old self) and identical(@listings, old @listings)
+  claim identical(result, @batch())
+  claim if result.is_empty() { @is_finished() }
+
   while @asked.size < @batch_size {
+    invariant @follows(old self)
+
     if @asked.is_empty() and @pending.is_empty() { swap(edit @pending, edit @put_off) }
 
     piece = @pending.pop() else break
@@ -73,11 +92,39 @@ pub fn Tiling.next_batch(edit self) -> List<Circle> {
 pub fn Tiling.record(edit self, take answers: List<Answer>) {
   require answers.size == @asked.size
 
-  while answers.pop() is some(answer) { @record_last(answer) }
+  claim @follows(old self)
+  claim every listing in @listings {
+    any had in old @listings { identical(had, listing) } or any k, circle in (old self).batch() {
+      is_listing_of(listing, circle, @epoch, (old answers)[k])
+    }
+  }
+
+  while answers.pop() is some(answer) {
+    invariant @follows(old self)
+    invariant answers.size == @asked.size <= old @asked.size
+    invariant identical(answers[..], (old answers)[..answers.size])
+    invariant identical(@asked[..], (old @asked)[..answers.size])
+    invariant every listing in @listings {
+      any had in old @listings { identical(had, listing) } or any k, circle in (old self).batch() {
+        is_listing_of(listing, circle, @epoch, (old answers)[k])
+      }
+    }
+
+    @record_last(answer)
+  }
 }
 
 fn Tiling.record_last(edit self, take answer: Answer) {
-  piece = @asked.pop() else panic("there's a piece for each answer")
+  require not @asked.is_empty()
+
+  claim @follows(old self) and identical(@asked[..], (old @asked)[..old @asked.size - 1])
+  claim every listing in @listings {
+    any had in old @listings { identical(had, listing) }
+      or is_listing_of(listing, (old @asked)[old @asked.size - 1].tile.circle(), @epoch, old answer)
+  }
+
+  piece = @asked.remove(@asked.size - 1)
+  proof descents_go_on(piece.tile)
   circle = piece.tile.circle()
   is_shared = @group.targets.size > 1
   match take answer {
@@ -89,25 +136,28 @@ fn Tiling.record_last(edit self, take answer: Answer) {
     :overflow if circle.radius > smallest_tile => @pending.append(@divide(piece))
     :overflow if is_shared => @give_up(piece, :apart)
     :overflow => @give_up(piece, :gap("even the smallest search overflowed"))
-    :past_edge => @record_edge(piece, is_shared)
+    :past_edge => {
+      @cut_off(piece)
+
+      // The quarters wait, since a larger tile may cut off the same targets for fewer searches.
+      if circle.radius > (if is_shared { smallest_shared_at_edge } else { smallest_tile }) {
+        @put_off.append(@divide(piece))
+      } else {
+        @give_up(piece, if is_shared { :apart } else { :gap(past_edge_reason) })
+      }
+    }
   }
 }
 
-// Surroundings that hold a refused circle cross the edge, however they're searched. Its quarters
-// are put off so that the largest such circles are found first, which saves following the edge.
-fn Tiling.record_edge(edit self, piece: Piece, is_shared: Bool) {
+// Surroundings that hold a refused circle cross the edge, however they're searched.
+fn Tiling.cut_off(edit self, piece: Piece) {
+  claim @only_uncovers(old self)
+
   circle = piece.tile.circle()
   for i in piece.nearby {
     if @standings[i] is not :gap(_) and circle.is_inside(@group.targets[i].surroundings) {
       @standings[i] = :gap(past_edge_reason)
     }
-  }
-
-  smallest = if is_shared { smallest_shared_at_edge } else { smallest_tile }
-  if circle.radius > smallest {
-    @put_off.append(@divide(piece))
-  } else {
-    @give_up(piece, if is_shared { :apart } else { :gap(past_edge_reason) })
   }
 }
 
@@ -116,8 +166,21 @@ fn Tiling.dependents(self, piece: Piece) -> List<Size> {
   piece.nearby.filter(i => @depends_on(i, circle))
 }
 
-fn Tiling.divide(self, piece: Piece) -> List<Piece> { quarters_of(piece.tile, @dependents(piece)) }
+fn Tiling.divide(self, piece: Piece) -> List<Piece> {
+  claim every quarter: Tile {
+    every i in piece.nearby {
+      if @needs(i, piece.tile) and is_quarter(quarter, piece.tile) { has_piece(result, quarter, i) }
+    }
+  }
+
+  quarters_of(piece.tile, @dependents(piece))
+}
 
 fn Tiling.give_up(edit self, piece: Piece, standing: Standing) {
+  require standing is not :covered
+
+  claim @only_uncovers(old self)
+  claim every i in piece.nearby { not @needs(i, piece.tile) }
+
   for i in @dependents(piece) { @standings[i] = standing }
 }
