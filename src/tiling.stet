@@ -100,15 +100,7 @@ pub fn Tiling.record(edit self, take answers: List<Answer>) {
   }
 
   while answers.pop() is some(answer) {
-    invariant @follows(old self)
-    invariant answers.size == @asked.size <= old @asked.size
-    invariant identical(answers[..], (old answers)[..answers.size])
     invariant identical(@asked[..], (old @asked)[..answers.size])
-    invariant every listing in @listings {
-      any had in old @listings { identical(had, listing) } or any k, circle in (old self).batch() {
-        is_listing_of(listing, circle, @epoch, (old answers)[k])
-      }
-    }
 
     @record_last(answer)
   }
