@@ -1,7 +1,7 @@
 # Notes
 
 ## Open questions
-None.
+- **Should alerts be searched for apart after an error other than a 404?** No neighbor may cost an alert the cover that it has by itself, but a shared search that fails with a 400 or a 500 still leaves all of its alerts unchecked, as README.md's protocol says. Trying each alone would send a broken service a search for every alert.
 
 ## Rules that must always hold
 1. An alert is called new only when both a star catalog and an asteroid service fully covered its surroundings, and nothing that they know of fits it.
@@ -31,7 +31,7 @@ None.
 - A star may explain several alerts of one exposure. Exposures are told apart by name, and not by time.
 - When the asteroid service leaves a gap for one alert, that alert still contests the asteroids that were found for its exposure at its own mark. An alert of that exposure at another mark becomes unchecked too, if one of its asteroids could have reached the first alert at the service's `max_rate`.
 - An alert is unchecked if a match could be listed over 10 degrees away, or if its own circle is too wide or too crowded, and one of its own tiles of about an arcsecond still overflows or crosses the edge of the service's sky.
-- Alerts past the edge of a service's sky cost about two searches each, since each has to be refused by itself.
+- Alerts past the edge of a service's sky cost about two searches each, since each has to be refused by itself. Those that share tiles are refused together.
 - An alert whose surroundings end within some arcseconds of the edge of a service's sky is searched for by itself, so it gets the verdict that it would alone. So is one that reaches a shared tile of an arcsecond that overflows, which costs a dozen or more searches for each such alert.
 - A row with a missing or impossible field makes its whole answer unreadable. That costs only the alerts that share its search, even if another of its rows is beyond a limit. An answer for the wrong epoch, or with an object outside the circle, can be read.
 - A speed that's over `max_rate` by less than a billionth counts as at the limit, since it's worked out from two rates.

@@ -94,7 +94,7 @@ Both answer two GETs with JSON, and the asteroid service also gets `observatory=
 An alert's *surroundings* are the circle in which an object that fits it could be listed, going by `/info`. A circle that's too wide or too crowded is searched in smaller pieces, called *tiles*. Asteroids are asked for at the ten-minute *mark* that's nearest to the alert's time.
 
 **Proved of the searches,** however they're grouped or divided, and whatever a service answers:
-- A service's `/info` is accepted exactly when it has an `epoch` for the stars, or none for the asteroids. One that's refused is sent no search.
+- An `/info` that can be read is accepted exactly when it has an `epoch` for the stars, or none for the asteroids. One that's refused is sent no search.
 - Grouping puts each alert that it's given in one group, whose circle holds the alert's surroundings.
 - A service covers an alert only if it gave complete answers for all of the surroundings, in one circle or in tiles, at its epoch or the alert's mark.
 - A covered alert's candidates include each object in those answers that fits it, unless it's listed beyond the surroundings, or beyond those for narrower limits that the object is within. None is there twice, and none is there that doesn't fit.
@@ -126,12 +126,12 @@ Both would hold if every light were single. Which alerts are linked is only test
 - The steps are proved one by one. Some of the handing on is only tested, such as that a broken limit which is noticed is then reported, and that the report is made from what the searches found.
 - They would allow an alert to be left unchecked for no good reason.
 
-So "grouping never changes a match" and "a failing service never changes a verdict" are each partly proved, and only tested as a whole. Beside the edge of a sky, or a clump that overflows the smallest tile, an alert that's covered by itself is covered among neighbors too. Where an answer can only hold a few arcseconds of sky, their tiles may also happen to cover one that its own wouldn't.
+So "grouping never changes a match" and "a failing service never changes a verdict" are each partly proved, and only tested as a whole. It's only tested that beside the edge of a sky, or a clump that overflows the smallest tile, an alert that's covered by itself is covered among neighbors too. Where an answer can only hold a few arcseconds of sky, their tiles may also happen to cover one that its own wouldn't.
 
-**Only tested:** all that the proofs take on trust or leave out, and also the HTTP calls and giving up on a service, which answers count as complete and readable, that each is held to its own service's `/info`, the reason that's given for a broken limit, that the options take effect, the sightings and the order of the ranking, and reading and writing the formats.
+**Only tested:** all that the proofs take on trust or leave out, and also the HTTP calls and giving up on a service, which answers count as complete and readable, that each is held to its own service's `/info`, the reason that's given for a broken limit, that the options take effect, that no service has more than `--parallel` searches at once and that sending them at once changes no finding, the sightings and the order of the ranking, and reading and writing the formats.
 
 The tests compare the program with a model that matches every alert against every object. They do that across right ascension 0 and at both poles, at 2, 5 and 12 standard deviations, and on nights of several marks, with exposures that span them. They also run it against failing services, where each alert has to keep its verdict or become unchecked, and against services with a hole in their sky, where each alert that's clear of it has to keep its verdict, even in a tight cluster across the edge, or at one position with a vaguer alert. In clusters that share tiles, each alert has to match just as it does alone, however narrowly it clears the edge. Against a service that's seen to break a limit, no alert may keep one.
 
-The program has only met stand-in services, against which 300,000 alerts took about 10 seconds and 230 MB, or 40 seconds when all were in one field of 80,000 stars. Poor orbits can make a large night take minutes, if `max_error` is near a degree or many asteroid searches fail.
+The program has only met stand-in services, against which 300,000 alerts took about 10 seconds and 230 MB, or 15 seconds when all were in one field of 80,000 stars. With a `max_error` of a degree, 100,000 alerts took under 2 seconds. A large night can still take minutes if many asteroid searches fail among poor orbits, or if the edge of a service's sky runs through surroundings that are degrees wide, which took 140,000 searches for those 100,000.
 
 **Checked on every call:** a complete answer is for the epoch that was asked for, and its objects are within an arcsecond of the circle. If not, that search has failed, and the alerts that share it are unchecked. As with any failed search, so may be another alert of the same exposure, if they could share an asteroid. The run would also stop with a panic if an alert were left out of every search. Nothing can check that an answer which says that it's complete really is.

@@ -5,9 +5,7 @@ import semaphore { Semaphore }
 import tasks
 import ./alerts { Alert }
 import ./groups { Group, Target, is_among }
-import ./matching {
-  Candidate, Coverage, Extremes, Finding, KnownObject, Tolerance, fits, has_no_repeats, names,
-}
+import ./matching { Coverage, Extremes, Finding, KnownObject, Tolerance, fits, has_no_repeats }
 import ./searched { Inquiry, Listing, has_every_answer, was_heard }
 import ./sky { Arcseconds, Circle }
 import ./tiers { Tiers }

@@ -63,7 +63,7 @@ fn quarters_of(tile: Tile, take nearby: List<Size>) -> List<Piece> {
 }
 
 // Nothing more is asked for a target that isn't covered, so a service that always overflows costs a
-// few searches and not one for every smallest tile.
+// few searches for each target, and not one for every smallest tile.
 fn Tiling.depends_on(self, i: Size, circle: Circle) -> Bool {
   @standings[i] is :covered and @group.targets[i].surroundings.overlaps(circle)
 }
