@@ -352,13 +352,14 @@ test "an alert is searched for as long as a match can't be over 10 degrees away"
   expect (findings[0].coverage is :full) == is_covered
 }
 
-// Why the searches of one field are divided.
-table Division  | spread: F64 | error: F64 | widest: F64 | has_edge: Bool {
-  halves        | 600.0       | 0.3        | 30.0        | false
-  tiles         | 10.0        | 100.0      | 70.0        | false
-  both          | 400.0       | 40.0       | 100.0       | false
-  across_edge   | 600.0       | 0.3        | 3600.0      | true
-  tiles_at_edge | 400.0       | 40.0       | 100.0       | true
+// Why the searches of one field are divided. `waits` is how many answers may be waited for in turn,
+// since each division needs the one before. At an edge, tiles are followed down in several rounds.
+table Division  | spread: F64 | error: F64 | widest: F64 | has_edge: Bool | waits: Int {
+  halves        | 600.0       | 0.3        | 30.0        | false          | 15
+  tiles         | 10.0        | 100.0      | 70.0        | false          | 20
+  both          | 400.0       | 40.0       | 100.0       | false          | 35
+  across_edge   | 600.0       | 0.3        | 3600.0      | true           | 15
+  tiles_at_edge | 400.0       | 40.0       | 100.0       | true           | 90
 }
 
 data Timed { findings: List<Finding>, searches: Int, most_at_once: Int, seconds: Int }
@@ -405,13 +406,11 @@ test "however searches are divided, they're sent as many at once as is allowed, 
 
   hole = shifted(field.center(), 0.0, -9000.0)
   in_turn = timed(alerts, bodies, division, hole, 1)
-  expect in_turn.most_at_once == 1 and in_turn.searches > 80
+  expect in_turn.most_at_once == 1 and 2 * in_turn.searches > 3 * division.waits
 
   parallel = [3, 8, 32][rng.below(3)]
   at_once = timed(alerts, bodies, division, hole, parallel)
   expect at_once.findings == in_turn.findings and at_once.searches == in_turn.searches
   expect at_once.most_at_once <= parallel
-
-  // Each division has to wait for the answer that called for it.
-  expect at_once.seconds <= in_turn.searches / parallel + 50
+  expect at_once.seconds <= in_turn.searches / parallel + division.waits
 }
