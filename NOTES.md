@@ -1,11 +1,11 @@
 # Notes
 
-## Open questions
-- **Should alerts be searched for apart after an error other than a 404?** No neighbor may cost an alert the cover that it has by itself, but a shared search that fails with a 400 or a 500 still leaves all of its alerts unchecked, as README.md's protocol says. Trying each alone would send a broken service a search for every alert.
-
 ## Rules that must always hold
 1. An alert is called new only when both a star catalog and an asteroid service fully covered its surroundings, and nothing that they know of fits it.
-2. Grouping searches, or sending them at once, never changes a match, even where right ascension wraps around, at a pole, or beside the edge of a service's sky. It can only decide whether a service is seen to break its limits.
+2. Grouping searches, or sending them at once, never changes a match, even where right ascension wraps around, at a pole, or beside the edge of a service's sky. It can decide whether an alert is checked, in three ways:
+   - A shared search that fails with anything but a 404 leaves all of its alerts unchecked.
+   - Neighbors' tiles can cover an alert that alone is unchecked.
+   - Which objects are returned decides whether a service is seen to break its limits.
 3. One asteroid never explains two alerts in the same exposure.
 4. A known object is judged where it was at the alert's instant, with its uncertainty and the alert's both counted.
 5. No alert is lost: each is in the report exactly once, by itself or in a light.
@@ -25,7 +25,8 @@
 - The program speaks its own protocol, which README.md gives. Gaia, SkyBoT or the like would need an adapter in front.
 - Unless `--settle` settles one, an asteroid that fits two alerts of one exposure leaves both ambiguous, even if one is nearer. So a new object right beside an asteroid is in the ambiguous list, and not in the follow-up list.
 - Without `--lights`, new alerts rank by sightings, and then by brightness. An alert with a large error counts every new light within its reach as a sighting, and they count it, so a vague alert can rank above a real repeat.
-- One bad row refuses the whole file, before any service is asked. A file with only a header is a quiet night, and an empty file is a mistake. Spaces around a cell or a column's name are ignored, so `ra` and ` ra` are one name. A used column that repeats is refused by name. The last line needs no line ending, so a file that's cut short in its last cell, or between rows, is read as it stands.
+- One bad row refuses the whole file, before any service is asked. A file with only a header is a quiet night, and an empty file is a mistake. A used column that repeats is refused by name. The last line needs no line ending, so a file that's cut short in its last cell, or between rows, is read as it stands.
+- Spaces at the ends of a cell or a column's name are ignored, even inside its quotes, so `ra`, ` ra` and `" ra "` are one name. A space outside the quotes, as in `a, "e1"`, refuses the file.
 - An alert that either service didn't cover is unchecked even if the other has a match, since a second match may have been missed. What was found is listed with it.
 - Asteroids are asked for at the ten-minute mark nearest to each alert, and moved in a straight line from there. Stars move in a straight line too, so a catalog has to count parallax in its errors.
 - A star may explain several alerts of one exposure. Exposures are told apart by name, and not by time.
