@@ -41,6 +41,16 @@ pub fn shifted(from: Coordinates, east: F64, north: F64) -> Coordinates {
   }
 }
 
+// A round part of the sky that a service doesn't cover. The radius is in arcseconds.
+pub data Hole { center: Coordinates, radius: F64 }
+
+pub fn Hole.distance_to(self, point: Coordinates) -> F64 { distance(@center, point) - @radius }
+
+// Whether a search of this circle would cross the edge of the service's sky.
+pub fn Hole.cuts_into(self, center: Coordinates, radius: F64) -> Bool {
+  @distance_to(center) < radius
+}
+
 pub fn between(edit rng: random.Rng, low: F64, high: F64) -> F64 {
   low + (high - low) * rng.float()
 }

@@ -6,7 +6,7 @@ import server/scenarios {
   set_peer_behavior, start_command,
 }
 import ./helpers {
-  Coordinates, Field, alert_at, between, distance, midnight, moment, scattered, shifted,
+  Coordinates, Field, Hole, alert_at, between, distance, midnight, moment, scattered, shifted,
 }
 import ./lights
 import ./model { Body, Pace, Strictness }
@@ -18,11 +18,6 @@ with scenarios
 const year = 365.25 * 86_400.0
 
 fn catalog_epoch() -> Moment { moment("2016-01-01T00:00:00Z") }
-
-// A round part of the sky that one service doesn't cover. The radius is in arcseconds.
-data Hole { service: Text, center: Coordinates, radius: F64 }
-
-fn Hole.distance_to(self, point: Coordinates) -> F64 { distance(@center, point) - @radius }
 
 // What a service's /info says, in its own units.
 data Stated { max_error: F64, max_rate: F64, max_rate_error: F64, max_radius: F64 = 1.0 }
@@ -49,8 +44,8 @@ shared type Services {
   refusal: Int = 500,
   refused_searches: List<Int> = [],  // by their numbers, from 1
   delay_ms: Int = 0,
-  places: Int = 12,  // of a degree, that positions are rounded to
-  hole: Hole? = none,
+  places: Int = 12,                // of a degree, that positions are rounded to
+  holes: Map<Text, Hole> = Map(),  // by the name of the service that lacks each
   has_listed_rogue: Bool = false,  // in a complete answer, since the last `fill`
   searches_after_rogue: Int = 0,   // of the asteroids
 }
@@ -71,9 +66,8 @@ Services is Peers {
         if observatory is none { @star_searches += 1 }
         if @has_listed_rogue and not is_stars { @searches_after_rogue += 1 }
         if @refused_searches.has(@searches) { return FakeResponse { status: @refusal } }
-        if @hole is some(hole)
-            and hole.service == request.peer
-            and hole.distance_to(center_of(request)) < number(request, "radius") * 3600.0 {
+        if @holes.get(request.peer) is some(hole)
+            and hole.cuts_into(center_of(request), number(request, "radius") * 3600.0) {
           return FakeResponse { status: 404 }
         }
 
@@ -121,7 +115,16 @@ fn Services.delay_asteroids(edit self, delay: Duration) { @delay_ms = delay.ms()
 
 fn Services.round_positions(edit self, places: Int) { @places = places }
 
-fn Services.leave_out(edit self, hole: Hole) { @hole = hole }
+fn Services.leave_out(edit self, service: Str, hole: Hole) { @holes[service] = hole }
+
+// The sky that's south of a declination.
+fn south_of(dec: F64) -> Hole {
+  Hole { center: Coordinates { ra: 0.0, dec: -90.0 }, radius: (90.0 + dec) * 3600.0 }
+}
+
+fn north_of(dec: F64) -> Hole {
+  Hole { center: Coordinates { ra: 0.0, dec: 90.0 }, radius: (90.0 - dec) * 3600.0 }
+}
 
 with Peers = Services {}
 
@@ -376,8 +379,7 @@ test "grouping doesn't change a match that rests on a position that the service 
 
 test "an alert past the edge of a catalog doesn't cost its neighbors their verdicts" {
   with_services(() => {
-    south_pole = Coordinates { ra: 0.0, dec: -90.0 }
-    Peers.leave_out(Hole { service: "stars", center: south_pole, radius: 60.0 * 3600.0 })
+    Peers.leave_out("stars", south_of(-30.0))
     star = Body { id: "s", epoch: catalog_epoch(), point: Coordinates { ra: 10.0, dec: -29.7 } }
     Peers.fill([star], [], 100)
     night = [
@@ -393,8 +395,7 @@ test "an alert past the edge of a catalog doesn't cost its neighbors their verdi
 test "of two close neighbors, the edge of a catalog cuts off only the one that it reaches" {
   with_services(() => {
     // Each needs 118 arcseconds around it. The edge is 118.8 from n, and 108 from p.
-    south_pole = Coordinates { ra: 0.0, dec: -90.0 }
-    Peers.leave_out(Hole { service: "stars", center: south_pole, radius: 60.0 * 3600.0 })
+    Peers.leave_out("stars", south_of(-30.0))
     Peers.state_limits(readme_stars, readme_asteroids)
     ended = run_samples("n p", each("", "--search-radius 0"))
     expect verdicts_in(ended) == ["n new", "p unchecked"]
@@ -408,8 +409,7 @@ test "of two close neighbors, the edge of a catalog cuts off only the one that i
 test "of two alerts at one position, the edge of a catalog cuts off only the vaguer" {
   with_services(() => {
     // The wide one needs more than the catalog's largest circle, so it's searched for in tiles.
-    south_pole = Coordinates { ra: 0.0, dec: -90.0 }
-    Peers.leave_out(Hole { service: "stars", center: south_pole, radius: 60.0 * 3600.0 })
+    Peers.leave_out("stars", south_of(-30.0))
     Peers.state_limits(readme_stars, readme_asteroids)
     vague = each("w", "wide")
     ended = run_samples(each("n {vague}", "{vague} n"), each("", "--search-radius 0"))
@@ -444,20 +444,20 @@ test "an alert's verdict depends on whether its own surroundings are covered, an
   expected = model.verdicts(night, stars, asteroids, sigmas)
 
   // In an exposure that spans marks, a gap in the asteroids rightly unsettles other alerts too.
+  service = if pace is :long_scans or rng.below(2) == 0 { "stars" } else { "asteroids" }
   hole = Hole {
-    service: if pace is :long_scans or rng.below(2) == 0 { "stars" } else { "asteroids" },
     center: scattered(edit rng, field.center(), 150.0),
     radius: between(edit rng, 1.0, 100.0),
   }
 
   with_services(() => {
-    Peers.leave_out(hole)
+    Peers.leave_out(service, hole)
     for (options, limit) in [("", 100), ("--search-radius 0", 100), ("", 2)] {
       Peers.fill(stars, asteroids, limit)
       found = verdicts_for(night, "--sigmas {sigmas} {options}")
       for i, alert in night {
         clearance = hole.distance_to(Coordinates { ra: alert.ra, dec: alert.dec })
-          - reach(alert, hole.service, sigmas)
+          - reach(alert, service, sigmas)
 
         // The smallest search is up to two arcseconds across, and may touch both.
         if clearance > 2.1 { expect found.has(expected[i]) }
@@ -835,7 +835,7 @@ test "a known or unchecked alert is in no light" {
 
     // This is the hemisphere that's east of right ascension 0.05.
     center = Coordinates { ra: 90.05, dec: 0.0 }
-    Peers.leave_out(Hole { service: "stars", center, radius: 90.0 * 3600.0 })
+    Peers.leave_out("stars", Hole { center, radius: 90.0 * 3600.0 })
     at_edge = run_lights("m1 m2 m3 m4")
     expect outline(at_edge, exit_code: 1) == "single m1, single m3"
     expect other_verdicts(at_edge) == ["m2 star s", "m4 unchecked"]
@@ -857,12 +857,12 @@ test "--lights regroups the new alerts, and changes no other list, search or exi
 ) {
   var rng = random.new(seed)
   (stars, asteroids, night) = random_night(field, 5.0, pace, edit rng)
-  hole = Hole { service: "stars", center: scattered(edit rng, field.center(), 200.0), radius: 20.0 }
+  hole = Hole { center: scattered(edit rng, field.center(), 200.0), radius: 20.0 }
 
   with_services(() => {
     // Half of the objects are unknown, so their alerts are new.
     Peers.fill(stars[1..], asteroids[3..], 100)
-    Peers.leave_out(hole)
+    Peers.leave_out("stars", hole)
     by_alert = run_tool(night, "")
     searches = Peers.searches
     by_light = run_tool(night, "--lights")
@@ -1059,12 +1059,7 @@ test "two candidates at a separation of 0 settle nothing" {
 
 test "an unchecked alert isn't settled" {
   with_services(() => {
-    Peers.leave_out(Hole {
-      service: "stars",
-      center: Field.ordinary.center(),
-      radius: 180.0 * 3600.0,
-    })
-
+    Peers.leave_out("stars", Hole { center: Field.ordinary.center(), radius: 180.0 * 3600.0 })
     ended = run_among("a", [:r1, :lost], "--settle 10")
     expect verdicts_in(ended) == ["a unchecked"]
 
@@ -1103,7 +1098,7 @@ test "a failed search for a rival doesn't settle an alert" {
     // Each needs 118 arcseconds of the catalog around it. The edge is 118.6 from a, and 117.5 from
     // the rival.
     center = Coordinates { ra: 150.0, dec: 11.0 }
-    Peers.leave_out(Hole { service: "stars", center, radius: 3600.0 - 118.6 })
+    Peers.leave_out("stars", Hole { center, radius: 3600.0 - 118.6 })
     ended = run_among("a beside-a", [:r1, :lost], "--settle 10")
     expect verdicts_in(ended) == ["a unchecked", "beside-a unchecked"]
 
@@ -1226,11 +1221,6 @@ fn r1() -> Body { body_at("r1", 10.0, 0.1) }
 
 fn poor_orbit() -> Body { body_at("lost", 10.01, 7.0) }
 
-// The sky that's south of a declination.
-fn south_of(dec: F64, service: Str) -> Hole {
-  Hole { service, center: Coordinates { ra: 0.0, dec: -90.0 }, radius: (90.0 + dec) * 3600.0 }
-}
-
 fn fill_close(stars: [Body], asteroids: [Body], limit: Int = 100) {
   Peers.state_limits(readme_stars, Stated { ..readme_asteroids, max_error: 300.0 })
   Peers.fill(stars, asteroids, limit)
@@ -1299,7 +1289,7 @@ test "an alert that's further from the asteroid, or in another exposure, stops n
 test "an alert stays ambiguous when the one that's nearer its asteroid is unchecked" {
   with_services(() => {
     fill_close([], [r1(), poor_orbit()])
-    Peers.leave_out(south_of(9.9673, "stars"))
+    Peers.leave_out("stars", south_of(9.9673))
     ended = run_close("a b", "--settle 10")
     expect verdicts_in(ended) == ["b shared_asteroid lost r1", "a unchecked"]
     expect report_in(ended).unchecked[0].stars is not none
@@ -1313,8 +1303,7 @@ test "a far neighbor doesn't cost an alert its verdict at the edge of the astero
       each((10.417, 0, "a new"), (10.417, 1, "a asteroid r1"), (10.4169, 0, "a unchecked"))
     fill_close([], List.filled(asteroids, r1()))
     Peers.state_limits(readme_stars, Stated { ..Peers.asteroid_limits, max_radius: 0.5 })
-    center = Coordinates { ra: 0.0, dec: 90.0 }
-    Peers.leave_out(Hole { service: "asteroids", center, radius: (90.0 - edge) * 3600.0 })
+    Peers.leave_out("asteroids", north_of(edge))
     expect verdicts_in(run_close("a")) == [verdict]
     expect verdicts_in(run_close(each("a c", "c a"))).sorted() == [verdict, "c new"]
   })
@@ -1324,7 +1313,7 @@ test "a close neighbor whose search overflows doesn't cost an alert its verdict 
   with_services(() => {
     stars = [-29.9327, -29.9322, -29.9316].map(dec => body_at("s{dec}", dec, 0.02))
     fill_close(stars, [], limit: 2)
-    Peers.leave_out(south_of(-30.0, "stars"))
+    Peers.leave_out("stars", south_of(-30.0))
     for id in ["n", "w"] { expect verdicts_in(run_close(id)) == ["{id} new"] }
     expect verdicts_in(run_close(each("n w", "w n"))) == ["n new", "w new"]
   })

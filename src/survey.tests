@@ -1,7 +1,7 @@
 import random
 import sim
 import ./helpers {
-  Coordinates, Field, alert_at, between, distance, midnight, moment, scattered, shifted,
+  Coordinates, Field, Hole, alert_at, between, distance, midnight, moment, scattered, shifted,
 }
 import ./model {
   Body, Pace, Strictness, fitting_ids, nearest_mark, random_alerts, random_asteroids,
@@ -62,6 +62,14 @@ fn look_up(bodies: [Body], limit: Int, circle: Circle, epoch: Moment) -> Answer 
     rate_error: body.rate_error,
   }))
 }
+
+// The same, for a service that doesn't cover the hole.
+fn look_up_beside(hole: Hole, bodies: [Body], limit: Int, circle: Circle, epoch: Moment) -> Answer {
+  answer = look_up(bodies, limit, circle, epoch)
+  if hole.cuts_into(center_of(circle), circle.radius) { :past_edge } else { answer }
+}
+
+fn hole_at(center: Coordinates, radius: F64 = 1000.0) -> Hole { Hole { center, radius } }
 
 fn ids(finding: Finding) -> List<Text> { finding.candidates.map(each => each.object.id).sorted() }
 
@@ -162,17 +170,29 @@ test "however close alerts are, an edge cuts off just those whose surroundings i
   points = List.filled_by(2 + rng.below(7), _ => scattered(edit rng, field.center(), spread))
   alerts = points.map(point => Alert { ..alert_at("a", point), error })
   bearing = between(edit rng, 0.0, 7.0)
-  hole = shifted(field.center(), 1030.0 * bearing.sin(), 1030.0 * bearing.cos())
+  hole = hole_at(shifted(field.center(), 1030.0 * bearing.sin(), 1030.0 * bearing.cos()))
 
   settings = Settings { ..usual, search_radius: each(1800.0, 0.0) }
-  findings = run(alerts, terms, settings, (circle, epoch) => {
-    answer = look_up([], 10, circle, epoch)
-    if distance(center_of(circle), hole) - 1000.0 < circle.radius { :past_edge } else { answer }
-  })
+  findings =
+    run(alerts, terms, settings, (circle, epoch) => { look_up_beside(hole, [], 10, circle, epoch) })
 
   expect findings.map(finding => finding.coverage is :full)
-    == points.map(point => distance(point, hole) - 1000.0 >= 30.0 + sky.margin)
+    == points.map(point => hole.distance_to(point) >= 30.0 + sky.margin)
   expect Calls.circles().size < 2 * alerts.size
+}
+
+// What each alert matches, or none if it isn't covered. The service returns at most two objects.
+fn matches_beside(
+  hole: Hole,
+  bodies: [Body],
+  alerts: [Alert],
+  max_radius: F64,
+) -> List<List<Text>?> {
+  findings = run(alerts, Terms { ..terms, max_radius }, usual, (circle, epoch) => {
+    look_up_beside(hole, bodies, 2, circle, epoch)
+  })
+
+  findings.map(finding => if finding.coverage is :full { ids(finding) } else { none })
 }
 
 test "alerts at one position beside an edge are each covered just as they would be alone" (
@@ -186,20 +206,10 @@ test "alerts at one position beside an edge are each covered just as they would 
     Alert { ..alert_at("a", point), error: between(edit rng, 5.0, 7.0) }
   }))
 
-  hole = shifted(field.center(), 1030.0, 0.0)
-  limits = Terms { ..terms, max_radius: each(3600.0, 31.0) }
-  expect coverage_beside(hole, alerts, limits)
-    == alerts.flat_map(alert => coverage_beside(hole, [alert], limits))
-}
-
-// Whether each alert is covered by a service that lacks the 1,000 arcseconds around `hole`.
-fn coverage_beside(hole: Coordinates, alerts: [Alert], limits: Terms) -> List<Bool> {
-  findings = run(alerts, limits, usual, (circle, _) => {
-    is_past_edge = distance(center_of(circle), hole) - 1000.0 < circle.radius
-    if is_past_edge { :past_edge } else { :complete([]) }
-  })
-
-  findings.map(finding => finding.coverage is :full)
+  hole = hole_at(shifted(field.center(), 1030.0, 0.0))
+  max_radius = each(3600.0, 31.0)
+  expect matches_beside(hole, [], alerts, max_radius)
+    == alerts.flat_map(alert => matches_beside(hole, [], [alert], max_radius))
 }
 
 // Returns some close alerts that need 25 to 35 arcseconds around them.
@@ -217,22 +227,6 @@ fn beyond(alert: Alert, bearing: F64, clearance: F64) -> Coordinates {
   shifted(Coordinates { ra: alert.ra, dec: alert.dec }, out * bearing.sin(), out * bearing.cos())
 }
 
-// What each alert matches, or none if it isn't covered. The service lacks the 1,000 arcseconds
-// around `hole`, and returns at most two objects.
-fn matches_beside(
-  hole: Coordinates,
-  bodies: [Body],
-  alerts: [Alert],
-  max_radius: F64,
-) -> List<List<Text>?> {
-  findings = run(alerts, Terms { ..terms, max_radius }, usual, (circle, epoch) => {
-    if distance(center_of(circle), hole) - 1000.0 < circle.radius { return :past_edge }
-    look_up(bodies, 2, circle, epoch)
-  })
-
-  findings.map(finding => if finding.coverage is :full { ids(finding) } else { none })
-}
-
 test "however narrowly an alert clears an edge, it has the same matches among others as alone" (
   field: Field,
   seed: u32,
@@ -240,7 +234,7 @@ test "however narrowly an alert clears an edge, it has the same matches among ot
   var rng = random.new(seed)
   alerts = cluster(field, edit rng)
   clearance = between(edit rng, -1.0, 1.5).powi(3)
-  hole = beyond(alerts[0], between(edit rng, 0.0, 7.0), 1000.0 + clearance)
+  hole = hole_at(beyond(alerts[0], between(edit rng, 0.0, 7.0), 1000.0 + clearance))
 
   // These are too far apart for a tile of an arcsecond to overflow.
   bodies = List.filled_by(rng.below(6), i => {
@@ -266,7 +260,7 @@ test "beside a clump that overflows, an alert that's covered alone is covered am
     Body { id: "x{i}", epoch: midnight(), point: scattered(edit rng, spot, 0.7) }
   })
 
-  far_hole = shifted(field.center(), 9000.0, 0.0)
+  far_hole = hole_at(shifted(field.center(), 9000.0, 0.0))
   together = matches_beside(far_hole, clump, alerts, 3600.0)
   for i, alert in alerts {
     alone = matches_beside(far_hole, clump, [alert], 3600.0)[0]
@@ -365,25 +359,20 @@ table Division  | spread: F64 | error: F64 | widest: F64 | has_edge: Bool | wait
 data Timed { findings: List<Finding>, searches: Int, most_at_once: Int, seconds: Int }
 
 // The service takes a second over each search, and overflows above the division's widest.
-fn timed(
-  alerts: [Alert],
-  bodies: [Body],
-  division: Division,
-  hole: Coordinates,
-  parallel: Int,
-) -> Timed {
+fn timed(alerts: [Alert], bodies: [Body], division: Division, hole: Hole, parallel: Int) -> Timed {
   start = Clock.now()
   with Calls = CallLog {}, Load = UnderWay {} {
     findings = run(alerts, terms, Settings { ..usual, parallel }, (circle, epoch) => {
       Load.start()
       _ = tasks.sleep(1s)
       Load.finish()
-      answer = look_up(bodies, bodies.size, circle, epoch)
-      if division.has_edge and distance(center_of(circle), hole) - 9000.0 < circle.radius {
-        return :past_edge
+      answer = if division.has_edge {
+        look_up_beside(hole, bodies, bodies.size, circle, epoch)
+      } else {
+        look_up(bodies, bodies.size, circle, epoch)
       }
 
-      if circle.radius > division.widest { :overflow } else { answer }
+      if answer is not :past_edge and circle.radius > division.widest { :overflow } else { answer }
     })
 
     seconds = (Clock.now() - start).seconds()
@@ -404,7 +393,7 @@ test "however searches are divided, they're sent as many at once as is allowed, 
     Alert { ..alert_at("a", scattered(edit rng, center, division.spread)), error: division.error }
   }))
 
-  hole = shifted(field.center(), 0.0, -9000.0)
+  hole = hole_at(shifted(field.center(), 0.0, -9000.0), radius: 9000.0)
   in_turn = timed(alerts, bodies, division, hole, 1)
   expect in_turn.most_at_once == 1 and 2 * in_turn.searches > 3 * division.waits
 
