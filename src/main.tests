@@ -2,8 +2,11 @@
 import json
 import random
 import server/scenarios {
-  Behavior, CommandResult, FakeResponse, PeerRequest, Peers, peer_address, run_command, set_peer,
-  set_peer_behavior, start_command,
+  Behavior, CommandResult, Peers, peer_address, run_command, set_peer, set_peer_behavior,
+  start_command,
+}
+import ./end_to_end/fake_services {
+  Services, Stated, catalog_epoch, demo_asteroids, demo_stars, north_of, south_of, year,
 }
 import ./helpers {
   Coordinates, Field, Hole, alert_at, between, distance, midnight, moment, scattered, shifted,
@@ -12,159 +15,7 @@ import ./lights
 import ./model { Body, Pace, Strictness }
 
 with scenarios
-
-// ## The fake services
-
-const year = 365.25 * 86_400.0
-
-fn catalog_epoch() -> Moment { moment("2016-01-01T00:00:00Z") }
-
-// What a service's /info says, in its own units.
-data Stated { max_error: F64, max_rate: F64, max_rate_error: F64, max_radius: F64 = 1.0 }
-
-fn Stated.members(self) -> Text {
-  """
-    "max_radius":{@max_radius},"max_error":{@max_error},"max_rate":{@max_rate},"max_rate_error":{@max_rate_error}
-    """
-}
-
-shared type Services {
-  star_limits: Stated = Stated { max_error: 0.5, max_rate: 3.0, max_rate_error: 0.03 },
-  asteroid_limits: Stated = Stated { max_error: 0.5, max_rate: 360.0, max_rate_error: 3.6 },
-  asteroid_epoch: Text = "",        // a member for the asteroid service's /info, with its comma
-  has_wrong_address: Bool = false,  // the catalog may be called as the asteroid service
-  stars: List<Body> = [],
-  strays: List<Body> = [],  // stars that are listed first in a search west of right ascension 180
-  asteroids: List<Body> = [],
-  limit: Int = 100,
-  calls: Int = 0,
-  searches: Int = 0,
-  star_searches: Int = 0,
-  last_asteroid_ra: F64 = 360.0,
-  refusal: Int = 500,
-  refused_searches: List<Int> = [],  // by their numbers, from 1
-  delay_ms: Int = 0,
-  places: Int = 12,                // of a degree, that positions are rounded to
-  holes: Map<Text, Hole> = Map(),  // by the name of the service that lacks each
-  has_listed_rogue: Bool = false,  // in a complete answer, since the last `fill`
-  searches_after_rogue: Int = 0,   // of the asteroids
-}
-
-Services is Peers {
-  fn respond(edit self, request: PeerRequest) -> FakeResponse {
-    @calls += 1
-    is_stars = request.peer == "stars"
-    observatory = request.query.get("observatory")
-    expect observatory == (if is_stars { none } else { "I41" }) or @has_wrong_address
-    match request.route {
-      ["GET", "info"] if is_stars => FakeResponse {
-        body: "\{\"epoch\":\"{catalog_epoch()}\",{@star_limits.members()}\}",
-      }
-      ["GET", "info"] => FakeResponse { body: "\{{@asteroid_epoch}{@asteroid_limits.members()}\}" }
-      ["GET", "search"] => {
-        @searches += 1
-        if observatory is none { @star_searches += 1 }
-        if @has_listed_rogue and not is_stars { @searches_after_rogue += 1 }
-        if @refused_searches.has(@searches) { return FakeResponse { status: @refusal } }
-        if @holes.get(request.peer) is some(hole)
-            and hole.cuts_into(center_of(request), number(request, "radius") * 3600.0) {
-          return FakeResponse { status: 404 }
-        }
-
-        if not is_stars and number(request, "ra") > @last_asteroid_ra {
-          return FakeResponse { status: @refusal }
-        }
-
-        if is_stars { return @page(request, @stars, year) }
-        FakeResponse { ..@page(request, @asteroids, 3600.0), delay_ms: @delay_ms }
-      }
-      else => FakeResponse { status: 404 }
-    }
-  }
-}
-
-fn Services.fill(edit self, stars: [Body], asteroids: [Body], limit: Int) {
-  @stars = stars
-  @asteroids = asteroids
-  @limit = limit
-  @has_listed_rogue = false
-}
-
-fn Services.state_limits(edit self, stars: Stated, asteroids: Stated) {
-  @star_limits = stars
-  @asteroid_limits = asteroids
-}
-
-fn Services.state_asteroid_epoch(edit self, value: Str) { @asteroid_epoch = "\"epoch\":{value}," }
-
-fn Services.allow_wrong_address(edit self) { @has_wrong_address = true }
-
-fn Services.add_stray(edit self, star: Body) { @strays.push(star) }
-
-fn Services.refuse_asteroids_past(edit self, ra: F64, status: Int = 500) {
-  @last_asteroid_ra = ra
-  @refusal = status
-}
-
-fn Services.refuse_searches(edit self, numbers: [Int], status: Int) {
-  @refused_searches = numbers
-  @refusal = status
-}
-
-fn Services.delay_asteroids(edit self, delay: Duration) { @delay_ms = delay.ms() }
-
-fn Services.round_positions(edit self, places: Int) { @places = places }
-
-fn Services.leave_out(edit self, service: Str, hole: Hole) { @holes[service] = hole }
-
-// The sky that's south of a declination.
-fn south_of(dec: F64) -> Hole {
-  Hole { center: Coordinates { ra: 0.0, dec: -90.0 }, radius: (90.0 + dec) * 3600.0 }
-}
-
-fn north_of(dec: F64) -> Hole {
-  Hole { center: Coordinates { ra: 0.0, dec: 90.0 }, radius: (90.0 - dec) * 3600.0 }
-}
-
 with Peers = Services {}
-
-fn number(request: PeerRequest, name: Str) -> F64 {
-  request.query[name].to_float() else panic("that's a number")
-}
-
-fn center_of(request: PeerRequest) -> Coordinates {
-  Coordinates { ra: number(request, "ra"), dec: number(request, "dec") }
-}
-
-fn Services.page(
-  edit self,
-  request: PeerRequest,
-  bodies: [Body],
-  rate_seconds: F64,
-) -> FakeResponse {
-  center = center_of(request)
-  radius = number(request, "radius")
-  epoch = moment(request.query["epoch"])
-  expect 0.0 <= center.ra < 360.0 and center.dec.abs() <= 90.0 and 0.0 < radius <= 1.0
-
-  inside = @strays.filter(_ => request.peer == "stars" and center.ra < 180.0)
-    + bodies.filter(body => distance(body.point_at(epoch), center) <= radius * 3600.0)
-  if inside.size <= @limit and inside.any(body => body.id == "rogue") { @has_listed_rogue = true }
-
-  rows = inside.first_items(@limit).map(body => {
-    point = body.point_at(epoch)
-    (ra, dec) = (point.ra.to_fixed(@places), point.dec.to_fixed(@places))
-    """
-      \{"id":"{body.id}","ra":{ra},"dec":{dec},"error":{body.error},
-      "east_rate":{body.east_rate * rate_seconds},"north_rate":{body.north_rate * rate_seconds},
-      "rate_error":{body.rate_error * rate_seconds}\}
-      """
-  })
-
-  FakeResponse {
-    body: "\{\"epoch\":\"{epoch}\",\"truncated\":{inside.size > @limit},\"objects\":[{rows.join(",")}]\}",
-  }
-}
 
 // ## Running the tool
 
@@ -188,9 +39,6 @@ fn as_csv(night: [Alert]) -> Text {
 fn run_tool(night: [Alert], options: Str) -> CommandResult {
   run_command("- --observatory I41 {options}", input: as_csv(night))
 }
-
-const readme_stars = Stated { max_error: 0.1, max_rate: 10.5, max_rate_error: 0.01 }
-const readme_asteroids = Stated { max_error: 5.0, max_rate: 600.0, max_rate_error: 10.0 }
 
 const sample_rows: List<Text> = [
   "a,e1,2027-01-09T03:00:00Z,150,10,0.2,19",
@@ -396,7 +244,7 @@ test "of two close neighbors, the edge of a catalog cuts off only the one that i
   with_services(() => {
     // Each needs 118 arcseconds around it. The edge is 118.8 from n, and 108 from p.
     Peers.leave_out("stars", south_of(-30.0))
-    Peers.state_limits(readme_stars, readme_asteroids)
+    Peers.state_limits(demo_stars, demo_asteroids)
     ended = run_samples("n p", each("", "--search-radius 0"))
     expect verdicts_in(ended) == ["n new", "p unchecked"]
 
@@ -410,7 +258,7 @@ test "of two alerts at one position, the edge of a catalog cuts off only the vag
   with_services(() => {
     // The wide one needs more than the catalog's largest circle, so it's searched for in tiles.
     Peers.leave_out("stars", south_of(-30.0))
-    Peers.state_limits(readme_stars, readme_asteroids)
+    Peers.state_limits(demo_stars, demo_asteroids)
     vague = each("w", "wide")
     ended = run_samples(each("n {vague}", "{vague} n"), each("", "--search-radius 0"))
     expect verdicts_in(ended) == ["n new", "{vague} unchecked"]
@@ -616,7 +464,7 @@ fn candidate_ids(entry: report.Unchecked) -> List<Text> { entry.candidates.map(e
 
 test "an asteroid that's faster than its service allows isn't sent for follow-up" {
   with_services(() => {
-    Peers.state_limits(readme_stars, readme_asteroids)
+    Peers.state_limits(demo_stars, demo_asteroids)
     Peers.fill([star_at("s", 200.0)], [fast_asteroid()], 100)
     ended = run_samples("a b c")
     expect verdicts_in(ended) == ["a unchecked", "b unchecked", "c unchecked"]
@@ -630,7 +478,7 @@ test "an asteroid that's faster than its service allows isn't sent for follow-up
 
 test "a broken limit leaves the same alerts unchecked, however they're grouped or ordered" {
   with_services(() => {
-    Peers.state_limits(readme_stars, readme_asteroids)
+    Peers.state_limits(demo_stars, demo_asteroids)
     Peers.fill([], [fast_asteroid()], 100)
     ended = run_samples(each("a d", "d a"), each("", "--search-radius 0"))
     expect verdicts_in(ended).sorted() == ["a unchecked", "d unchecked"]
@@ -639,7 +487,7 @@ test "a broken limit leaves the same alerts unchecked, however they're grouped o
 
 test "an asteroid that's exactly as fast as its service allows is recognized" {
   with_services(() => {
-    Peers.state_limits(readme_stars, Stated { ..readme_asteroids, max_rate: 3600.0 })
+    Peers.state_limits(demo_stars, Stated { ..demo_asteroids, max_rate: 3600.0 })
     Peers.fill([star_at("s", 200.0)], [fast_asteroid()], 100)
     expect verdicts_in(run_samples("a b c")) == ["a asteroid fast", "b asteroid fast", "c star s"]
   })
@@ -651,7 +499,7 @@ test "a catalog with a star that's less certain than it allows covers no alert" 
       (star_at("odd", 150.0, error: 0.5), "odd max_error 0.5 0.1"),
       (Body { ..star_at("odd", 150.0), rate_error: 0.03 / year }, "odd max_rate_error 0.03 0.01"),
     )
-    Peers.state_limits(readme_stars, readme_asteroids)
+    Peers.state_limits(demo_stars, demo_asteroids)
     Peers.fill([star_at("s", 200.0), odd], [], 100)
     entries = report_in(run_samples("a c")).unchecked
     expect entries.map(entry => entry.alert) == ["a", "c"]
@@ -661,7 +509,7 @@ test "a catalog with a star that's less certain than it allows covers no alert" 
 
 test "a star outside the circle costs one search, and doesn't hide a broken limit after it" {
   with_services(() => {
-    Peers.state_limits(readme_stars, readme_asteroids)
+    Peers.state_limits(demo_stars, demo_asteroids)
     Peers.add_stray(star_at("stray", 151.0))
     Peers.fill([star_at("s", 200.0)], [], 100)
     expect verdicts_in(run_samples("a c")) == ["c star s", "a unchecked"]
@@ -749,9 +597,9 @@ test "a service covers no alert if it was seen to break a limit, and otherwise n
 
 // ## Lights
 
-// Runs the tool with --lights on sample rows, against services that have README.md's limits.
+// Runs the tool with --lights on sample rows, against services that have the demo's limits.
 fn run_lights(ids: Str, options: Str = "") -> CommandResult {
-  Peers.state_limits(readme_stars, readme_asteroids)
+  Peers.state_limits(demo_stars, demo_asteroids)
   run_samples(ids, "--lights {options}")
 }
 
@@ -1001,7 +849,7 @@ fn bodies_of(objects: [Object]) -> List<Body> {
 
 // Runs the tool on the settling rows that have these ids, against services that know the objects.
 fn run_among(ids: Str, objects: [Object], options: Str) -> CommandResult {
-  Peers.state_limits(readme_stars, Stated { ..readme_asteroids, max_error: 300.0 })
+  Peers.state_limits(demo_stars, Stated { ..demo_asteroids, max_error: 300.0 })
   stars = bodies_of(objects.filter(object => object.is_star))
   Peers.fill(stars, bodies_of(objects.filter(object => not object.is_star)), 100)
   run_samples(ids, options, from: settling_rows)
@@ -1222,7 +1070,7 @@ fn r1() -> Body { body_at("r1", 10.0, 0.1) }
 fn poor_orbit() -> Body { body_at("lost", 10.01, 7.0) }
 
 fn fill_close(stars: [Body], asteroids: [Body], limit: Int = 100) {
-  Peers.state_limits(readme_stars, Stated { ..readme_asteroids, max_error: 300.0 })
+  Peers.state_limits(demo_stars, Stated { ..demo_asteroids, max_error: 300.0 })
   Peers.fill(stars, asteroids, limit)
 }
 
@@ -1302,7 +1150,7 @@ test "a far neighbor doesn't cost an alert its verdict at the edge of the astero
     (edge, asteroids, verdict) =
       each((10.417, 0, "a new"), (10.417, 1, "a asteroid r1"), (10.4169, 0, "a unchecked"))
     fill_close([], List.filled(asteroids, r1()))
-    Peers.state_limits(readme_stars, Stated { ..Peers.asteroid_limits, max_radius: 0.5 })
+    Peers.state_limits(demo_stars, Stated { ..Peers.asteroid_limits, max_radius: 0.5 })
     Peers.leave_out("asteroids", north_of(edge))
     expect verdicts_in(run_close("a")) == [verdict]
     expect verdicts_in(run_close(each("a c", "c a"))).sorted() == [verdict, "c new"]
