@@ -8,6 +8,7 @@ import server/scenarios {
 import ./end_to_end/fake_services {
   Services, Stated, catalog_epoch, demo_asteroids, demo_stars, north_of, south_of, year,
 }
+import ./end_to_end/samples { Object, sample_rows, serve }
 import ./helpers {
   Coordinates, Field, Hole, alert_at, between, distance, midnight, moment, scattered, shifted,
 }
@@ -40,41 +41,12 @@ fn run_tool(night: [Alert], options: Str) -> CommandResult {
   run_command("- --observatory I41 {options}", input: as_csv(night))
 }
 
-const sample_rows: List<Text> = [
-  "a,e1,2027-01-09T03:00:00Z,150,10,0.2,19",
-  "b,e2,2027-01-09T03:14:00Z,150,10.233333,0.2,19",
-  "c,e1,2027-01-09T03:00:00Z,200,10,0.2,19",
-  "d,e2,2027-01-09T03:04:00Z,150,10.066667,0.2,19",
-  "n,e1,2027-01-09T03:00:00Z,150,-29.967,0.2,19",
-  "p,e1,2027-01-09T03:00:00Z,150,-29.97,0.2,19",
-  "w,e2,2027-01-09T03:00:00Z,150,-29.967,0.4,19",
-  "wide,e2,2027-01-09T03:00:00Z,150,-29.967,1000,19",
-  "s1,e1,2027-01-09T03:00:00Z,150,10,0.2,19.2",
-  "s2,e2,2027-01-09T03:15:00Z,150,10.0001,0.1,19",
-  "s3,e3,2027-01-09T03:30:00Z,150,10,0.2,19.1",
-  "j,e1,2027-01-09T03:00:00Z,150.1,10,0.2,17",
-  "v,e2,2027-01-09T03:15:00Z,150,10.005,30,21",
-  "k,e3,2027-01-09T03:30:00Z,150,10.01,0.2,21.5",
-  "t,e5,2027-01-09T03:00:30Z,150,10,0.2,19.3",
-  "m1,e1,2027-01-09T03:00:00Z,359.99,0,0.2,20",
-  "m2,e2,2027-01-09T03:15:00Z,0,0,0.2,20.1",
-  "m3,e3,2027-01-09T03:30:00Z,0.01,0,0.2,20.2",
-  "m4,e4,2027-01-09T03:45:00Z,0.02,0,0.2,19.9",
-  "x,e2,2027-01-09T03:15:00Z,0,0.0002,0.2,18",
-  "q1,e1,2027-01-09T03:00:00Z,0.0001,-0.01,0.2,18.5",
-  "q3,e3,2027-01-09T03:30:00Z,0.0001,0.01,0.2,18.6",
-  "p1,e1,2027-01-09T03:00:00Z,0,89.99,0.2,19",
-  "p2,e2,2027-01-09T03:15:00Z,0,90,0.2,19",
-  "p3,e3,2027-01-09T03:30:00Z,180,89.99,0.2,19",
-  "p4,e4,2027-01-09T05:00:00Z,180,89.93,0.2,19",
-  "p4-late,e4,2027-01-09T05:30:00Z,180,89.91,0.2,19",
-]
-
-// Runs the tool on the sample rows that have these ids, in this order.
-fn run_samples(ids: Str, options: Str = "", from: [Text] = sample_rows) -> CommandResult {
-  rows = ids.words().map(id => from.filter(row => row.cut(',').0 == id)[0])
+fn run_rows(rows: [Text], options: Str = "") -> CommandResult {
   run_command("- --observatory I41 {options}", input: "{header}{rows.join("\n")}\n")
 }
+
+// Runs the tool on the sample rows that have these ids, in this order.
+fn run_samples(ids: Str, options: Str = "") -> CommandResult { run_rows(sample_rows(ids), options) }
 
 fn verdicts_for(night: [Alert], options: Str = "") -> List<Text> {
   verdicts_in(run_tool(night, options))
@@ -242,11 +214,11 @@ test "an alert past the edge of a catalog doesn't cost its neighbors their verdi
 
 test "of two close neighbors, the edge of a catalog cuts off only the one that it reaches" {
   with_services(() => {
-    // Each needs 118 arcseconds around it. The edge is 118.8 from n, and 108 from p.
+    // Each needs 118 arcseconds around it. The edge is 118.8 from one, and 108 from the other.
     Peers.leave_out("stars", south_of(-30.0))
     Peers.state_limits(demo_stars, demo_asteroids)
-    ended = run_samples("n p", each("", "--search-radius 0"))
-    expect verdicts_in(ended) == ["n new", "p unchecked"]
+    ended = run_samples("clear cut-off", each("", "--search-radius 0"))
+    expect verdicts_in(ended) == ["clear new", "cut-off unchecked"]
 
     entry = report_in(ended).unchecked[0]
     expect entry.stars is not none and entry.asteroids is none
@@ -256,12 +228,12 @@ test "of two close neighbors, the edge of a catalog cuts off only the one that i
 
 test "of two alerts at one position, the edge of a catalog cuts off only the vaguer" {
   with_services(() => {
-    // The wide one needs more than the catalog's largest circle, so it's searched for in tiles.
+    // The vaguest needs more than the catalog's largest circle, so it's searched for in tiles.
     Peers.leave_out("stars", south_of(-30.0))
     Peers.state_limits(demo_stars, demo_asteroids)
-    vague = each("w", "wide")
-    ended = run_samples(each("n {vague}", "{vague} n"), each("", "--search-radius 0"))
-    expect verdicts_in(ended) == ["n new", "{vague} unchecked"]
+    vague = each("vaguer", "vaguest")
+    ended = run_samples(each("clear {vague}", "{vague} clear"), each("", "--search-radius 0"))
+    expect verdicts_in(ended) == ["clear new", "{vague} unchecked"]
 
     entry = report_in(ended).unchecked[0]
     expect entry.stars is not none and entry.asteroids is none
@@ -446,15 +418,13 @@ test "whatever fails, each alert has its true verdict or is unchecked" {
 
 // ## A service that breaks its own limits
 
-fn star_at(id: Str, ra: F64, error: F64 = 0.02) -> Body {
-  Body { id, epoch: catalog_epoch(), point: Coordinates { ra, dec: 10.0 }, error }
+// It's on alert a, and moves 3,600 arcseconds an hour, through track-1 and then track-2.
+fn fast_asteroid() -> Body {
+  Body { ..Object.on_a.body(), id: "fast", epoch: moment("2027-01-09T03:00:00Z"), north_rate: 1.0 }
 }
 
-// It's on alert a, and moves 3,600 arcseconds an hour, through d and then b.
-fn fast_asteroid() -> Body {
-  point = Coordinates { ra: 150.0, dec: 10.0 }
-  Body { id: "fast", epoch: moment("2027-01-09T03:00:00Z"), point, error: 0.1, north_rate: 1.0 }
-}
+// It's on alert a, and is less certain than the demo's catalog allows.
+fn odd_star() -> Body { Body { ..Object.star_on_a.body(), id: "odd", error: 0.5 } }
 
 fn has_words(reason: Text?, words: Str) -> Bool {
   reason is some(text) and words.words().all(word => text.replace(",", "").words().has(word))
@@ -465,14 +435,14 @@ fn candidate_ids(entry: report.Unchecked) -> List<Text> { entry.candidates.map(e
 test "an asteroid that's faster than its service allows isn't sent for follow-up" {
   with_services(() => {
     Peers.state_limits(demo_stars, demo_asteroids)
-    Peers.fill([star_at("s", 200.0)], [fast_asteroid()], 100)
-    ended = run_samples("a b c")
-    expect verdicts_in(ended) == ["a unchecked", "b unchecked", "c unchecked"]
+    Peers.fill([Object.star_elsewhere.body()], [fast_asteroid()], 100)
+    ended = run_samples("a track-2 elsewhere")
+    expect verdicts_in(ended) == ["a unchecked", "track-2 unchecked", "elsewhere unchecked"]
 
     entries = report_in(ended).unchecked
     expect entries.all(entry => has_words(entry.asteroids, "fast max_rate 3600 600"))
     expect entries.all(entry => entry.stars is none)
-    expect entries.map(entry => candidate_ids(entry)) == [[], [], ["s"]]
+    expect entries.map(entry => candidate_ids(entry)) == [[], [], ["star_elsewhere"]]
   })
 }
 
@@ -480,29 +450,33 @@ test "a broken limit leaves the same alerts unchecked, however they're grouped o
   with_services(() => {
     Peers.state_limits(demo_stars, demo_asteroids)
     Peers.fill([], [fast_asteroid()], 100)
-    ended = run_samples(each("a d", "d a"), each("", "--search-radius 0"))
-    expect verdicts_in(ended).sorted() == ["a unchecked", "d unchecked"]
+    ended = run_samples(each("a track-1", "track-1 a"), each("", "--search-radius 0"))
+    expect verdicts_in(ended).sorted() == ["a unchecked", "track-1 unchecked"]
   })
 }
 
 test "an asteroid that's exactly as fast as its service allows is recognized" {
   with_services(() => {
     Peers.state_limits(demo_stars, Stated { ..demo_asteroids, max_rate: 3600.0 })
-    Peers.fill([star_at("s", 200.0)], [fast_asteroid()], 100)
-    expect verdicts_in(run_samples("a b c")) == ["a asteroid fast", "b asteroid fast", "c star s"]
+    Peers.fill([Object.star_elsewhere.body()], [fast_asteroid()], 100)
+    expect verdicts_in(run_samples("a track-2 elsewhere"))
+      == ["a asteroid fast", "track-2 asteroid fast", "elsewhere star star_elsewhere"]
   })
 }
 
 test "a catalog with a star that's less certain than it allows covers no alert" {
   with_services(() => {
     (odd, words) = each(
-      (star_at("odd", 150.0, error: 0.5), "odd max_error 0.5 0.1"),
-      (Body { ..star_at("odd", 150.0), rate_error: 0.03 / year }, "odd max_rate_error 0.03 0.01"),
+      (odd_star(), "odd max_error 0.5 0.1"),
+      (
+        Body { ..Object.star_on_a.body(), id: "odd", rate_error: 0.03 / year },
+        "odd max_rate_error 0.03 0.01",
+      ),
     )
     Peers.state_limits(demo_stars, demo_asteroids)
-    Peers.fill([star_at("s", 200.0), odd], [], 100)
-    entries = report_in(run_samples("a c")).unchecked
-    expect entries.map(entry => entry.alert) == ["a", "c"]
+    Peers.fill([Object.star_elsewhere.body(), odd], [], 100)
+    entries = report_in(run_samples("a elsewhere")).unchecked
+    expect entries.map(entry => entry.alert) == ["a", "elsewhere"]
     expect entries.all(entry => has_words(entry.stars, words) and entry.candidates.is_empty())
   })
 }
@@ -510,13 +484,19 @@ test "a catalog with a star that's less certain than it allows covers no alert" 
 test "a star outside the circle costs one search, and doesn't hide a broken limit after it" {
   with_services(() => {
     Peers.state_limits(demo_stars, demo_asteroids)
-    Peers.add_stray(star_at("stray", 151.0))
-    Peers.fill([star_at("s", 200.0)], [], 100)
-    expect verdicts_in(run_samples("a c")) == ["c star s", "a unchecked"]
+    Peers.add_stray(Body {
+      ..Object.star_on_a.body(),
+      id: "stray",
+      point: Coordinates { ra: 151.0, dec: 10.0 },
+    })
 
-    Peers.fill([star_at("s", 200.0), star_at("odd", 150.0, error: 0.5)], [], 100)
-    entries = report_in(run_samples("a c")).unchecked
-    expect entries.map(entry => entry.alert) == ["a", "c"]
+    Peers.fill([Object.star_elsewhere.body()], [], 100)
+    expect verdicts_in(run_samples("a elsewhere"))
+      == ["elsewhere star star_elsewhere", "a unchecked"]
+
+    Peers.fill([Object.star_elsewhere.body(), odd_star()], [], 100)
+    entries = report_in(run_samples("a elsewhere")).unchecked
+    expect entries.map(entry => entry.alert) == ["a", "elsewhere"]
     expect entries.all(entry => has_words(entry.stars, "odd max_error 0.5 0.1"))
     expect entries.all(entry => entry.candidates.is_empty())
   })
@@ -817,44 +797,6 @@ test "a bad option for lights is refused by name, before any service is asked" {
 
 // ## Settling
 
-// These are apart from the sample rows, which have other alerts with these ids.
-const settling_rows: List<Text> = [
-  "a,e1,2027-01-09T03:00:00Z,150,10,0.2,19",
-  "b,e1,2027-01-09T03:00:00Z,150,10.1,0.2,19",
-  "c,e1,2027-01-09T03:00:00Z,150,10.2,0.2,19",
-  "d,e1,2027-01-09T03:00:00Z,0,0,0.2,19",
-  "g,e1,2027-01-09T03:00:00Z,40,0,0.2,18",
-  "beside-a,e1,2027-01-09T03:00:00Z,150,10.0003,0.2,19",
-  "a-again,e2,2027-01-09T03:00:00Z,150,10,0.2,19",
-]
-
-table Object | is_star: Bool | ra: F64   | dec: F64 | error: F64 {
-  r1         | false         | 150.0     | 10.0001  | 0.1
-  r2         | false         | 150.0     | 10.1     | 0.1
-  lost       | false         | 150.0     | 10.01    | 300.0
-  r3         | false         | 0.0       | 0.0001   | 0.1
-  r4         | false         | 0.0       | 0.0      | 0.1
-  s0         | true          | 0.0       | 0.0      | 0.1
-  s1         | true          | 359.99995 | 0.0      | 0.1
-  s2         | true          | 0.0001    | 0.0      | 0.1
-  s3         | true          | 0.0002    | 0.0      | 0.1
-}
-
-fn bodies_of(objects: [Object]) -> List<Body> {
-  objects.map(object => {
-    point = Coordinates { ra: object.ra, dec: object.dec }
-    Body { id: object.name, epoch: midnight(), point, error: object.error }
-  })
-}
-
-// Runs the tool on the settling rows that have these ids, against services that know the objects.
-fn run_among(ids: Str, objects: [Object], options: Str) -> CommandResult {
-  Peers.state_limits(demo_stars, Stated { ..demo_asteroids, max_error: 300.0 })
-  stars = bodies_of(objects.filter(object => object.is_star))
-  Peers.fill(stars, bodies_of(objects.filter(object => not object.is_star)), 100)
-  run_samples(ids, options, from: settling_rows)
-}
-
 // Returns the known list's entries as they're printed.
 fn known_lines(ended: CommandResult) -> List<Text> { lines_with(ended, `"object"`) }
 
@@ -862,18 +804,19 @@ fn passed_over(ended: CommandResult) -> List<Text>? {
   report_in(ended).known[0].passed_over.map(others => others.map(each => each.id))
 }
 
-const settled_a = `{"alert":"a","exposure":"e1","object":{"kind":"asteroid","id":"r1","separation":0.36,"sigmas":1.61},"passed_over":[{"kind":"asteroid","id":"lost","separation":36,"sigmas":0.12}]}`
+const settled_a = `{"alert":"a","exposure":"e1","object":{"kind":"asteroid","id":"by_a","separation":0.36,"sigmas":1.61},"passed_over":[{"kind":"asteroid","id":"lost","separation":36,"sigmas":0.12}]}`
 
 test "--settle passes over an asteroid with a poor orbit" {
   with_services(() => {
-    plain = run_among("a b c", [:r1, :r2, :lost], "")
+    serve([:by_a, :on_b, :lost])
+    plain = run_samples("a b c")
     expect verdicts_in(plain)
-      == ["a shared_asteroid lost r1", "b shared_asteroid lost r2", "c shared_asteroid lost"]
+      == ["a shared_asteroid by_a lost", "b shared_asteroid lost on_b", "c shared_asteroid lost"]
 
-    ended = run_among("a b c", [:r1, :r2, :lost], "--settle 10")
+    ended = run_samples("a b c", "--settle 10")
     expect known_lines(ended) == [
       settled_a,
-      `{"alert":"b","exposure":"e1","object":{"kind":"asteroid","id":"r2","separation":0,"sigmas":0},"passed_over":[{"kind":"asteroid","id":"lost","separation":324,"sigmas":1.08}]}`,
+      `{"alert":"b","exposure":"e1","object":{"kind":"asteroid","id":"on_b","separation":0,"sigmas":0},"passed_over":[{"kind":"asteroid","id":"lost","separation":324,"sigmas":1.08}]}`,
     ]
     expect report_in(ended).ambiguous == [report_in(plain).ambiguous[2]]
     expect ended.stderr == "0 new, 1 ambiguous, 2 known, 0 unchecked\n"
@@ -882,47 +825,52 @@ test "--settle passes over an asteroid with a poor orbit" {
 
 test "a candidate that's exactly N times as far away isn't passed over" {
   with_services(() => {
-    ended = run_among("d", [:s1, :s2], "--settle 1.9")
-    expect verdicts_in(ended) == ["d star s1"] and passed_over(ended) == ["s2"]
-    expect verdicts_in(run_among("d", [:s1, :s2], "--settle 2")) == ["d several_objects s1 s2"]
+    serve([:star_1, :star_2])
+    ended = run_samples("d", "--settle 1.9")
+    expect verdicts_in(ended) == ["d star star_1"] and passed_over(ended) == ["star_2"]
+    expect verdicts_in(run_samples("d", "--settle 2")) == ["d several_objects star_1 star_2"]
   })
 }
 
 test "every other candidate has to be far away, whether it's a star or an asteroid" {
   with_services(() => {
-    expect verdicts_in(run_among("d", [:s1, :s3, :r3], "--settle 3"))
-      == ["d several_objects r3 s1 s3"]
+    serve([:star_1, :star_3, :by_d])
+    expect verdicts_in(run_samples("d", "--settle 3")) == ["d several_objects by_d star_1 star_3"]
 
-    ended = run_among("d", [:s1, :s3, :r3], "--settle 1.5")
-    expect verdicts_in(ended) == ["d star s1"] and passed_over(ended) == ["r3", "s3"]
-    expect verdicts_in(run_among("d", [:s1, :s3], "--settle 3")) == ["d star s1"]
+    ended = run_samples("d", "--settle 1.5")
+    expect verdicts_in(ended) == ["d star star_1"] and passed_over(ended) == ["by_d", "star_3"]
+    serve([:star_1, :star_3])
+    expect verdicts_in(run_samples("d", "--settle 3")) == ["d star star_1"]
   })
 }
 
 test "two candidates at a separation of 0 settle nothing" {
   with_services(() => {
-    expect verdicts_in(run_among("d", [:s0, :r4], "--settle 1")) == ["d several_objects r4 s0"]
+    serve([:star_on_d, :on_d])
+    expect verdicts_in(run_samples("d", "--settle 1")) == ["d several_objects on_d star_on_d"]
   })
 }
 
 test "an unchecked alert isn't settled" {
   with_services(() => {
     Peers.leave_out("stars", Hole { center: Field.ordinary.center(), radius: 180.0 * 3600.0 })
-    ended = run_among("a", [:r1, :lost], "--settle 10")
+    serve([:by_a, :lost])
+    ended = run_samples("a", "--settle 10")
     expect verdicts_in(ended) == ["a unchecked"]
 
     entry = report_in(ended).unchecked[0]
     expect entry.stars is not none and entry.asteroids is none
-    expect candidate_ids(entry) == ["lost", "r1"]
+    expect candidate_ids(entry) == ["lost", "by_a"]
   })
 }
 
 test "a settled alert takes its place among the known ones, beside the lights" {
   with_services(() => {
-    ended = run_among("a g d", [:r1, :lost, :s1], "--settle 10 --lights")
+    serve([:by_a, :lost, :star_1])
+    ended = run_samples("a g d", "--settle 10 --lights")
     expect known_lines(ended) == [
       settled_a,
-      `{"alert":"d","exposure":"e1","object":{"kind":"star","id":"s1","separation":0.18,"sigmas":0.8}}`,
+      `{"alert":"d","exposure":"e1","object":{"kind":"star","id":"star_1","separation":0.18,"sigmas":0.8}}`,
     ]
     expect outline(ended) == "single g"
     expect ended.stderr == "1 new, 0 ambiguous, 2 known, 0 unchecked, 1 light\n"
@@ -932,12 +880,15 @@ test "a settled alert takes its place among the known ones, beside the lights" {
 test "--settle doesn't name one asteroid for two alerts of an exposure" {
   with_services(() => {
     ids = each("a beside-a a-again", "a-again beside-a a")
-    ended = run_among(ids, [:r1, :lost], "--settle 10")
-    expect verdicts_in(ended).sorted()
-      == ["a shared_asteroid lost r1", "a-again asteroid r1", "beside-a shared_asteroid lost r1"]
+    serve([:by_a, :lost])
+    ended = run_samples(ids, "--settle 10")
+    expect verdicts_in(ended).sorted() == [
+      "a shared_asteroid by_a lost",
+      "a-again asteroid by_a",
+      "beside-a shared_asteroid by_a lost",
+    ]
     expect report_in(ended).ambiguous
-      == report_in(run_among(ids, [:r1, :lost], "")).ambiguous
-        .filter(entry => entry.alert != "a-again")
+      == report_in(run_samples(ids)).ambiguous.filter(entry => entry.alert != "a-again")
   })
 }
 
@@ -947,11 +898,12 @@ test "a failed search for a rival doesn't settle an alert" {
     // the rival.
     center = Coordinates { ra: 150.0, dec: 11.0 }
     Peers.leave_out("stars", Hole { center, radius: 3600.0 - 118.6 })
-    ended = run_among("a beside-a", [:r1, :lost], "--settle 10")
+    serve([:by_a, :lost])
+    ended = run_samples("a beside-a", "--settle 10")
     expect verdicts_in(ended) == ["a unchecked", "beside-a unchecked"]
 
     entry = report_in(ended).unchecked[0]
-    expect entry.stars is none and candidate_ids(entry) == ["lost", "r1"]
+    expect entry.stars is none and candidate_ids(entry) == ["lost", "by_a"]
     expect entry.asteroids == "its nearest asteroid may also settle an unchecked alert"
   })
 }
@@ -1042,7 +994,8 @@ test "with --settle, whichever searches are refused, each alert has its verdict 
 
 test "a bad value for --settle is refused, before any service is asked" {
   with_services(() => {
-    ended = run_among("a", [:r1], "--settle {each("0.5", "inf", "near", "nan", "-2", "1e999")}")
+    serve([:by_a])
+    ended = run_samples("a", "--settle {each("0.5", "inf", "near", "nan", "-2", "1e999")}")
     expect ended.exit_code == 2 and ended.stdout == "" and ended.stderr.contains("--settle")
     expect Peers.calls == 0
   })
@@ -1050,47 +1003,19 @@ test "a bad value for --settle is refused, before any service is asked" {
 
 // ## A wrong address, and close neighbors
 
-const close_rows: List<Text> = [
-  "a,e1,2027-01-09T03:00:00Z,150,10,0.2,19",
-  "a2,e2,2027-01-09T03:00:00Z,150,10,0.2,19",
-  "b,e1,2027-01-09T03:00:00Z,150,10.0003,0.3,19",
-  "tie,e1,2027-01-09T03:00:00Z,150,9.9997,0.2,19",
-  "far,e1,2027-01-09T03:00:00Z,150,9.99969,0.2,19",
-  "c,e1,2027-01-09T03:00:00Z,150,9.8,0.2,19",
-  "n,e1,2027-01-09T03:00:00Z,150,-29.96719,0.2,19",
-  "w,e1,2027-01-09T03:00:00Z,150,-29.96164,0.2,19",
-]
-
-fn body_at(id: Str, dec: F64, error: F64) -> Body {
-  Body { id, epoch: midnight(), point: Coordinates { ra: 150.0, dec }, error }
-}
-
-fn r1() -> Body { body_at("r1", 10.0, 0.1) }
-
-fn poor_orbit() -> Body { body_at("lost", 10.01, 7.0) }
-
-fn fill_close(stars: [Body], asteroids: [Body], limit: Int = 100) {
-  Peers.state_limits(demo_stars, Stated { ..demo_asteroids, max_error: 300.0 })
-  Peers.fill(stars, asteroids, limit)
-}
-
-fn run_close(ids: Str, options: Str = "") -> CommandResult {
-  run_samples(ids, options, from: close_rows)
-}
-
 test "the catalog's address in both variables covers no alert, and is sent no asteroid search" {
   with_services(() => {
     has_star = each(false, true)
-    fill_close(if has_star { [body_at("s", 10.0, 0.02)] } else { [] }, [r1()])
-    expect verdicts_in(run_close("a")) != ["a new"]
+    if has_star { serve([:star_on_a, :on_a]) } else { serve([:on_a]) }
+    expect verdicts_in(run_samples("a")) != ["a new"]
 
     Peers.allow_wrong_address()
     asteroid_searches = Peers.searches - Peers.star_searches
     ended = run_command(
       "ASTEROIDS_URL={peer_address("stars")} - --observatory I41",
-      input: "{header}{close_rows[0]}\n",
+      input: "{header}{sample_rows("a")[0]}\n",
     )
-    found = if has_star { `{"kind":"star","id":"s","separation":0,"sigmas":0}` } else { "" }
+    found = if has_star { `{"kind":"star","id":"star_on_a","separation":0,"sigmas":0}` } else { "" }
     expect verdicts_in(ended) == ["a unchecked"]
     expect ended.stdout.contains(
       `{"alert":"a","asteroids":"its answer to /info has an epoch, as only a star catalog's does","candidates":[`
@@ -1103,21 +1028,21 @@ test "the catalog's address in both variables covers no alert, and is sent no as
 
 test "a null epoch in the asteroid service's /info counts as none" {
   with_services(() => {
-    fill_close([], [r1()])
+    serve([:on_a])
     Peers.state_asteroid_epoch("null")
-    expect verdicts_in(run_close("a")) == ["a asteroid r1"]
+    expect verdicts_in(run_samples("a")) == ["a asteroid on_a"]
   })
 }
 
 test "--settle doesn't give an asteroid to an alert when another of its exposure is as near" {
   with_services(() => {
-    fill_close([], [r1(), poor_orbit()])
-    (rival, separation) = each(("a", 0.0), ("tie", 1.08))
-    ids = each("{rival} b", "b {rival}")
-    ended = run_close(ids, "--settle 10")
+    serve([:on_a, :poor_orbit])
+    (rival, separation) = each(("a", 0.0), ("as-near", 1.08))
+    ids = each("{rival} bidder", "bidder {rival}")
+    ended = run_samples(ids, "--settle 10")
     expect verdicts_in(ended).sorted()
-      == ["{rival} shared_asteroid r1", "b shared_asteroid lost r1"].sorted()
-    expect ended == run_close(ids)
+      == ["{rival} shared_asteroid on_a", "bidder shared_asteroid on_a poor_orbit"].sorted()
+    expect ended == run_samples(ids)
 
     listed = report_in(ended).ambiguous.flat_map(entry => entry.candidates)
     expect listed.map(each => each.separation).sorted() == [separation, 1.08, 34.92]
@@ -1126,44 +1051,45 @@ test "--settle doesn't give an asteroid to an alert when another of its exposure
 
 test "an alert that's further from the asteroid, or in another exposure, stops no settling" {
   with_services(() => {
-    fill_close([], [r1(), poor_orbit()])
-    expect verdicts_in(run_close("a2 b", "--settle 10")) == ["a2 asteroid r1", "b asteroid r1"]
-    expect passed_over(run_close("b a2", "--settle 10")) == ["lost"]
-    expect verdicts_in(run_close("far b", "--settle 10"))
-      == ["far shared_asteroid r1", "b asteroid r1"]
+    serve([:on_a, :poor_orbit])
+    expect verdicts_in(run_samples("a-again bidder", "--settle 10"))
+      == ["a-again asteroid on_a", "bidder asteroid on_a"]
+    expect passed_over(run_samples("bidder a-again", "--settle 10")) == ["poor_orbit"]
+    expect verdicts_in(run_samples("further bidder", "--settle 10"))
+      == ["further shared_asteroid on_a", "bidder asteroid on_a"]
   })
 }
 
 test "an alert stays ambiguous when the one that's nearer its asteroid is unchecked" {
   with_services(() => {
-    fill_close([], [r1(), poor_orbit()])
+    serve([:on_a, :poor_orbit])
     Peers.leave_out("stars", south_of(9.9673))
-    ended = run_close("a b", "--settle 10")
-    expect verdicts_in(ended) == ["b shared_asteroid lost r1", "a unchecked"]
+    ended = run_samples("a bidder", "--settle 10")
+    expect verdicts_in(ended) == ["bidder shared_asteroid on_a poor_orbit", "a unchecked"]
     expect report_in(ended).unchecked[0].stars is not none
-    expect ended == run_close("a b")
+    expect ended == run_samples("a bidder")
   })
 }
 
 test "a far neighbor doesn't cost an alert its verdict at the edge of the asteroids' sky" {
   with_services(() => {
     (edge, asteroids, verdict) =
-      each((10.417, 0, "a new"), (10.417, 1, "a asteroid r1"), (10.4169, 0, "a unchecked"))
-    fill_close([], List.filled(asteroids, r1()))
+      each((10.417, 0, "a new"), (10.417, 1, "a asteroid on_a"), (10.4169, 0, "a unchecked"))
+    serve(List.filled(asteroids, Object.on_a))
     Peers.state_limits(demo_stars, Stated { ..Peers.asteroid_limits, max_radius: 0.5 })
     Peers.leave_out("asteroids", north_of(edge))
-    expect verdicts_in(run_close("a")) == [verdict]
-    expect verdicts_in(run_close(each("a c", "c a"))).sorted() == [verdict, "c new"]
+    expect verdicts_in(run_samples("a")) == [verdict]
+    expect verdicts_in(run_samples(each("a south", "south a"))).sorted() == [verdict, "south new"]
   })
 }
 
 test "a close neighbor whose search overflows doesn't cost an alert its verdict at an edge" {
   with_services(() => {
-    stars = [-29.9327, -29.9322, -29.9316].map(dec => body_at("s{dec}", dec, 0.02))
-    fill_close(stars, [], limit: 2)
+    serve([:crowd_1, :crowd_2, :crowd_3], limit: 2)
     Peers.leave_out("stars", south_of(-30.0))
-    for id in ["n", "w"] { expect verdicts_in(run_close(id)) == ["{id} new"] }
-    expect verdicts_in(run_close(each("n w", "w n"))) == ["n new", "w new"]
+    for id in ["just-clear", "near-crowd"] { expect verdicts_in(run_samples(id)) == ["{id} new"] }
+    expect verdicts_in(run_samples(each("just-clear near-crowd", "near-crowd just-clear")))
+      == ["just-clear new", "near-crowd new"]
   })
 }
 
@@ -1253,7 +1179,7 @@ test "alerts that can't be read are refused" {
 
 // Runs the tool on sample alert a, with two more columns.
 fn run_with_columns(names: Str) -> CommandResult {
-  run_command("- --observatory I41", input: "{header.trim()},{names}\n{sample_rows[0]},0,1\n")
+  run_command("- --observatory I41", input: "{header.trim()},{names}\n{sample_rows("a")[0]},0,1\n")
 }
 
 test "columns that aren't used may repeat" {
