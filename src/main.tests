@@ -8,9 +8,9 @@ import server/scenarios {
 import ./end_to_end/fake_services {
   Services, Stated, catalog_epoch, demo_asteroids, demo_stars, north_of, south_of, year,
 }
-import ./end_to_end/samples { Object, sample_rows, serve }
+import ./end_to_end/samples { Object, random_night, sample_rows, serve }
 import ./helpers {
-  Coordinates, Field, Hole, alert_at, between, distance, midnight, moment, scattered, shifted,
+  Coordinates, Field, Hole, alert_at, between, midnight, moment, scattered, shifted,
 }
 import ./lights
 import ./model { Body, Pace, Strictness }
@@ -20,9 +20,9 @@ with Peers = Services {}
 
 // ## Running the tool
 
-const header = "id,exposure,time,ra,dec,error,magnitude\n"
+pub const header = "id,exposure,time,ra,dec,error,magnitude\n"
 
-fn with_services(scene: fn()) {
+pub fn with_services(scene: fn()) {
   variables: [Str] = [
     "STARS_URL={peer_address("stars")}",
     "ASTEROIDS_URL={peer_address("asteroids")}",
@@ -30,36 +30,38 @@ fn with_services(scene: fn()) {
   scenarios.run(main, autostart: false, settings: variables, scene)
 }
 
-fn as_csv(night: [Alert]) -> Text {
+pub fn as_csv(night: [Alert]) -> Text {
   header
     + night
       .map(a => "{a.id},{a.exposure},{a.time},{a.ra},{a.dec},{a.error},{a.magnitude}\n")
       .join("")
 }
 
-fn run_tool(night: [Alert], options: Str) -> CommandResult {
+pub fn run_tool(night: [Alert], options: Str) -> CommandResult {
   run_command("- --observatory I41 {options}", input: as_csv(night))
 }
 
-fn run_rows(rows: [Text], options: Str = "") -> CommandResult {
+pub fn run_rows(rows: [Text], options: Str = "") -> CommandResult {
   run_command("- --observatory I41 {options}", input: "{header}{rows.join("\n")}\n")
 }
 
 // Runs the tool on the sample rows that have these ids, in this order.
-fn run_samples(ids: Str, options: Str = "") -> CommandResult { run_rows(sample_rows(ids), options) }
+pub fn run_samples(ids: Str, options: Str = "") -> CommandResult {
+  run_rows(sample_rows(ids), options)
+}
 
-fn verdicts_for(night: [Alert], options: Str = "") -> List<Text> {
+pub fn verdicts_for(night: [Alert], options: Str = "") -> List<Text> {
   verdicts_in(run_tool(night, options))
 }
 
-fn report_in(ended: CommandResult) -> Report {
+pub fn report_in(ended: CommandResult) -> Report {
   found = json.decode_strict<Report>(ended.stdout) catch e { panic("{ended.stderr}: {e}") }
   expect ended.exit_code == if found.unchecked.is_empty() { 0 } else { 1 }
   found
 }
 
 // Returns a short line for each entry of the report, in the report's order.
-fn verdicts_in(ended: CommandResult) -> List<Text> {
+pub fn verdicts_in(ended: CommandResult) -> List<Text> {
   found = report_in(ended)
   found.follow_up.map(entry => "{entry.alert} new")
     + found.ambiguous.map(entry => {
@@ -67,6 +69,28 @@ fn verdicts_in(ended: CommandResult) -> List<Text> {
     })
     + found.known.map(entry => "{entry.alert} {entry.object.kind} {entry.object.id}")
     + found.unchecked.map(entry => "{entry.alert} unchecked")
+}
+
+pub fn candidate_ids(entry: report.Unchecked) -> List<Text> {
+  entry.candidates.map(each => each.id)
+}
+
+// Returns the entries that have this field, as they're printed.
+pub fn lines_with(ended: CommandResult, field: Str) -> List<Text> {
+  expect ended.exit_code == 0
+  ended.stdout.lines()
+    .filter(line => line.contains(field))
+    .map(line => "{line.trim().trim_suffix(",")}")
+}
+
+pub fn lights_in(ended: CommandResult) -> List<lights.Entry> {
+  json.parse(ended.stdout).at("follow_up").decode<List<lights.Entry>>()
+}
+
+// Returns each light's kind and alerts, in order of rank.
+pub fn outline(ended: CommandResult, exit_code: Int = 0) -> Text {
+  expect ended.exit_code == exit_code
+  lights_in(ended).map(light => "{light.kind} {light.alerts.join(" ")}").join(", ")
 }
 
 // Fills the services with a small field across right ascension 0, and returns its alerts.
@@ -145,21 +169,6 @@ test "--sigmas sets how far apart two sightings of one light may be" {
     found = report_in(run_tool([alert_at("a", center), again], options))
     expect found.follow_up.map(entry => entry.sightings) == [sightings, sightings]
   })
-}
-
-// Returns a crowded field's stars and asteroids, and alerts that are close to some of them.
-fn random_night(
-  field: Field,
-  sigmas: F64,
-  pace: Pace,
-  edit rng: random.Rng,
-) -> (List<Body>, List<Body>, List<Alert>) {
-  stars = model.random_bodies(edit rng, "s", 12, field.center(), catalog_epoch(), 3.0 / year)
-  var asteroids = model.random_asteroids(edit rng, 6, field.center())
-  point = stars[0].point_at(midnight())
-  asteroids.push(Body { id: "on-a-star", epoch: midnight(), point, is_asteroid: true })
-  night = model.random_alerts(edit rng, 15, stars.first_items(3) + asteroids, sigmas, pace)
-  (stars, asteroids, night)
 }
 
 test "the whole report is the model's, however the searches are grouped" (
@@ -430,8 +439,6 @@ fn has_words(reason: Text?, words: Str) -> Bool {
   reason is some(text) and words.words().all(word => text.replace(",", "").words().has(word))
 }
 
-fn candidate_ids(entry: report.Unchecked) -> List<Text> { entry.candidates.map(each => each.id) }
-
 test "an asteroid that's faster than its service allows isn't sent for follow-up" {
   with_services(() => {
     Peers.state_limits(demo_stars, demo_asteroids)
@@ -575,432 +582,6 @@ test "a service covers no alert if it was seen to break a limit, and otherwise n
   })
 }
 
-// ## Lights
-
-// Runs the tool with --lights on sample rows, against services that have the demo's limits.
-fn run_lights(ids: Str, options: Str = "") -> CommandResult {
-  Peers.state_limits(demo_stars, demo_asteroids)
-  run_samples(ids, "--lights {options}")
-}
-
-fn lines_with(ended: CommandResult, field: Str) -> List<Text> {
-  expect ended.exit_code == 0
-  ended.stdout.lines()
-    .filter(line => line.contains(field))
-    .map(line => "{line.trim().trim_suffix(",")}")
-}
-
-// Returns the follow-up list's entries as they're printed.
-fn light_lines(ended: CommandResult) -> List<Text> { lines_with(ended, `"rank"`) }
-
-fn lights_in(ended: CommandResult) -> List<lights.Entry> {
-  json.parse(ended.stdout).at("follow_up").decode<List<lights.Entry>>()
-}
-
-// Returns each light's kind and alerts, in order of rank.
-fn outline(ended: CommandResult, exit_code: Int = 0) -> Text {
-  expect ended.exit_code == exit_code
-  lights_in(ended).map(light => "{light.kind} {light.alerts.join(" ")}").join(", ")
-}
-
-fn motion(light: lights.Entry) -> (F64, F64, F64?, F64?) {
-  (light.ra, light.dec, light.east_rate, light.north_rate)
-}
-
-const three_kinds = "m1 m2 m3 m4 s1 s2 s3 j"
-
-test "moving, still and single lights are listed, whatever the order of the rows" {
-  with_services(() => {
-    ended = run_lights(each(three_kinds, "j s3 s2 s1 m4 m3 m2 m1", "s2 m3 j m1 s3 m4 s1 m2"))
-    expect light_lines(ended) == [
-      `{"rank":1,"kind":"moving","alerts":["m1","m2","m3","m4"],"time":"2027-01-09T03:45:00Z","ra":0.02,"dec":0,"error":0.2,"east_rate":144,"north_rate":0,"magnitude":19.9,"sightings":4}`,
-      `{"rank":2,"kind":"still","alerts":["s1","s2","s3"],"time":"2027-01-09T03:30:00Z","ra":150,"dec":10.0001,"error":0.1,"magnitude":19,"sightings":3}`,
-      `{"rank":3,"kind":"single","alerts":["j"],"time":"2027-01-09T03:00:00Z","ra":150.1,"dec":10,"error":0.2,"magnitude":17,"sightings":1}`,
-    ]
-    expect ended.stderr == "8 new, 0 ambiguous, 0 known, 0 unchecked, 3 lights\n"
-  })
-}
-
-test "--at moves a moving light along its path, and only changes the time of the others" {
-  with_services(() => {
-    expect light_lines(run_lights(three_kinds, "--at 2027-01-09T05:30:00+01:00")) == [
-      `{"rank":1,"kind":"moving","alerts":["m1","m2","m3","m4"],"time":"2027-01-09T04:30:00Z","ra":0.05,"dec":0,"error":0.447,"east_rate":144,"north_rate":0,"magnitude":19.9,"sightings":4}`,
-      `{"rank":2,"kind":"still","alerts":["s1","s2","s3"],"time":"2027-01-09T04:30:00Z","ra":150,"dec":10.0001,"error":0.1,"magnitude":19,"sightings":3}`,
-      `{"rank":3,"kind":"single","alerts":["j"],"time":"2027-01-09T04:30:00Z","ra":150.1,"dec":10,"error":0.2,"magnitude":17,"sightings":1}`,
-    ]
-  })
-}
-
-test "--link-rate sets how fast a light may move" {
-  with_services(() => {
-    expect outline(run_lights(three_kinds, each("--link-rate 100", "--link-rate 0")))
-      == "still s1 s2 s3, single j, single m4, single m1, single m2, single m3"
-    expect outline(run_lights(three_kinds, "--link-rate 144"))
-      == "moving m1 m2 m3 m4, still s1 s2 s3, single j"
-  })
-}
-
-test "by default a light may move 600 arcseconds an hour, and have errors of 2" {
-  with_services(() => {
-    (rate, error, count) = each((600.0, 2.0, 1), (600.01, 2.0, 3), (600.0, 2.01, 3))
-    night = List.filled_by(3, i => {
-      alert = alert_at("a{i}", shifted(Field.ordinary.center(), rate * F64(i), 0.0))
-      Alert { ..alert, exposure: "e{i}", time: midnight() + 1h * i, error }
-    })
-
-    expect lights_in(run_tool(night, "--lights")).size == count
-  })
-}
-
-test "a known or unchecked alert is in no light" {
-  with_services(() => {
-    point = Coordinates { ra: 0.0, dec: 0.0 }
-    Peers.fill([Body { id: "s", epoch: catalog_epoch(), point, error: 0.02 }], [], 100)
-    ended = run_lights("m1 m2 m3 m4")
-    expect outline(ended) == "moving m1 m3 m4"
-    expect ended.stderr == "3 new, 0 ambiguous, 1 known, 0 unchecked, 1 light\n"
-    expect other_verdicts(ended) == ["m2 star s"]
-
-    // This is the hemisphere that's east of right ascension 0.05.
-    center = Coordinates { ra: 90.05, dec: 0.0 }
-    Peers.leave_out("stars", Hole { center, radius: 90.0 * 3600.0 })
-    at_edge = run_lights("m1 m2 m3 m4")
-    expect outline(at_edge, exit_code: 1) == "single m1, single m3"
-    expect other_verdicts(at_edge) == ["m2 star s", "m4 unchecked"]
-  })
-}
-
-// Returns the run with its follow-up list emptied, and without its summary.
-fn without_follow_up(ended: CommandResult) -> CommandResult {
-  lines = ended.stdout.lines().filter(line => not line.contains(`"rank"`))
-  CommandResult { exit_code: ended.exit_code, stdout: lines.join("\n") }
-}
-
-fn other_verdicts(ended: CommandResult) -> List<Text> { verdicts_in(without_follow_up(ended)) }
-
-test "--lights regroups the new alerts, and changes no other list, search or exit code" (
-  field: Field,
-  pace: Pace,
-  seed: u32,
-) {
-  var rng = random.new(seed)
-  (stars, asteroids, night) = random_night(field, 5.0, pace, edit rng)
-  hole = Hole { center: scattered(edit rng, field.center(), 200.0), radius: 20.0 }
-
-  with_services(() => {
-    // Half of the objects are unknown, so their alerts are new.
-    Peers.fill(stars[1..], asteroids[3..], 100)
-    Peers.leave_out("stars", hole)
-    by_alert = run_tool(night, "")
-    searches = Peers.searches
-    by_light = run_tool(night, "--lights")
-    expect Peers.searches == 2 * searches
-    expect without_follow_up(by_light) == without_follow_up(by_alert)
-    expect lights_in(by_light).flat_map(light => light.alerts).sorted()
-      == report_in(by_alert).follow_up.map(entry => entry.alert).sorted()
-  })
-}
-
-test "of two lights that want one alert, the better gets it" {
-  with_services(() => {
-    expect outline(run_lights("m1 m2 m3 m4 q1 q3")) == "moving m1 m2 m3 m4, single q1, single q3"
-    expect outline(run_lights("m1 m2 m3 q1 q3")) == "moving m1 m2 m3, single q1, single q3"
-
-    ended = run_lights("m1 m2 m3 m4 q1 q3 x")
-    expect outline(ended) == "moving m1 m2 m3 m4, moving q1 x q3"
-    second = lights_in(ended)[1]
-    expect motion(second) == (0.0001, 0.01, 0.0, 144.0) and second.magnitude == 18.0
-  })
-}
-
-test "a vague alert joins a light only if --link-error allows, and is never its center" {
-  with_services(() => {
-    expect outline(run_lights("s1 v k")) == "single s1, single v, single k"
-
-    ended = run_lights("s1 v k", "--link-error 30")
-    expect outline(ended) == "moving s1 v k"
-    expect motion(lights_in(ended)[0]) == (150.0, 10.01, 0.0, 72.0)
-  })
-}
-
-test "a light is followed over the pole, for up to two hours" {
-  with_services(() => {
-    (last, expected, dec) = each(
-      ("p4", "moving p1 p2 p3 p4", 89.93),
-      ("p4-late", "moving p1 p2 p3, single p4-late", 89.99),
-    )
-    ended = run_lights("p1 p2 p3 {last}")
-    expect outline(ended) == expected
-    expect motion(lights_in(ended)[0]) == (180.0, dec, 0.0, -144.0)
-  })
-}
-
-test "--sigmas and --link-error decide what joins a still light" {
-  with_services(() => {
-    (ids, options, expected) = each(
-      ("s1 s2 s3", "", "still s1 s2 s3"),
-      ("s1 s2 s3", "--sigmas 1.6", "still s1 s3, single s2"),
-      ("s1 s2 s3", "--link-error 0.1", "single s2, single s3, single s1"),
-      ("s1 v", "", "single s1, single v"),
-      ("s1 v", "--link-error 30", "still s1 v"),
-    )
-    expect outline(run_lights(ids, options)) == expected
-  })
-}
-
-test "exposures that are back to back make a still light, and no path to a third alert" {
-  with_services(() => {
-    expect outline(run_lights("s1 t k")) == "still s1 t, single k"
-  })
-}
-
-test "lone alerts are single lights, for their own time or that of --at" {
-  with_services(() => {
-    (options, time) = each(("", "03:00"), ("--at 2027-01-09T05:30:00+01:00", "04:30"))
-    ended = run_lights("s1 j", options)
-    expect light_lines(ended).map(line => line.replace(time, "HH:MM")) == [
-      `{"rank":1,"kind":"single","alerts":["j"],"time":"2027-01-09THH:MM:00Z","ra":150.1,"dec":10,"error":0.2,"magnitude":17,"sightings":1}`,
-      `{"rank":2,"kind":"single","alerts":["s1"],"time":"2027-01-09THH:MM:00Z","ra":150,"dec":10,"error":0.2,"magnitude":19.2,"sightings":1}`,
-    ]
-    expect ended.stderr == "2 new, 0 ambiguous, 0 known, 0 unchecked, 2 lights\n"
-  })
-}
-
-test "a quiet night has no lights" {
-  with_services(() => {
-    ended = run_command("- --observatory I41 --lights", input: header)
-    expect report_in(ended) == Report {}
-    expect ended.stderr == "0 new, 0 ambiguous, 0 known, 0 unchecked, 0 lights\n"
-  })
-}
-
-test "a bad option for lights is refused by name, before any service is asked" {
-  with_services(() => {
-    (flag, option) = each(
-      ("--lights", "--at tonight"),
-      ("--lights", "--at 2027-01-09T05:30:00"),
-      ("--lights", "--link-error -1"),
-      ("--lights", "--link-error inf"),
-      ("--lights", "--link-error nan"),
-      ("", "--at 2027-01-09T05:30:00Z"),
-      ("--lights", "--link-rate -1"),
-      ("--lights", "--link-rate inf"),
-      ("", "--link-rate 600"),
-      ("", "--link-error 3"),
-      ("", "--link-error 2"),
-    )
-    ended = run_samples("s1 j", "{flag} {option}")
-    expect ended.exit_code == 2 and ended.stdout == "" and ended.stderr.contains(option.cut(' ').0)
-    expect Peers.calls == 0
-  })
-}
-
-// ## Settling
-
-// Returns the known list's entries as they're printed.
-fn known_lines(ended: CommandResult) -> List<Text> { lines_with(ended, `"object"`) }
-
-fn passed_over(ended: CommandResult) -> List<Text>? {
-  report_in(ended).known[0].passed_over.map(others => others.map(each => each.id))
-}
-
-const settled_a = `{"alert":"a","exposure":"e1","object":{"kind":"asteroid","id":"by_a","separation":0.36,"sigmas":1.61},"passed_over":[{"kind":"asteroid","id":"lost","separation":36,"sigmas":0.12}]}`
-
-test "--settle passes over an asteroid with a poor orbit" {
-  with_services(() => {
-    serve([:by_a, :on_b, :lost])
-    plain = run_samples("a b c")
-    expect verdicts_in(plain)
-      == ["a shared_asteroid by_a lost", "b shared_asteroid lost on_b", "c shared_asteroid lost"]
-
-    ended = run_samples("a b c", "--settle 10")
-    expect known_lines(ended) == [
-      settled_a,
-      `{"alert":"b","exposure":"e1","object":{"kind":"asteroid","id":"on_b","separation":0,"sigmas":0},"passed_over":[{"kind":"asteroid","id":"lost","separation":324,"sigmas":1.08}]}`,
-    ]
-    expect report_in(ended).ambiguous == [report_in(plain).ambiguous[2]]
-    expect ended.stderr == "0 new, 1 ambiguous, 2 known, 0 unchecked\n"
-  })
-}
-
-test "a candidate that's exactly N times as far away isn't passed over" {
-  with_services(() => {
-    serve([:star_1, :star_2])
-    ended = run_samples("d", "--settle 1.9")
-    expect verdicts_in(ended) == ["d star star_1"] and passed_over(ended) == ["star_2"]
-    expect verdicts_in(run_samples("d", "--settle 2")) == ["d several_objects star_1 star_2"]
-  })
-}
-
-test "every other candidate has to be far away, whether it's a star or an asteroid" {
-  with_services(() => {
-    serve([:star_1, :star_3, :by_d])
-    expect verdicts_in(run_samples("d", "--settle 3")) == ["d several_objects by_d star_1 star_3"]
-
-    ended = run_samples("d", "--settle 1.5")
-    expect verdicts_in(ended) == ["d star star_1"] and passed_over(ended) == ["by_d", "star_3"]
-    serve([:star_1, :star_3])
-    expect verdicts_in(run_samples("d", "--settle 3")) == ["d star star_1"]
-  })
-}
-
-test "two candidates at a separation of 0 settle nothing" {
-  with_services(() => {
-    serve([:star_on_d, :on_d])
-    expect verdicts_in(run_samples("d", "--settle 1")) == ["d several_objects on_d star_on_d"]
-  })
-}
-
-test "an unchecked alert isn't settled" {
-  with_services(() => {
-    Peers.leave_out("stars", Hole { center: Field.ordinary.center(), radius: 180.0 * 3600.0 })
-    serve([:by_a, :lost])
-    ended = run_samples("a", "--settle 10")
-    expect verdicts_in(ended) == ["a unchecked"]
-
-    entry = report_in(ended).unchecked[0]
-    expect entry.stars is not none and entry.asteroids is none
-    expect candidate_ids(entry) == ["lost", "by_a"]
-  })
-}
-
-test "a settled alert takes its place among the known ones, beside the lights" {
-  with_services(() => {
-    serve([:by_a, :lost, :star_1])
-    ended = run_samples("a g d", "--settle 10 --lights")
-    expect known_lines(ended) == [
-      settled_a,
-      `{"alert":"d","exposure":"e1","object":{"kind":"star","id":"star_1","separation":0.18,"sigmas":0.8}}`,
-    ]
-    expect outline(ended) == "single g"
-    expect ended.stderr == "1 new, 0 ambiguous, 2 known, 0 unchecked, 1 light\n"
-  })
-}
-
-test "--settle doesn't name one asteroid for two alerts of an exposure" {
-  with_services(() => {
-    ids = each("a beside-a a-again", "a-again beside-a a")
-    serve([:by_a, :lost])
-    ended = run_samples(ids, "--settle 10")
-    expect verdicts_in(ended).sorted() == [
-      "a shared_asteroid by_a lost",
-      "a-again asteroid by_a",
-      "beside-a shared_asteroid by_a lost",
-    ]
-    expect report_in(ended).ambiguous
-      == report_in(run_samples(ids)).ambiguous.filter(entry => entry.alert != "a-again")
-  })
-}
-
-test "a failed search for a rival doesn't settle an alert" {
-  with_services(() => {
-    // Each needs 118 arcseconds of the catalog around it. The edge is 118.6 from a, and 117.5 from
-    // the rival.
-    center = Coordinates { ra: 150.0, dec: 11.0 }
-    Peers.leave_out("stars", Hole { center, radius: 3600.0 - 118.6 })
-    serve([:by_a, :lost])
-    ended = run_samples("a beside-a", "--settle 10")
-    expect verdicts_in(ended) == ["a unchecked", "beside-a unchecked"]
-
-    entry = report_in(ended).unchecked[0]
-    expect entry.stars is none and candidate_ids(entry) == ["lost", "by_a"]
-    expect entry.asteroids == "its nearest asteroid may also settle an unchecked alert"
-  })
-}
-
-// Fills the services with a crowded field, in which an asteroid with a poor orbit fits most alerts.
-// Returns the alerts, their usual report, and the model's verdicts with `--settle times`.
-fn night_to_settle(
-  field: Field,
-  pace: Pace,
-  times: Int,
-  edit rng: random.Rng,
-) -> (List<Alert>, Report, List<Text>) {
-  (stars, sharp, night) = random_night(field, 5.0, pace, edit rng)
-  lost = Body {
-    id: "lost",
-    epoch: midnight(),
-    point: field.center(),
-    error: 30.0,
-    is_asteroid: true,
-  }
-
-  Peers.state_limits(Peers.star_limits, Stated { ..Peers.asteroid_limits, max_error: 30.0 })
-  Peers.fill(stars, sharp + [lost], 100)
-
-  plain = report_in(run_tool(night, ""))
-  var printed = model.Printed { separations: Map() }
-  for entry in plain.ambiguous {
-    for each in entry.candidates {
-      printed.separations[(entry.alert, each.id)] = each.separation
-    }
-  }
-
-  (night, plain, model.settled_verdicts(night, stars, sharp + [lost], 5.0, times, printed))
-}
-
-fn check_settling(field: Field, pace: Pace, seed: u32) {
-  with_services(() => {
-    var rng = random.new(seed)
-    times = 1 + rng.below(10).pow(2)
-    (night, plain, expected) = night_to_settle(field, pace, times, edit rng)
-    searches = Peers.searches
-    ended = run_tool(night, "--settle {times}")
-    expect Peers.searches == 2 * searches
-    expect verdicts_in(ended).sorted() == expected.sorted()
-
-    found = report_in(ended)
-    known_ids = found.known.map(entry => entry.alert)
-    expect known_ids == night.map(alert => alert.id).filter(id => known_ids.has(id))
-    expect found.follow_up == plain.follow_up
-    expect found.known.filter(entry => entry.passed_over is none) == plain.known
-    expect found.ambiguous == plain.ambiguous.filter(entry => not known_ids.has(entry.alert))
-    for was in plain.ambiguous {
-      entry = found.known.first_where(each => each.alert == was.alert) else continue
-      expect was.candidates.has(entry.object)
-      expect entry.passed_over == was.candidates.filter(each => each != entry.object)
-    }
-  })
-}
-
-test "--settle settles the model's alerts, and changes no other entry or search" (
-  field: Field,
-  pace: Pace,
-  seed: u32,
-) {
-  check_settling(field, pace, seed)
-}
-
-test "--settle goes by the printed tie of a star that's on the edge of rounding up" {
-  check_settling(:opposite, :long_scans, 2202469313)
-}
-
-test "with --settle, whichever searches are refused, each alert has its verdict or is unchecked" (
-  field: Field,
-  pace: Pace,
-  seed: u32,
-) {
-  with_services(() => {
-    var rng = random.new(seed)
-    (night, _, expected) = night_to_settle(field, pace, 3, edit rng)
-    Peers.refuse_searches(List.filled_by(6, _ => Peers.searches + 1 + rng.below(30)), 400)
-    found = verdicts_for(night, "--settle 3 --search-radius 0")
-    expect found.size == night.size
-    for i, alert in night {
-      expect found.has(expected[i]) or found.has("{alert.id} unchecked")
-    }
-  })
-}
-
-test "a bad value for --settle is refused, before any service is asked" {
-  with_services(() => {
-    serve([:by_a])
-    ended = run_samples("a", "--settle {each("0.5", "inf", "near", "nan", "-2", "1e999")}")
-    expect ended.exit_code == 2 and ended.stdout == "" and ended.stderr.contains("--settle")
-    expect Peers.calls == 0
-  })
-}
-
 // ## A wrong address, and close neighbors
 
 test "the catalog's address in both variables covers no alert, and is sent no asteroid search" {
@@ -1031,43 +612,6 @@ test "a null epoch in the asteroid service's /info counts as none" {
     serve([:on_a])
     Peers.state_asteroid_epoch("null")
     expect verdicts_in(run_samples("a")) == ["a asteroid on_a"]
-  })
-}
-
-test "--settle doesn't give an asteroid to an alert when another of its exposure is as near" {
-  with_services(() => {
-    serve([:on_a, :poor_orbit])
-    (rival, separation) = each(("a", 0.0), ("as-near", 1.08))
-    ids = each("{rival} bidder", "bidder {rival}")
-    ended = run_samples(ids, "--settle 10")
-    expect verdicts_in(ended).sorted()
-      == ["{rival} shared_asteroid on_a", "bidder shared_asteroid on_a poor_orbit"].sorted()
-    expect ended == run_samples(ids)
-
-    listed = report_in(ended).ambiguous.flat_map(entry => entry.candidates)
-    expect listed.map(each => each.separation).sorted() == [separation, 1.08, 34.92]
-  })
-}
-
-test "an alert that's further from the asteroid, or in another exposure, stops no settling" {
-  with_services(() => {
-    serve([:on_a, :poor_orbit])
-    expect verdicts_in(run_samples("a-again bidder", "--settle 10"))
-      == ["a-again asteroid on_a", "bidder asteroid on_a"]
-    expect passed_over(run_samples("bidder a-again", "--settle 10")) == ["poor_orbit"]
-    expect verdicts_in(run_samples("further bidder", "--settle 10"))
-      == ["further shared_asteroid on_a", "bidder asteroid on_a"]
-  })
-}
-
-test "an alert stays ambiguous when the one that's nearer its asteroid is unchecked" {
-  with_services(() => {
-    serve([:on_a, :poor_orbit])
-    Peers.leave_out("stars", south_of(9.9673))
-    ended = run_samples("a bidder", "--settle 10")
-    expect verdicts_in(ended) == ["bidder shared_asteroid on_a poor_orbit", "a unchecked"]
-    expect report_in(ended).unchecked[0].stars is not none
-    expect ended == run_samples("a bidder")
   })
 }
 

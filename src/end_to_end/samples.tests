@@ -1,8 +1,10 @@
 // The alerts and objects that tests pick by name. A name means the same in every test.
+import random
 import server/scenarios { Peers }
-import ../helpers { Coordinates, midnight }
-import ../model { Body }
-import ./fake_services { Services, Stated, demo_asteroids, demo_stars }
+import ../alerts { Alert }
+import ../helpers { Coordinates, Field, midnight }
+import ../model { Body, Pace }
+import ./fake_services { Services, Stated, catalog_epoch, demo_asteroids, demo_stars, year }
 
 with Peers = Services {}
 
@@ -99,4 +101,19 @@ pub fn serve(objects: [Object], limit: Int = 100) {
   stars = objects.filter(object => object.is_star).map(object => object.body())
   asteroids = objects.filter(object => not object.is_star).map(object => object.body())
   Peers.fill(stars, asteroids, limit)
+}
+
+// Returns a crowded field's stars and asteroids, and alerts that are close to some of them.
+pub fn random_night(
+  field: Field,
+  sigmas: F64,
+  pace: Pace,
+  edit rng: random.Rng,
+) -> (List<Body>, List<Body>, List<Alert>) {
+  stars = model.random_bodies(edit rng, "s", 12, field.center(), catalog_epoch(), 3.0 / year)
+  var asteroids = model.random_asteroids(edit rng, 6, field.center())
+  point = stars[0].point_at(midnight())
+  asteroids.push(Body { id: "on-a-star", epoch: midnight(), point, is_asteroid: true })
+  night = model.random_alerts(edit rng, 15, stars.first_items(3) + asteroids, sigmas, pace)
+  (stars, asteroids, night)
 }
