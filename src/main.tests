@@ -5,13 +5,9 @@ import server/scenarios {
   Behavior, CommandResult, Peers, peer_address, run_command, set_peer, set_peer_behavior,
   start_command,
 }
-import ./end_to_end/fake_services {
-  Services, Stated, catalog_epoch, demo_asteroids, demo_stars, north_of, south_of, year,
-}
-import ./end_to_end/samples { Object, random_night, sample_rows, serve }
-import ./helpers {
-  Coordinates, Field, Hole, alert_at, between, midnight, moment, scattered, shifted,
-}
+import ./end_to_end/fake_services { Services, catalog_epoch, year }
+import ./end_to_end/samples { random_night, sample_rows, scattered_night, serve }
+import ./helpers { Coordinates, Field, alert_at, midnight, shifted }
 import ./lights
 import ./model { Body, Pace, Strictness }
 
@@ -206,96 +202,6 @@ test "grouping doesn't change a match that rests on a position that the service 
   })
 }
 
-test "an alert past the edge of a catalog doesn't cost its neighbors their verdicts" {
-  with_services(() => {
-    Peers.leave_out("stars", south_of(-30.0))
-    star = Body { id: "s", epoch: catalog_epoch(), point: Coordinates { ra: 10.0, dec: -29.7 } }
-    Peers.fill([star], [], 100)
-    night = [
-      alert_at("a", star.point),
-      alert_at("b", Coordinates { ra: 10.1, dec: -29.7 }),
-      alert_at("south", Coordinates { ra: 10.0, dec: -30.1 }),
-    ]
-    expect verdicts_for(night, each("--search-radius 0", ""))
-      == ["b new", "a star s", "south unchecked"]
-  })
-}
-
-test "of two close neighbors, the edge of a catalog cuts off only the one that it reaches" {
-  with_services(() => {
-    // Each needs 118 arcseconds around it. The edge is 118.8 from one, and 108 from the other.
-    Peers.leave_out("stars", south_of(-30.0))
-    Peers.state_limits(demo_stars, demo_asteroids)
-    ended = run_samples("clear cut-off", each("", "--search-radius 0"))
-    expect verdicts_in(ended) == ["clear new", "cut-off unchecked"]
-
-    entry = report_in(ended).unchecked[0]
-    expect entry.stars is not none and entry.asteroids is none
-    expect Peers.star_searches <= 3
-  })
-}
-
-test "of two alerts at one position, the edge of a catalog cuts off only the vaguer" {
-  with_services(() => {
-    // The vaguest needs more than the catalog's largest circle, so it's searched for in tiles.
-    Peers.leave_out("stars", south_of(-30.0))
-    Peers.state_limits(demo_stars, demo_asteroids)
-    vague = each("vaguer", "vaguest")
-    ended = run_samples(each("clear {vague}", "{vague} clear"), each("", "--search-radius 0"))
-    expect verdicts_in(ended) == ["clear new", "{vague} unchecked"]
-
-    entry = report_in(ended).unchecked[0]
-    expect entry.stars is not none and entry.asteroids is none
-  })
-}
-
-// How far from the alert a service has to be searched, going by the limits in its /info.
-fn reach(alert: Alert, service: Str, sigmas: F64) -> F64 {
-  (epoch, rate) = if service == "stars" {
-    (catalog_epoch(), 3.0 / year)
-  } else {
-    (model.nearest_mark(alert.time), 0.1)
-  }
-
-  travel = rate * (alert.time - epoch).float_seconds().abs()
-  travel + sigmas * (alert.error.powi(2) + 0.25 + (travel / 100.0).powi(2)).sqrt() + 1.0
-}
-
-test "an alert's verdict depends on whether its own surroundings are covered, and on no others" (
-  field: Field,
-  strictness: Strictness,
-  pace: Pace,
-  seed: u32,
-) {
-  sigmas = strictness.sigmas
-  var rng = random.new(seed)
-  (stars, asteroids, night) = random_night(field, sigmas, pace, edit rng)
-  expected = model.verdicts(night, stars, asteroids, sigmas)
-
-  // In an exposure that spans marks, a gap in the asteroids rightly unsettles other alerts too.
-  service = if pace is :long_scans or rng.below(2) == 0 { "stars" } else { "asteroids" }
-  hole = Hole {
-    center: scattered(edit rng, field.center(), 150.0),
-    radius: between(edit rng, 1.0, 100.0),
-  }
-
-  with_services(() => {
-    Peers.leave_out(service, hole)
-    for (options, limit) in [("", 100), ("--search-radius 0", 100), ("", 2)] {
-      Peers.fill(stars, asteroids, limit)
-      found = verdicts_for(night, "--sigmas {sigmas} {options}")
-      for i, alert in night {
-        clearance = hole.distance_to(Coordinates { ra: alert.ra, dec: alert.dec })
-          - reach(alert, service, sigmas)
-
-        // The smallest search is up to two arcseconds across, and may touch both.
-        if clearance > 2.1 { expect found.has(expected[i]) }
-        if clearance < 0.0 { expect found.has("{alert.id} unchecked") }
-      }
-    }
-  })
-}
-
 test "with either service out, nothing is called new" {
   with_services(() => {
     set_peer(each("stars", "asteroids"), each(:down, :stall, :drop, :status(404), :status(503)))
@@ -425,163 +331,6 @@ test "whatever fails, each alert has its true verdict or is unchecked" {
   })
 }
 
-// ## A service that breaks its own limits
-
-// It's on alert a, and moves 3,600 arcseconds an hour, through track-1 and then track-2.
-fn fast_asteroid() -> Body {
-  Body { ..Object.on_a.body(), id: "fast", epoch: moment("2027-01-09T03:00:00Z"), north_rate: 1.0 }
-}
-
-// It's on alert a, and is less certain than the demo's catalog allows.
-fn odd_star() -> Body { Body { ..Object.star_on_a.body(), id: "odd", error: 0.5 } }
-
-fn has_words(reason: Text?, words: Str) -> Bool {
-  reason is some(text) and words.words().all(word => text.replace(",", "").words().has(word))
-}
-
-test "an asteroid that's faster than its service allows isn't sent for follow-up" {
-  with_services(() => {
-    Peers.state_limits(demo_stars, demo_asteroids)
-    Peers.fill([Object.star_elsewhere.body()], [fast_asteroid()], 100)
-    ended = run_samples("a track-2 elsewhere")
-    expect verdicts_in(ended) == ["a unchecked", "track-2 unchecked", "elsewhere unchecked"]
-
-    entries = report_in(ended).unchecked
-    expect entries.all(entry => has_words(entry.asteroids, "fast max_rate 3600 600"))
-    expect entries.all(entry => entry.stars is none)
-    expect entries.map(entry => candidate_ids(entry)) == [[], [], ["star_elsewhere"]]
-  })
-}
-
-test "a broken limit leaves the same alerts unchecked, however they're grouped or ordered" {
-  with_services(() => {
-    Peers.state_limits(demo_stars, demo_asteroids)
-    Peers.fill([], [fast_asteroid()], 100)
-    ended = run_samples(each("a track-1", "track-1 a"), each("", "--search-radius 0"))
-    expect verdicts_in(ended).sorted() == ["a unchecked", "track-1 unchecked"]
-  })
-}
-
-test "an asteroid that's exactly as fast as its service allows is recognized" {
-  with_services(() => {
-    Peers.state_limits(demo_stars, Stated { ..demo_asteroids, max_rate: 3600.0 })
-    Peers.fill([Object.star_elsewhere.body()], [fast_asteroid()], 100)
-    expect verdicts_in(run_samples("a track-2 elsewhere"))
-      == ["a asteroid fast", "track-2 asteroid fast", "elsewhere star star_elsewhere"]
-  })
-}
-
-test "a catalog with a star that's less certain than it allows covers no alert" {
-  with_services(() => {
-    (odd, words) = each(
-      (odd_star(), "odd max_error 0.5 0.1"),
-      (
-        Body { ..Object.star_on_a.body(), id: "odd", rate_error: 0.03 / year },
-        "odd max_rate_error 0.03 0.01",
-      ),
-    )
-    Peers.state_limits(demo_stars, demo_asteroids)
-    Peers.fill([Object.star_elsewhere.body(), odd], [], 100)
-    entries = report_in(run_samples("a elsewhere")).unchecked
-    expect entries.map(entry => entry.alert) == ["a", "elsewhere"]
-    expect entries.all(entry => has_words(entry.stars, words) and entry.candidates.is_empty())
-  })
-}
-
-test "a star outside the circle costs one search, and doesn't hide a broken limit after it" {
-  with_services(() => {
-    Peers.state_limits(demo_stars, demo_asteroids)
-    Peers.add_stray(Body {
-      ..Object.star_on_a.body(),
-      id: "stray",
-      point: Coordinates { ra: 151.0, dec: 10.0 },
-    })
-
-    Peers.fill([Object.star_elsewhere.body()], [], 100)
-    expect verdicts_in(run_samples("a elsewhere"))
-      == ["elsewhere star star_elsewhere", "a unchecked"]
-
-    Peers.fill([Object.star_elsewhere.body(), odd_star()], [], 100)
-    entries = report_in(run_samples("a elsewhere")).unchecked
-    expect entries.map(entry => entry.alert) == ["a", "elsewhere"]
-    expect entries.all(entry => has_words(entry.stars, "odd max_error 0.5 0.1"))
-    expect entries.all(entry => entry.candidates.is_empty())
-  })
-}
-
-test "a broken limit throws away what came before it, and ends that service's searches" {
-  with_services(() => {
-    // The first alert is too vague to search for. The rogue is beside one of the other forty.
-    vague = Alert { ..alert_at("vague", Field.ordinary.center()), error: 9000.0 }
-    spots = scattered_night().map(alert => Coordinates { ra: alert.ra, dec: alert.dec })
-    var asteroids = spots.map(spot => Body { id: "x{spot.ra}", epoch: midnight(), point: spot })
-    point = spots[each(0, 1, 20, 39)]
-    asteroids.push(Body { id: "rogue", epoch: midnight(), point, error: 0.6 })
-    Peers.fill([], asteroids, 100)
-    Peers.delay_asteroids(1s)
-
-    parallel = each(1, 4, 40)
-    entries = report_in(run_tool([vague] + scattered_night(), "--parallel {parallel}")).unchecked
-    expect entries.size == 41
-    expect entries.all(entry => has_words(entry.asteroids, "rogue") and entry.candidates.is_empty())
-    expect entries[1..].all(entry => entry.stars is none)
-    expect Peers.searches_after_rogue <= 2 * (parallel - 1)
-  })
-}
-
-type Limit = max_error | max_rate | max_rate_error
-
-// Returns an object near the field's alerts that's over one of its service's usual limits.
-fn random_rogue(field: Field, is_star: Bool, limit: Limit, edit rng: random.Rng) -> Body {
-  (epoch, max_rate) = if is_star { (catalog_epoch(), 3.0 / year) } else { (midnight(), 0.1) }
-  body = Body { id: "rogue", epoch, point: scattered(edit rng, field.center(), 200.0) }
-  times = 1.0 + between(edit rng, 0.01, 1.5).powi(3)
-  heading = between(edit rng, 0.0, 7.0)
-  match limit {
-    :max_error => Body { ..body, error: times * 0.5 }
-    :max_rate_error => Body { ..body, rate_error: times * max_rate / 100.0 }
-    :max_rate => Body {
-      ..body,
-      east_rate: times * max_rate * heading.sin(),
-      north_rate: times * max_rate * heading.cos(),
-    }
-  }
-}
-
-test "a service covers no alert if it was seen to break a limit, and otherwise nothing changes" (
-  field: Field,
-  pace: Pace,
-  is_star: Bool,
-  limit: Limit,
-  seed: u32,
-) {
-  var rng = random.new(seed)
-  (stars, asteroids, night) = random_night(field, 5.0, pace, edit rng)
-  rogue = random_rogue(field, is_star, limit, edit rng)
-  var listed = if is_star { copy stars } else { copy asteroids }
-  listed.insert(rng.below(listed.size + 1), rogue)
-  of_other = if is_star { asteroids } else { stars }
-
-  with_services(() => {
-    for (options, most) in [("--search-radius 0 --parallel 1", 100), ("", 100), ("", 2)] {
-      if is_star { Peers.fill(listed, asteroids, most) } else { Peers.fill(stars, listed, most) }
-      ended = run_tool(night, options)
-      if not Peers.has_listed_rogue {
-        expect verdicts_in(ended).sorted() == model.verdicts(night, stars, asteroids, 5.0).sorted()
-        continue
-      }
-
-      entries = report_in(ended).unchecked
-      expect entries.map(entry => entry.alert) == night.map(alert => alert.id)
-      for i, entry in entries {
-        expect has_words(if is_star { entry.stars } else { entry.asteroids }, "rogue {limit}")
-        expect (if is_star { entry.asteroids } else { entry.stars }) is none
-        expect candidate_ids(entry).sorted() == model.fitting_ids(night[i], of_other, 5.0)
-      }
-    }
-  })
-}
-
 // ## A wrong address, and close neighbors
 
 test "the catalog's address in both variables covers no alert, and is sent no asteroid search" {
@@ -615,34 +364,7 @@ test "a null epoch in the asteroid service's /info counts as none" {
   })
 }
 
-test "a far neighbor doesn't cost an alert its verdict at the edge of the asteroids' sky" {
-  with_services(() => {
-    (edge, asteroids, verdict) =
-      each((10.417, 0, "a new"), (10.417, 1, "a asteroid on_a"), (10.4169, 0, "a unchecked"))
-    serve(List.filled(asteroids, Object.on_a))
-    Peers.state_limits(demo_stars, Stated { ..Peers.asteroid_limits, max_radius: 0.5 })
-    Peers.leave_out("asteroids", north_of(edge))
-    expect verdicts_in(run_samples("a")) == [verdict]
-    expect verdicts_in(run_samples(each("a south", "south a"))).sorted() == [verdict, "south new"]
-  })
-}
-
-test "a close neighbor whose search overflows doesn't cost an alert its verdict at an edge" {
-  with_services(() => {
-    serve([:crowd_1, :crowd_2, :crowd_3], limit: 2)
-    Peers.leave_out("stars", south_of(-30.0))
-    for id in ["just-clear", "near-crowd"] { expect verdicts_in(run_samples(id)) == ["{id} new"] }
-    expect verdicts_in(run_samples(each("just-clear near-crowd", "near-crowd just-clear")))
-      == ["just-clear new", "near-crowd new"]
-  })
-}
-
 // ## Slow services, and bad input
-
-// Forty alerts that each need a search of their own.
-fn scattered_night() -> List<Alert> {
-  List.filled_by(40, i => alert_at("a{i}", Coordinates { ra: 9.0 * F64(i) + 1.0, dec: 0.0 }))
-}
 
 test "a service that stops answering isn't waited for all night" {
   with_services(() => {

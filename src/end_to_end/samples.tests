@@ -2,7 +2,7 @@
 import random
 import server/scenarios { Peers }
 import ../alerts { Alert }
-import ../helpers { Coordinates, Field, midnight }
+import ../helpers { Coordinates, Field, alert_at, midnight }
 import ../model { Body, Pace }
 import ./fake_services { Services, Stated, catalog_epoch, demo_asteroids, demo_stars, year }
 
@@ -116,4 +116,9 @@ pub fn random_night(
   asteroids.push(Body { id: "on-a-star", epoch: midnight(), point, is_asteroid: true })
   night = model.random_alerts(edit rng, 15, stars.first_items(3) + asteroids, sigmas, pace)
   (stars, asteroids, night)
+}
+
+// Forty alerts that each need a search of their own.
+pub fn scattered_night() -> List<Alert> {
+  List.filled_by(40, i => alert_at("a{i}", Coordinates { ra: 9.0 * F64(i) + 1.0, dec: 0.0 }))
 }
