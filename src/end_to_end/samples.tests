@@ -1,8 +1,9 @@
-// The alerts and objects that tests pick by name. A name means the same in every test.
+// The alerts and objects that tests pick by name, and some whole nights. A name means the same in
+// every test that picks it.
 import random
 import server/scenarios { Peers }
 import ../alerts { Alert }
-import ../helpers { Coordinates, Field, alert_at, midnight }
+import ../helpers { Coordinates, Field, alert_at, midnight, shifted }
 import ../model { Body, Pace }
 import ./fake_services { Services, Stated, catalog_epoch, demo_asteroids, demo_stars, year }
 
@@ -121,4 +122,32 @@ pub fn random_night(
 // Forty alerts that each need a search of their own.
 pub fn scattered_night() -> List<Alert> {
   List.filled_by(40, i => alert_at("a{i}", Coordinates { ra: 9.0 * F64(i) + 1.0, dec: 0.0 }))
+}
+
+// Fills the services with a small field across right ascension 0, and returns its alerts.
+pub fn small_night() -> List<Alert> {
+  center = Field.wraparound.center()
+  runaway = Body {
+    id: "runaway",
+    epoch: catalog_epoch(),
+    point: shifted(center, -10.0, 0.0),
+    east_rate: 2.9 / year,
+  }
+
+  ceres = Body {
+    id: "ceres",
+    epoch: midnight(),
+    point: shifted(center, 0.0, 200.0),
+    north_rate: 0.05,
+  }
+
+  Peers.fill([runaway], [ceres], 100)
+
+  later = midnight() + 27m
+  [
+    alert_at("moved-star", runaway.point_at(midnight())),
+    alert_at("where-it-was", runaway.point),
+    alert_at("rock", ceres.point),
+    Alert { ..alert_at("rock-later", ceres.point_at(later)), exposure: "e2", time: later },
+  ]
 }
