@@ -69,8 +69,8 @@ pub fn candidate_ids(entry: report.Unchecked) -> List<Text> {
 }
 
 // Returns the entries that have this field, as they're printed.
-pub fn lines_with(ended: CommandResult, field: Str) -> List<Text> {
-  expect ended.exit_code == 0
+pub fn lines_with(ended: CommandResult, field: Str, exit_code: Int = 0) -> List<Text> {
+  expect ended.exit_code == exit_code
   ended.stdout.lines()
     .filter(line => line.contains(field))
     .map(line => "{line.trim().trim_suffix(",")}")
@@ -108,6 +108,16 @@ test "alerts that can't be read are refused" {
       "- --observatory I41",
       input: "{header}a,e1,2027-01-09T03:00:00Z,1,91,0.2,18\n",
     ) == refusal("-: dec: must be -90 to 90 degrees, on line 2")
+  })
+}
+
+test "a space outside a cell's quotes refuses the file, and one inside is ignored" {
+  with_services(() => {
+    ended = run_rows([`a, "e1",2027-01-09T03:00:00Z,150,10,0.2,19`])
+    expect ended.exit_code == 2 and ended.stdout == "" and Peers.calls == 0
+    expect ended.stderr.contains("quote") and ended.stderr.contains("line 2")
+
+    expect verdicts_in(run_rows([`" a ",e1,2027-01-09T03:00:00Z,150,10,0.2,19`])) == ["a new"]
   })
 }
 

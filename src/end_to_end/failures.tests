@@ -3,9 +3,11 @@ import random
 import server/scenarios { Behavior, Peers, set_peer, set_peer_behavior, start_command }
 import ../alerts { Alert }
 import ../helpers { Coordinates, Field, alert_at, midnight, shifted }
-import ../main { as_csv, report_in, run_tool, verdicts_for, verdicts_in, with_services }
+import ../main {
+  as_csv, lines_with, report_in, run_samples, run_tool, verdicts_for, verdicts_in, with_services,
+}
 import ../model { Body, Pace, Strictness }
-import ./fake_services { Services }
+import ./fake_services { Services, Stated, demo_asteroids, demo_stars, north_of }
 import ./samples { random_night, scattered_night, small_night }
 
 with scenarios
@@ -97,6 +99,31 @@ test "with either service out, nothing is called new" {
     set_peer(each("stars", "asteroids"), each(:down, :stall, :drop, :status(404), :status(503)))
     night = small_night()
     expect verdicts_for(night) == night.map(alert => "{alert.id} unchecked")
+  })
+}
+
+test "a shared search that gets a 400 isn't divided, and leaves all of its alerts unchecked" {
+  with_services(() => {
+    Peers.state_limits(demo_stars, demo_asteroids)
+    Peers.leave_out("stars", north_of(10.1), status: 400)
+    expect lines_with(run_samples("a c"), `"alert"`, exit_code: 1) == [
+      `{"alert":"a","stars":"it answered with status 400","candidates":[]}`,
+      `{"alert":"c","stars":"it answered with status 400","candidates":[]}`,
+    ]
+    expect Peers.star_searches == 1
+
+    expect verdicts_in(run_samples("a c", "--search-radius 0")) == ["a new", "c unchecked"]
+    expect Peers.star_searches == 1 + 2
+  })
+}
+
+test "a service whose limits are too wide to search is sent no search" {
+  with_services(() => {
+    Peers.state_limits(demo_stars, Stated { ..demo_asteroids, max_error: 7200.0 })
+    expect lines_with(run_samples("a"), `"alert"`, exit_code: 1) == [
+      `{"alert":"a","asteroids":"a match could be over 10 degrees away, so check the time and the error","candidates":[]}`,
+    ]
+    expect Peers.searches == Peers.star_searches
   })
 }
 

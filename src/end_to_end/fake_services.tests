@@ -38,6 +38,7 @@ pub shared data Services {
   delay_ms: Int = 0,
   places: Int = 12,                // of a degree, that positions are rounded to
   holes: Map<Text, Hole> = Map(),  // by the name of the service that lacks each
+  hole_status: Int = 404,
   has_listed_rogue: Bool = false,  // in a complete answer, since the last `fill`
   searches_after_rogue: Int = 0,   // of the asteroids
 }
@@ -60,7 +61,7 @@ pub Services is Peers {
         if @refused_searches.has(@searches) { return FakeResponse { status: @refusal } }
         if @holes.get(request.peer) is some(hole)
             and hole.cuts_into(center_of(request), number(request, "radius") * 3600.0) {
-          return FakeResponse { status: 404 }
+          return FakeResponse { status: @hole_status }
         }
 
         if not is_stars and number(request, "ra") > @last_asteroid_ra {
@@ -109,7 +110,10 @@ pub fn Services.delay_asteroids(edit self, delay: Duration) { @delay_ms = delay.
 
 pub fn Services.round_positions(edit self, places: Int) { @places = places }
 
-pub fn Services.leave_out(edit self, service: Str, hole: Hole) { @holes[service] = hole }
+pub fn Services.leave_out(edit self, service: Str, hole: Hole, status: Int = 404) {
+  @holes[service] = hole
+  @hole_status = status
+}
 
 // The sky that's south of a declination.
 pub fn south_of(dec: F64) -> Hole {

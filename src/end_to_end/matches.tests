@@ -3,10 +3,12 @@ import random
 import server/scenarios { Peers }
 import ../alerts { Alert }
 import ../helpers { Field, alert_at, midnight, shifted }
-import ../main { report_in, run_tool, verdicts_for, with_services }
+import ../main {
+  lines_with, report_in, run_rows, run_tool, verdicts_for, verdicts_in, with_services,
+}
 import ../model { Body, Pace, Strictness }
-import ./fake_services { Services, catalog_epoch }
-import ./samples { random_night, small_night }
+import ./fake_services { Services, catalog_epoch, demo_asteroids, demo_stars }
+import ./samples { Object, random_night, sample_rows, small_night }
 
 with scenarios
 with Peers = Services {}
@@ -91,5 +93,43 @@ test "grouping doesn't change a match that rests on a position that the service 
     })
 
     expect verdicts_for(night, each("", "--search-radius 0")) == ["b new", "a star s"]
+  })
+}
+
+test "one star explains two alerts of an exposure" {
+  with_services(() => {
+    Peers.state_limits(demo_stars, demo_asteroids)
+    Peers.fill([Object.star_on_a.body()], [], 100)
+    ended = run_rows(sample_rows("a") + ["near-a,e1,2027-01-09T03:00:00Z,150,10.0001,0.2,19"])
+    expect lines_with(ended, `"alert"`) == [
+      `{"alert":"a","exposure":"e1","object":{"kind":"star","id":"star_on_a","separation":0,"sigmas":0}}`,
+      `{"alert":"near-a","exposure":"e1","object":{"kind":"star","id":"star_on_a","separation":0.36,"sigmas":1.79}}`,
+    ]
+  })
+}
+
+test "a tie in rank goes by the bytes of the ids" {
+  with_services(() => {
+    Peers.state_limits(demo_stars, demo_asteroids)
+    ended = run_rows([
+      "a9,e1,2027-01-09T03:00:00Z,150,10,0.2,19",
+      "a10,e1,2027-01-09T03:00:00Z,150,11,0.2,19",
+    ])
+    expect verdicts_in(ended) == ["a10 new", "a9 new"]
+  })
+}
+
+test "a vague alert outranks a real repeat" {
+  with_services(() => {
+    Peers.state_limits(demo_stars, demo_asteroids)
+    found = report_in(run_rows([
+      "vague,e1,2027-01-09T03:00:00Z,150,10,600,22",
+      "u1,e2,2027-01-09T03:00:00Z,150,10.1,0.2,19",
+      "u2,e3,2027-01-09T03:00:00Z,150,10.2,0.2,19",
+      "real1,e2,2027-01-09T03:00:00Z,40,0,0.2,15",
+      "real2,e3,2027-01-09T03:00:00Z,40,0,0.2,15",
+    ]))
+    expect found.follow_up.map(entry => "{entry.alert} {entry.sightings}")
+      == ["vague 3", "real1 2", "real2 2", "u1 2", "u2 2"]
   })
 }

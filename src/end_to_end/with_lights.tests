@@ -5,7 +5,7 @@ import ../alerts { Alert }
 import ../helpers { Coordinates, Field, Hole, alert_at, midnight, scattered, shifted }
 import ../lights
 import ../main {
-  header, lights_in, lines_with, outline, report_in, run_samples, run_tool, verdicts_in,
+  header, lights_in, lines_with, outline, report_in, run_rows, run_samples, run_tool, verdicts_in,
   with_services,
 }
 import ../model { Body, Pace }
@@ -154,6 +154,17 @@ test "a light is followed over the pole, for up to two hours" {
     ended = run_lights("p1 p2 p3 {last}")
     expect outline(ended) == expected
     expect motion(lights_in(ended)[0]) == (180.0, dec, 0.0, -144.0)
+  })
+}
+
+test "a mover that's followed for five hours is two lights" {
+  with_services(() => {
+    Peers.state_limits(demo_stars, demo_asteroids)
+    rows = List.filled_by(6, i => "h{i},e{i},2027-01-09T0{3 + i}:00:00Z,150,10.0{i},0.2,19")
+    ended = run_rows(rows, "--lights")
+    expect outline(ended) == "moving h0 h1 h2, moving h3 h4 h5"
+    expect lights_in(ended).map(light => motion(light))
+      == [(150.0, 10.02, 0.0, 36.0), (150.0, 10.05, 0.0, 36.0)]
   })
 }
 
