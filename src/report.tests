@@ -1,27 +1,18 @@
-import ./helpers { Field, alert_at, object_at }
-import ./matching { Candidate, Coverage }
-
-fn finding(fits: [(Str, F64)], take coverage: Coverage = :full) -> Finding {
-  candidates = fits.map(((id, sigmas)) => {
-    Candidate { object: object_at(id, Field.ordinary.center()), separation: sigmas / 2.0, sigmas }
-  })
-
-  Finding { coverage, candidates }
-}
-
-fn seen(id: Str, stars: Finding, asteroids: Finding) -> Evidence {
-  Evidence { alert: alert_at(id, Field.ordinary.center()), stars, asteroids }
-}
+import ./evidence { finding, fit, seen }
 
 test "each kind of alert goes in its own list" {
   report = build(
     [
-      seen("a", finding([("s", 1.23456)]), finding([])),
-      seen("b", finding([]), finding([("x", 1.0)])),
-      seen("c", finding([("t", 3.0)]), finding([("y", 2.0)])),
-      seen("d \"1\"", finding([]), finding([])),
-      seen("e", finding([]), finding([("z", 1.0)])),
-      seen("f", finding([], :gap("it's down")), finding([("z", 4.0)])),
+      seen(stars: finding([fit("s", 0.61728, 1.23456)]), id: "a"),
+      seen(asteroids: finding([fit("x")]), id: "b"),
+      seen(asteroids: finding([fit("y", 1.0, 2.0)]), stars: finding([fit("t", 1.5, 3.0)]), id: "c"),
+      seen(id: "d \"1\""),
+      seen(asteroids: finding([fit("z")]), id: "e"),
+      seen(
+        asteroids: finding([fit("z", 2.0, 4.0)]),
+        stars: finding([], is_covered: false),
+        id: "f",
+      ),
     ],
     5.0,
   )

@@ -1,7 +1,6 @@
 import random
-import ./alerts { Alert }
-import ./helpers { Field, alert_at, object_at }
-import ./matching { Candidate, Finding }
+import ./evidence { finding, fit, seen }
+import ./matching { Finding }
 
 // Returns the separations of the choice among stars at these separations, with the nearest first.
 fn chosen(separations: [F64], factor: Factor) -> List<F64>? {
@@ -43,19 +42,6 @@ test "the limit is where whole numbers put it" (near: u16, hundredths: u16) {
   }
 }
 
-fn finding(fits: [(Str, F64)], is_covered: Bool = true) -> Finding {
-  Finding {
-    coverage: if is_covered { :full } else { :gap("it's down") },
-    candidates: fits.map(((id, separation)) => {
-      Candidate { object: object_at(id, Field.ordinary.center()), separation, sigmas: 1.0 }
-    }),
-  }
-}
-
-fn seen(asteroids: Finding, stars: Finding = finding([]), exposure: Str = "e1") -> Evidence {
-  Evidence { alert: Alert { ..alert_at("a", Field.ordinary.center()), exposure }, stars, asteroids }
-}
-
 // Returns a word for each alert: the object that it's settled on, "?" if in doubt, or else "-".
 fn outline(night: [Evidence]) -> Text {
   outcomes = settle(night, 10.0)
@@ -68,14 +54,14 @@ fn outline(night: [Evidence]) -> Text {
   words.join(" ")
 }
 
-fn near_x() -> Finding { finding([("x", 0.1), ("lost", 50.0)]) }
+fn near_x() -> Finding { finding([fit("x", 0.1), fit("lost", 50.0)]) }
 
-fn further_x() -> Finding { finding([("x", 0.101), ("lost", 50.0)]) }
+fn further_x() -> Finding { finding([fit("x", 0.101), fit("lost", 50.0)]) }
 
 test "only a covered alert with several candidates is settled" {
   expect outline([seen(near_x())]) == "x"
   expect outline([seen(finding([]))]) == "-"
-  expect outline([seen(finding([("x", 0.1)]))]) == "-"
+  expect outline([seen(finding([fit("x", 0.1)]))]) == "-"
   expect outline([seen(near_x(), finding([], is_covered: false))]) == "-"
   expect outline([seen(Finding { ..near_x(), coverage: :gap("it's down") })]) == "-"
 }
@@ -86,14 +72,14 @@ test "an asteroid settles one alert in each exposure, and none of several in the
 }
 
 test "a star settles several alerts of one exposure, and is no rival of an asteroid with its id" {
-  on_star = seen(finding([("lost", 50.0)]), finding([("x", 0.1)]))
+  on_star = seen(finding([fit("lost", 50.0)]), finding([fit("x", 0.1)]))
   expect outline([on_star, on_star, seen(near_x())]) == "x x x"
 }
 
 test "an alert that's as near the asteroid stops the settling, whatever else is true of it" {
   // The last of these is printed as 0.1.
-  fit = ("x", each(0.0, 0.1, 0.1004))
-  asteroids = finding([fit, ("y", 0.2)][..each(1, 2)], is_covered: each(true, false))
+  near = fit("x", each(0.0, 0.1, 0.1004))
+  asteroids = finding([near, fit("y", 0.2)][..each(1, 2)], is_covered: each(true, false))
   stars = finding([], is_covered: each(true, false))
   expect outline([seen(near_x()), seen(asteroids, stars)]).starts_with("- ")
   expect outline([seen(near_x()), seen(asteroids, stars, "e2")]).starts_with("x ")
@@ -104,18 +90,18 @@ test "the nearer of two that would be settled on one asteroid stays ambiguous to
 }
 
 test "a further alert that wouldn't be settled on the asteroid is no rival" {
-  expect outline([seen(near_x()), seen(finding([("x", 0.101)]))]) == "x -"
-  expect outline([seen(near_x()), seen(finding([("x", 0.101), ("y", 0.2)]))]) == "x -"
-  expect outline([seen(near_x()), seen(finding([("x", 2.0), ("y", 0.1)]))]) == "x y"
+  expect outline([seen(near_x()), seen(finding([fit("x", 0.101)]))]) == "x -"
+  expect outline([seen(near_x()), seen(finding([fit("x", 0.101), fit("y", 0.2)]))]) == "x -"
+  expect outline([seen(near_x()), seen(finding([fit("x", 2.0), fit("y", 0.1)]))]) == "x y"
 }
 
 test "an unchecked alert leaves another in doubt only if it might be a rival" {
   down = finding([], is_covered: false)
   expect outline([seen(near_x()), seen(further_x(), down)]) == "? -"
-  expect outline([seen(near_x()), seen(finding([("x", 0.101)], is_covered: false))]) == "? -"
+  expect outline([seen(near_x()), seen(finding([fit("x", 0.101)], is_covered: false))]) == "? -"
   expect outline([seen(near_x()), seen(near_x(), down, "e2")]) == "x -"
-  expect outline([seen(near_x()), seen(finding([("x", 0.101), ("y", 0.2)]), down)]) == "x -"
-  expect outline([seen(near_x()), seen(finding([("lost", 50.0)]), down)]) == "x -"
+  expect outline([seen(near_x()), seen(finding([fit("x", 0.101), fit("y", 0.2)]), down)]) == "x -"
+  expect outline([seen(near_x()), seen(finding([fit("lost", 50.0)]), down)]) == "x -"
 }
 
 test "two rivals stay ambiguous whatever was missed for a third" {
@@ -129,7 +115,7 @@ test "whatever star is missed for one alert, each other has the same outcome or 
   var rng = random.new(seed)
   for _ in 0..20 {
     var night = List.filled_by(3, _ => {
-      fits = ["x", "y", "s"].map(id => (id, [0.1, 2.0, 50.0][rng.below(3)]))
+      fits = ["x", "y", "s"].map(id => fit(id, [0.1, 2.0, 50.0][rng.below(3)]))
       seen(finding(fits[..rng.below(3)]), finding(fits[2..2 + rng.below(2)]))
     })
 
