@@ -2,17 +2,10 @@
 # Runs the built tool over real sockets on a large night, in which what each alert is was decided
 # when it was made. An argument sets the number of fields, which have 2,000 alerts each.
 import datetime
-import json
-import os
-import pathlib
 import random
-import subprocess
 import sys
-import time
 
-sys.dont_write_bytecode = True
-sys.path.insert(0, str(pathlib.Path(__file__).resolve().parent.parent / "demo"))
-from services import HOUR, YEAR, Body, asteroid_service, parse_time, serving, shifted, star_catalog
+from harness import HOUR, YEAR, Body, asteroid_service, parse_time, row, run_tool, shifted, star_catalog
 
 CATALOG_EPOCH, DUSK = "2016-01-01T00:00:00Z", "2027-01-09T02:00:00Z"
 field_count = int(sys.argv[1]) if len(sys.argv) > 1 else 10
@@ -24,7 +17,7 @@ stars, asteroids, rows, expected = [], [], [], {}
 def add_alert(exposure, seen, ra, dec, verdict):
     name = f"a{len(rows)}"
     ra, dec = shifted(ra, dec, rng.uniform(-0.5, 0.5), rng.uniform(-0.5, 0.5))
-    rows.append(f"{name},{exposure},{seen.isoformat()},{ra!r},{dec!r},0.2,{rng.uniform(15, 21):.2f}\n")
+    rows.append(row(name, exposure, seen.isoformat(), ra, dec, magnitude=rng.uniform(15, 21)))
     expected[name] = verdict
 
 
@@ -56,19 +49,9 @@ add_alert("cluster", parse_time(DUSK), 200, -45, "star cluster-5050")
 
 services = star_catalog(stars, CATALOG_EPOCH, limit=200), asteroid_service(asteroids, DUSK, limit=200)
 rng.shuffle(rows)
-with serving(*services) as variables:
-    start = time.monotonic()
-    ended = subprocess.run(
-        [os.environ["PROGRAM"], "-", "--observatory", "I41"],
-        input="id,exposure,time,ra,dec,error,magnitude\n" + "".join(rows),
-        env={**os.environ, **variables},
-        stdout=subprocess.PIPE,
-        text=True,
-        check=True,
-    )
-    seconds = time.monotonic() - start
+ended = run_tool(rows, *services)
 
-report = json.loads(ended.stdout)
+report = ended.report()
 found = [(entry["alert"], f"new {entry['sightings']}") for entry in report["follow_up"]]
 found += [(entry["alert"], entry["reason"]) for entry in report["ambiguous"]]
 found += [(entry["alert"], "{kind} {id}".format(**entry["object"])) for entry in report["known"]]
@@ -80,4 +63,4 @@ assert [entry["rank"] for entry in report["follow_up"]] == list(range(1, len(mag
 
 searches = [service.searches for service in services]
 assert max(searches) < len(rows) / 20, searches
-print(f"{len(rows)} alerts took {searches[0]} + {searches[1]} searches and {seconds:.1f} s")
+print(f"{len(rows)} alerts took {searches[0]} + {searches[1]} searches and {ended.seconds:.1f} s")

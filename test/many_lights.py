@@ -2,18 +2,11 @@
 # Runs the built tool with --lights on 60,000 new alerts, in four visits over two hours, and times it
 # against a run without. An argument sets the area in square degrees, to see what crowding costs.
 import datetime
-import json
 import math
-import os
-import pathlib
 import random
-import resource
-import subprocess
 import sys
 
-sys.dont_write_bytecode = True
-sys.path.insert(0, str(pathlib.Path(__file__).resolve().parent.parent / "demo"))
-from services import asteroid_service, parse_time, serving, shifted, star_catalog
+from harness import asteroid_service, parse_time, row, run_tool, shifted, star_catalog
 
 DUSK = "2027-01-09T02:00:00Z"
 area = float(sys.argv[1]) if len(sys.argv) > 1 else 150
@@ -30,7 +23,7 @@ def make_night(center, width):
     def add_alert(visit, point):
         seen = parse_time(DUSK) + datetime.timedelta(minutes=40 * visit)
         ra, dec = shifted(*point, rng.gauss(0, 0.2), rng.gauss(0, 0.2))
-        rows.append(f"a{len(rows)},e{visit},{seen.isoformat()},{ra!r},{dec!r},0.2,{rng.uniform(15, 21):.2f}\n")
+        rows.append(row(f"a{len(rows)}", f"e{visit}", seen.isoformat(), ra, dec, magnitude=rng.uniform(15, 21)))
         return f"a{len(rows) - 1}"
 
     for number in range(5000):
@@ -45,17 +38,9 @@ def make_night(center, width):
 
 def run(rows, *options):
     """Returns the follow-up list, and the seconds of processor time that it took."""
-    with serving(star_catalog([], DUSK, 100), asteroid_service([], DUSK, 100)) as variables:
-        start = resource.getrusage(resource.RUSAGE_CHILDREN).ru_utime
-        ended = subprocess.run(
-            [os.environ["PROGRAM"], "-", "--observatory", "I41", *options],
-            input="id,exposure,time,ra,dec,error,magnitude\n" + "".join(rng.sample(rows, len(rows))),
-            env={**os.environ, **variables},
-            stdout=subprocess.PIPE,
-            text=True,
-            check=True,
-        )
-        return json.loads(ended.stdout)["follow_up"], resource.getrusage(resource.RUSAGE_CHILDREN).ru_utime - start
+    shuffled = rng.sample(rows, len(rows))
+    ended = run_tool(shuffled, star_catalog([], DUSK, 100), asteroid_service([], DUSK, 100), *options)
+    return ended.report()["follow_up"], ended.cpu_seconds
 
 
 for name, center, width in [("a strip across right ascension 0", (0, 0), area / 2), ("the pole", (0, 90), area**0.5)]:
@@ -66,7 +51,7 @@ for name, center, width in [("a strip across right ascension 0", (0, 0), area / 
     by_chance = sum(light[0] == "moving" for light in found - planted)
     print(f"{name}: {seconds:.1f} s, against {usual:.1f} s; {len(planted - found)} missed, {by_chance} moving by chance")
 
-    exposures = dict(row.split(",")[:2] for row in rows)
+    exposures = dict(line.split(",")[:2] for line in rows)
     assert len(alerts) == 60_000
     assert sorted(alert for light in lights for alert in light["alerts"]) == sorted(exposures)
     assert all(len({exposures[alert] for alert in light["alerts"]}) == light["sightings"] for light in lights)

@@ -1,16 +1,9 @@
 #!/usr/bin/env python3
 # Runs the built tool with --settle on a night in which an asteroid with a poor orbit fits every
 # alert of its field. An argument sets the number of fields, which have 1,000 alerts each.
-import json
-import os
-import pathlib
-import subprocess
 import sys
-import time
 
-sys.dont_write_bytecode = True
-sys.path.insert(0, str(pathlib.Path(__file__).resolve().parent.parent / "demo"))
-from services import Body, asteroid_service, serving, shifted, star_catalog
+from harness import Body, asteroid_service, row, run_tool, shifted, star_catalog
 
 NOW = "2027-01-09T02:00:00Z"
 field_count = int(sys.argv[1]) if len(sys.argv) > 1 else 20
@@ -20,7 +13,7 @@ asteroids, rows, settled, rivals = [], [], [], []
 def add_alert(exposure, body):
     name = f"a{len(rows)}"
     ra, dec = shifted(body.ra, body.dec, 0.2, 0)
-    rows.append(f"{name},{exposure},{NOW},{ra!r},{dec!r},0.2,18\n")
+    rows.append(row(name, exposure, NOW, ra, dec))
     return name
 
 
@@ -40,18 +33,9 @@ service.info["max_error"] = 300
 
 
 def run(*options):
-    with serving(star_catalog([], NOW, limit=200), service) as variables:
-        start = time.monotonic()
-        ended = subprocess.run(
-            [os.environ["PROGRAM"], "-", "--observatory", "I41", *options],
-            input="id,exposure,time,ra,dec,error,magnitude\n" + "".join(rows),
-            env={**os.environ, **variables},
-            stdout=subprocess.PIPE,
-            text=True,
-            check=True,
-        )
-        print(f"{len(rows)} alerts took {time.monotonic() - start:.1f} s", *options)
-    return json.loads(ended.stdout)
+    ended = run_tool(rows, star_catalog([], NOW, limit=200), service, *options)
+    print(f"{len(rows)} alerts took {ended.seconds:.1f} s", *options)
+    return ended.report()
 
 
 assert len(run()["ambiguous"]) == len(rows)

@@ -2,16 +2,9 @@
 # The built tool's work should depend on the objects that are near its alerts, and not on the worst
 # that /info allows for. Each night here is timed against the same one with narrow limits.
 import json
-import os
-import pathlib
 import random
-import resource
-import subprocess
-import sys
 
-sys.dont_write_bytecode = True
-sys.path.insert(0, str(pathlib.Path(__file__).resolve().parent.parent / "demo"))
-from services import Body, asteroid_service, serving, star_catalog
+from harness import Body, asteroid_service, row, run_tool, star_catalog
 
 NOW = "2027-01-09T03:00:00Z"
 ALERTS = 30_000
@@ -23,24 +16,15 @@ def spot(degrees):
 
 
 def night_at(time):
-    return "".join("a{},e{},{},{!r},{!r},0.2,19\n".format(i, i % 10, time, *spot(1.5)) for i in range(ALERTS))
+    return [row(f"a{i}", f"e{i % 10}", time, *spot(1.5)) for i in range(ALERTS)]
 
 
 def run(night, asteroids, **limits):
     """Returns the report, and the processor time that the tool took."""
     service = asteroid_service(asteroids, NOW, limit=10_000)
     service.info.update({"max_error": 300, **limits})
-    with serving(star_catalog([], NOW, limit=10_000), service) as variables:
-        start = resource.getrusage(resource.RUSAGE_CHILDREN).ru_utime
-        ended = subprocess.run(
-            [os.environ["PROGRAM"], "-", "--observatory", "I41"],
-            input="id,exposure,time,ra,dec,error,magnitude\n" + night,
-            env={**os.environ, **variables},
-            stdout=subprocess.PIPE,
-            text=True,
-            check=True,
-        )
-        return ended.stdout, resource.getrusage(resource.RUSAGE_CHILDREN).ru_utime - start
+    ended = run_tool(night, star_catalog([], NOW, limit=10_000), service)
+    return ended.text, ended.cpu_seconds
 
 
 def check_time(name, seconds, usual):

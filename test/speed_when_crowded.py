@@ -1,16 +1,7 @@
 #!/usr/bin/env python3
 # The built tool's work should depend on how many alerts and objects there are, and not on how they
 # share searches. Each night here is timed against one that has as many, spread over a wide sky.
-import json
-import os
-import pathlib
-import resource
-import subprocess
-import sys
-
-sys.dont_write_bytecode = True
-sys.path.insert(0, str(pathlib.Path(__file__).resolve().parent.parent / "demo"))
-from services import Body, asteroid_service, serving, shifted, star_catalog
+from harness import Body, asteroid_service, row, run_tool, shifted, star_catalog
 
 NOW = "2027-01-09T02:00:00Z"
 SIDE = 300  # The objects stand in a square of this many each way.
@@ -24,27 +15,16 @@ def square(spacing):
 def cpu_seconds(bodies, limit, has_sharp=True, has_vague=False):
     """Runs a night with a sharp alert on each body, or one vague alert that all of them fit, or both."""
     sharp = bodies if has_sharp else []
-    rows = [f"{body.id},e1,{NOW},{body.ra!r},{body.dec!r},0.2,18\n" for body in sharp]
+    rows = [row(body.id, "e1", NOW, body.ra, body.dec) for body in sharp]
     if has_vague:
-        rows.append(f"vague,e1,{NOW},270,-29,1300,18\n")
+        rows.append(row("vague", "e1", NOW, 270, -29, error=1300))
 
-    with serving(star_catalog(bodies, NOW, limit), asteroid_service([], NOW, limit)) as variables:
-        start = resource.getrusage(resource.RUSAGE_CHILDREN).ru_utime
-        ended = subprocess.run(
-            [os.environ["PROGRAM"], "-", "--observatory", "I41"],
-            input="id,exposure,time,ra,dec,error,magnitude\n" + "".join(rows),
-            env={**os.environ, **variables},
-            stdout=subprocess.PIPE,
-            text=True,
-            check=True,
-        )
-        seconds = resource.getrusage(resource.RUSAGE_CHILDREN).ru_utime - start
-
-    report, ids = json.loads(ended.stdout), [body.id for body in bodies]
+    ended = run_tool(rows, star_catalog(bodies, NOW, limit), asteroid_service([], NOW, limit))
+    report, ids = ended.report(), [body.id for body in bodies]
     assert [entry["object"]["id"] for entry in report["known"]] == (ids if has_sharp else [])
     listed = [sorted(each["id"] for each in entry["candidates"]) for entry in report["ambiguous"]]
     assert listed == ([sorted(ids)] if has_vague else [])
-    return seconds
+    return ended.cpu_seconds
 
 
 usual = cpu_seconds(square(100), limit=200)
