@@ -7,10 +7,10 @@ import ./sky { Arcseconds, Circle, Place }
 pub data Extent { earliest: Moment, latest: Moment, largest_error: Arcseconds }
 
 // `dot` is the alert's position, as a circle with no radius.
-data Entry { index: Size, dot: Circle, extent: Extent }
+data Pin { index: Size, dot: Circle, extent: Extent }
 
-// A branch has `parts`, and a leaf has `entries`.
-pub type Atlas { circle: Circle, extent: Extent, parts: List<Atlas>, entries: List<Entry> }
+// A branch has `parts`, and a leaf has `pins`.
+pub type Atlas { circle: Circle, extent: Extent, parts: List<Atlas>, pins: List<Pin> }
 
 const leaf_size = 12
 
@@ -19,7 +19,7 @@ pub fn Atlas.new(alerts: [Alert]) -> Atlas {
 
   arrange(List.filled_by(alerts.size, index => {
     alert = alerts[index]
-    Entry {
+    Pin {
       index,
       dot: Circle { center: alert.place(), radius: 0.0 },
       extent: Extent { earliest: alert.time, latest: alert.time, largest_error: alert.error },
@@ -27,25 +27,25 @@ pub fn Atlas.new(alerts: [Alert]) -> Atlas {
   }))
 }
 
-fn arrange(take entries: List<Entry>) -> Atlas {
-  require not entries.is_empty()
+fn arrange(take pins: List<Pin>) -> Atlas {
+  require not pins.is_empty()
 
-  dots = entries.map(entry => entry.dot)
+  dots = pins.map(pin => pin.dot)
   circle = sky.enclosing(dots)
-  var extent = entries[0].extent, near = List<Entry>(), far = List<Entry>()
+  var extent = pins[0].extent, near = List<Pin>(), far = List<Pin>()
   for i, is_near in sky.bisect(dots) {
-    entry = entries[i]
-    extent.earliest = min(extent.earliest, entry.extent.earliest)
-    extent.latest = max(extent.latest, entry.extent.latest)
-    extent.largest_error = max(extent.largest_error, entry.extent.largest_error)
-    if is_near { near.push(entry) } else { far.push(entry) }
+    pin = pins[i]
+    extent.earliest = min(extent.earliest, pin.extent.earliest)
+    extent.latest = max(extent.latest, pin.extent.latest)
+    extent.largest_error = max(extent.largest_error, pin.extent.largest_error)
+    if is_near { near.push(pin) } else { far.push(pin) }
   }
 
-  if entries.size <= leaf_size or near.is_empty() or far.is_empty() {
-    return Atlas { circle, extent, parts: [], entries }
+  if pins.size <= leaf_size or near.is_empty() or far.is_empty() {
+    return Atlas { circle, extent, parts: [], pins }
   }
 
-  Atlas { circle, extent, parts: [arrange(near), arrange(far)], entries: [] }
+  Atlas { circle, extent, parts: [arrange(near), arrange(far)], pins: [] }
 }
 
 // Returns the index of each alert that's within its own reach of `center`, and perhaps of some that
@@ -61,9 +61,9 @@ fn Atlas.collect(self, center: Place, edit found: List<Size>, reach: fn(Extent) 
   if @circle.is_beyond(center, radius) { return }
 
   for part in @parts { part.collect(center, edit found, reach) }
-  for entry in @entries {
-    if reach(entry.extent) is some(own) and not entry.dot.is_beyond(center, own) {
-      found.push(entry.index)
+  for pin in @pins {
+    if reach(pin.extent) is some(own) and not pin.dot.is_beyond(center, own) {
+      found.push(pin.index)
     }
   }
 }

@@ -9,8 +9,8 @@ pub type Group { pub readonly targets: List<Target>, pub readonly circle: Circle
   claim not @targets.is_empty()
   claim every target in @targets { @circle.holds(target.surroundings) }
 
-// Halving a group whose circle is within this factor of each target's would only ask for much the
-// same piece of sky twice.
+// A group is tight if its circle is within this factor of each target's. Splitting it would only
+// ask for much the same piece of sky twice.
 const tight_ratio = 1.5
 
 pub fn Group.new(take targets: List<Target>) -> Group {
@@ -22,31 +22,32 @@ pub fn Group.new(take targets: List<Target>) -> Group {
   Group { targets, circle }
 }
 
-// Returns two groups that have these targets between them, or none if they're too close together
-// for that to help.
-pub fn Group.halves(self) -> (Group, Group)? {
+// For a circle that's too wide or too crowded. Returns two groups that have these targets between
+// them, or none if their circles wouldn't be much smaller.
+pub fn Group.split_unless_tight(self) -> (Group, Group)? {
   claim if result is some((near, far)) { is_permutation(near.targets + far.targets, @targets) }
 
   if @targets.all(target => @circle.radius <= tight_ratio * target.surroundings.radius) {
     return none
   }
 
-  @split()
+  @split_by_position()
 }
 
-// The same, however close together they are. It's none only for a single target.
-pub fn Group.part(self) -> (Group, Group)? {
+// For a circle that crosses the edge of a service's sky, which may cut off one target and not
+// another at the same spot. So this splits any group of two or more, by their order if need be.
+pub fn Group.split_unless_single(self) -> (Group, Group)? {
   claim if result is some((near, far)) { is_permutation(near.targets + far.targets, @targets) }
   claim (result is none) == (@targets.size == 1)
 
   if @targets.size == 1 { return none }
 
   half = @targets.size / 2
-  @split() else (Group(copy @targets[..half]), Group(copy @targets[half..]))
+  @split_by_position() else (Group(copy @targets[..half]), Group(copy @targets[half..]))
 }
 
-// Parts the targets by position, or returns none if they're all at one spot.
-fn Group.split(self) -> (Group, Group)? {
+// Cuts the group across its longest side, or returns none if its targets are all at one spot.
+fn Group.split_by_position(self) -> (Group, Group)? {
   claim if result is some((near, far)) { is_permutation(near.targets + far.targets, @targets) }
 
   var near = List<Target>(), far = List<Target>()
@@ -70,7 +71,8 @@ pub spec fn times_in(groups: [Group], target: Target) -> Int {
   groups.sum(group => group.targets.count_of(target))
 }
 
-// Puts each target in one group. A group is wider than `radius` only if it can't be halved.
+// Puts each target in one group. A group is wider than `radius` only if it's tight, or all at
+// one spot.
 pub fn gather(take targets: List<Target>, radius: Arcseconds) -> List<Group> {
   // No target is lost or put in two groups, and none is made up.
   claim every target: Target { times_in(result, target) == (old targets).count_of(target) }
@@ -94,7 +96,7 @@ pub fn gather(take targets: List<Target>, radius: Arcseconds) -> List<Group> {
       every target in part.targets { is_among(target, old targets) }
     }
 
-    if group.circle.radius > radius and group.halves() is some((near, far)) {
+    if group.circle.radius > radius and group.split_unless_tight() is some((near, far)) {
       pending.push(far)
       pending.push(near)
     } else {

@@ -116,7 +116,7 @@ pub spec fn is_out_of_reach(
   }
 }
 
-// Whether a service's answers settle all that it knows about an alert, and if not, why.
+// Whether a service's answers gave all that it knows about an alert, and if not, why.
 pub type Coverage = full | gap(Text)
 
 // What one service knows about one alert. After `tidy`, the candidates are best first, and each is

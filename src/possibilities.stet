@@ -40,7 +40,7 @@ pub fn Possibility.is_better_than(self, other: Possibility) -> Bool {
 }
 
 // The miss is a whole number of millionths. So a sum of squares is exact in any order, and a tie is
-// settled by the ids and not by rounding, which differs around the sky.
+// broken by the ids and not by rounding, which differs around the sky.
 data Fit { index: Size, miss: F64 }
 
 pub type Finder { spots: [Spot], atlas: read Atlas, rules: Rules }

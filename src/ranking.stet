@@ -7,7 +7,7 @@ import ./sky { Arcseconds, Circle, Place }
 pub data Lead { alert: Alert, sightings: Int }
 
 // A light that's seen again is unlikely to be a cosmic ray, and a bright one is easy to follow up.
-// The id settles ties, so that the order of the input doesn't matter.
+// The id breaks ties, so that the order of the input doesn't matter.
 pub fn rank(alerts: [Alert], tolerance: Tolerance) -> List<Lead> {
   // Ranking neither adds an alert nor drops one.
   claim result.size == alerts.size
@@ -23,47 +23,47 @@ pub fn rank(alerts: [Alert], tolerance: Tolerance) -> List<Lead> {
     any lead in result { alert.id == lead.alert.id }
   }
 
-  tiers = tiers_of(alerts)
+  classes = error_classes(alerts)
   var leads =
-    alerts.map(alert => Lead { alert, sightings: count_sightings(alert, tiers, tolerance) })
+    alerts.map(alert => Lead { alert, sightings: count_sightings(alert, classes, tolerance) })
   leads.sort_by(lead => (-lead.sightings, lead.alert.magnitude, lead.alert.id[..]))
   leads
 }
 
-data Spot { dec: F64, place: Place, alert: read Alert }
+data Sighting { dec: F64, place: Place, alert: read Alert }
 
 // Alerts whose errors are within a factor of two, in order of declination. With one list for all, a
 // single vague alert would widen the search around every other.
-data Tier { largest_error: Arcseconds, spots: List<Spot> }
+data ErrorClass { largest_error: Arcseconds, sightings: List<Sighting> }
 
-fn tiers_of(alerts: [Alert]) -> List<Tier> {
-  var tiers = Map<Int, Tier>()
+fn error_classes(alerts: [Alert]) -> List<ErrorClass> {
+  var classes = Map<Int, ErrorClass>()
   for alert in alerts {
     (_, exponent) = alert.error.frexp()
-    edit tier = tiers.get_or_insert(exponent, Tier { largest_error: 0.0, spots: [] })
-    tier.largest_error = max(tier.largest_error, alert.error)
-    tier.spots.push(Spot { dec: alert.dec, place: alert.place(), alert })
+    edit class = classes.get_or_insert(exponent, ErrorClass { largest_error: 0.0, sightings: [] })
+    class.largest_error = max(class.largest_error, alert.error)
+    class.sightings.push(Sighting { dec: alert.dec, place: alert.place(), alert })
   }
 
-  for _, edit tier in tiers { tier.spots.sort_by(spot => spot.dec) }
-  tiers.values()
+  for _, edit class in classes { class.sightings.sort_by(sighting => sighting.dec) }
+  classes.values()
 }
 
 // Two places are at least as far apart as their declinations, so only a thin band can be near.
-fn Tier.band_around(self, alert: Alert, tolerance: Tolerance) -> [Spot] {
+fn ErrorClass.band_around(self, alert: Alert, tolerance: Tolerance) -> [Sighting] {
   reach = (tolerance * alert.error.hypot(@largest_error) + sky.margin) / sky.arcseconds_per_degree
-  first = @spots.partition_point(spot => spot.dec < alert.dec - reach)
-  end = @spots.partition_point(spot => spot.dec <= alert.dec + reach)
-  @spots[first..end]
+  first = @sightings.partition_point(sighting => sighting.dec < alert.dec - reach)
+  end = @sightings.partition_point(sighting => sighting.dec <= alert.dec + reach)
+  @sightings[first..end]
 }
 
-fn count_sightings(alert: Alert, tiers: [Tier], tolerance: Tolerance) -> Int {
+fn count_sightings(alert: Alert, classes: [ErrorClass], tolerance: Tolerance) -> Int {
   center = alert.place()
   var exposures = Set<Str>()
-  for tier in tiers {
-    for spot in tier.band_around(alert, tolerance) {
-      circle = Circle { center, radius: tolerance * alert.error.hypot(spot.alert.error) }
-      if circle.has(spot.place) { exposures.add(spot.alert.exposure) }
+  for class in classes {
+    for sighting in class.band_around(alert, tolerance) {
+      circle = Circle { center, radius: tolerance * alert.error.hypot(sighting.alert.error) }
+      if circle.has(sighting.place) { exposures.add(sighting.alert.exposure) }
     }
   }
 

@@ -23,9 +23,9 @@ fn Unsearched.is_in_doubt(self, object: KnownObject, extremes: Extremes) -> Bool
   reach.has(object.plane.center())
 }
 
-// Whether the asteroid fits the unsearched alert is settled. Either it's listed for that alert's
+// It's known whether the asteroid fits the unsearched alert. Either it's listed for that alert's
 // epoch, and is among its candidates if it fits, or it's too far away to have got there.
-spec fn is_settled(
+spec fn is_accounted_for(
   asteroid: KnownObject,
   alert: Alert,
   finding: Finding,
@@ -69,7 +69,7 @@ pub fn allow_for_gaps(
           and (old findings)[j].coverage is not :full
           and rival.exposure == alerts[i].exposure {
         every candidate in finding.candidates {
-          is_settled(candidate.object, rival, findings[j], terms, tolerance)
+          is_accounted_for(candidate.object, rival, findings[j], terms, tolerance)
         }
       }
     }

@@ -8,12 +8,12 @@ import ./survey { Answer, Breach, Epochs, Terms }
 
 // A service gives its rates in arcseconds for each `rate_seconds`, which is a Julian year or an
 // hour.
-pub table Kind | rate_seconds: F64 {
-  stars        | 31_557_600.0
-  asteroids    | 3600.0
+pub table ServiceKind | rate_seconds: F64 {
+  stars               | 31_557_600.0
+  asteroids           | 3600.0
 }
 
-pub type Service { pub readonly kind: Kind, api: web.Client }
+pub type Service { pub readonly kind: ServiceKind, api: web.Client }
 
 pub fn star_catalog(url: Url) -> Service { Service { kind: :stars, api: client_for(url) } }
 
@@ -51,7 +51,7 @@ data Row is Json {
 }
 
 // `truncated` has no default, because an answer that doesn't say it's whole can't be trusted to be.
-data Extent is Json { truncated: Bool }
+data Truncation is Json { truncated: Bool }
 
 // The rest of an answer, which is only read if it's whole.
 data Page is Json { epoch: Moment, objects: List<Row> }
@@ -67,12 +67,12 @@ shared port Availability = Misses { in_a_row, record }
 
 default Availability = Misses {}
 
-type Misses { by_service: Map<Kind, Int> = Map() }
+type Misses { by_service: Map<ServiceKind, Int> = Map() }
 
-fn Misses.in_a_row(self, service: Kind) -> Int { @by_service.get(service) else 0 }
+fn Misses.in_a_row(self, service: ServiceKind) -> Int { @by_service.get(service) else 0 }
 
 // Calls that were under way when the limit was reached end later, and don't undo it.
-fn Misses.record(edit self, service: Kind, is_miss: Bool) {
+fn Misses.record(edit self, service: ServiceKind, is_miss: Bool) {
   if @in_a_row(service) >= max_misses { return }
   @by_service[service] = if is_miss { @in_a_row(service) + 1 } else { 0 }
 }
@@ -161,7 +161,7 @@ pub fn Service.search(self, info: Info, circle: Circle, epoch: Moment) -> Answer
 
 fn Service.try_search(self, info: Info, circle: Circle, epoch: Moment) -> Answer {
   body = @fetch(search_path(circle, epoch)) else return :overflow
-  if decode<Extent>(body).truncated { return :overflow }
+  if decode<Truncation>(body).truncated { return :overflow }
 
   // The limits come first, so that a fault which costs one search can't hide one that costs all.
   page = read_page(body)
@@ -178,7 +178,7 @@ fn Service.try_search(self, info: Info, circle: Circle, epoch: Moment) -> Answer
   }))
 }
 
-fn Row.object(self, kind: Kind, epoch: Moment) -> KnownObject {
+fn Row.object(self, kind: ServiceKind, epoch: Moment) -> KnownObject {
   KnownObject {
     id: @id,
     epoch,

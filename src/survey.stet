@@ -275,12 +275,11 @@ fn Search.cover(
     }
     :failed(reason) => uncovered(group, reason)
     :past_edge => {
-      // Even between close neighbors, the edge may cut off one and not the other.
-      (near, far) = group.part() else return uncovered(group, past_edge_reason)
+      (near, far) = group.split_unless_single() else return uncovered(group, past_edge_reason)
       Progress { parts: [near, far] }
     }
     :overflow => {
-      (near, far) = group.halves() else return @cover_in_tiles(group, ask)
+      (near, far) = group.split_unless_tight() else return @cover_in_tiles(group, ask)
       Progress { parts: [near, far] }
     }
   }

@@ -101,7 +101,7 @@ test "an alert's verdict depends on whether its own surroundings are covered, an
   (stars, asteroids, night) = random_night(field, sigmas, pace, edit rng)
   expected = model.verdicts(night, stars, asteroids, sigmas)
 
-  // In an exposure that spans marks, a gap in the asteroids rightly unsettles other alerts too.
+  // In an exposure that spans marks, a gap in the asteroids rightly leaves others unchecked too.
   service = if pace is :long_scans or rng.below(2) == 0 { "stars" } else { "asteroids" }
   hole = Hole {
     center: scattered(edit rng, field.center(), 150.0),

@@ -64,7 +64,7 @@ fn alerts_at_two_marks(north: F64) -> List<Alert> {
   [alert_at("early", point), later]
 }
 
-test "an asteroid isn't settled either way when its rival at another mark can't be searched for" {
+test "an asteroid's alert is unchecked when its rival at another mark can't be searched for" {
   with_services(() => {
     // At 3 arcseconds it misses, but would fit with ten minutes of the rate's error.
     (north, expected) = each(
@@ -79,7 +79,7 @@ test "an asteroid isn't settled either way when its rival at another mark can't 
   })
 }
 
-test "a failed search at another mark doesn't unsettle an asteroid that's out of its reach" {
+test "a failed search at another mark costs nothing to an asteroid that's out of its reach" {
   with_services(() => {
     // In ten minutes it could go 60 arcseconds, and a match could be 4.9 further with rounding.
     (out, exposure, expected) =
