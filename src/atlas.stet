@@ -1,4 +1,8 @@
 // Alerts in a tree of nested circles, so that each only has to be compared with its neighbors.
+//
+// Linking looks as far as a light can move, which is many arcminutes, and depends on when the other
+// alert was seen. A band of the sky that wide, as chart.stet and ranking.stet use, would hold far
+// too many alerts. A tree can also skip a branch for its times.
 import ./alerts { Alert }
 import ./sky { Arcseconds, Circle, Place }
 

@@ -1,4 +1,9 @@
 // Some listed objects, arranged so that each alert only has to look at a few of them.
+//
+// This is one of three ways to find neighbors, and the only one whose miss could make a known
+// object new. So it's a plain sorted list, which is proved to miss nothing. The other two find
+// alerts, and are only tested: atlas.stet for linking, and `band_around` in ranking.stet for
+// sightings.
 import ./matching { KnownObject }
 import ./sky { Circle }
 

@@ -49,7 +49,9 @@ fn error_classes(alerts: [Alert]) -> List<ErrorClass> {
   classes.values()
 }
 
-// Two places are at least as far apart as their declinations, so only a thin band can be near.
+// Two places are at least as far apart as their declinations, so only a thin band can be near. The
+// reach is usually an arcsecond or two, so this needs no Atlas, though it's slow where most alerts
+// share a declination. A Chart holds listed objects, and not alerts.
 fn ErrorClass.band_around(self, alert: Alert, tolerance: Tolerance) -> [Sighting] {
   reach = (tolerance * alert.error.hypot(@largest_error) + sky.margin) / sky.arcseconds_per_degree
   first = @sightings.partition_point(sighting => sighting.dec < alert.dec - reach)
