@@ -2,8 +2,9 @@
 import tasks
 import ./alerts { Alert }
 import ./matching { Finding }
+import ./protocol
 import ./rivals
-import ./searched { Listing, has_every_answer }
+import ./searched { Listing, has_every_answer, inquiry_for }
 import ./services { Service }
 import ./survey { Settings }
 import ./verdicts { Evidence }
@@ -55,7 +56,7 @@ fn consult(service: Service, alerts: [Alert], settings: Settings) -> List<Findin
       every i, alert in alerts {
         result[i].coverage is not :full
           or any Service.terms(_, _) returned terms {
-            terms.inquiry(alert, settings.tolerance).is_answered_by(result[i], heard)
+            inquiry_for(terms, alert, settings.tolerance).is_answered_by(result[i], heard)
           }
       }
     }
@@ -66,7 +67,7 @@ fn consult(service: Service, alerts: [Alert], settings: Settings) -> List<Findin
 
   // If any search showed the service's limits to be false, it covers no alert and nothing that it
   // listed is kept.
-  claim if survey.ask_once failed _ {
+  claim if protocol.ask_once failed _ {
     every finding in result {
       finding.coverage is :gap(_) and finding.candidates.is_empty()
     }

@@ -2,25 +2,17 @@
 // search that failed for one of them from changing the verdict of another.
 import ./alerts { Alert }
 import ./matching { Extremes, Finding, KnownObject, Tolerance, fits, names }
+import ./protocol { Scope, Terms }
 import ./sky { Circle }
-import ./survey { Terms }
 
-// An alert that the asteroid service didn't cover, and the search that it should have had.
-data Unsearched { epoch: Moment, surroundings: Circle }
+// Whether the asteroid is listed for another epoch than an unsearched rival's, and may fit it. Its
+// track bends and its error changes, so that listing only says whether it could have got there.
+fn could_reach(object: KnownObject, rival: Scope, extremes: Extremes) -> Bool {
+  if object.epoch == rival.epoch { return false }
 
-fn Unsearched.new(alert: Alert, terms: Terms, tolerance: Tolerance) -> Unsearched {
-  epoch = terms.epochs.nearest(alert.time)
-  Unsearched { epoch, surroundings: matching.surroundings(alert, epoch, terms.extremes, tolerance) }
-}
-
-// An asteroid's track bends and its error changes, so its listing for another epoch can't say
-// whether it fits. That only says whether it could have got here.
-fn Unsearched.is_in_doubt(self, object: KnownObject, extremes: Extremes) -> Bool {
-  if object.epoch == @epoch { return false }
-
-  travel = extremes.rate * (@epoch - object.epoch).float_seconds().abs()
-  reach = Circle { ..@surroundings, radius: @surroundings.radius + travel + extremes.rounding }
-  reach.has(object.plane.center())
+  travel = extremes.rate * (rival.epoch - object.epoch).float_seconds().abs()
+  radius = rival.surroundings.radius + travel + extremes.rounding
+  Circle { ..rival.surroundings, radius }.has(object.plane.center())
 }
 
 // It's known whether the asteroid fits the unsearched alert. Either it's listed for that alert's
@@ -119,31 +111,32 @@ pub fn allow_for_gaps(
   }
 }
 
-fn has_doubt(finding: Finding, rivals: [Unsearched], extremes: Extremes) -> Bool {
+fn has_doubt(finding: Finding, rivals: [Scope], extremes: Extremes) -> Bool {
   finding.candidates.any(candidate => {
-    rivals.any(rival => rival.is_in_doubt(candidate.object, extremes))
+    rivals.any(rival => could_reach(candidate.object, rival, extremes))
   })
 }
 
+// The searches that the alerts which weren't covered should have had.
 fn unsearched_by_exposure(
   findings: [Finding],
   alerts: [Alert],
   terms: Terms,
   tolerance: Tolerance,
-) -> Map<Text, List<Unsearched>> {
+) -> Map<Text, List<Scope>> {
   require findings.size == alerts.size
 
   claim every i, alert in alerts {
     if findings[i].coverage is not :full {
       result.get(alert.exposure) is some(rivals)
-        and any rival in rivals { identical(rival, Unsearched(alert, terms, tolerance)) }
+        and any rival in rivals { identical(rival, terms.scope(alert, tolerance)) }
     }
   }
 
-  var unsearched = Map<Text, List<Unsearched>>()
+  var unsearched = Map<Text, List<Scope>>()
   for i, alert in alerts {
     if findings[i].coverage is :full { continue }
-    unsearched.get_or_insert(alert.exposure, []).push(Unsearched(alert, terms, tolerance))
+    unsearched.get_or_insert(alert.exposure, []).push(terms.scope(alert, tolerance))
   }
 
   unsearched

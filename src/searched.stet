@@ -2,8 +2,8 @@
 // in survey.stet.
 import ./alerts { Alert }
 import ./matching { Finding, KnownObject, Tolerance, fits, has_no_repeats, is_out_of_reach, names }
+import ./protocol { Terms }
 import ./sky { Circle, Tile }
-import ./survey
 
 // A complete answer to one search.
 pub data Listing { circle: Circle, epoch: Moment, objects: List<KnownObject> }
@@ -11,7 +11,7 @@ pub data Listing { circle: Circle, epoch: Moment, objects: List<KnownObject> }
 // The list has each complete answer that the service gave. A claim about every such list is also
 // about the one that has nothing else, so it can only rest on answers that were really given.
 pub spec fn has_every_answer(heard: [Listing]) -> Bool {
-  every survey.ask_once(circle, epoch, _) returned answer {
+  every protocol.ask_once(circle, epoch, _) returned answer {
     if answer is :complete(objects) { was_heard(heard, circle, epoch, objects) }
   }
 }
@@ -31,6 +31,18 @@ pub spec fn was_heard(
 
 // One alert, and where and when the objects that may fit it are listed.
 pub spec data Inquiry { alert: Alert, tolerance: Tolerance, epoch: Moment, surroundings: Circle }
+
+// What has to be searched for an alert, which depends on no other alert. It's written apart from
+// `Terms.scope`, which it checks.
+pub spec fn inquiry_for(terms: Terms, alert: Alert, tolerance: Tolerance) -> Inquiry {
+  opaque
+
+  claim identical(result.alert, alert) and identical(result.tolerance, tolerance)
+
+  epoch = terms.epochs.nearest(alert.time)
+  surroundings = matching.surroundings(alert, epoch, terms.extremes, tolerance)
+  Inquiry { alert, tolerance, epoch, surroundings }
+}
 
 // The finding has each of these objects that's in the surroundings, within its own reach, and fits.
 pub spec fn Inquiry.misses_none(self, finding: Finding, objects: [KnownObject]) -> Bool {

@@ -3,8 +3,8 @@ import json { Json }
 import web
 import ./alerts { Declination, Name, RightAscension }
 import ./matching { Extremes, KnownObject }
+import ./protocol { Answer, Breach, Epochs, Terms }
 import ./sky { Arcseconds, Circle, Plane }
-import ./survey { Answer, Breach, Epochs, Terms }
 
 // A service gives its rates in arcseconds for each `rate_seconds`, which is a Julian year or an
 // hour.

@@ -5,50 +5,18 @@ import semaphore { Semaphore }
 import tasks
 import ./alerts { Alert }
 import ./groups { Group, Target, is_among }
-import ./matching { Coverage, Extremes, Finding, KnownObject, Tolerance, fits, has_no_repeats }
-import ./searched { Inquiry, Listing, has_every_answer, was_heard }
+import ./matching { Coverage, Finding, KnownObject, Tolerance, fits, has_no_repeats }
+import ./protocol { Answer, Breach, Scope, Terms, ask_once }
+import ./searched { Inquiry, Listing, has_every_answer, inquiry_for, was_heard }
 import ./sky { Arcseconds, Circle }
 import ./tiers { Tiers }
 import ./tiling { Tiling, past_edge_reason }
 
-// What a service says of a circle.
-pub type Answer =
-  | complete(List<KnownObject>)  // every object in it
-  | overflow  // it's too wide or too crowded for one answer
-  | past_edge  // some of it is in a part of the sky that the service doesn't cover
-  | failed(Text)
-
-// A service listed an object that's beyond its own extremes. Every alert's surroundings were sized
-// from those, so none of its searches is known to have been wide enough.
-pub data Breach { reason: Text }
-
-// The instant that a service's positions are for.
-pub type Epochs = fixed(Moment) | on_request
-
-// What a service says of itself.
-pub data Terms { epochs: Epochs, extremes: Extremes, max_radius: Arcseconds }
-
 pub data Settings { tolerance: Tolerance, search_radius: Arcseconds, parallel: Int }
-
-// Alerts are matched against positions that are at most half of this away in time, which is short
-// enough for an asteroid's track to be straight.
-const epoch_spacing = 10m
 
 // Tiles can't cover half of the sky, and far less than that would take a catalog's worth of
 // searches. Surroundings that are wider than this come from a wrong date or a wrong unit.
 const widest_surroundings: Arcseconds = 10.0 * sky.arcseconds_per_degree
-
-// The epoch depends on the alert alone. One that depended on its group would let the grouping
-// change where an asteroid is predicted to be.
-pub fn Epochs.nearest(self, time: Moment) -> Moment {
-  match self {
-    :fixed(epoch) => epoch
-    :on_request => {
-      step = epoch_spacing.micros()
-      time + 1us * (step / 2 - (time.micros() + step / 2).floor_mod(step))
-    }
-  }
-}
 
 // What stays the same from one search to the next.
 type Search { alerts: [Alert], settings: Settings, epoch: Moment, max_radius: Arcseconds }
@@ -61,17 +29,6 @@ data Progress { outcomes: List<Outcome> = [], parts: List<Group> = [] }
 
 // A search holds one of these while it's under way, whichever group or tile it's for.
 shared port Permits = Semaphore
-
-// What has to be searched for an alert, which depends on no other alert.
-pub spec fn Terms.inquiry(self, alert: Alert, tolerance: Tolerance) -> Inquiry {
-  opaque
-
-  claim identical(result.alert, alert) and identical(result.tolerance, tolerance)
-
-  epoch = @epochs.nearest(alert.time)
-  surroundings = matching.surroundings(alert, epoch, @extremes, tolerance)
-  Inquiry { alert, tolerance, epoch, surroundings }
-}
 
 // Returns a finding for each alert, in the same order. `ask` makes one search, and if it fails, so
 // does the whole run, and the other searches are canceled.
@@ -89,7 +46,7 @@ pub fn run(
   claim every heard: List<Listing> {
     if succeeds and has_every_answer(heard) {
       every i, alert in alerts {
-        terms.inquiry(alert, settings.tolerance).is_answered_by(result[i], heard)
+        inquiry_for(terms, alert, settings.tolerance).is_answered_by(result[i], heard)
       }
     }
   }
@@ -101,8 +58,7 @@ pub fn run(
       every target in targets { is_aimed(target, epoch, alerts, terms, settings.tolerance) }
     }
 
-    epoch = terms.epochs.nearest(alert.time)
-    surroundings = matching.surroundings(alert, epoch, terms.extremes, settings.tolerance)
+    Scope { epoch, surroundings } = terms.scope(alert, settings.tolerance)
     if surroundings.radius <= widest_surroundings {
       targets_by_epoch.get_or_insert(epoch, []).push(Target { index, surroundings })
     } else {
@@ -229,15 +185,6 @@ fn hand_back(take outcomes: List<Outcome>, edit findings: List<Finding?>) {
   claim are_handed_back(old findings, old outcomes, findings)
 
   for outcome in take outcomes { findings[outcome.target.index] = take outcome.finding }
-}
-
-// Every search goes through here, since a claim can't name the calls of a parameter.
-fn ask_once(
-  circle: Circle,
-  epoch: Moment,
-  ask: fn(Circle, Moment) -> Answer fails Breach,
-) -> Answer {
-  ask(circle, epoch)
 }
 
 fn Search.answer(self, circle: Circle, ask: fn(Circle, Moment) -> Answer fails Breach) -> Answer {

@@ -3,6 +3,7 @@ import sim
 import ./helpers {
   Coordinates, Field, Hole, alert_at, between, distance, midnight, moment, scattered, shifted,
 }
+import ./matching { Extremes }
 import ./model {
   Body, Pace, Strictness, fitting_ids, nearest_mark, random_alerts, random_asteroids,
 }
@@ -102,16 +103,6 @@ test "a field takes one search for each epoch" {
 
   _ = run(alerts, terms, usual, (circle, epoch) => look_up([], 10, circle, epoch))
   expect Calls.circles().size == 2
-}
-
-test "an epoch is the nearest ten minutes" {
-  (time, expected) = each(
-    ("2027-01-09T00:04:59.999999Z", "2027-01-09T00:00:00Z"),
-    ("2027-01-09T00:05:00Z", "2027-01-09T00:10:00Z"),
-    ("2027-01-09T23:56:00Z", "2027-01-10T00:00:00Z"),
-    ("1950-04-12T03:14:00Z", "1950-04-12T03:10:00Z"),
-  )
-  expect Epochs.on_request.nearest(moment(time)) == moment(expected)
 }
 
 test "a search that fails leaves a gap for its own alerts only" {

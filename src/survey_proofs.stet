@@ -21,8 +21,11 @@ spec fn is_aimed(
   tolerance: Tolerance,
 ) -> Bool {
   target.index < alerts.size
-    and epoch == terms.inquiry(alerts[target.index], tolerance).epoch
-    and identical(target.surroundings, terms.inquiry(alerts[target.index], tolerance).surroundings)
+    and epoch == inquiry_for(terms, alerts[target.index], tolerance).epoch
+    and identical(
+      target.surroundings,
+      inquiry_for(terms, alerts[target.index], tolerance).surroundings,
+    )
 }
 
 // None of the targets is lost or doubled, and none is made up.
@@ -88,7 +91,7 @@ spec fn Outcome.is_right(
   heard: [Listing],
 ) -> Bool {
   @target.index < alerts.size
-    and terms.inquiry(alerts[@target.index], tolerance).is_answered_by(@finding, heard)
+    and inquiry_for(terms, alerts[@target.index], tolerance).is_answered_by(@finding, heard)
 }
 
 spec fn are_right(
@@ -100,7 +103,7 @@ spec fn are_right(
 ) -> Bool {
   findings.size == alerts.size and every i, slot in findings {
     if slot is some(finding) {
-      terms.inquiry(alerts[i], tolerance).is_answered_by(finding, heard)
+      inquiry_for(terms, alerts[i], tolerance).is_answered_by(finding, heard)
     }
   }
 }

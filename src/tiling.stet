@@ -2,9 +2,9 @@
 part tiling_proofs
 
 import ./groups { Group }
+import ./protocol { Answer }
 import ./searched { Listing, is_descent, is_quarter, was_heard }
 import ./sky { Arcseconds, Circle, Tile }
-import ./survey { Answer }
 
 // A tile this small isn't divided again, whatever the answer.
 const smallest_tile: Arcseconds = 1.0
