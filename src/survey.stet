@@ -217,7 +217,7 @@ fn Search.cover(
 
   match @answer(group.circle, ask) {
     :complete(objects) => {
-      listed = @arrange(objects, group)
+      listed = Tiers(objects, @span(group))
       Progress { outcomes: group.targets.map(target => @outcome_of(target, :full, listed)) }
     }
     :failed(reason) => uncovered(group, reason)
@@ -256,7 +256,7 @@ fn Search.cover_in_tiles(
   }
 
   tiles = @search_tiles(group, ask)
-  listed = @arrange(tiles.listings.flat_map(listing => listing.objects), group)
+  listed = Tiers(tiles.listings.flat_map(listing => listing.objects), @span(group))
   prove every listing in tiles.listings {
     every object in listing.objects { listed.has(object) }
   }
@@ -327,20 +327,14 @@ fn Search.search_tiles(
   }
 }
 
-fn Search.arrange(self, objects: [KnownObject], group: Group) -> Tiers {
-  claim every object in objects { result.has(object) }
-  claim every object: KnownObject {
-    if result.has(object) {
-      any given in objects { identical(given, object) }
-    }
-  }
-
+// How far in time the listed objects will be moved for these alerts, at most.
+fn Search.span(self, group: Group) -> Duration {
   var span = 0s
   for target in group.targets {
     span = max(span, (@alerts[target.index].time - @epoch).abs())
   }
 
-  Tiers(objects, span)
+  span
 }
 
 // Gives the target each of the listed objects that fits it.
