@@ -9,10 +9,6 @@ import ./sky { Arcseconds, Circle, Tile }
 // A tile this small isn't divided again, whatever the answer.
 const smallest_tile: Arcseconds = 1.0
 
-// An alert's own tiles find the edge of a sky only to within two arcseconds. Neighbors part well
-// before that, so that which side each falls on doesn't depend on where the shared tiles lie.
-const smallest_shared_at_edge: Arcseconds = 8.0
-
 pub const past_edge_reason = "it answered with status 404, for sky that it doesn't cover"
 
 // How one target has fared so far.
@@ -20,6 +16,25 @@ pub type Standing =
   | covered
   | gap(Text)
   | apart  // the shared tiles can't tell whether it would be covered by itself
+
+// Where dividing stops, and how the targets that need a tile then stand.
+data LastResort {
+  smallest_at_edge: Arcseconds,  // a tile this small isn't divided to find the edge of a sky
+  at_edge: Standing,
+  on_overflow: Standing,  // for a tile that's down to `smallest_tile`
+}
+
+// A lone alert has nothing else to try, so it's left with a gap.
+const for_lone_alert = LastResort {
+  smallest_at_edge: smallest_tile,
+  at_edge: :gap(past_edge_reason),
+  on_overflow: :gap("even the smallest search overflowed"),
+}
+
+// Neighbors go on to be searched for one by one. An alert's own tiles find the edge of a sky only
+// to within two arcseconds, and neighbors part well before that, so that which side each falls on
+// doesn't depend on where the shared tiles lie.
+const for_neighbors = LastResort { smallest_at_edge: 8.0, at_edge: :apart, on_overflow: :apart }
 
 // A tile that's still to be searched, and the positions of the targets that may reach into it.
 data Piece { tile: Tile, nearby: Frozen<List<Size>> }
@@ -118,7 +133,7 @@ fn Tiling.record_last(edit self, take answer: Answer) {
   piece = @asked.remove(@asked.size - 1)
   proof descents_go_on(piece.tile)
   circle = piece.tile.circle()
-  is_shared = @group.targets.size > 1
+  last_resort = if @group.targets.size == 1 { for_lone_alert } else { for_neighbors }
   match take answer {
     :complete(objects) => {
       @listings.push(Listing { circle, epoch: @epoch, objects })
@@ -126,16 +141,15 @@ fn Tiling.record_last(edit self, take answer: Answer) {
     }
     :failed(reason) => @give_up(piece, :gap(reason))
     :overflow if circle.radius > smallest_tile => @pending.append(@divide(piece))
-    :overflow if is_shared => @give_up(piece, :apart)
-    :overflow => @give_up(piece, :gap("even the smallest search overflowed"))
+    :overflow => @give_up(piece, last_resort.on_overflow)
     :past_edge => {
       @cut_off(piece)
 
       // The quarters wait, since a larger tile may cut off the same targets for fewer searches.
-      if circle.radius > (if is_shared { smallest_shared_at_edge } else { smallest_tile }) {
+      if circle.radius > last_resort.smallest_at_edge {
         @put_off.append(@divide(piece))
       } else {
-        @give_up(piece, if is_shared { :apart } else { :gap(past_edge_reason) })
+        @give_up(piece, last_resort.at_edge)
       }
     }
   }
