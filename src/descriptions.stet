@@ -1,6 +1,6 @@
 // The objects that fit an alert, as the report prints them.
+import ./evidence { Evidence }
 import ./matching { Candidate }
-import ./verdicts { Evidence }
 
 pub type ObjectKind = star | asteroid
 
@@ -37,11 +37,13 @@ pub fn all_matches(evidence: Evidence) -> List<Match> {
   (stars + asteroids).sorted_by(each => each.sigmas)
 }
 
+pub fn as_printed(separation: F64) -> F64 { separation.round_to(3) }
+
 pub fn describe(kind: ObjectKind, candidate: Candidate) -> Match {
   Match {
     kind,
     id: candidate.object.id,
-    separation: candidate.separation.round_to(3),
+    separation: as_printed(candidate.separation),
     sigmas: candidate.sigmas.round_to(2),
   }
 }

@@ -1,4 +1,4 @@
-// Gathers what both services know about each alert.
+// What both services know about each alert, and how it's gathered.
 import tasks
 import ./alerts { Alert }
 import ./matching { Finding }
@@ -7,7 +7,16 @@ import ./rivals
 import ./searched { Listing, has_every_answer, inquiry_for }
 import ./services { Service }
 import ./survey { Settings }
-import ./verdicts { Evidence }
+
+pub data Evidence { alert: Alert, stars: Finding, asteroids: Finding }
+
+pub spec fn is_covered(evidence: Evidence) -> Bool {
+  evidence.stars.coverage is :full and evidence.asteroids.coverage is :full
+}
+
+pub spec fn has_counts(evidence: Evidence, stars: Int, asteroids: Int) -> Bool {
+  evidence.stars.candidates.size == stars and evidence.asteroids.candidates.size == asteroids
+}
 
 // Returns the evidence for each alert, in the same order. A service's failure becomes a gap.
 pub fn gather(

@@ -1,14 +1,16 @@
 // The night's report, which has each alert in one of four lists.
 import json { Json }
 import ./alerts { Alert }
+import ./claimants { Claimants }
 import ./descriptions { Match, ObjectKind, all_matches, describe, lists_all }
+import ./evidence { Evidence, has_counts, is_covered }
 import ./lights { Light }
 import ./linking
 import ./matching { Coverage, Finding, Tolerance }
 import ./possibilities { Rules }
 import ./ranking
 import ./settling { Factor, Outcome }
-import ./verdicts { Evidence, has_counts, is_contested, is_covered }
+import ./verdicts { is_contested }
 
 pub type Doubt = several_objects | shared_asteroid
 
@@ -217,9 +219,10 @@ pub fn build(
   }
 
   var report = Report {}, new_alerts = List<Alert>()
-  judged = verdicts.judge(night)
+  claimants = Claimants(night)
+  judged = verdicts.judge(night, claimants)
   outcomes = if settle is some(factor) {
-    settling.settle(night, factor)
+    settling.settle(night, claimants, factor)
   } else {
     Map<Int, Outcome>()
   }

@@ -1,7 +1,7 @@
 // Settles an ambiguous alert on the candidate that's far the nearest.
-import ./descriptions { Match, all_matches, describe, lists_all }
-import ./matching { Candidate }
-import ./verdicts { AsteroidInExposure, Evidence, is_covered }
+import ./claimants { AsteroidInExposure, Claimants }
+import ./descriptions { Match, all_matches, as_printed, lists_all }
+import ./evidence { Evidence, is_covered }
 
 // Every other candidate has to be more than this many times as far away as the nearest.
 pub type Factor = F64 where it >= 1.0 and it.is_finite(), "must be a finite number, and at least 1"
@@ -37,7 +37,9 @@ pub type Outcome =
 //
 // One asteroid can't explain two alerts of an exposure, so if two bid for it, neither is settled.
 // Nor is a lone bidder, if the asteroid is as near to another alert of that exposure.
-pub fn settle(night: [Evidence], factor: Factor) -> Map<Int, Outcome> {
+pub fn settle(night: [Evidence], claimants: Claimants, factor: Factor) -> Map<Int, Outcome> {
+  proved require claimants.are_of(night)
+
   // Only an alert that's covered and has several candidates is touched.
   claim every i, _ in result {
     0 <= i < night.size
@@ -85,7 +87,6 @@ pub fn settle(night: [Evidence], factor: Factor) -> Map<Int, Outcome> {
   bids = night.map(evidence => bid(evidence, factor))
   contested = wanted_twice(bids, only_firm: true)
   doubted = wanted_twice(bids, only_firm: false)
-  fits = fits_by_asteroid(night)
 
   var outcomes = Map<Int, Outcome>()
   for i, each in bids {
@@ -110,7 +111,11 @@ pub fn settle(night: [Evidence], factor: Factor) -> Map<Int, Outcome> {
       if contested.has(asteroid) { continue }
 
       separation = made.choice.nearest.separation
-      if fits[asteroid].any(fit => fit.index != i and fit.separation <= separation) { continue }
+      if claimants.of(asteroid)
+          .any(other => other.index != i and as_printed(other.separation) <= separation) {
+        continue
+      }
+
       if doubted.has(asteroid) {
         outcomes[i] = :in_doubt
         continue
@@ -177,48 +182,6 @@ fn wanted_twice(bids: [Bid?], only_firm: Bool) -> Set<AsteroidInExposure> {
   }
 
   twice
-}
-
-// An alert that an asteroid fits, by its index, and their separation as it's printed.
-data Fit { index: Int, separation: F64 }
-
-spec fn is_filed(
-  fits: Map<AsteroidInExposure, List<Fit>>,
-  index: Int,
-  evidence: Evidence,
-  candidate: Candidate,
-) -> Bool {
-  fits.get(evidence.key(candidate)) is some(filed) and any fit in filed {
-    fit.index == index and identical(fit.separation, candidate.separation.round_to(3))
-  }
-}
-
-fn fits_by_asteroid(night: [Evidence]) -> Map<AsteroidInExposure, List<Fit>> {
-  claim every i, evidence in night {
-    every candidate in evidence.asteroids.candidates { is_filed(result, i, evidence, candidate) }
-  }
-
-  var fits = Map<AsteroidInExposure, List<Fit>>()
-  for index, evidence in night {
-    invariant every j in 0..index {
-      every candidate in night[j].asteroids.candidates { is_filed(fits, j, night[j], candidate) }
-    }
-
-    for at, candidate in evidence.asteroids.candidates {
-      invariant every j in 0..index {
-        every earlier in night[j].asteroids.candidates { is_filed(fits, j, night[j], earlier) }
-      }
-
-      invariant every k in 0..at {
-        is_filed(fits, index, evidence, evidence.asteroids.candidates[k])
-      }
-
-      separation = describe(:asteroid, candidate).separation
-      fits.get_or_insert(evidence.key(candidate), []).push(Fit { index, separation })
-    }
-  }
-
-  fits
 }
 
 // Returns none unless one match is far the nearest, as a lone one is. The others keep their order.

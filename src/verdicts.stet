@@ -1,8 +1,6 @@
 // What each alert is, given what the two services found around it.
-import ./alerts { Alert }
-import ./matching { Candidate, Finding }
-
-pub data Evidence { alert: Alert, stars: Finding, asteroids: Finding }
+import ./claimants { Claimants, asteroid_of }
+import ./evidence { Evidence, has_counts, is_covered }
 
 pub type Verdict =
   | star             // one star fits, and nothing else
@@ -11,14 +9,6 @@ pub type Verdict =
   | shared_asteroid  // an asteroid fits this alert and another of the same exposure
   | new              // nothing fits
   | unchecked        // a service didn't cover the surroundings, so something may have been missed
-
-pub spec fn is_covered(evidence: Evidence) -> Bool {
-  evidence.stars.coverage is :full and evidence.asteroids.coverage is :full
-}
-
-pub spec fn has_counts(evidence: Evidence, stars: Int, asteroids: Int) -> Bool {
-  evidence.stars.candidates.size == stars and evidence.asteroids.candidates.size == asteroids
-}
 
 spec fn fits(evidence: Evidence, exposure: Str, asteroid: Str) -> Bool {
   evidence.alert.exposure == exposure
@@ -35,7 +25,9 @@ pub spec fn is_contested(night: [Evidence], i: Int) -> Bool {
 }
 
 // Returns a verdict for each alert, in the same order.
-pub fn judge(night: [Evidence]) -> List<Verdict> {
+pub fn judge(night: [Evidence], claimants: Claimants) -> List<Verdict> {
+  proved require claimants.are_of(night)
+
   claim result.size == night.size
 
   // An alert is new exactly when both services covered its surroundings and nothing fits it.
@@ -84,8 +76,7 @@ pub fn judge(night: [Evidence]) -> List<Verdict> {
     }
   }
 
-  claimants = find_claimants(night)
-  night.map(evidence => verdict(evidence, shares_an_asteroid(evidence, claimants)))
+  List.filled_by(night.size, i => verdict(night[i], shares_an_asteroid(night, i, claimants)))
 }
 
 fn verdict(evidence: Evidence, is_asteroid_shared: Bool) -> Verdict {
@@ -104,79 +95,12 @@ table by_counts(stars: Int, asteroids: Int) -> Verdict {
   _ | _ => :several_objects
 }
 
-pub data AsteroidInExposure { exposure: Text, asteroid: Text }
+fn shares_an_asteroid(night: [Evidence], i: Int, claimants: Claimants) -> Bool {
+  proved require 0 <= i < night.size and claimants.are_of(night)
 
-pub fn Evidence.key(self, candidate: Candidate) -> AsteroidInExposure {
-  AsteroidInExposure { exposure: @alert.exposure, asteroid: candidate.object.id }
-}
+  claim result == is_contested(night, i)
 
-// The first and the last of the alerts in one exposure that an asteroid fits.
-data Claimants { first: Int, last: Int }
-
-spec fn is_listed(
-  claimants: Map<AsteroidInExposure, Claimants>,
-  key: AsteroidInExposure,
-  i: Int,
-) -> Bool {
-  claimants.get(key) is some(ends) and ends.first <= i <= ends.last
-}
-
-spec fn is_claimant(night: [Evidence], i: Int, key: AsteroidInExposure) -> Bool {
-  0 <= i < night.size and fits(night[i], key.exposure, key.asteroid)
-}
-
-fn find_claimants(night: [Evidence]) -> Map<AsteroidInExposure, Claimants> {
-  claim every i, evidence in night {
-    every candidate in evidence.asteroids.candidates {
-      is_listed(result, evidence.key(candidate), i)
-    }
-  }
-
-  claim every key, ends in result {
-    is_claimant(night, ends.first, key) and is_claimant(night, ends.last, key)
-  }
-
-  var claimants = Map<AsteroidInExposure, Claimants>()
-  for i, evidence in night {
-    invariant every key, ends in claimants {
-      ends.first <= ends.last < i
-        and is_claimant(night, ends.first, key)
-        and is_claimant(night, ends.last, key)
-    }
-
-    invariant every j in 0..i {
-      every candidate in night[j].asteroids.candidates {
-        is_listed(claimants, night[j].key(candidate), j)
-      }
-    }
-
-    for at, candidate in evidence.asteroids.candidates {
-      invariant every key, ends in claimants {
-        ends.first <= ends.last <= i
-          and is_claimant(night, ends.first, key)
-          and is_claimant(night, ends.last, key)
-      }
-
-      invariant every j in 0..i {
-        every earlier in night[j].asteroids.candidates {
-          is_listed(claimants, night[j].key(earlier), j)
-        }
-      }
-
-      invariant every k in 0..at {
-        is_listed(claimants, evidence.key(evidence.asteroids.candidates[k]), i)
-      }
-
-      claimants.get_or_insert(evidence.key(candidate), Claimants { first: i, last: i }).last = i
-    }
-  }
-
-  claimants
-}
-
-fn shares_an_asteroid(evidence: Evidence, claimants: Map<AsteroidInExposure, Claimants>) -> Bool {
-  evidence.asteroids.candidates.any(candidate => {
-    ends = claimants[evidence.key(candidate)]
-    ends.first != ends.last
+  night[i].asteroids.candidates.any(candidate => {
+    claimants.of(asteroid_of(night[i], candidate)).any(claimant => claimant.index != i)
   })
 }
