@@ -34,9 +34,6 @@ pub type Outcome =
   | in_doubt  // it's settled or ambiguous, depending on what was missed for an unchecked alert
 
 // Returns an outcome for each alert whose entry changes, by its index.
-//
-// One asteroid can't explain two alerts of an exposure, so if two bid for it, neither is settled.
-// Nor is a lone bidder, if the asteroid is as near to another alert of that exposure.
 pub fn settle(night: [Evidence], claimants: Claimants, factor: Factor) -> Map<Int, Outcome> {
   proved require claimants.are_of(night)
 
@@ -85,17 +82,21 @@ pub fn settle(night: [Evidence], claimants: Claimants, factor: Factor) -> Map<In
   }
 
   bids = night.map(evidence => bid(evidence, factor))
-  contested = wanted_twice(bids, only_firm: true)
-  doubted = wanted_twice(bids, only_firm: false)
+  rivalry = Rivalry {
+    claimants,
+    contested: wanted_twice(bids, only_firm: true),
+    doubted: wanted_twice(bids, only_firm: false),
+  }
 
   var outcomes = Map<Int, Outcome>()
   for i, each in bids {
     invariant every j, outcome in outcomes {
       0 <= j < i and bids[j] is some(made) and made.is_firm and match outcome {
         :settled(choice) => identical(choice, made.choice)
-          and not (made.asteroid is some(asteroid) and doubted.has(asteroid))
-        :in_doubt =>
-          made.asteroid is some(asteroid) and doubted.has(asteroid) and not contested.has(asteroid)
+          and not (made.asteroid is some(asteroid) and rivalry.doubted.has(asteroid))
+        :in_doubt => made.asteroid is some(asteroid)
+          and rivalry.doubted.has(asteroid)
+          and not rivalry.contested.has(asteroid)
       }
     }
 
@@ -107,25 +108,44 @@ pub fn settle(night: [Evidence], claimants: Claimants, factor: Factor) -> Map<In
 
     some(made) = each else continue
     if not made.is_firm { continue }
-    if made.asteroid is some(asteroid) {
-      if contested.has(asteroid) { continue }
 
-      separation = made.choice.nearest.separation
-      if claimants.of(asteroid)
-          .any(other => other.index != i and as_printed(other.separation) <= separation) {
-        continue
-      }
-
-      if doubted.has(asteroid) {
-        outcomes[i] = :in_doubt
-        continue
-      }
+    match rivalry.obstacle(i, made) {
+      none => outcomes[i] = :settled(made.choice)
+      some(:rival_bid | :as_near_another) => {}  // It stays ambiguous.
+      some(:unchecked_bid) => outcomes[i] = :in_doubt
     }
-
-    outcomes[i] = :settled(made.choice)
   }
 
   outcomes
+}
+
+// One asteroid can't explain two alerts of an exposure, so the others there can stop a settling.
+type Obstacle =
+  | rival_bid        // another would be settled on the asteroid too, even from further away
+  | as_near_another  // the asteroid is as near to another, covered or not
+  | unchecked_bid    // an unchecked alert would be a rival, unless a nearer object was missed
+
+data Rivalry {
+  claimants: read Claimants,
+  contested: Set<AsteroidInExposure>,  // those with two firm bids
+  doubted: Set<AsteroidInExposure>,    // those with two bids of any kind
+}
+
+// Returns what stops alert i's firm bid, if anything does.
+//
+// The first two obstacles stand whatever was missed for an unchecked alert, so they come first.
+// Only an alert that would otherwise be settled has a verdict that depends on what was missed.
+fn Rivalry.obstacle(self, i: Int, made: Bid) -> Obstacle? {
+  asteroid = try made.asteroid  // A star may explain several alerts.
+  if @contested.has(asteroid) { return :rival_bid }
+  if @has_another_within(asteroid, i, made.choice.nearest.separation) { return :as_near_another }
+  if @doubted.has(asteroid) { return :unchecked_bid }
+  none
+}
+
+fn Rivalry.has_another_within(self, asteroid: AsteroidInExposure, i: Int, separation: F64) -> Bool {
+  @claimants.of(asteroid)
+    .any(other => other.index != i and as_printed(other.separation) <= separation)
 }
 
 // What an alert would be settled on if it had no rival. An unchecked alert's bid isn't firm, since
