@@ -7,6 +7,9 @@ pub type ObjectKind = star | asteroid
 // `separation` is in arcseconds.
 pub data Match { kind: ObjectKind, id: Text, separation: F64, sigmas: F64 }
 
+// The object that an alert is settled on, and its other candidates.
+pub data Choice { nearest: Match, passed_over: List<Match> }
+
 pub spec fn Match.names(self, kind: ObjectKind, candidate: Candidate) -> Bool {
   @kind == kind
     and @id == candidate.object.id

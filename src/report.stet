@@ -2,15 +2,15 @@
 import json { Json }
 import ./alerts { Alert }
 import ./claimants { Claimants }
-import ./descriptions { Match, ObjectKind, all_matches, describe, lists_all }
+import ./descriptions { Choice, Match, ObjectKind, all_matches, describe, lists_all }
 import ./evidence { Evidence, has_counts, is_covered }
 import ./lights { Light }
 import ./linking
 import ./matching { Coverage, Finding, Tolerance }
 import ./possibilities { Rules }
 import ./ranking
-import ./settling { Factor, Outcome }
-import ./verdicts { is_contested }
+import ./settling { Factor }
+import ./verdicts { Verdict, is_contested }
 
 pub type Doubt = several_objects | shared_asteroid
 
@@ -219,15 +219,8 @@ pub fn build(
   }
 
   var report = Report {}, new_alerts = List<Alert>()
-  claimants = Claimants(night)
-  judged = verdicts.judge(night, claimants)
-  outcomes = if settle is some(factor) {
-    settling.settle(night, claimants, factor)
-  } else {
-    Map<Int, Outcome>()
-  }
-
-  for i, verdict in judged {
+  decided = decide(night, settle)
+  for i, verdict in decided {
     invariant new_alerts.size + report.ambiguous.size + report.known.size + report.unchecked.size
       == i
 
@@ -257,31 +250,25 @@ pub fn build(
     invariant every entry in report.known {
       entry.object.kind is :star or any j in 0..i {
         night[j].alert.exposure == entry.exposure
-          and if outcomes.get(j) is some(:settled(choice)) {
+          and if decided[j] is :settled(choice) {
             choice.nearest.kind is :asteroid and choice.nearest.id == entry.object.id
           } else {
-            judged[j] is :asteroid and night[j].asteroids.candidates[0].object.id == entry.object.id
+            decided[j] is :asteroid
+              and night[j].asteroids.candidates[0].object.id == entry.object.id
           }
       }
     }
 
     evidence = night[i]
-    if outcomes.get(i) is some(outcome) {
-      match outcome {
-        :settled(choice) => report.known.push(settled(evidence.alert, choice))
-        :in_doubt => report.unchecked.push(in_doubt(evidence))
-      }
-
-      continue
-    }
-
     match verdict {
       :new => new_alerts.push(evidence.alert)
       :star => report.known.push(known(evidence.alert, :star, evidence.stars))
       :asteroid => report.known.push(known(evidence.alert, :asteroid, evidence.asteroids))
+      :settled(choice) => report.known.push(settled(evidence.alert, choice))
       :several_objects => report.ambiguous.push(ambiguous(evidence, :several_objects))
       :shared_asteroid => report.ambiguous.push(ambiguous(evidence, :shared_asteroid))
       :unchecked => report.unchecked.push(unchecked(evidence))
+      :in_doubt => report.unchecked.push(in_doubt(evidence))
     }
   }
 
@@ -292,6 +279,14 @@ pub fn build(
   }
 
   report
+}
+
+// Returns each alert's final verdict, in the same order.
+fn decide(night: [Evidence], settle: Factor?) -> List<Verdict> {
+  claimants = Claimants(night)
+  var decided = verdicts.judge(night, claimants)
+  if settle is some(factor) { settling.settle(edit decided, night, claimants, factor) }
+  decided
 }
 
 fn follow_up(rank: Int, lead: ranking.Lead) -> FollowUp {
@@ -310,7 +305,7 @@ fn known(alert: Alert, kind: ObjectKind, finding: Finding) -> Known {
   Known { alert: alert.id, exposure: alert.exposure, object: describe(kind, finding.candidates[0]) }
 }
 
-fn settled(alert: Alert, choice: settling.Choice) -> Known {
+fn settled(alert: Alert, choice: Choice) -> Known {
   Known {
     alert: alert.id,
     exposure: alert.exposure,
@@ -332,6 +327,8 @@ fn unchecked(evidence: Evidence) -> Unchecked {
   }
 }
 
+// Both services covered this alert, but an unchecked entry gives its reason under one of them. It
+// goes under `asteroids`, since what's unknown is which alert an asteroid belongs to.
 fn in_doubt(evidence: Evidence) -> Unchecked {
   Unchecked {
     ..unchecked(evidence),

@@ -1,12 +1,11 @@
 // Settles an ambiguous alert on the candidate that's far the nearest.
 import ./claimants { AsteroidInExposure, Claimants }
-import ./descriptions { Match, all_matches, as_printed, lists_all }
+import ./descriptions { Choice, Match, all_matches, as_printed, lists_all }
 import ./evidence { Evidence, is_covered }
+import ./verdicts { Verdict }
 
 // Every other candidate has to be more than this many times as far away as the nearest.
 pub type Factor = F64 where it >= 1.0 and it.is_finite(), "must be a finite number, and at least 1"
-
-pub data Choice { nearest: Match, passed_over: List<Match> }
 
 // Between them, the choice and those passed over are just the objects that fit the alert, and the
 // choice is nearer than any other.
@@ -29,37 +28,40 @@ pub spec fn is_as_near_another(object: Match, night: [Evidence], i: Int) -> Bool
   }
 }
 
-pub type Outcome =
-  | settled(Choice)
-  | in_doubt  // it's settled or ambiguous, depending on what was missed for an unchecked alert
+// Takes the verdicts that `judge` gave, and changes those that settling affects.
+pub fn settle(
+  edit verdicts: List<Verdict>,
+  night: [Evidence],
+  claimants: Claimants,
+  factor: Factor,
+) {
+  proved require verdicts.size == night.size and claimants.are_of(night)
+  proved require every verdict in verdicts { not verdict.is_from_settling() }
 
-// Returns an outcome for each alert whose entry changes, by its index.
-pub fn settle(night: [Evidence], claimants: Claimants, factor: Factor) -> Map<Int, Outcome> {
-  proved require claimants.are_of(night)
+  claim verdicts.size == night.size
 
   // Only an alert that's covered and has several candidates is touched.
-  claim every i, _ in result {
-    0 <= i < night.size
-      and is_covered(night[i])
-      and night[i].stars.candidates.size + night[i].asteroids.candidates.size > 1
+  claim every i, evidence in night {
+    identical(verdicts[i], (old verdicts)[i])
+      or (verdicts[i].is_from_settling()
+        and is_covered(evidence)
+        and evidence.stars.candidates.size + evidence.asteroids.candidates.size > 1)
   }
 
   claim every i, evidence in night {
-    if result.get(i) is some(:settled(choice)) {
-      is_nearest(choice.nearest, choice.passed_over, evidence)
-    }
+    if verdicts[i] is :settled(choice) { is_nearest(choice.nearest, choice.passed_over, evidence) }
   }
 
   // An asteroid only settles an alert that it fits.
   claim every i, evidence in night {
-    if result.get(i) is some(:settled(choice)) and choice.nearest.kind is :asteroid {
+    if verdicts[i] is :settled(choice) and choice.nearest.kind is :asteroid {
       any candidate in evidence.asteroids.candidates { candidate.object.id == choice.nearest.id }
     }
   }
 
   // No asteroid is taken from an alert that's as near to it, whether or not that one was covered.
   claim every i in 0..night.size {
-    if result.get(i) is some(:settled(choice)) { not is_as_near_another(choice.nearest, night, i) }
+    if verdicts[i] is :settled(choice) { not is_as_near_another(choice.nearest, night, i) }
   }
 
   // No asteroid settles two alerts of one exposure.
@@ -67,8 +69,8 @@ pub fn settle(night: [Evidence], claimants: Claimants, factor: Factor) -> Map<In
     every j, other in night {
       if i != j
           and evidence.alert.exposure == other.alert.exposure
-          and result.get(i) is some(:settled(a))
-          and result.get(j) is some(:settled(b))
+          and verdicts[i] is :settled(a)
+          and verdicts[j] is :settled(b)
           and a.nearest.kind is :asteroid
           and b.nearest.kind is :asteroid {
         a.nearest.id != b.nearest.id
@@ -77,8 +79,8 @@ pub fn settle(night: [Evidence], claimants: Claimants, factor: Factor) -> Map<In
   }
 
   // Where every alert was covered, settling leaves none unchecked.
-  claim every _, outcome in result {
-    outcome is :settled(_) or any other in night { not is_covered(other) }
+  claim every verdict in verdicts {
+    verdict is not :in_doubt or any other in night { not is_covered(other) }
   }
 
   bids = night.map(evidence => bid(evidence, factor))
@@ -88,35 +90,33 @@ pub fn settle(night: [Evidence], claimants: Claimants, factor: Factor) -> Map<In
     doubted: wanted_twice(bids, only_firm: false),
   }
 
-  var outcomes = Map<Int, Outcome>()
   for i, each in bids {
-    invariant every j, outcome in outcomes {
-      0 <= j < i and bids[j] is some(made) and made.is_firm and match outcome {
-        :settled(choice) => identical(choice, made.choice)
-          and not (made.asteroid is some(asteroid) and rivalry.doubted.has(asteroid))
-        :in_doubt => made.asteroid is some(asteroid)
-          and rivalry.doubted.has(asteroid)
-          and not rivalry.contested.has(asteroid)
-      }
+    invariant verdicts.size == night.size
+    invariant every j, verdict in verdicts {
+      identical(verdict, (old verdicts)[j])
+        or (j < i and bids[j] is some(made) and made.is_firm and match verdict {
+          :settled(choice) => identical(choice, made.choice)
+            and not (made.asteroid is some(asteroid) and rivalry.doubted.has(asteroid))
+          :in_doubt => made.asteroid is some(asteroid)
+            and rivalry.doubted.has(asteroid)
+            and not rivalry.contested.has(asteroid)
+          else => false
+        })
     }
 
     invariant every j in 0..i {
-      if outcomes.get(j) is some(:settled(choice)) {
-        not is_as_near_another(choice.nearest, night, j)
-      }
+      if verdicts[j] is :settled(choice) { not is_as_near_another(choice.nearest, night, j) }
     }
 
     some(made) = each else continue
     if not made.is_firm { continue }
 
     match rivalry.obstacle(i, made) {
-      none => outcomes[i] = :settled(made.choice)
+      none => verdicts[i] = :settled(made.choice)
       some(:rival_bid | :as_near_another) => {}  // It stays ambiguous.
-      some(:unchecked_bid) => outcomes[i] = :in_doubt
+      some(:unchecked_bid) => verdicts[i] = :in_doubt
     }
   }
-
-  outcomes
 }
 
 // One asteroid can't explain two alerts of an exposure, so the others there can stop a settling.

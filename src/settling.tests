@@ -44,11 +44,13 @@ test "the limit is where whole numbers put it" (near: u16, hundredths: u16) {
 
 // Returns a word for each alert: the object that it's settled on, "?" if in doubt, or else "-".
 fn outline(night: [Evidence]) -> Text {
-  outcomes = settle(night, Claimants(night), 10.0)
-  words = List.filled_by(night.size, i => match outcomes.get(i) {
-    some(:settled(choice)) => "{choice.nearest.id}"
-    some(:in_doubt) => "?"
-    none => "-"
+  claimants = Claimants(night)
+  var decided = verdicts.judge(night, claimants)
+  settle(edit decided, night, claimants, 10.0)
+  words = decided.map(verdict => match verdict {
+    :settled(choice) => "{choice.nearest.id}"
+    :in_doubt => "?"
+    else => "-"
   })
 
   words.join(" ")

@@ -1,5 +1,6 @@
 // What each alert is, given what the two services found around it.
 import ./claimants { Claimants, asteroid_of }
+import ./descriptions { Choice }
 import ./evidence { Evidence, has_counts, is_covered }
 
 pub type Verdict =
@@ -9,6 +10,11 @@ pub type Verdict =
   | shared_asteroid  // an asteroid fits this alert and another of the same exposure
   | new              // nothing fits
   | unchecked        // a service didn't cover the surroundings, so something may have been missed
+  // Only `--settle` gives these two, in place of an ambiguous verdict.
+  | settled(Choice)  // one object is far the nearest
+  | in_doubt         // it's settled or ambiguous, depending on what was missed for another alert
+
+pub spec fn Verdict.is_from_settling(self) -> Bool { self is :settled(_) | :in_doubt }
 
 spec fn fits(evidence: Evidence, exposure: Str, asteroid: Str) -> Bool {
   evidence.alert.exposure == exposure
@@ -29,6 +35,7 @@ pub fn judge(night: [Evidence], claimants: Claimants) -> List<Verdict> {
   proved require claimants.are_of(night)
 
   claim result.size == night.size
+  claim every verdict in result { not verdict.is_from_settling() }
 
   // An alert is new exactly when both services covered its surroundings and nothing fits it.
   claim every i, evidence in night {
@@ -76,10 +83,10 @@ pub fn judge(night: [Evidence], claimants: Claimants) -> List<Verdict> {
     }
   }
 
-  List.filled_by(night.size, i => verdict(night[i], shares_an_asteroid(night, i, claimants)))
+  List.filled_by(night.size, i => verdict_for(night[i], shares_an_asteroid(night, i, claimants)))
 }
 
-fn verdict(evidence: Evidence, is_asteroid_shared: Bool) -> Verdict {
+fn verdict_for(evidence: Evidence, is_asteroid_shared: Bool) -> Verdict {
   if evidence.stars.coverage is not :full or evidence.asteroids.coverage is not :full {
     return :unchecked
   }
