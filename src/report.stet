@@ -1,4 +1,6 @@
 // The night's report, which has each alert in one of four lists.
+part report_proofs
+
 import json { Json }
 import ./alerts { Alert }
 import ./claimants { Claimants }
@@ -43,112 +45,6 @@ pub data Report is Json {
   ambiguous: List<Ambiguous> = [],
   known: List<Known> = [],
   unchecked: List<Unchecked> = [],
-}
-
-spec fn is_unexplained(evidence: Evidence) -> Bool {
-  evidence.stars.coverage is :full
-    and evidence.stars.candidates.is_empty()
-    and evidence.asteroids.coverage is :full
-    and evidence.asteroids.candidates.is_empty()
-}
-
-spec fn is_double_booked(a: Known, b: Known) -> Bool {
-  a.object.kind is :asteroid
-    and b.object.kind is :asteroid
-    and a.object.id == b.object.id
-    and a.exposure == b.exposure
-}
-
-pub spec fn Report.times_listed(self, id: Str) -> Int {
-  @follow_up.count(entry => entry.alert == id)
-    + @ambiguous.count(entry => entry.alert == id)
-    + @known.count(entry => entry.alert == id)
-    + @unchecked.count(entry => entry.alert == id)
-}
-
-spec fn FollowUp.points_at(self, alert: Alert) -> Bool {
-  @alert == alert.id and identical((@ra, @dec, @magnitude), (alert.ra, alert.dec, alert.magnitude))
-}
-
-spec fn Known.is_right_for(self, night: [Evidence], i: Int) -> Bool {
-  require 0 <= i < night.size
-
-  evidence = night[i]
-  is_only_fit = match @object.kind {
-    :star => has_counts(evidence, 1, 0) and @object.id == evidence.stars.candidates[0].object.id
-    :asteroid =>
-      has_counts(evidence, 0, 1) and @object.id == evidence.asteroids.candidates[0].object.id
-  }
-
-  @alert == evidence.alert.id
-    and @exposure == evidence.alert.exposure
-    and is_covered(evidence)
-    and is_only_fit
-    and @passed_over is none
-    and not is_contested(night, i)
-}
-
-spec fn Known.is_settled_for(self, night: [Evidence], i: Int) -> Bool {
-  require 0 <= i < night.size
-
-  evidence = night[i]
-  @alert == evidence.alert.id
-    and @exposure == evidence.alert.exposure
-    and is_covered(evidence)
-    and @passed_over is some(others)
-    and not others.is_empty()
-    and settling.is_nearest(@object, others, evidence)
-    and not settling.is_as_near_another(@object, night, i)
-}
-
-spec fn Ambiguous.is_right_for(self, night: [Evidence], i: Int) -> Bool {
-  require 0 <= i < night.size
-
-  is_true_reason = match @reason {
-    :shared_asteroid => is_contested(night, i)
-    :several_objects => @candidates.size > 1 and not is_contested(night, i)
-  }
-
-  @alert == night[i].alert.id
-    and is_covered(night[i])
-    and lists_all(@candidates, night[i])
-    and is_true_reason
-}
-
-spec fn tells(reason: Text?, coverage: Coverage) -> Bool {
-  match coverage {
-    :full => reason is none
-    :gap(why) => reason == why
-  }
-}
-
-spec fn Unchecked.is_right_for(self, evidence: Evidence) -> Bool {
-  @alert == evidence.alert.id
-    and not is_covered(evidence)
-    and tells(@stars, evidence.stars.coverage)
-    and tells(@asteroids, evidence.asteroids.coverage)
-    and lists_all(@candidates, evidence)
-}
-
-spec fn Unchecked.is_in_doubt_for(self, evidence: Evidence, night: [Evidence]) -> Bool {
-  @alert == evidence.alert.id
-    and is_covered(evidence)
-    and night.any(other => not is_covered(other))
-    and @candidates.size > 1
-    and @stars is none
-    and @asteroids is not none
-    and lists_all(@candidates, evidence)
-}
-
-// The entry's ids are those of some of the night's alerts, no two of which share an exposure.
-spec fn names_each_exposure_once(entry: lights.Entry, night: [Evidence]) -> Bool {
-  any light: Light {
-    entry.names(light)
-      and lights.has_one_per_exposure(light.alerts)
-      and every alert in light.alerts {
-        any evidence in night { identical(evidence.alert, alert) }
-      }
-  }
 }
 
 // A request to follow up lights and not alerts. `at` is when they'll be observed.
@@ -209,45 +105,66 @@ pub fn build(
     every j in 0..i { not is_double_booked(result.known[j], entry) }
   }
 
-  // There are as many entries as alerts.
-  claim result.follow_up.size + result.ambiguous.size + result.known.size + result.unchecked.size
-    == night.size
-
   // No alert is lost or listed twice, and none is made up.
   claim every id: Text {
     result.times_listed(id) == night.count(evidence => evidence.alert.id == id)
   }
 
-  var report = Report {}, new_alerts = List<Alert>()
-  decided = decide(night, settle)
-  for i, verdict in decided {
-    invariant new_alerts.size + report.ambiguous.size + report.known.size + report.unchecked.size
-      == i
+  lists = sort_into_lists(night, decide(night, settle))
+  leads = ranking.rank(lists.new_alerts, tolerance)
+  Report {
+    follow_up: List.filled_by(leads.size, i => follow_up(i + 1, leads[i])),
+    lights: by_light.map(
+      asked => lights.rank(linking.link(lists.new_alerts, asked.rules), asked.at)
+    ),
+    ambiguous: take lists.ambiguous,
+    known: take lists.known,
+    unchecked: take lists.unchecked,
+  }
+}
 
-    invariant every alert in new_alerts {
+// Returns each alert's final verdict, in the same order.
+fn decide(night: [Evidence], settle: Factor?) -> List<Verdict> {
+  claimants = Claimants(night)
+  var decided = verdicts.judge(night, claimants)
+  if settle is some(factor) { settling.settle(edit decided, night, claimants, factor) }
+  decided
+}
+
+// The report's lists, before the new alerts are ranked.
+data Lists {
+  new_alerts: List<Alert> = [],
+  ambiguous: List<Ambiguous> = [],
+  known: List<Known> = [],
+  unchecked: List<Unchecked> = [],
+}
+
+fn sort_into_lists(night: [Evidence], decided: [Verdict]) -> Lists {
+  var lists = Lists {}
+  for i, verdict in decided {
+    invariant every alert in lists.new_alerts {
       any j in 0..i {
         identical(night[j].alert, alert) and is_unexplained(night[j])
       }
     }
 
     invariant every id: Text {
-      new_alerts.count(alert => alert.id == id) + report.times_listed(id)
-        == night[..i].count(evidence => evidence.alert.id == id)
+      lists.times_listed(id) == night[..i].count(evidence => evidence.alert.id == id)
     }
 
     // The lights are made of these, so they have to be just the unexplained alerts.
     invariant every id: Text {
-      new_alerts.count(alert => alert.id == id)
+      lists.new_alerts.count(alert => alert.id == id)
         == night[..i].count(evidence => evidence.alert.id == id and is_unexplained(evidence))
     }
 
     invariant every j in 0..i {
       if is_unexplained(night[j]) {
-        any alert in new_alerts { alert.id == night[j].alert.id }
+        any alert in lists.new_alerts { alert.id == night[j].alert.id }
       }
     }
 
-    invariant every entry in report.known {
+    invariant every entry in lists.known {
       entry.object.kind is :star or any j in 0..i {
         night[j].alert.exposure == entry.exposure
           and if decided[j] is :settled(choice) {
@@ -261,32 +178,18 @@ pub fn build(
 
     evidence = night[i]
     match verdict {
-      :new => new_alerts.push(evidence.alert)
-      :star => report.known.push(known(evidence.alert, :star, evidence.stars))
-      :asteroid => report.known.push(known(evidence.alert, :asteroid, evidence.asteroids))
-      :settled(choice) => report.known.push(settled(evidence.alert, choice))
-      :several_objects => report.ambiguous.push(ambiguous(evidence, :several_objects))
-      :shared_asteroid => report.ambiguous.push(ambiguous(evidence, :shared_asteroid))
-      :unchecked => report.unchecked.push(unchecked(evidence))
-      :in_doubt => report.unchecked.push(in_doubt(evidence))
+      :new => lists.new_alerts.push(evidence.alert)
+      :star => lists.known.push(known(evidence.alert, :star, evidence.stars))
+      :asteroid => lists.known.push(known(evidence.alert, :asteroid, evidence.asteroids))
+      :settled(choice) => lists.known.push(settled(evidence.alert, choice))
+      :several_objects => lists.ambiguous.push(ambiguous(evidence, :several_objects))
+      :shared_asteroid => lists.ambiguous.push(ambiguous(evidence, :shared_asteroid))
+      :unchecked => lists.unchecked.push(unchecked(evidence))
+      :in_doubt => lists.unchecked.push(in_doubt(evidence))
     }
   }
 
-  leads = ranking.rank(new_alerts, tolerance)
-  report.follow_up = List.filled_by(leads.size, i => follow_up(i + 1, leads[i]))
-  if by_light is some(asked) {
-    report.lights = lights.rank(linking.link(new_alerts, asked.rules), asked.at)
-  }
-
-  report
-}
-
-// Returns each alert's final verdict, in the same order.
-fn decide(night: [Evidence], settle: Factor?) -> List<Verdict> {
-  claimants = Claimants(night)
-  var decided = verdicts.judge(night, claimants)
-  if settle is some(factor) { settling.settle(edit decided, night, claimants, factor) }
-  decided
+  lists
 }
 
 fn follow_up(rank: Int, lead: ranking.Lead) -> FollowUp {
