@@ -107,14 +107,14 @@ fn run(options: Options) -> u8 {
     fail Failure.output_lost("the report is incomplete: {e}")
   }
 
-  lights = match found.lights?.size {
-    none => ""
-    some(1) => ", 1 light"
-    some(count) => ", {count} lights"
+  lights = match found.follow_up {
+    :alerts(_) => ""
+    :lights([_]) => ", 1 light"
+    :lights(entries) => ", {entries.size} lights"
   }
 
   Log.line(
-    "{found.follow_up.size} new, {found.ambiguous.size} ambiguous, {found.known.size} known, {found.unchecked.size} unchecked{system.unquoted_line(lights)}"
+    "{found.count_new()} new, {found.ambiguous.size} ambiguous, {found.known.size} known, {found.unchecked.size} unchecked{system.unquoted_line(lights)}"
   )
   if found.unchecked.is_empty() { 0 } else { 1 }
 }

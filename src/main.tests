@@ -5,6 +5,7 @@ import server/scenarios { CommandResult, Peers, peer_address, run_command, set_p
 import ./end_to_end/fake_services { Services }
 import ./end_to_end/samples { sample_rows, serve }
 import ./lights
+import ./report { PrintedReport }
 
 with scenarios
 with Peers = Services {}
@@ -47,8 +48,8 @@ pub fn verdicts_for(night: [Alert], options: Str = "") -> List<Text> {
 
 // ## Reading what it printed
 
-pub fn report_in(ended: CommandResult) -> Report {
-  found = json.decode_strict<Report>(ended.stdout) catch e { panic("{ended.stderr}: {e}") }
+pub fn report_in(ended: CommandResult) -> PrintedReport {
+  found = json.decode_strict<PrintedReport>(ended.stdout) catch e { panic("{ended.stderr}: {e}") }
   expect ended.exit_code == if found.unchecked.is_empty() { 0 } else { 1 }
   found
 }

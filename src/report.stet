@@ -38,13 +38,21 @@ pub data Known is Json {
 // `stars` and `asteroids` say why that service left a gap, if it did.
 pub data Unchecked is Json { alert: Text, stars: Text?, asteroids: Text?, candidates: List<Match> }
 
-// If there are `lights`, they're made of the alerts in `follow_up`, and are printed in its place.
-pub data Report is Json {
-  follow_up: List<FollowUp> = [],
-  lights: List<lights.Entry>? = none,
-  ambiguous: List<Ambiguous> = [],
-  known: List<Known> = [],
-  unchecked: List<Unchecked> = [],
+// The new alerts are ranked one by one, or with `--lights` as the lights that they make.
+pub type FollowUpList = alerts(List<FollowUp>) | lights(List<lights.Entry>)
+
+pub data Report {
+  follow_up: FollowUpList,
+  ambiguous: List<Ambiguous>,
+  known: List<Known>,
+  unchecked: List<Unchecked>,
+}
+
+pub fn Report.count_new(self) -> Int {
+  match @follow_up {
+    :alerts(entries) => entries.size
+    :lights(entries) => entries.sum(entry => entry.alerts.size)
+  }
 }
 
 // A request to follow up lights and not alerts. `at` is when they'll be observed.
@@ -57,20 +65,22 @@ pub fn build(
   settle: Factor? = none,
 ) -> Report {
   // No telescope is sent to an alert that something fits, or that wasn't fully searched around.
-  claim every entry in result.follow_up {
-    any evidence in night { entry.points_at(evidence.alert) and is_unexplained(evidence) }
+  claim if result.follow_up is :alerts(entries) {
+    every entry in entries {
+      any evidence in night { entry.points_at(evidence.alert) and is_unexplained(evidence) }
+    }
   }
 
   // No discovery is left off the list.
   claim every evidence in night {
-    if is_unexplained(evidence) {
-      any entry in result.follow_up { entry.alert == evidence.alert.id }
+    if is_unexplained(evidence) and result.follow_up is :alerts(entries) {
+      any entry in entries { entry.alert == evidence.alert.id }
     }
   }
 
   // If lights were asked for, each new alert is in just one, and no other alert is in any.
-  claim (result.lights is none) == (by_light is none)
-  claim if result.lights is some(entries) {
+  claim (result.follow_up is :alerts(_)) == (by_light is none)
+  claim if result.follow_up is :lights(entries) {
     every id: Text {
       lights.times_named(entries, id)
         == night.count(evidence => evidence.alert.id == id and is_unexplained(evidence))
@@ -78,7 +88,7 @@ pub fn build(
   }
 
   // No light has two alerts of one exposure.
-  claim if result.lights is some(entries) {
+  claim if result.follow_up is :lights(entries) {
     every entry in entries { names_each_exposure_once(entry, night) }
   }
 
@@ -111,12 +121,8 @@ pub fn build(
   }
 
   lists = sort_into_lists(night, decide(night, settle))
-  leads = ranking.rank(lists.new_alerts, tolerance)
   Report {
-    follow_up: List.filled_by(leads.size, i => follow_up(i + 1, leads[i])),
-    lights: by_light.map(
-      asked => lights.rank(linking.link(lists.new_alerts, asked.rules), asked.at)
-    ),
+    follow_up: rank_new(lists.new_alerts, tolerance, by_light),
     ambiguous: take lists.ambiguous,
     known: take lists.known,
     unchecked: take lists.unchecked,
@@ -192,6 +198,15 @@ fn sort_into_lists(night: [Evidence], decided: [Verdict]) -> Lists {
   lists
 }
 
+fn rank_new(alerts: [Alert], tolerance: Tolerance, by_light: ByLight?) -> FollowUpList {
+  if by_light is some(asked) {
+    return :lights(lights.rank(linking.link(alerts, asked.rules), asked.at))
+  }
+
+  leads = ranking.rank(alerts, tolerance)
+  :alerts(List.filled_by(leads.size, i => follow_up(i + 1, leads[i])))
+}
+
 fn follow_up(rank: Int, lead: ranking.Lead) -> FollowUp {
   alert = lead.alert
   FollowUp {
@@ -242,10 +257,9 @@ fn in_doubt(evidence: Evidence) -> Unchecked {
 // One JSON object with a line for each entry, so that people and grep can read it too.
 pub fn Report.text(self) -> Text {
   sections = [
-    if @lights is some(entries) {
-      section("follow_up", entries)
-    } else {
-      section("follow_up", @follow_up)
+    match @follow_up {
+      :alerts(entries) => section("follow_up", entries)
+      :lights(entries) => section("follow_up", entries)
     },
     section("ambiguous", @ambiguous),
     section("known", @known),

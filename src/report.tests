@@ -1,5 +1,13 @@
 import ./evidence { finding, fit, seen }
 
+// A report without `--lights`, as it's read back from its text.
+pub data PrintedReport is Json {
+  follow_up: List<FollowUp> = [],
+  ambiguous: List<Ambiguous> = [],
+  known: List<Known> = [],
+  unchecked: List<Unchecked> = [],
+}
+
 test "each kind of alert goes in its own list" {
   report = build(
     [
@@ -35,7 +43,10 @@ test "each kind of alert goes in its own list" {
     `  ]`,
     `}`,
   ]
-  expect json.decode<Report>(report.text()) == report
+
+  PrintedReport { follow_up, ambiguous, known, unchecked } =
+    json.decode<PrintedReport>(report.text())
+  expect Report { follow_up: :alerts(follow_up), ambiguous, known, unchecked } == report
 }
 
 test "a quiet night still has all four lists" {

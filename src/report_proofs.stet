@@ -16,7 +16,12 @@ spec fn is_double_booked(a: Known, b: Known) -> Bool {
 }
 
 pub spec fn Report.times_listed(self, id: Str) -> Int {
-  @follow_up.count(entry => entry.alert == id)
+  times_new = match @follow_up {
+    :alerts(entries) => entries.count(entry => entry.alert == id)
+    :lights(entries) => lights.times_named(entries, id)
+  }
+
+  times_new
     + @ambiguous.count(entry => entry.alert == id)
     + @known.count(entry => entry.alert == id)
     + @unchecked.count(entry => entry.alert == id)

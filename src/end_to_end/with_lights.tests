@@ -9,7 +9,7 @@ import ../main {
   with_services,
 }
 import ../model { Body, Pace }
-import ../report { Report }
+import ../report { PrintedReport }
 import ./fake_services { Services, catalog_epoch, demo_asteroids, demo_stars }
 import ./samples { random_night }
 
@@ -202,7 +202,7 @@ test "lone alerts are single lights, for their own time or that of --at" {
 test "a quiet night has no lights" {
   with_services(() => {
     ended = run_command("- --observatory I41 --lights", input: header)
-    expect report_in(ended) == Report {}
+    expect report_in(ended) == PrintedReport {}
     expect ended.stderr == "0 new, 0 ambiguous, 0 known, 0 unchecked, 0 lights\n"
   })
 }

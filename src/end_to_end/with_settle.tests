@@ -8,7 +8,7 @@ import ../main {
   with_services,
 }
 import ../model { Body, Pace }
-import ../report { Report }
+import ../report { PrintedReport }
 import ./fake_services { Services, Stated, south_of }
 import ./samples { random_night, serve }
 
@@ -170,7 +170,7 @@ fn night_to_settle(
   pace: Pace,
   times: Int,
   edit rng: random.Rng,
-) -> (List<Alert>, Report, List<Text>) {
+) -> (List<Alert>, PrintedReport, List<Text>) {
   (stars, sharp, night) = random_night(field, 5.0, pace, edit rng)
   lost = Body {
     id: "lost",
