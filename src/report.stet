@@ -120,7 +120,7 @@ pub fn build(
     result.times_listed(id) == night.count(evidence => evidence.alert.id == id)
   }
 
-  lists = sort_into_lists(night, decide(night, settle))
+  lists = sort_into_lists(night, settle)
   Report {
     follow_up: rank_new(lists.new_alerts, tolerance, by_light),
     ambiguous: take lists.ambiguous,
@@ -145,7 +145,8 @@ data Lists {
   unchecked: List<Unchecked> = [],
 }
 
-fn sort_into_lists(night: [Evidence], decided: [Verdict]) -> Lists {
+fn sort_into_lists(night: [Evidence], settle: Factor?) -> Lists {
+  decided = decide(night, settle)
   var lists = Lists {}
   for i, verdict in decided {
     invariant every alert in lists.new_alerts {

@@ -216,20 +216,31 @@ fn Search.cover(
   }
 
   match @answer(group.circle, ask) {
-    :complete(objects) => {
-      listed = Tiers(objects, @span(group))
-      Progress { outcomes: group.targets.map(target => @outcome_of(target, :full, listed)) }
-    }
+    :complete(objects) => @progress_from_answer(group, objects)
     :failed(reason) => uncovered(group, reason)
     :past_edge => {
       (near, far) = group.split_unless_single() else return uncovered(group, past_edge_reason)
       Progress { parts: [near, far] }
     }
     :overflow => {
-      (near, far) = group.split_unless_tight() else return @cover_in_tiles(group, ask)
+      (near, far) =
+        group.split_unless_tight() else return @progress_from_tiles(@search_tiles(group, ask))
       Progress { parts: [near, far] }
     }
   }
+}
+
+// Gives each target the objects that fit it, from a complete answer for the whole group.
+fn Search.progress_from_answer(self, group: Group, objects: [KnownObject]) -> Progress {
+  proved require every target in group.targets { target.index < @alerts.size }
+
+  claim result.accounts_for(group.targets)
+  claim every heard: List<Listing> {
+    if was_heard(heard, group.circle, @epoch, objects) { @are_answered(result.outcomes, heard) }
+  }
+
+  listed = Tiers(objects, @span(group))
+  Progress { outcomes: group.targets.map(target => @outcome_of(target, :full, listed)) }
 }
 
 fn uncovered(group: Group, reason: Str) -> Progress {
@@ -242,20 +253,17 @@ fn uncovered(group: Group, reason: Str) -> Progress {
   Progress { outcomes: group.targets.map(target => Outcome { target, finding }) }
 }
 
-fn Search.cover_in_tiles(
-  self,
-  group: Group,
-  ask: concurrent fn(Circle, Moment) -> Answer fails Breach,
-) -> Progress {
-  proved require every target in group.targets { target.index < @alerts.size }
+// Gives each target what the tiles found for it, unless it has to be searched for by itself.
+fn Search.progress_from_tiles(self, tiles: Tiling) -> Progress {
+  proved require every target in tiles.group.targets { target.index < @alerts.size }
+  proved require tiles.epoch == @epoch and tiles.is_finished() and tiles.is_on_track()
 
-  claim if ask_once failed _ { fails }
-  claim if succeeds { result.accounts_for(group.targets) }
+  claim result.accounts_for(tiles.group.targets)
   claim every heard: List<Listing> {
-    if succeeds and has_every_answer(heard) { @are_answered(result.outcomes, heard) }
+    if tiles.only_lists(heard) { @are_answered(result.outcomes, heard) }
   }
 
-  tiles = @search_tiles(group, ask)
+  group = tiles.group
   listed = Tiers(tiles.listings.flat_map(listing => listing.objects), @span(group))
   prove every listing in tiles.listings {
     every object in listing.objects { listed.has(object) }
@@ -265,7 +273,7 @@ fn Search.cover_in_tiles(
   for i, target in group.targets {
     invariant progress.accounts_for(group.targets[..i])
     invariant every heard: List<Listing> {
-      if has_every_answer(heard) { @are_answered(progress.outcomes, heard) }
+      if tiles.only_lists(heard) { @are_answered(progress.outcomes, heard) }
     }
 
     if tiles.standings[i] is :apart {
@@ -276,7 +284,7 @@ fn Search.cover_in_tiles(
     coverage: Coverage = if tiles.standings[i] is :gap(reason) { :gap(reason) } else { :full }
     outcome = @outcome_of(target, coverage, listed)
     prove every heard: List<Listing> {
-      if has_every_answer(heard) { @inquiry(target).is_answered_by(outcome.finding, heard) }
+      if tiles.only_lists(heard) { @inquiry(target).is_answered_by(outcome.finding, heard) }
     } by {
       answered_by_tiles(@inquiry(target), outcome.finding, tiles, i, heard)
     }
